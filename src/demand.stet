@@ -1,0 +1,106 @@
+// Estimates a product's daily demand from its recent orders.
+//
+// A day without stock shows only part of the demand, since customers stop ordering what isn't
+// there. So such a day counts as its own orders or as the estimate, whichever is more, and it
+// doesn't use up a place in the window.
+
+// How many days with stock the estimate looks back over. Whole weeks weigh each weekday equally.
+pub const window = 28
+
+// Thousandths of a unit a day.
+pub type Rate = Size
+pub const per_unit = 1000
+
+// `is_whole` means that there was stock to sell from the start of the day to its end.
+data Observation { ordered: Size, is_whole: Bool }
+
+pub type Demand { days: List<Observation> = [] }
+
+pub fn Demand.new() -> Demand { Demand {} }
+
+// How far the orders are above what `rate` would explain.
+spec fn excess(days: [Observation], rate: Int) -> Int { days.sum(day => day_excess(day, rate)) }
+
+spec fn day_excess(day: Observation, rate: Int) -> Int {
+  if day.is_whole { day.ordered * 1000 - rate } else { max(day.ordered * 1000 - rate, 0) }
+}
+
+proof fn excess_falls(days: [Observation], low: Int, high: Int) {
+  claim if low <= high { excess(days, high) <= excess(days, low) }
+
+  if low <= high {
+    sum_le(days, day => day_excess(day, high), day => day_excess(day, low))
+  }
+}
+
+fn Demand.exceeds(self, rate: Rate) -> Bool {
+  claim result == (excess(@days, rate) > 0)
+
+  var total = 0
+  for at, day in @days {
+    invariant total == excess(@days[..at], rate)
+
+    above = day.ordered * per_unit - rate
+    if day.is_whole or above > 0 { total += above }
+  }
+
+  total > 0
+}
+
+// Returns the average of the days' orders, rounded up. The days without stock depend on that
+// average themselves, so this searches for the lowest rate that explains every order.
+pub fn Demand.rate(self) -> Rate {
+  claim excess(@days, result) <= 0
+  claim result == 0 or excess(@days, result - 1) > 0
+
+  // However many days had no stock, it's at least the average of the days that had some.
+  claim result * @days.count(day => day.is_whole)
+    >= 1000 * @days.sum(day => if day.is_whole { day.ordered } else { 0 })
+
+  busiest = @days.map(day => day.ordered).max() else return 0
+  var low: Rate = 0, high: Rate = busiest * per_unit
+  while low < high {
+    invariant low <= high and excess(@days, high) <= 0
+    invariant low == 0 or excess(@days, low - 1) > 0
+
+    middle = (low + high) / 2
+    if @exceeds(middle) { low = middle + 1 } else { high = middle }
+  }
+
+  proof excess_covers_whole_days(@days, low)
+  low
+}
+
+proof fn excess_covers_whole_days(days: [Observation], rate: Int) {
+  claim excess(days, rate) + rate * days.count(day => day.is_whole)
+    >= 1000 * days.sum(day => if day.is_whole { day.ordered } else { 0 })
+
+  if days.size > 0 { excess_covers_whole_days(days[..days.size - 1], rate) }
+}
+
+pub fn Demand.whole_days(self) -> Size { @days.count(day => day.is_whole) }
+
+// Adds a day on which there was stock throughout, and forgets the days that leave the window.
+pub fn Demand.add_whole_day(edit self, ordered: Size) {
+  @days.push(Observation { ordered, is_whole: true })
+  var extra = @whole_days() - window, start = 0
+  while extra > 0 or (extra == 0 and not @days[start].is_whole) {
+    if @days[start].is_whole { extra -= 1 }
+    start += 1
+  }
+
+  @days.remove_range(0, start)
+}
+
+// Adds a day that had no stock for some or all of it, or that isn't over yet.
+pub fn Demand.add_partial_day(edit self, ordered: Size) {
+  claim if (old self).rate() returns before {
+    if @rate() returns after { after >= before }
+  } by {
+    if (old self).rate() returns before {
+      if @rate() returns after { excess_falls((old self).days, after, before - 1) }
+    }
+  }
+
+  if ordered > 0 { @days.push(Observation { ordered, is_whole: false }) }
+}
