@@ -63,6 +63,10 @@ pub fn sell(edit balances: [Balance], policy: Policy, day: Day, wanted: Size) ->
       and (is_available(policy, balance.lot, day) or balance.sold == (old balances)[at].sold)
   }
 
+  claim every balance in balances {
+    if result < wanted and is_available(policy, balance.lot, day) { balance.left == 0 }
+  }
+
   // No lot is sold from while an available one before it has units left.
   claim every later in 0..balances.size {
     every earlier in 0..later {

@@ -1,0 +1,127 @@
+// Plays demand forward against a product's lots, a day at a time, in expiry order.
+import ./demand { Rate, per_unit }
+import ./stock { Balance, Day, Lot, Policy, is_available, is_over }
+
+// How many days to look ahead. Ten years is longer than any medicine keeps.
+pub type Horizon = Int where 1 <= it <= 3660
+
+// `available` is the stock at the start of the day, with that day's deliveries.
+pub data Forecast { wanted: Size, available: Size, sold: Size, expired: Size }
+
+// `days` starts with today, and `balances` are as they stand at the end of the last one.
+pub data Projection { days: List<Forecast>, balances: List<Balance> }
+
+// Turns a rate into whole units for each day, and carries the fractions forward. What has been
+// ordered today has already left the stock, so it's not wanted again.
+pub fn daily_demand(rate: Rate, ordered_today: Size, horizon: Horizon) -> List<Size> {
+  claim result.size == horizon
+  claim result.sum() == rate * horizon / 1000 - min(ordered_today, rate / 1000)
+
+  var wanted: List<Size> = [max(rate / per_unit - ordered_today, 0)]
+  for day in 1..horizon {
+    invariant wanted.sum() == rate * day / 1000 - min(ordered_today, rate / 1000)
+
+    wanted.push(rate * (day + 1) / per_unit - rate * day / per_unit)
+  }
+
+  wanted
+}
+
+spec fn units_available(lots: [Lot], policy: Policy, day: Int) -> Int {
+  lots.sum(lot => if is_available(policy, lot, day) { lot.units } else { 0 })
+}
+
+proof fn left_is_within_units(balances: [Balance], lots: [Lot], policy: Policy, day: Int) {
+  require is_permutation(balances.map(b => b.lot), lots)
+
+  claim balances.sum(b => if is_available(policy, b.lot, day) { b.left } else { 0 })
+    <= units_available(lots, policy, day)
+
+  permutation_sum(balances.map(b => b.lot), lots, lot => if is_available(policy, lot, day) {
+    lot.units
+  } else {
+    0
+  })
+
+  sum_le(
+    balances,
+    b => if is_available(policy, b.lot, day) { b.left } else { 0 },
+    b => if is_available(policy, b.lot, day) { b.lot.units } else { 0 },
+  )
+}
+
+proof fn balances_add_up(balances: [Balance], lots: [Lot]) {
+  require is_permutation(balances.map(b => b.lot), lots)
+
+  claim balances.sum(b => b.sold) + balances.sum(b => b.expired) + balances.sum(b => b.left)
+    == lots.sum(lot => lot.units)
+
+  permutation_sum(balances.map(b => b.lot), lots, lot => lot.units)
+}
+
+pub fn project(lots: [Lot], policy: Policy, today: Day, wanted: [Size]) -> Projection {
+  // Each lot has one balance, and the first to expire is the first in line.
+  claim is_permutation(result.balances.map(b => b.lot), lots)
+  claim every at in 1..result.balances.size {
+    result.balances[at - 1].lot.expires <= result.balances[at].lot.expires
+  }
+
+  // Every unit is sold, expired or left over exactly once. Balance claims that for each lot.
+  claim result.days.sum(day => day.sold)
+      + result.days.sum(day => day.expired)
+      + result.balances.sum(b => b.left)
+    == lots.sum(lot => lot.units)
+
+  // No day relies on a lot that's recalled, short-dated or still to come.
+  claim result.days.size == wanted.size
+  claim every at, day in result.days { day.available <= units_available(lots, policy, today + at) }
+  claim every b in result.balances {
+    if b.lot.batch is some(batch) and policy.recalled.has(batch) { b.sold == 0 }
+  }
+
+  // Demand is met as far as the stock goes, and a lot isn't written off before its time.
+  claim every at, day in result.days {
+    day.wanted == wanted[at] and day.sold == min(day.wanted, day.available)
+  }
+
+  claim every b in result.balances {
+    if wanted.size > 0 and is_over(policy, b.lot, today + wanted.size - 1) {
+      b.left == 0
+    } else {
+      b.expired == 0
+    }
+  }
+
+  // A day is short only if every lot that it could have used sells out.
+  claim every at, day in result.days {
+    every b in result.balances {
+      if day.sold < day.wanted and is_available(policy, b.lot, today + at) { b.sold == b.lot.units }
+    }
+  }
+
+  in_order = lots.sorted_by(lot => lot.expires)
+  var balances = in_order.map(lot => Balance.new(lot)), days = List<Forecast>()
+  for offset, units in wanted {
+    invariant days.size == offset and is_permutation(balances.map(b => b.lot), lots)
+    invariant days.sum(past => past.sold) == balances.sum(b => b.sold)
+    invariant days.sum(past => past.expired) == balances.sum(b => b.expired)
+    invariant every at, past in days { past.available <= units_available(lots, policy, today + at) }
+    invariant every at, past in days {
+      every b in balances {
+        if past.sold < past.wanted and is_available(policy, b.lot, today + at) {
+          b.sold == b.lot.units
+        }
+      }
+    }
+
+    day = today + offset
+    proof left_is_within_units(balances, lots, policy, day)
+    available = stock.available(balances, policy, day)
+    sold = stock.sell(edit balances, policy, day, units)
+    expired = stock.write_off(edit balances, policy, day)
+    days.push(Forecast { wanted: units, available, sold, expired })
+  }
+
+  proof balances_add_up(balances, lots)
+  Projection { days, balances }
+}

@@ -1,0 +1,77 @@
+fn batch(name: Str, units: Size, expires: Day, arrives: Day = 0) -> Lot {
+  Lot { batch: name, units, arrives, expires }
+}
+
+fn Projection.fates(self) -> List<(Size, Size, Size)> {
+  @balances.map(balance => (balance.sold, balance.expired, balance.left))
+}
+
+expect daily_demand(1500, 0, 4) == [1, 2, 1, 2]
+expect daily_demand(250, 0, 5) == [0, 0, 0, 1, 0]
+expect daily_demand(10_000, 4, 2) == [6, 10]
+expect daily_demand(10_000, 25, 2) == [0, 10]
+
+test "there can be too much now and none later" {
+  projected = project([batch("A", 100, 32)], Policy { min_shelf_days: 30 }, 0, [10, 10, 10, 10])
+  expect projected.days.map(day => (day.sold, day.expired)) == [(10, 0), (10, 0), (10, 70), (0, 0)]
+  expect projected.fates() == [(30, 70, 0)]
+}
+
+test "a delivery that expires sooner goes ahead of older stock" {
+  lots = [batch("old", 50, 90), batch("new", 15, 3, arrives: 1)]
+  projected = project(lots, Policy {}, 0, [10, 10, 10])
+  expect projected.fates() == [(15, 0, 0), (15, 0, 35)]
+}
+
+test "a delivery that's short-dated when it arrives is all waste" {
+  lots = [batch("A", 40, 20, arrives: 1)]
+  projected = project(lots, Policy { min_shelf_days: 30 }, 0, [5, 5])
+  expect projected.days.map(day => (day.available, day.expired)) == [(0, 0), (0, 40)]
+}
+
+test "a delivery after the horizon is left over" {
+  expect project([batch("A", 40, 90, arrives: 2)], Policy {}, 0, [5, 5]).fates() == [(0, 0, 40)]
+}
+
+type Small = Int where 0 <= it <= 12
+
+data SmallLot { units: Small, arrives: Small, expires: Small, is_recalled: Bool }
+
+// The model follows each unit by itself.
+test "agrees with handing out units one at a time" (
+  small_lots: List<SmallLot>,
+  min_shelf_days: Small,
+  wanted: List<Small>,
+) {
+  var lots = List<Lot>(), units = List<SmallLot>()
+  for lot in small_lots {
+    lots.push(
+      batch(if lot.is_recalled { "bad" } else { "good" }, lot.units, lot.expires, lot.arrives)
+    )
+    units.grow_by(lot.units, lot)
+  }
+
+  shelf_days = u16(min_shelf_days / 3)
+  policy = Policy { min_shelf_days: shelf_days, recalled: Set.of(["bad"]) }
+  projected = project(lots, policy, 0, wanted.map(count => Size(count)))
+  for day, count in wanted {
+    var sold = 0
+    for _ in 0..count {
+      var best: Size? = none
+      for at, unit in units {
+        if unit.is_recalled or unit.arrives > day or unit.expires - day < shelf_days { continue }
+        if best is some(other) and units[other].expires <= unit.expires { continue }
+        best = at
+      }
+
+      _ = units.remove(best else break)
+      sold += 1
+    }
+
+    before = units.size
+    units.retain(unit => unit.arrives > day or unit.expires - day > shelf_days)
+    expect (projected.days[day].sold, projected.days[day].expired) == (sold, before - units.size)
+  }
+
+  expect projected.balances.sum(balance => balance.left) == units.size
+}
