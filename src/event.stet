@@ -1,0 +1,61 @@
+// What a line of the feed can say.
+import format
+import json { Json }
+import time { Date }
+
+// Names a product, a batch or a purchase.
+pub type Code = Text where not it.is_blank(), "can't be blank"
+
+pub data Event is Json { date: Date, product: Code, change: format.Flat<Change> }
+
+pub type Change =
+  | product(Product)
+  | order(Order)
+  | purchase(Purchase)
+  | receipt(Receipt)
+  | recall(Recall)
+
+pub Change is Json { tag = :member("type") }
+
+pub data Product { name: Text, min_shelf_days: u16 }
+
+// A customer's order, whether or not it could be filled.
+pub data Order { units: u32 }
+
+// An order to a supplier. A later one with the same id replaces it.
+pub data Purchase { id: Code, units: u32, due: Date, expires: Date, batch: Code? = none }
+
+pub data Receipt { batch: Code, units: u32, expires: Date, purchase: Code? = none }
+
+pub data Recall { batch: Code }
+
+pub fn parse(line: [u8]) -> Event {
+  var event = json.decode<Event>(line)
+  normalize(edit event.product)
+  match edit event.change.value {
+    :product(_) | :order(_) => {}
+    :purchase(purchase) => {
+      normalize(edit purchase.id)
+      if edit purchase.batch is some(batch) { normalize(edit batch) }
+    }
+    :receipt(receipt) => {
+      normalize(edit receipt.batch)
+      if edit receipt.purchase is some(id) { normalize(edit id) }
+    }
+    :recall(recall) => normalize(edit recall.batch)
+  }
+
+  event
+}
+
+// A recall that was typed as "ab12 " has to stop batch AB12.
+fn normalize(edit code: Code) { code = code.trim().upper_ascii() }
+
+pub fn Event.units(self) -> u32 {
+  match @change.value {
+    :order(order) => order.units
+    :purchase(purchase) => purchase.units
+    :receipt(receipt) => receipt.units
+    :product(_) | :recall(_) => 0
+  }
+}
