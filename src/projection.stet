@@ -75,6 +75,10 @@ pub fn project(lots: [Lot], policy: Policy, today: Day, wanted: [Size]) -> Proje
   // No day relies on a lot that's recalled, short-dated or still to come.
   claim result.days.size == wanted.size
   claim every at, day in result.days { day.available <= units_available(lots, policy, today + at) }
+  claim every at, day in result.days {
+    if lots.all(lot => not is_available(policy, lot, today + at)) { day.available == 0 }
+  }
+
   claim every b in result.balances {
     if b.lot.batch is some(batch) and policy.recalled.has(batch) { b.sold == 0 }
   }

@@ -1,0 +1,157 @@
+// What lies ahead for one product: each day's state, each lot's fate, and the problems in those.
+import time { Date }
+import ./history { Position }
+import ./problem { Late, Loss, Problem, Shortage }
+import ./projection { Forecast, Horizon }
+import ./stock { Balance, Day, Lot, Policy, is_available }
+
+pub data DayState { has_stock: Bool, is_short: Bool, has_waste: Bool, has_delivery: Bool = false }
+
+// Why a lot is left out of the projection. A late delivery is, since nobody knows when it'll come.
+pub type Hold = recalled | short_dated | late
+
+pub data Held { lot: Lot, reason: Hold }
+
+pub data Outlook {
+  // The units in the warehouse that can be sold today.
+  available: Size,
+  days: List<DayState>,
+  balances: List<Balance>,
+  held: List<Held>,
+  problems: List<Problem>,
+}
+
+fn hold(lot: Lot, policy: Policy, today: Day) -> Hold? {
+  if policy.is_recalled(lot) { return :recalled }
+  if lot.purchase is not none {
+    return if lot.arrives < today { :late } else { none }
+  }
+
+  if policy.last_sale_day(lot) < today { :short_dated } else { none }
+}
+
+// Returns the lots to project, and those that are held back.
+fn set_aside(all: [Lot], policy: Policy, today: Day) -> (List<Lot>, List<Held>) {
+  claim result.0.sum(lot => lot.units) + result.1.sum(held => held.lot.units)
+    == all.sum(lot => lot.units)
+  claim every lot in result.0 { all.has(lot) }
+
+  var lots = List<Lot>(), held = List<Held>()
+  for lot in all {
+    if hold(lot, policy, today) is some(reason) {
+      held.push(Held { lot, reason })
+    } else {
+      lots.push(lot)
+    }
+  }
+
+  (lots, held)
+}
+
+// A slow seller may not be wanted on a given day, but an empty shelf is still a gap.
+fn day_state(day: Forecast, has_demand: Bool) -> DayState {
+  DayState {
+    has_stock: day.available > 0,
+    is_short: day.sold < day.wanted or (has_demand and day.available == 0),
+    has_waste: day.expired > 0,
+  }
+}
+
+pub fn assess(position: Position, today: Day, horizon: Horizon) -> Outlook {
+  // Recalled and short-dated units are neither counted today nor used to cover a day.
+  claim result.available == position.on_hand.sum(lot => {
+    if is_available(position.policy, lot, today) { lot.units } else { 0 }
+  })
+
+  claim result.days.size == horizon
+  claim every at, day in result.days {
+    if (position.on_hand + position.expected).all(
+      lot => not is_available(position.policy, lot, today + at)
+    ) {
+      not day.has_stock and (day.is_short or position.rate == 0)
+    }
+  }
+
+  // Every unit on hand or on order is either held back or has one of the three fates.
+  claim result.held.sum(held => held.lot.units)
+      + result.balances.sum(b => b.sold + b.expired + b.left)
+    == (position.on_hand + position.expected).sum(lot => lot.units)
+
+  policy = position.policy
+  (lots, held) = set_aside(position.on_hand + position.expected, policy, today)
+  wanted = projection.daily_demand(position.rate, position.ordered_today, horizon)
+  projected = projection.project(lots, policy, today, wanted)
+  proof permutation_sum(projected.balances.map(b => b.lot), lots, lot => lot.units)
+  days = List.filled_by(horizon, at => DayState {
+    ..day_state(projected.days[at], position.rate > 0),
+    has_delivery: lots.any(lot => lot.purchase is not none and lot.arrives == today + at),
+  })
+
+  Outlook {
+    available: position.on_hand.sum(lot => if policy.allows(lot, today) { lot.units } else { 0 }),
+    problems: shortages(days, projected.days, today) + lot_problems(projected.balances, held),
+    days,
+    balances: projected.balances,
+    held,
+  }
+}
+
+fn shortages(days: [DayState], forecasts: [Forecast], today: Day) -> List<Problem> {
+  var found = List<Problem>(), start = 0
+  for run in days.chunks_by(day => day.is_short) {
+    end = start + run.size
+    if run[0].is_short {
+      found.push(:shortage(Shortage {
+        from: Date.from_day_number(today + start),
+        until: if end < days.size { Date.from_day_number(today + end - 1) } else { none },
+        units: forecasts[start..end].sum(day => day.wanted - day.sold),
+      }))
+    }
+
+    start = end
+  }
+
+  found
+}
+
+// A batch that came in several receipts is one problem. Waste stays the same problem when it's no
+// longer a forecast and the batch is short-dated.
+fn lot_problems(balances: [Balance], held_lots: [Held]) -> List<Problem> {
+  var late = List<Problem>(), recalled = Map<Text, Size>(), wasted = Map<Text, Size>()
+  for held in held_lots {
+    match held.reason {
+      :recalled => recalled.get_or_insert(lot_name(held.lot), 0) += held.lot.units
+      :short_dated => wasted.get_or_insert(lot_name(held.lot), 0) += held.lot.units
+      :late => late.push(:late(Late {
+        purchase: held.lot.purchase else panic("only a delivery can be late"),
+        due: Date.from_day_number(held.lot.arrives),
+      }))
+    }
+  }
+
+  for balance in balances {
+    if balance.expired > 0 {
+      wasted.get_or_insert(lot_name(balance.lot), 0) += balance.expired
+    }
+  }
+
+  late
+    + recalled.map((lot, units) => Problem.recalled(Loss { lot, units }))
+    + wasted.map((lot, units) => Problem.waste(Loss { lot, units }))
+}
+
+pub fn lot_name(lot: Lot) -> Text {
+  if lot.purchase is some(id) { return "delivery {id}" }
+  "batch {lot.batch else panic("a receipt names its batch")}"
+}
+
+// Returns how many days from today the first gap is.
+pub fn Outlook.first_shortage(self) -> Size? { @days.find_where(day => day.is_short) }
+
+pub fn Outlook.unmet(self) -> Size {
+  @problems.sum(problem => if problem is :shortage(shortage) { shortage.units } else { 0 })
+}
+
+pub fn Outlook.waste(self) -> Size {
+  @problems.sum(problem => if problem is :waste(loss) { loss.units } else { 0 })
+}
