@@ -1,0 +1,80 @@
+// The events in the feed's file, by product. When the file grows, only its new lines are parsed.
+import xxh
+import ./event { Event }
+
+// The most units that one product's lines may add up to. It's far beyond any real trade, and keeps
+// every sum and every rate over the longest horizon within an Int.
+const max_total_units = 1_000_000_000_000
+
+pub data Ledger { events: List<Event> = [], total_units: Size = 0 }
+
+pub data Skipped { line: Size, reason: Text }
+
+pub type Feed {
+  pub readonly ledgers: Map<Text, Ledger> = Map(),
+  pub readonly skipped: List<Skipped> = [],
+  // A last line that has no line break and can't be read. Its writer may not have finished it.
+  pub readonly unfinished: Skipped? = none,
+  // These describe the part of the file that has been read.
+  size: Size = 0,
+  checksum: u64 = xxh.xxh64([]),
+  line_breaks: Size = 0,
+}
+
+// After `restarted`, any product may have changed or gone.
+pub type Update = restarted | added_to(products: Set<Text>)
+
+type Refusal { reason: Text }
+
+pub fn Feed.new() -> Feed { Feed {} }
+
+// Takes all that the file now holds.
+pub fn Feed.catch_up(edit self, contents: [u8]) -> Update {
+  is_continued = @is_continued_by(contents)
+  if not is_continued { self = Feed {} }
+
+  var changed = Set<Text>()
+  @unfinished = none
+  while @size < contents.size {
+    (line, rest) = contents[@size..].cut('\n')
+    if not line.trim().is_empty() {
+      @add(line, edit changed) catch refusal {
+        skipped = Skipped { line: @line_breaks + 1, reason: refusal.reason }
+        if rest is none {
+          @unfinished = skipped
+          break
+        }
+
+        @skipped.push(skipped)
+      }
+    }
+
+    @size += line.size
+    if rest is not none { (@size, @line_breaks) = (@size + 1, @line_breaks + 1) }
+  }
+
+  @checksum = xxh.xxh64(contents[..@size])
+  if is_continued { :added_to(changed) } else { :restarted }
+}
+
+// Returns whether every line that has been read is still as it was.
+fn Feed.is_continued_by(self, contents: [u8]) -> Bool {
+  if contents.size < @size or xxh.xxh64(contents[..@size]) != @checksum { return false }
+  if @size == 0 or contents[@size - 1] == '\n' { return true }
+
+  // The last one had no line break yet, so it may have grown.
+  (more, _) = contents[@size..].cut('\n')
+  more.is_empty() or more == "\r"
+}
+
+fn Feed.add(edit self, line: [u8], edit changed: Set<Text>) {
+  parsed = event.parse(line) catch e { fail Refusal { reason: "{e}" } }
+  edit ledger = @ledgers.get_or_insert(parsed.product, Ledger {})
+  if ledger.total_units + parsed.units() > max_total_units {
+    fail Refusal { reason: "it takes {parsed.product} past a trillion units" }
+  }
+
+  changed.add(parsed.product)
+  ledger.total_units += parsed.units()
+  ledger.events.push(parsed)
+}
