@@ -1,0 +1,55 @@
+// The list of products, with a strip for each.
+import extra/term_ui as ui
+import extra/tui { Style }
+import ./app { App }
+import ./board { Row }
+import ./figures
+import ./strip
+
+pub fn show(edit app: App) {
+  ui.with_size((columns, _) => {
+    name_width = (columns / 4).clamp(12, 36)
+    titles = figure_columns("Stock", "A day", "Waste", "Short")
+
+    // The last column is the scrollbar's.
+    room = max(columns - name_width - titles.size - 2, 0)
+    ui.row(style: Style { dim: true }, () => {
+      ui.label("Product", width: :fixed(name_width))
+      ui.label("{titles} {strip.ruler(app.board.today, app.board.horizon, room)}")
+    })
+
+    if app.listed.is_empty() { ui.label("The feed has no products yet.") }
+    app.selected = ui.list("products", app.listed.size, app.selected, takes_focus: false, place => {
+      row = app.row_at(place) else panic("a listed product has a row")
+      ui.row(() => {
+        ui.row(style: Style { reverse: place == app.selected }, () => {
+          ui.label(row.position.name, width: :fixed(name_width))
+          ui.label(figures_of(row))
+        })
+
+        ui.label(" ")
+        ui.styled_text(strip.draw(row.outlook.days, room), wraps: false)
+      })
+    })
+  })
+
+  ui.styled_text(strip.legend(), wraps: false)
+}
+
+fn figure_columns(available: Str, rate: Str, waste: Str, shortage: Str) -> Text {
+  available.pad_start(7) + rate.pad_start(7) + waste.pad_start(7) + shortage.pad_start(8) + " "
+}
+
+fn figures_of(row: Row) -> Text {
+  waste = row.outlook.waste()
+  figure_columns(
+    figures.compact(row.outlook.available),
+    figures.daily(row.position.rate),
+    if waste == 0 { "-" } else { figures.compact(waste) },
+    match row.outlook.first_shortage() {
+      none => "-"
+      some(0) => "now"
+      some(days) => "in {days}d"
+    },
+  )
+}

@@ -1,0 +1,15 @@
+#!/usr/bin/env python3
+"""Types into the built program while its feed grows."""
+from running_board import RunningBoard, line
+
+with open("feed.jsonl", "w") as feed:
+    feed.write(line("2027-01-05", "product", "A", name="Aspirin", min_shelf_days=30))
+    feed.write(line("2027-01-05", "receipt", "A", batch="B1", units=60, expires="2028-01-31"))
+    feed.write(line("2027-01-06", "order", "A", units=10))
+
+with RunningBoard(".", "--today", "2027-01-07") as board:
+    board.wait_for("in 5d")
+    with open("feed.jsonl", "a") as feed:
+        feed.write(line("2027-01-07", "recall", "A", batch="B1"))
+    board.wait_for("now")
+    board.quit()
