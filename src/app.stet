@@ -1,12 +1,22 @@
 // The state of the interface, and what a buyer can do to it. It uses no ports.
+import unicode
 import ./board { Board, Row }
 import ./stock { Day }
+
+pub table Order | title: Str {
+  shortage      | "first shortage"
+  waste         | "most waste"
+  alphabetical  | "name"
+}
 
 pub type App {
   pub readonly board: Board,
   // The codes of the products in the list, from the top.
   pub readonly listed: List<Text> = [],
   pub selected: Size = 0,
+  pub readonly order: Order = :shortage,
+  pub readonly search: Text = "",
+  pub is_typing_search: Bool = false,
   // Why the feed can't be read just now.
   pub feed_failure: Text? = none,
 }
@@ -26,12 +36,40 @@ pub fn App.set_today(edit self, today: Day) {
 
 pub fn App.row_at(self, place: Size) -> read Row? { @board.rows.get(try @listed.get(place)) }
 
+pub fn App.next_order(edit self) {
+  @order = Order.all[(Int(@order) + 1) % Order.all.size]
+  @relist()
+  @selected = 0
+}
+
+pub fn App.search_for(edit self, text: Str) {
+  if text == @search { return }
+  @search = text
+  @relist()
+  if not text.is_empty() { @selected = 0 }
+}
+
+fn App.rank(self, row: Row) -> Int {
+  match @order {
+    :shortage => row.outlook.first_shortage() else @board.horizon
+    :waste => -row.outlook.waste()
+    :alphabetical => 0
+  }
+}
+
 // The selection stays with its product, so that a key doesn't land on another that has moved up.
 fn App.relist(edit self) {
-  var keyed =
-    @board.rows.map((code, row) => (row.outlook.first_shortage() else @board.horizon, code))
+  wanted = unicode.lower(@search.trim())
+  var keyed = List<(Int, Text, Text)>()
+  for code, row in @board.rows {
+    name = unicode.lower(row.position.name)
+    if name.contains(wanted) or unicode.lower(code).contains(wanted) {
+      keyed.push((@rank(row), name, code))
+    }
+  }
+
   keyed.sort()
-  listed = keyed.map(key => key.1)
+  listed = keyed.map(key => key.2)
   kept = if @listed.get(@selected) is some(code) { listed.find(code) } else { none }
   @selected = kept else min(@selected, max(listed.size - 1, 0))
   @listed = listed

@@ -7,6 +7,41 @@ import ./figures
 import ./strip
 
 pub fn show(edit app: App) {
+  selection_line(edit app)
+  products(edit app)
+  ui.styled_text(strip.legend(), wraps: false)
+
+  if ui.is_pressed(:char('s'), help: "sort") { app.next_order() }
+  if ui.is_pressed(:char('/'), help: "find") { app.is_typing_search = true }
+  if (app.is_typing_search or app.search != "") and ui.is_pressed(:escape, help: "stop finding") {
+    app.is_typing_search = false
+    app.search_for("")
+  }
+}
+
+// Says which products are listed, and in what order.
+fn selection_line(edit app: App) {
+  ui.row(() => {
+    total = app.board.rows.size.with_noun("product", "products")
+    count = if app.listed.size < app.board.rows.size {
+      "{app.listed.size} of {total}"
+    } else {
+      total
+    }
+
+    ui.label("{count}, by {app.order.title}")
+    if app.is_typing_search {
+      ui.label(". Find: ")
+      var text = copy app.search
+      if ui.text_input("search", edit text) { app.is_typing_search = false }
+      app.search_for(text)
+    } else if app.search != "" {
+      ui.label(", matching \"{app.search}\"")
+    }
+  })
+}
+
+fn products(edit app: App) {
   ui.with_size((columns, _) => {
     name_width = (columns / 4).clamp(12, 36)
     titles = figure_columns("Stock", "A day", "Waste", "Short")
@@ -18,7 +53,7 @@ pub fn show(edit app: App) {
       ui.label("{titles} {strip.ruler(app.board.today, app.board.horizon, room)}")
     })
 
-    if app.listed.is_empty() { ui.label("The feed has no products yet.") }
+    if app.board.rows.is_empty() { ui.label("The feed has no products yet.") }
     app.selected = ui.list("products", app.listed.size, app.selected, takes_focus: false, place => {
       row = app.row_at(place) else panic("a listed product has a row")
       ui.row(() => {
@@ -32,8 +67,6 @@ pub fn show(edit app: App) {
       })
     })
   })
-
-  ui.styled_text(strip.legend(), wraps: false)
 }
 
 fn figure_columns(available: Str, rate: Str, waste: Str, shortage: Str) -> Text {

@@ -2,6 +2,7 @@
 import ./board { Board }
 import ./lines { order, purchase, recall, selling, today }
 
+const escape = "\x1b"
 const down = "\x1b[B"
 
 type Desk { app: App, session: ui.Session }
@@ -31,7 +32,7 @@ fn three_products() -> Text {
 
 test "each product has its figures and its strip, with the first shortage on top" {
   var desk = Desk(three_products())
-  expect desk.screen().lines()[1..5].map(line => line.trim_end()) == [
+  expect desk.screen().lines()[2..6].map(line => line.trim_end()) == [
     "Product               Stock  A day  Waste   Short  ▏7 Jan",
     "Baclofen                 50   10.0      -   in 5d  ▆▆▆▆▆░░░▲▆▆▆▆▆▆▆▆▆▆▆",
     "Codeine                 500   10.0    380  in 12d  ▆▆▆▆▆▆▆▆▆▆▆▼░░░░░░░░",
@@ -49,4 +50,22 @@ test "the selection stays on its product when the list is reordered" {
 test "an empty feed and a bad line are both explained" {
   var desk = Desk("oops\n")
   expect desk.screen().contains("no products yet") and desk.screen().contains("Line 1 was skipped")
+}
+
+test "s goes through the orders, and selects the top product" {
+  var desk = Desk(three_products())
+  expect desk.screen().contains("3 products, by first shortage")
+    and desk.app.listed == ["B", "C", "A"]
+  expect desk.highlighted("s").starts_with("Codeine") and desk.app.listed == ["C", "A", "B"]
+  expect desk.screen("s").contains("by name") and desk.app.listed == ["A", "B", "C"]
+  expect desk.highlighted("s").starts_with("Baclofen")
+}
+
+test "/ finds products by name or code, and its letters aren't shortcuts" {
+  var desk = Desk(three_products() + selling(1, 1, code: "QS7", name: "Éther"))
+  expect desk.screen("/qs").contains("1 of 4 products") and desk.app.listed == ["QS7"]
+  expect not desk.session.has_quit() and desk.app.order == :shortage
+  expect desk.screen("\x7f\x7féTH\r").contains(`matching "éTH"`) and desk.app.listed == ["QS7"]
+  expect desk.highlighted(escape).starts_with("Éther") and desk.app.listed.size == 4
+  expect desk.screen("/zz\r").contains("0 of 4 products")
 }
