@@ -9,6 +9,9 @@ pub table Order | title: Str {
   alphabetical  | "name"
 }
 
+// `problem` and `lot` are the selected rows of the page's two lists.
+pub data Page { code: Text, problem: Size = 0, lot: Size = 0 }
+
 pub type App {
   pub readonly board: Board,
   // The codes of the products in the list, from the top.
@@ -17,6 +20,8 @@ pub type App {
   pub readonly order: Order = :shortage,
   pub readonly search: Text = "",
   pub is_typing_search: Bool = false,
+  // The product whose own page is showing, in place of the list.
+  pub page: Page? = none,
   // Why the feed can't be read just now.
   pub feed_failure: Text? = none,
 }
@@ -35,6 +40,10 @@ pub fn App.set_today(edit self, today: Day) {
 }
 
 pub fn App.row_at(self, place: Size) -> read Row? { @board.rows.get(try @listed.get(place)) }
+
+pub fn App.open_selected(edit self) {
+  if @listed.get(@selected) is some(code) { @page = Page { code } }
+}
 
 pub fn App.next_order(edit self) {
   @order = Order.all[(Int(@order) + 1) % Order.all.size]

@@ -11,6 +11,7 @@ pub fn show(edit app: App) {
   products(edit app)
   ui.styled_text(strip.legend(), wraps: false)
 
+  if ui.is_pressed(:enter, help: "open") { app.open_selected() }
   if ui.is_pressed(:char('s'), help: "sort") { app.next_order() }
   if ui.is_pressed(:char('/'), help: "find") { app.is_typing_search = true }
   if (app.is_typing_search or app.search != "") and ui.is_pressed(:escape, help: "stop finding") {

@@ -49,7 +49,9 @@ pub fn parse(line: [u8]) -> Event {
 }
 
 // A recall that was typed as "ab12 " has to stop batch AB12.
-fn normalize(edit code: Code) { code = code.trim().upper_ascii() }
+fn normalize(edit code: Code) {
+  code = code.trim().upper_ascii()  // allow(slow-guard): a code is a few bytes long.
+}
 
 pub fn Event.units(self) -> u32 {
   match @change.value {

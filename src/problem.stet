@@ -1,5 +1,7 @@
 // The things that a buyer has to deal with.
 import time { Date }
+import ./calendar
+import ./stock { Day }
 
 pub type Problem = shortage(Shortage) | waste(Loss) | recalled(Loss) | late(Late)
 
@@ -10,3 +12,30 @@ pub data Shortage { from: Date, until: Date?, units: Size }
 pub data Loss { lot: Text, units: Size }
 
 pub data Late { purchase: Text, due: Date }
+
+pub fn Problem.describe(self, today: Day) -> Text {
+  match self {
+    :shortage(shortage) => {
+      from = calendar.near(shortage.from, today)
+      days = match shortage.until {
+        none => "from {from} onward"
+        some(last) if last == shortage.from => "on {from}"
+        some(last) => "from {from} to {calendar.near(last, today)}"
+      }
+
+      if shortage.units == 0 {
+        "No stock {days}"
+      } else {
+        "Short of {counted(shortage.units)} {days}"
+      }
+    }
+    :waste(loss) => "{counted(loss.units)} of {loss.lot} can't be sold in time"
+    :recalled(loss) => "{counted(loss.units)} of {loss.lot} recalled"
+    :late(late) =>
+      "Delivery {late.purchase} was due on {calendar.near(late.due, today)}, and isn't counted"
+  }
+}
+
+pub fn counted(units: Size) -> Text {
+  if units == 1 { "1 unit" } else { "{units.with_commas()} units" }
+}

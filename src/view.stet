@@ -1,10 +1,12 @@
-// The screen: a heading, any alarm about the feed, the board and a line of help.
+// The screen: a heading, any alarm about the feed, the board or a product's page, and a line of
+// help.
 import time { Date }
 import extra/term_ui as ui
 import extra/tui { Style }
 import ./app { App }
 import ./board_view
 import ./calendar
+import ./product_view
 
 // Lists mark their own selection, since reverse video would spoil a strip's colors.
 pub const theme = ui.Theme { selection: Style {}, inactive_selection: Style {} }
@@ -14,7 +16,7 @@ const alarm = Style { color: :red, bold: true, reverse: true }
 pub fn show(edit app: App) {
   heading(app)
   alarms(app)
-  board_view.show(edit app)
+  if app.page is none { board_view.show(edit app) } else { product_view.show(edit app) }
   if ui.is_pressed(:char('q'), help: "quit") { ui.quit() }
   ui.key_help()
 }

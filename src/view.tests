@@ -1,6 +1,6 @@
 // A Session runs the view with no terminal.
 import ./board { Board }
-import ./lines { order, purchase, recall, selling, today }
+import ./lines { order, purchase, recall, receipt, selling, today }
 
 const escape = "\x1b"
 const down = "\x1b[B"
@@ -68,4 +68,38 @@ test "/ finds products by name or code, and its letters aren't shortcuts" {
   expect desk.screen("\x7f\x7féTH\r").contains(`matching "éTH"`) and desk.app.listed == ["QS7"]
   expect desk.highlighted(escape).starts_with("Éther") and desk.app.listed.size == 4
   expect desk.screen("/zz\r").contains("0 of 4 products")
+}
+
+test "a product's page accounts for each of its lots" {
+  var desk = Desk(
+    selling(10, 500, expires: 11)
+      + receipt(0, "B2", 70)
+      + recall(0, "B2")
+      + purchase("P1", 100, 15)
+      + order(3, 1)
+  )
+  page = desk.screen("\r")
+  for expected in [
+    "500 units available. Demand is 10.0 a day, from 1 full day with stock.",
+    "1 line of the feed is dated after today.",
+    "Short of 30 units from 19 Jan to 21 Jan",
+    "70 units of batch B2 recalled",
+    "380 units of batch B1 can't be sold in time",
+    "Lot                       Due     Expires     Sell by Units Sold Expired Left",
+    "batch B1                           18 Jan      18 Jan   500  120     380    0",
+    "delivery P1            22 Jan 25 Jun 2029 25 Jun 2029   100   50       0   50",
+    "Total                                                   600  170     380   50",
+    "batch B2                      25 Jun 2029    recalled    70    -       -    -",
+  ] {
+    expect page.contains(expected)
+  }
+
+  expect desk.screen(escape).contains("1 product, by")
+}
+
+test "a page says so if its product leaves the feed" {
+  var desk = Desk(three_products())
+  _ = desk.press("\r")
+  desk.app.catch_up("")
+  expect desk.screen().contains("B is no longer in the feed.")
 }
