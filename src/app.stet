@@ -2,6 +2,7 @@
 import unicode
 import ./board { Board, Row }
 import ./stock { Day }
+import ./trial { Trial }
 
 pub table Order | title: Str {
   shortage      | "first shortage"
@@ -10,7 +11,7 @@ pub table Order | title: Str {
 }
 
 // `problem` and `lot` are the selected rows of the page's two lists.
-pub data Page { code: Text, problem: Size = 0, lot: Size = 0 }
+pub data Page { code: Text, problem: Size = 0, lot: Size = 0, trial: Trial? = none }
 
 pub type App {
   pub readonly board: Board,
@@ -22,6 +23,8 @@ pub type App {
   pub is_typing_search: Bool = false,
   // The product whose own page is showing, in place of the list.
   pub page: Page? = none,
+  // The answer to a key that couldn't do its job.
+  pub notice: Text = "",
   // Why the feed can't be read just now.
   pub feed_failure: Text? = none,
 }
@@ -43,6 +46,30 @@ pub fn App.row_at(self, place: Size) -> read Row? { @board.rows.get(try @listed.
 
 pub fn App.open_selected(edit self) {
   if @listed.get(@selected) is some(code) { @page = Page { code } }
+}
+
+// Starts a trial on the open page, or moves on to its next delivery.
+pub fn App.try_next_delivery(edit self) {
+  claim identical(@board, old @board)
+
+  edit page = @page else return
+  row = @board.rows.get(page.code) else return
+  if row.position.expected.is_empty() {
+    @notice = "No delivery of {row.position.name} is expected, so there's no date to try."
+    return
+  }
+
+  var trial = page.trial.take() else Trial {}
+  trial.choose_next(row.position, @board.today)
+  page.trial = trial
+}
+
+pub fn App.move_delivery(edit self, days: Int) {
+  claim identical(@board, old @board)
+
+  edit page = @page else return
+  row = @board.rows.get(page.code) else return
+  if edit page.trial is some(trial) { trial.move(days, row.position, @board.today, @board.horizon) }
 }
 
 pub fn App.next_order(edit self) {

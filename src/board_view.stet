@@ -12,6 +12,11 @@ pub fn show(edit app: App) {
   ui.styled_text(strip.legend(), wraps: false)
 
   if ui.is_pressed(:enter, help: "open") { app.open_selected() }
+  if ui.is_pressed(:char('t'), help: "try a date") {
+    app.open_selected()
+    app.try_next_delivery()
+  }
+
   if ui.is_pressed(:char('s'), help: "sort") { app.next_order() }
   if ui.is_pressed(:char('/'), help: "find") { app.is_typing_search = true }
   if (app.is_typing_search or app.search != "") and ui.is_pressed(:escape, help: "stop finding") {

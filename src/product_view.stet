@@ -3,12 +3,14 @@ import extra/term_ui as ui
 import extra/tui { Style }
 import ./app { App, Page }
 import ./board { Board, Row }
+import ./calendar
 import ./figures
 import ./lot_table
-import ./outlook { Outlook }
+import ./outlook { Outlook, assess }
 import ./problem { counted }
 import ./stock { Day }
 import ./strip
+import ./trial { Trial }
 
 const max_problem_rows = 6
 
@@ -16,17 +18,29 @@ pub fn show(edit app: App) {
   edit page = app.page else return
   if app.board.rows.get(page.code) is some(row) {
     summary(row)
-    strips(row, app.board)
-    problems(edit page, row.outlook, app.board.today)
-    ui.panel("Lots, in the order that they're sold", height: :fill, () => {
-      page.lot = lot_table.show(row.outlook, row.position.policy, app.board.today, page.lot)
-    })
+    forecast(edit page, row, app.board)
   } else {
     ui.label("{page.code} is no longer in the feed.")
     ui.spacer()
   }
 
+  if page.trial is none { page_keys(edit app) } else { trial_keys(edit app) }
+}
+
+fn page_keys(edit app: App) {
+  if ui.is_pressed(:char('t'), help: "try a date") { app.try_next_delivery() }
   if ui.is_pressed(:escape, help: "back") { app.page = none }
+}
+
+fn trial_keys(edit app: App) {
+  if ui.is_pressed(:left) { app.move_delivery(-1) }
+  if ui.is_pressed(:right) { app.move_delivery(1) }
+  if ui.is_pressed(:char('<')) { app.move_delivery(-7) }
+  if ui.is_pressed(:char('>')) { app.move_delivery(7) }
+  if ui.is_pressed(:char('t'), help: "next delivery") { app.try_next_delivery() }
+  if ui.is_pressed(:escape, help: "end the trial") and edit app.page is some(page) {
+    page.trial = none
+  }
 }
 
 fn summary(row: Row) {
@@ -47,16 +61,56 @@ fn summary(row: Row) {
   }
 }
 
-fn strips(row: Row, board: Board) {
+// During a trial, the problems and the lots are the trial's.
+fn forecast(edit page: Page, row: Row, board: Board) {
+  tried =
+    page.trial.map(trial => assess(trial.applied_to(row.position), board.today, board.horizon))
   ui.with_size(height: :fit, (columns, _) => {
     ui.label(strip.ruler(board.today, board.horizon, columns), style: Style { dim: true })
     ui.styled_text(strip.draw(row.outlook.days, columns), wraps: false)
+    if tried is some(outlook) {
+      ui.styled_text(strip.draw(outlook.days, columns), wraps: false)
+    }
+  })
+
+  shown = tried else row.outlook
+  if page.trial is some(trial) { comparison(trial, row, shown, board.today) }
+  suffix = if tried is none { "" } else { " in this trial" }
+  problems("Problems{suffix}", edit page, shown, board.today)
+  ui.panel("Lots{suffix}, in the order that they're sold", height: :fill, () => {
+    page.lot = lot_table.show(shown, row.position.policy, board.today, page.lot)
   })
 }
 
-fn problems(edit page: Page, outlook: Outlook, today: Day) {
+fn comparison(trial: Trial, row: Row, tried: Outlook, today: Day) {
+  ui.column(style: Style { color: :magenta, bold: true }, () => {
+    if trial.delivery(row.position) is some(lot) {
+      (due, moved) =
+        (calendar.near_day(lot.arrives, today), calendar.near_day(trial.arrival(lot), today))
+      ui.label("Trial: {trial.chosen} on {moved} (due {due}). ← → move it a day, < > a week.")
+    } else {
+      ui.label("Trial: {trial.chosen} is no longer expected.")
+    }
+
+    ui.text(
+      "First shortage {first_shortage(row.outlook, today)} → {first_shortage(tried, today)}, "
+        + "units short {row.outlook.unmet().with_commas()} → {tried.unmet().with_commas()}, "
+        + "waste {row.outlook.waste().with_commas()} → {tried.waste().with_commas()}"
+    )
+  })
+}
+
+fn first_shortage(outlook: Outlook, today: Day) -> Text {
+  if outlook.first_shortage() is some(days) {
+    calendar.near_day(today + days, today)
+  } else {
+    "none"
+  }
+}
+
+fn problems(title: Str, edit page: Page, outlook: Outlook, today: Day) {
   count = outlook.problems.size
-  ui.panel("Problems", height: :fixed(count.clamp(1, max_problem_rows) + 2), () => {
+  ui.panel(title, height: :fixed(count.clamp(1, max_problem_rows) + 2), () => {
     if count == 0 { return ui.label("None") }
     has_focus = ui.has_focus("problems")
     page.problem = ui.list("problems", count, page.problem, at => {

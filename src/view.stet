@@ -11,6 +11,7 @@ import ./product_view
 // Lists mark their own selection, since reverse video would spoil a strip's colors.
 pub const theme = ui.Theme { selection: Style {}, inactive_selection: Style {} }
 
+const notice_time = 6s
 const alarm = Style { color: :red, bold: true, reverse: true }
 
 pub fn show(edit app: App) {
@@ -18,7 +19,16 @@ pub fn show(edit app: App) {
   alarms(app)
   if app.page is none { board_view.show(edit app) } else { product_view.show(edit app) }
   if ui.is_pressed(:char('q'), help: "quit") { ui.quit() }
+  notice(edit app)
   ui.key_help()
+}
+
+fn notice(edit app: App) {
+  if app.notice.is_empty() { return }
+  ui.text(app.notice, style: Style { color: :yellow, bold: true })
+
+  // The timer is named after the notice, so a new one gets its full time.
+  if ui.after(app.notice, notice_time) { app.notice.clear() }
 }
 
 fn heading(app: App) {

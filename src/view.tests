@@ -3,6 +3,8 @@ import ./board { Board }
 import ./lines { order, purchase, recall, receipt, selling, today }
 
 const escape = "\x1b"
+const left = "\x1b[D"
+const right = "\x1b[C"
 const down = "\x1b[B"
 
 type Desk { app: App, session: ui.Session }
@@ -102,4 +104,42 @@ test "a page says so if its product leaves the feed" {
   _ = desk.press("\r")
   desk.app.catch_up("")
   expect desk.screen().contains("B is no longer in the feed.")
+}
+
+test "an earlier delivery closes the gap, in the trial only" {
+  var desk = Desk(three_products())
+  before = copy desk.app.board
+  expect desk.screen("t{left}").contains("First shortage 12 Jan → 12 Jan, units short 30 → 20")
+  tried = desk.screen(left + left)
+  expect tried.contains("Trial: P1 on 12 Jan (due 15 Jan)")
+  expect tried.contains("First shortage 12 Jan → none, units short 30 → 0, waste 0 → 0")
+  expect desk.screen(escape).contains("Short of 30 units from 12 Jan to 14 Jan")
+  expect desk.app.board == before
+}
+
+test "a trial's date stays between today and the horizon" {
+  var desk = Desk(three_products())
+  expect desk.screen("t<<<").contains("P1 on 7 Jan")
+  expect desk.screen(">>>>{right}").contains("P1 on 27 Jan")
+}
+
+test "t goes through the deliveries, keeps each one's date and starts a late one from today" {
+  var desk = Desk(selling(10, 0) + purchase("P2", 50, 10) + purchase("P1", 50, -3))
+  expect desk.screen("t").contains("P1 on 7 Jan (due 4 Jan)")
+  expect desk.screen("{right}t<").contains("P2 on 10 Jan (due 17 Jan)")
+  expect desk.screen("t").contains("P1 on 8 Jan") and desk.screen().contains("short 150 → 100")
+}
+
+test "a trial follows the feed" {
+  var desk = Desk(three_products())
+  _ = desk.press("t<")
+  desk.app.catch_up(three_products() + receipt(0, "B2", 500, purchase: "P1", code: "B"))
+  expect desk.screen(right).contains("P1 is no longer expected")
+}
+
+test "with no delivery to try, t says so for a moment" {
+  var desk = Desk(selling(10, 50))
+  expect desk.screen("t").contains("No delivery of Aspirin is expected")
+  desk.session.advance(notice_time)
+  expect not desk.screen().contains("No delivery")
 }
