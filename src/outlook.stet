@@ -1,5 +1,6 @@
 // What lies ahead for one product: each day's state, each lot's fate, and the problems in those.
 import time { Date }
+import ./demand { Rate }
 import ./history { Position }
 import ./problem { Late, Loss, Problem, Shortage }
 import ./projection { Forecast, Horizon }
@@ -89,14 +90,15 @@ pub fn assess(position: Position, today: Day, horizon: Horizon) -> Outlook {
 
   Outlook {
     available: position.on_hand.sum(lot => if policy.allows(lot, today) { lot.units } else { 0 }),
-    problems: shortages(days, projected.days, today) + lot_problems(projected.balances, held),
+    problems: shortages(days, projected.days, today, position.rate)
+      + lot_problems(projected.balances, held),
     days,
     balances: projected.balances,
     held,
   }
 }
 
-fn shortages(days: [DayState], forecasts: [Forecast], today: Day) -> List<Problem> {
+fn shortages(days: [DayState], forecasts: [Forecast], today: Day, rate: Rate) -> List<Problem> {
   var found = List<Problem>(), start = 0
   for run in days.chunks_by(day => day.is_short) {
     end = start + run.size
@@ -105,6 +107,7 @@ fn shortages(days: [DayState], forecasts: [Forecast], today: Day) -> List<Proble
         from: Date.from_day_number(today + start),
         until: if end < days.size { Date.from_day_number(today + end - 1) } else { none },
         units: forecasts[start..end].sum(day => day.wanted - day.sold),
+        rate,
       }))
     }
 

@@ -2,8 +2,8 @@ import ./lines { date, order, position, product, purchase, recall, receipt, sell
 
 fn look(feed: Str) -> Outlook { assess(position(feed), today, 10) }
 
-fn shortage(from: Int, until: Int?, units: Size) -> Problem {
-  :shortage(Shortage { from: date(from), until: until.map(day => date(day)), units })
+fn shortage(from: Int, until: Int?, units: Size, rate: Rate = 10_000) -> Problem {
+  :shortage(Shortage { from: date(from), until: until.map(day => date(day)), units, rate })
 }
 
 test "enough stock is no problem" {
@@ -53,6 +53,6 @@ test "a late delivery isn't relied on, but one that's due today is" {
 
 test "an empty shelf is a gap for a slow seller, and not for a product that nobody orders" {
   slow = product() + receipt(-29, "B1", 9) + order(-28, 1) + recall(0, "B1")
-  expect look(slow).problems[0] == shortage(0, none, 0)
+  expect look(slow).problems[0] == shortage(0, none, 0, rate: 36)
   expect look(product()).problems.is_empty()
 }

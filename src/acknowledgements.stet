@@ -1,0 +1,74 @@
+// The problems that buyers have dealt with, each as it looked at the time.
+import json { Json }
+import ./problem { Problem, Shortage }
+
+// A shortage with no end in sight comes back when its start has slipped by more than this. By then
+// it's another shortage, or one that has gone on for a week.
+const max_slip_days = 7
+
+pub type Acknowledgements { by_product: Map<Text, List<Problem>> = Map() }
+pub Acknowledgements is Json { is_saved = true }
+
+pub type Request = acknowledge(code: Text, Problem) | reopen(code: Text, Problem)
+
+pub fn Acknowledgements.new() -> Acknowledgements { Acknowledgements {} }
+
+// Estimates wobble from day to day, so a figure may grow by a tenth before it counts as worse.
+fn is_about_as_small(now: Size, then: Size) -> Bool { now <= then + then / 10 }
+
+fn covers_shortage(then: Shortage, now: Shortage) -> Bool {
+  slip = now.from.day_number() - then.from.day_number()
+  if slip < 0 or not is_about_as_small(now.rate, then.rate) { return false }
+  end = then.until else return slip <= max_slip_days
+  now.until is some(last) and last.day_number() <= end.day_number()
+}
+
+// Returns whether acknowledging `then` also answers for `now`.
+fn covers(then: Problem, now: Problem) -> Bool {
+  claim if then == now { result }
+
+  // It never hides another problem, or this one when it has become clearly worse.
+  claim if result {
+    match now {
+      :shortage(new) => then is :shortage(seen)
+        and new.from.day_number() >= seen.from.day_number()
+        and new.rate * 10 <= seen.rate * 11
+        and match seen.until {
+          some(end) => new.until is some(last) and last.day_number() <= end.day_number()
+          none => new.from.day_number() <= seen.from.day_number() + 7
+        }
+      :waste(new) =>
+        then is :waste(seen) and new.lot == seen.lot and new.units * 10 <= seen.units * 11
+      :recalled(new) => then is :recalled(seen) and new.lot == seen.lot and new.units <= seen.units
+      :late(_) => then == now
+    }
+  }
+
+  match (then, now) {
+    (:shortage(seen), :shortage(new)) => covers_shortage(seen, new)
+    (:waste(seen), :waste(new)) => new.lot == seen.lot and is_about_as_small(new.units, seen.units)
+    (:recalled(seen), :recalled(new)) => new.lot == seen.lot and new.units <= seen.units
+    (:late(seen), :late(new)) => new == seen
+    else => false
+  }
+}
+
+pub fn Acknowledgements.has(self, code: Str, problem: Problem) -> Bool {
+  @by_product.get(code) is some(seen) and seen.any(each => covers(each, problem))
+}
+
+pub fn Acknowledgements.apply(edit self, request: Request) {
+  claim match request {
+    :acknowledge(code, problem) => @has(code, problem)
+    :reopen(code, problem) => not @has(code, problem)
+  }
+
+  match request {
+    :acknowledge(code, problem) => {
+      if not @has(code, problem) { @by_product.get_or_insert(code, []).push(problem) }
+    }
+    :reopen(code, problem) => {
+      if edit @by_product.get(code) is some(seen) { seen.retain(each => not covers(each, problem)) }
+    }
+  }
+}
