@@ -1,6 +1,8 @@
 // The state of the interface, and what a buyer can do to it. It uses no ports.
 import unicode
+import ./acknowledgements { Acknowledgements, Request }
 import ./board { Board, Row }
+import ./problem { Problem }
 import ./stock { Day }
 import ./trial { Trial }
 
@@ -25,8 +27,11 @@ pub type App {
   pub page: Page? = none,
   // The answer to a key that couldn't do its job.
   pub notice: Text = "",
-  // Why the feed can't be read just now.
-  pub feed_failure: Text? = none,
+  // Why a file can't be read just now.
+  pub alarms: List<Text> = [],
+  pub readonly acknowledged: Acknowledgements = Acknowledgements.new(),
+  // What the last key asked for, until main takes it to be saved.
+  pub request: Request? = none,
 }
 
 pub fn App.new(take board: Board) -> App { App { board } }
@@ -40,6 +45,14 @@ pub fn App.set_today(edit self, today: Day) {
   if today == @board.today { return }
   @board.set_today(today)
   @relist()
+}
+
+pub fn App.set_acknowledged(edit self, take acknowledged: Acknowledgements) {
+  @acknowledged = acknowledged
+}
+
+pub fn App.open_problems(self, row: Row) -> List<Problem> {
+  row.outlook.problems.filter(problem => not @acknowledged.has(row.code, problem))
 }
 
 pub fn App.row_at(self, place: Size) -> read Row? { @board.rows.get(try @listed.get(place)) }

@@ -6,10 +6,14 @@ import ./board { Row }
 import ./figures
 import ./strip
 
+const flag_width = 2
+
 pub fn show(edit app: App) {
   selection_line(edit app)
   products(edit app)
   ui.styled_text(strip.legend(), wraps: false)
+  ui.separator()
+  next_problem(edit app)
 
   if ui.is_pressed(:enter, help: "open") { app.open_selected() }
   if ui.is_pressed(:char('t'), help: "try a date") {
@@ -47,15 +51,38 @@ fn selection_line(edit app: App) {
   })
 }
 
+// A key acknowledges only the problem that's on the screen.
+fn next_problem(edit app: App) {
+  row = app.row_at(app.selected) else return ui.label("")
+  open = app.open_problems(row)
+  first = open.first() else return ui.label(
+    if row.outlook.problems.is_empty() { "No problems" } else { "✓ Every problem is acknowledged" }
+  )
+
+  more = if open.size > 1 { " (and {open.size - 1} more)" } else { "" }
+  ui.label("! {first.describe(app.board.today)}{more}", style: Style { bold: true })
+  if ui.is_pressed(:char('a'), help: "acknowledge") { app.request = :acknowledge(row.code, first) }
+}
+
+fn flag(app: App, row: Row) {
+  if app.open_problems(row).size > 0 {
+    return ui.label("! ", style: Style { color: :red, bold: true })
+  }
+
+  ui.label(if row.outlook.problems.is_empty() { "  " } else { "✓ " }, style: Style {
+    color: :green,
+  })
+}
+
 fn products(edit app: App) {
   ui.with_size((columns, _) => {
     name_width = (columns / 4).clamp(12, 36)
     titles = figure_columns("Stock", "A day", "Waste", "Short")
 
-    // The last column is the scrollbar's.
-    room = max(columns - name_width - titles.size - 2, 0)
+    // One column is the space before the strip, and the last is the scrollbar's.
+    room = max(columns - flag_width - name_width - titles.size - 2, 0)
     ui.row(style: Style { dim: true }, () => {
-      ui.label("Product", width: :fixed(name_width))
+      ui.label("  Product", width: :fixed(flag_width + name_width))
       ui.label("{titles} {strip.ruler(app.board.today, app.board.horizon, room)}")
     })
 
@@ -63,6 +90,7 @@ fn products(edit app: App) {
     app.selected = ui.list("products", app.listed.size, app.selected, takes_focus: false, place => {
       row = app.row_at(place) else panic("a listed product has a row")
       ui.row(() => {
+        flag(app, row)
         ui.row(style: Style { reverse: place == app.selected }, () => {
           ui.label(row.position.name, width: :fixed(name_width))
           ui.label(figures_of(row))

@@ -1,24 +1,89 @@
-// The board's files, and keeping the app in step with them.
+// The board's files, and keeping the app in step with them. The feed is only ever read. Several
+// boards can share the file of acknowledgements.
 import io
+import json
+import ./acknowledgements { Acknowledgements, Request }
 import ./app { App }
+import ./problem { Problem }
 
-pub type Folder {
-  feed: Path,
+// The screen is frozen while it waits for another board to finish saving.
+const max_wait = 2s
+
+type Watched {
+  path: Path,
   // How the file looked just before it was last read.
-  feed_seen: io.Stat? = none,
+  seen: io.Stat? = none,
 }
 
-pub fn Folder.new(path: Path) -> Folder { Folder { feed: "{path}/feed.jsonl" } }
+// If this fails, the next call reads the file again, changed or not.
+fn Watched.read_if_changed<E>(edit self, use: fn([u8]) fails E) {
+  seen = @seen.take()
+  current = io.stat(@path)
+  if current is none or current != seen { use(io.read(@path)) }
+  @seen = current
+}
+
+pub type Folder {
+  feed: Watched,
+  acknowledged: Watched,
+  // A failed save can leave its change in the file, where a power cut would undo it. These
+  // problems are shown as open until a later save succeeds.
+  unconfirmed: List<(Text, Problem)> = [],
+}
+
+pub fn Folder.new(path: Path) -> Folder {
+  Folder {
+    feed: Watched { path: "{path}/feed.jsonl" },
+    acknowledged: Watched { path: "{path}/acknowledged.json" },
+  }
+}
 
 pub fn Folder.read_feed(edit self, edit app: App) {
-  seen = @feed_seen.take()
-  current = io.stat(@feed)
-  if current is none or current != seen { app.catch_up(io.read(@feed)) }
-  @feed_seen = current
+  @feed.read_if_changed(contents => app.catch_up(contents))
+}
+
+fn Folder.read_acknowledged(edit self, edit app: App) {
+  @acknowledged.read_if_changed(contents => {
+    var saved = json.decode_saved<Acknowledgements>(contents)
+    for (code, problem) in @unconfirmed { saved.apply(:reopen(code, problem)) }
+    app.set_acknowledged(saved)
+  }) catch io.Error { reason: :missing, .. } {
+    app.set_acknowledged(Acknowledgements.new())
+  }
 }
 
 // A file that can't be read is tried again next time, and meanwhile the board says so.
 pub fn Folder.poll(edit self, edit app: App) {
-  app.feed_failure = none
-  @read_feed(edit app) catch e { app.feed_failure = "Can't read {e}" }
+  app.alarms.clear()
+  @read_feed(edit app) catch e { app.alarms.push("Out of date! Can't read {e}") }
+  @read_acknowledged(edit app) catch e {
+    app.set_acknowledged(Acknowledgements.new())
+    app.alarms.push("Every problem shows as open, since acknowledged.json can't be read: {e}")
+  }
+}
+
+// Makes the change to what the file holds now, so that other buyers' changes are kept. The board
+// shows it only once it's saved.
+pub fn Folder.save(edit self, request: Request, edit app: App) {
+  claim before App.set_acknowledged(_, _) { io.update returned _ }
+
+  var changed = Acknowledgements.new()
+  @acknowledged.seen = none
+  io.update(@acknowledged.path, wait: max_wait, contents => {
+    changed = if contents is some(saved) {
+      json.decode_saved<Acknowledgements>(saved)
+    } else {
+      Acknowledgements.new()
+    }
+
+    changed.apply(request)
+    json.encode(changed).into_bytes()
+  }) catch e {
+    if request is :acknowledge(code, problem) { @unconfirmed.push((code, problem)) }
+    app.notice = "That wasn't saved: {e}"
+    return
+  }
+
+  @unconfirmed.clear()
+  app.set_acknowledged(changed)
 }

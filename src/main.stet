@@ -1,6 +1,7 @@
 // horizon FOLDER [--days N] [--today DATE]
 //
-// Shows the stock board for FOLDER/feed.jsonl, and follows that file until the buyer quits.
+// Shows the stock board for FOLDER/feed.jsonl, and follows that file until the buyer quits. The
+// problems that buyers have dealt with are saved in FOLDER/acknowledged.json.
 import cli
 import io
 import screen_io { ScreenIo }
@@ -54,6 +55,7 @@ fn run_on_screen(edit app: App, edit folder: Folder, calendar: Calendar) -> ui.E
         }
 
         view.show(edit app)
+        if app.request.take() is some(request) { folder.save(request, edit app) }
       },
     )
   })
@@ -74,6 +76,7 @@ fn main() -> u8 {
   var app = App.new(Board.new(calendar.today(), options.days))
   var folder = Folder.new(options.folder.path())
   folder.read_feed(edit app) catch e { return io.report(1, "horizon: can't read {e}") }
+  folder.poll(edit app)
 
   ending = run_on_screen(edit app, edit folder, calendar) catch e {
     return io.report(1, "horizon: can't use the terminal: {e}")

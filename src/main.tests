@@ -1,11 +1,13 @@
 // These tests run the real main on a simulated machine, where waiting takes no time.
 import extra/tui
 import server/scenarios {
-  HostProcess, becomes_true, move_clock, remove_file, run_command, start_command, write_file,
+  HostProcess, becomes_true, move_clock, power_loss, read_file, remove_file, run_command,
+  set_disk_fault, start_command, write_file,
 }
 import ./lines { recall, selling }
 
 const feed = "stock/feed.jsonl"
+const acknowledged = "stock/acknowledged.json"
 
 fn with_feed(contents: Str, story: fn()) {
   scenarios.run(main, autostart: false, settings: ["TZ=UTC"], files: [(feed, contents)], story)
@@ -67,5 +69,71 @@ test "it refuses to start without a feed, a terminal or sound options" with scen
     expect piped.exit_code == 1 and piped.stderr.contains("can't use the terminal")
     expect run_command("stock --days 0").exit_code == 2
     expect run_command("stock --today 9999-12-31").exit_code == 2
+  })
+}
+
+fn two_shortages() -> Text {
+  selling(10, 50) + selling(10, 70, code: "B", name: "Baclofen")
+}
+
+test "two buyers acknowledge at once, and each sees both" with scenarios {
+  with_feed(two_shortages(), () => {
+    boards = [open_board(), open_board()]
+    expect boards.all(board => shows(board, "! Baclofen"))
+    simulate(only: [], () => {
+      boards[0].type_text("a")
+      boards[1].type_text("\x1b[Ba")
+      expect boards.all(board => shows(board, "✓ Aspirin") and shows(board, "✓ Baclofen"))
+    })
+  })
+}
+
+// Acknowledges a second problem while things fail, cuts the power and starts again.
+fn check_nothing_shown_is_lost(replay: Str = "") {
+  with_feed(two_shortages(), () => {
+    board = open_board()
+    expect shows(board, "! Aspirin")
+    board.type_text("a")
+    expect shows(board, "✓ Aspirin")
+    was_shown = simulate(replay: replay, () => {
+      board.type_text("\x1b[Ba")
+      shows(board, "✓ Baclofen")
+    })
+
+    power_loss()
+    reopened = open_board()
+    expect shows(reopened, "✓ Aspirin")
+    if was_shown { expect shows(reopened, "✓ Baclofen") }
+  })
+}
+
+test "whatever fails during a save, no acknowledgement that was shown is lost" with scenarios {
+  check_nothing_shown_is_lost()
+}
+
+test "a save that fails after its file is in place isn't shown as done" with scenarios {
+  check_nothing_shown_is_lost(replay: "error(Disk.sync_yielding, 2, failed(other))")
+}
+
+test "a problem stays open if its acknowledgement can't be saved" with scenarios {
+  with_feed(two_shortages(), () => {
+    board = open_board()
+    expect shows(board, "! Aspirin")
+    set_disk_fault(:full)
+    board.type_text("a")
+    expect shows(board, "That wasn't saved") and shows(board, "! Aspirin")
+    set_disk_fault(:ok)
+    board.type_text("a")
+    expect shows(board, "✓ Aspirin")
+  })
+}
+
+test "a damaged file of acknowledgements is reported, and left alone" with scenarios {
+  with_feed(two_shortages(), () => {
+    write_file(acknowledged, "oops")
+    board = open_board()
+    expect shows(board, "Every problem shows as open")
+    board.type_text("a")
+    expect shows(board, "That wasn't saved") and read_file(acknowledged) == "oops"
   })
 }

@@ -2,12 +2,12 @@
 import extra/term_ui as ui
 import extra/tui { Style }
 import ./app { App, Page }
-import ./board { Board, Row }
+import ./board { Row }
 import ./calendar
 import ./figures
 import ./lot_table
 import ./outlook { Outlook, assess }
-import ./problem { counted }
+import ./problem { Problem, counted }
 import ./stock { Day }
 import ./strip
 import ./trial { Trial }
@@ -15,15 +15,16 @@ import ./trial { Trial }
 const max_problem_rows = 6
 
 pub fn show(edit app: App) {
-  edit page = app.page else return
+  var page = app.page else return
   if app.board.rows.get(page.code) is some(row) {
     summary(row)
-    forecast(edit page, row, app.board)
+    forecast(edit app, edit page, row)
   } else {
     ui.label("{page.code} is no longer in the feed.")
     ui.spacer()
   }
 
+  app.page = page
   if page.trial is none { page_keys(edit app) } else { trial_keys(edit app) }
 }
 
@@ -62,11 +63,11 @@ fn summary(row: Row) {
 }
 
 // During a trial, the problems and the lots are the trial's.
-fn forecast(edit page: Page, row: Row, board: Board) {
-  tried =
-    page.trial.map(trial => assess(trial.applied_to(row.position), board.today, board.horizon))
+fn forecast(edit app: App, edit page: Page, row: Row) {
+  (today, horizon) = (app.board.today, app.board.horizon)
+  tried = page.trial.map(trial => assess(trial.applied_to(row.position), today, horizon))
   ui.with_size(height: :fit, (columns, _) => {
-    ui.label(strip.ruler(board.today, board.horizon, columns), style: Style { dim: true })
+    ui.label(strip.ruler(today, horizon, columns), style: Style { dim: true })
     ui.styled_text(strip.draw(row.outlook.days, columns), wraps: false)
     if tried is some(outlook) {
       ui.styled_text(strip.draw(outlook.days, columns), wraps: false)
@@ -74,11 +75,18 @@ fn forecast(edit page: Page, row: Row, board: Board) {
   })
 
   shown = tried else row.outlook
-  if page.trial is some(trial) { comparison(trial, row, shown, board.today) }
+  if page.trial is some(trial) { comparison(trial, row, shown, today) }
   suffix = if tried is none { "" } else { " in this trial" }
-  problems("Problems{suffix}", edit page, shown, board.today)
+  rows = shown.problems.size.clamp(1, max_problem_rows)
+  ui.panel("Problems{suffix}", height: :fixed(rows + 2), () => {
+    page.problem = problem_list(app, page, shown.problems)
+    if tried is none and shown.problems.get(page.problem) is some(problem) {
+      acknowledgement_key(edit app, page.code, problem)
+    }
+  })
+
   ui.panel("Lots{suffix}, in the order that they're sold", height: :fill, () => {
-    page.lot = lot_table.show(shown, row.position.policy, board.today, page.lot)
+    page.lot = lot_table.show(shown, row.position.policy, today, page.lot)
   })
 }
 
@@ -108,15 +116,27 @@ fn first_shortage(outlook: Outlook, today: Day) -> Text {
   }
 }
 
-fn problems(title: Str, edit page: Page, outlook: Outlook, today: Day) {
-  count = outlook.problems.size
-  ui.panel(title, height: :fixed(count.clamp(1, max_problem_rows) + 2), () => {
-    if count == 0 { return ui.label("None") }
-    has_focus = ui.has_focus("problems")
-    page.problem = ui.list("problems", count, page.problem, at => {
-      ui.label(outlook.problems[at].describe(today), style: Style {
-        reverse: has_focus and at == page.problem,
-      })
-    })
+// Returns the selected row. Nothing in a trial counts as acknowledged.
+fn problem_list(app: App, page: Page, problems: [Problem]) -> Size {
+  if problems.is_empty() {
+    ui.label("None")
+    return 0
+  }
+
+  has_focus = ui.has_focus("problems")
+  ui.list("problems", problems.size, page.problem, at => {
+    is_done = page.trial is none and app.acknowledged.has(page.code, problems[at])
+    ui.label(
+      "{if is_done { "✓" } else { "!" }} {problems[at].describe(app.board.today)}",
+      style: Style { dim: is_done, reverse: has_focus and at == page.problem },
+    )
   })
+}
+
+fn acknowledgement_key(edit app: App, code: Str, problem: Problem) {
+  if app.acknowledged.has(code, problem) {
+    if ui.is_pressed(:char('u'), help: "reopen") { app.request = :reopen(code, problem) }
+  } else if ui.is_pressed(:char('a'), help: "acknowledge") {
+    app.request = :acknowledge(code, problem)
+  }
 }

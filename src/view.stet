@@ -1,4 +1,4 @@
-// The screen: a heading, any alarm about the feed, the board or a product's page, and a line of
+// The screen: a heading, any alarm about the files, the board or a product's page, and a line of
 // help.
 import time { Date }
 import extra/term_ui as ui
@@ -44,7 +44,7 @@ fn heading(app: App) {
 }
 
 fn alarms(app: App) {
-  if app.feed_failure is some(reason) { ui.label("Out of date! {reason}", style: alarm) }
+  for message in app.alarms { ui.text(message, style: alarm) }
   if app.board.warnings.first() is some(first) {
     ui.label("{app.board.warnings.size.with_noun("warning", "warnings")}: {first}", style: alarm)
   }

@@ -17,7 +17,16 @@ fn Desk.new(feed: Str, size: (Int, Int) = (80, 24)) -> Desk {
 
 fn Desk.press(edit self, keys: Str) -> tui.Frame {
   @session.send_keys(keys)
-  @session.render((edit provider) => with ui.View = edit provider { show(edit @app) })
+  @session.render((edit provider) => with ui.View = edit provider {
+    show(edit @app)
+
+    // This stands in for main, which would save it first.
+    if @app.request.take() is some(request) {
+      var changed = copy @app.acknowledged
+      changed.apply(request)
+      @app.set_acknowledged(changed)
+    }
+  })
 }
 
 fn Desk.screen(edit self, keys: Str = "") -> Text { @press(keys).text() }
@@ -35,10 +44,10 @@ fn three_products() -> Text {
 test "each product has its figures and its strip, with the first shortage on top" {
   var desk = Desk(three_products())
   expect desk.screen().lines()[2..6].map(line => line.trim_end()) == [
-    "Product               Stock  A day  Waste   Short  ▏7 Jan",
-    "Baclofen                 50   10.0      -   in 5d  ▆▆▆▆▆░░░▲▆▆▆▆▆▆▆▆▆▆▆",
-    "Codeine                 500   10.0    380  in 12d  ▆▆▆▆▆▆▆▆▆▆▆▼░░░░░░░░",
-    "Aspirin                 900   10.0      -       -  ▆▆▆▆▆▆▆▆▆▆▆▆▆▆▆▆▆▆▆▆",
+    "  Product               Stock  A day  Waste   Short  ▏7 Jan",
+    "! Baclofen                 50   10.0      -   in 5d  ▆▆▆▆▆░░░▲▆▆▆▆▆▆▆▆▆▆▆",
+    "! Codeine                 500   10.0    380  in 12d  ▆▆▆▆▆▆▆▆▆▆▆▼░░░░░░░░",
+    "  Aspirin                 900   10.0      -       -  ▆▆▆▆▆▆▆▆▆▆▆▆▆▆▆▆▆▆▆▆",
   ]
 }
 
@@ -142,4 +151,32 @@ test "with no delivery to try, t says so for a moment" {
   expect desk.screen("t").contains("No delivery of Aspirin is expected")
   desk.session.advance(notice_time)
   expect not desk.screen().contains("No delivery")
+}
+
+test "on the board, a acknowledges the problem that's shown, one at a time" {
+  var desk = Desk(three_products())
+  expect desk.screen(down).contains("! Short of 80 units from 19 Jan onward (and 1 more)")
+  expect desk.screen("a").contains("! 380 units of batch B1")
+    and desk.screen().contains("! Codeine")
+  expect desk.screen("a").contains("✓ Codeine") and desk.screen().contains("! Baclofen")
+}
+
+test "on a page, a acknowledges the selected problem and u reopens it" {
+  var desk = Desk(three_products())
+  page = desk.screen("{down}\r{down}a")
+  expect page.contains("! Short of 80 units") and page.contains("✓ 380 units")
+  expect desk.screen("u").contains("! 380 units")
+}
+
+test "an acknowledged problem comes back when the delivery slips" {
+  var desk = Desk(three_products())
+  expect desk.screen("a").contains("✓ Baclofen")
+  desk.app.catch_up(three_products() + purchase("P1", 500, 9, code: "B"))
+  expect desk.screen().contains("! Baclofen")
+}
+
+test "nothing can be acknowledged in a trial" {
+  var desk = Desk(three_products())
+  _ = desk.press("t>a")
+  expect desk.app.acknowledged == App.new(desk.app.board).acknowledged
 }

@@ -1,5 +1,5 @@
 #!/usr/bin/env python3
-"""Types into the built program while its feed grows."""
+"""Types into the built program while its feed grows, and starts it again."""
 from running_board import RunningBoard, line
 
 with open("feed.jsonl", "w") as feed:
@@ -12,4 +12,10 @@ with RunningBoard(".", "--today", "2027-01-07") as board:
     with open("feed.jsonl", "a") as feed:
         feed.write(line("2027-01-07", "recall", "A", batch="B1"))
     board.wait_for("now")
+    board.press("a")
+    board.wait_for("! 50 units of batch B1 recalled")
+    board.quit()
+
+with RunningBoard(".", "--today", "2027-01-07") as board:
+    board.wait_for("! 50 units of batch B1 recalled")
     board.quit()
