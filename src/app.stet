@@ -22,9 +22,11 @@ pub type App {
   pub selected: Size = 0,
   pub readonly order: Order = :shortage,
   pub readonly search: Text = "",
+  pub readonly shows_only_open: Bool = false,
   pub is_typing_search: Bool = false,
   // The product whose own page is showing, in place of the list.
   pub page: Page? = none,
+  pub shows_warnings: Bool = false,
   // The answer to a key that couldn't do its job.
   pub notice: Text = "",
   // Why a file can't be read just now.
@@ -48,7 +50,9 @@ pub fn App.set_today(edit self, today: Day) {
 }
 
 pub fn App.set_acknowledged(edit self, take acknowledged: Acknowledgements) {
+  if acknowledged == @acknowledged { return }
   @acknowledged = acknowledged
+  @relist()
 }
 
 pub fn App.open_problems(self, row: Row) -> List<Problem> {
@@ -91,6 +95,11 @@ pub fn App.next_order(edit self) {
   @selected = 0
 }
 
+pub fn App.toggle_only_open(edit self) {
+  @shows_only_open = not @shows_only_open
+  @relist()
+}
+
 pub fn App.search_for(edit self, text: Str) {
   if text == @search { return }
   @search = text
@@ -111,6 +120,7 @@ fn App.relist(edit self) {
   wanted = unicode.lower(@search.trim())
   var keyed = List<(Int, Text, Text)>()
   for code, row in @board.rows {
+    if @shows_only_open and @open_problems(row).is_empty() { continue }
     name = unicode.lower(row.position.name)
     if name.contains(wanted) or unicode.lower(code).contains(wanted) {
       keyed.push((@rank(row), name, code))

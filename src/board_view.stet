@@ -15,15 +15,16 @@ pub fn show(edit app: App) {
   ui.separator()
   next_problem(edit app)
 
-  if ui.is_pressed(:enter, help: "open") { app.open_selected() }
-  if ui.is_pressed(:char('t'), help: "try a date") {
+  if ui.is_pressed(:enter, help: "details") { app.open_selected() }
+  if ui.is_pressed(:char('t'), help: "try date") {
     app.open_selected()
     app.try_next_delivery()
   }
 
   if ui.is_pressed(:char('s'), help: "sort") { app.next_order() }
+  if ui.is_pressed(:char('o'), help: "only open") { app.toggle_only_open() }
   if ui.is_pressed(:char('/'), help: "find") { app.is_typing_search = true }
-  if (app.is_typing_search or app.search != "") and ui.is_pressed(:escape, help: "stop finding") {
+  if (app.is_typing_search or app.search != "") and ui.is_pressed(:escape, help: "clear") {
     app.is_typing_search = false
     app.search_for("")
   }
@@ -39,7 +40,8 @@ fn selection_line(edit app: App) {
       total
     }
 
-    ui.label("{count}, by {app.order.title}")
+    filter = if app.shows_only_open { " (only open problems)" } else { "" }
+    ui.label("{count}{filter}, by {app.order.title}")
     if app.is_typing_search {
       ui.label(". Find: ")
       var text = copy app.search

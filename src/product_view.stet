@@ -29,7 +29,7 @@ pub fn show(edit app: App) {
 }
 
 fn page_keys(edit app: App) {
-  if ui.is_pressed(:char('t'), help: "try a date") { app.try_next_delivery() }
+  if ui.is_pressed(:char('t'), help: "try date") { app.try_next_delivery() }
   if ui.is_pressed(:escape, help: "back") { app.page = none }
 }
 

@@ -21,6 +21,16 @@ pub fn show(edit app: App) {
   if ui.is_pressed(:char('q'), help: "quit") { ui.quit() }
   notice(edit app)
   ui.key_help()
+  if app.board.warnings.size > 0 and ui.is_pressed(:char('w')) { app.shows_warnings = true }
+  if app.shows_warnings { warnings_dialog(edit app) }
+}
+
+fn warnings_dialog(edit app: App) {
+  ui.dialog("warnings", "Left out of the board", width: :percent(90), height: :percent(80), () => {
+    ui.scroll_list("warnings", app.board.warnings.size, at => ui.text(app.board.warnings[at]))
+    if ui.is_pressed(:escape, help: "close") { app.shows_warnings = false }
+    ui.key_help()
+  })
 }
 
 fn notice(edit app: App) {
@@ -46,6 +56,7 @@ fn heading(app: App) {
 fn alarms(app: App) {
   for message in app.alarms { ui.text(message, style: alarm) }
   if app.board.warnings.first() is some(first) {
-    ui.label("{app.board.warnings.size.with_noun("warning", "warnings")}: {first}", style: alarm)
+    count = app.board.warnings.size.with_noun("warning", "warnings")
+    ui.label("{count} (press w). {first}", style: alarm)
   }
 }

@@ -180,3 +180,19 @@ test "nothing can be acknowledged in a trial" {
   _ = desk.press("t>a")
   expect desk.app.acknowledged == App.new(desk.app.board).acknowledged
 }
+
+test "o lists only the products that have an open problem" {
+  var desk = Desk(three_products())
+  expect desk.screen("o").contains("2 of 3 products (only open problems)")
+  expect desk.highlighted("a").starts_with("Codeine") and desk.app.listed == ["C"]
+  desk.app.catch_up(three_products() + recall(0, "B1", code: "B"))
+  expect desk.app.listed == ["B", "C"]
+  expect desk.screen("o").contains("3 products, by")
+}
+
+test "w lists every warning" {
+  var desk = Desk(three_products() + "oops\n" + order(0, 1, "Z"))
+  expect desk.screen().contains("2 warnings (press w). Line 11 was skipped")
+  expect desk.screen("w").contains("Z isn't shown, since it has no product line")
+  expect not desk.screen(escape).contains("Z isn't shown")
+}
