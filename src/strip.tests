@@ -16,6 +16,7 @@ expect drawn("ccwggdci", 9) == "▆▆▼░░▲▆·"
 expect drawn("cg", 5) == "▆▆░░"
 expect drawn("cccgwgdc", 4) == "▆░▽▲"
 expect drawn("cg", 0) == ""
+expect [Cell.covered, :gap, :waste].map(each => each.style.color) == [:green, :red, :yellow]
 expect ruler(today, 28, 28) == "▏7 Jan        ▏21 Jan"
 
 test "a gap of one day shows at every width" {

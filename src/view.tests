@@ -1,6 +1,6 @@
 // A Session runs the view with no terminal.
 import ./board { Board }
-import ./lines { order, purchase, recall, receipt, selling, today }
+import ./lines { order, product, purchase, recall, receipt, selling, today }
 
 const escape = "\x1b"
 const left = "\x1b[D"
@@ -195,4 +195,46 @@ test "w lists every warning" {
   expect desk.screen().contains("2 warnings (press w). Line 11 was skipped")
   expect desk.screen("w").contains("Z isn't shown, since it has no product line")
   expect not desk.screen(escape).contains("Z isn't shown")
+}
+
+fn troubled_products() -> Text {
+  three_products()
+    + purchase("P2", 40, -2, code: "B")
+    + purchase("P3", 40, 3, expires: -700_000, code: "B")
+    + recall(0, "B1")
+    + "oops\n"
+}
+
+test "no keys or clicks change the forecast, or move the selection off the list" (
+  choices: List<u8>,
+) {
+  var desk = Desk(troubled_products())
+  before = copy desk.app.board
+  _ = desk.press("")
+  for choice in choices.first_items(60) {
+    events = desk.session.active_events()
+    desk.session.send_event(events[choice % events.size])
+    _ = desk.press("")
+    expect desk.app.listed.is_empty() or desk.app.selected < desk.app.listed.size
+  }
+
+  expect desk.app.board == before
+}
+
+test "every screen can be drawn at any size" (columns: u8, rows: u8) {
+  var desk = Desk(troubled_products(), (Int(columns), Int(rows)))
+  for keys in ["", down, "\r", "t", "t", "w"] { _ = desk.press(keys) }
+}
+
+test "the largest demand can be shown over the longest horizon, at the end of the calendar" {
+  day = (Date.of(9988, 12, 31) else panic("that's a date")).day_number() - today
+  var desk = Desk("")
+  desk.app = App.new(Board.new(today + day, 3660))
+  desk.app.catch_up(
+    product()
+      + purchase("P1", 1, day + 3659, day + 4000)
+      + order(day - 1, 4_000_000_000).repeat(249)
+  )
+  expect desk.screen().contains("Short of 3,645,359,999,999,999 units")
+  expect desk.screen("t>").contains("P1 on 8 Jan 9999")
 }

@@ -1,0 +1,49 @@
+#!/usr/bin/env python3
+"""Runs a large wholesaler's feed, of 10,000 products and a million orders, and prints the times."""
+import datetime
+import time
+
+from running_board import RunningBoard, line
+
+PRODUCTS = 10_000
+TODAY = datetime.date(2027, 1, 7)
+
+
+def day(offset):
+    return TODAY + datetime.timedelta(offset)
+
+
+# Each product sells 10 a day, and has 500 left, except that the last has 30.
+with open("feed.jsonl", "w") as feed:
+    for number in range(PRODUCTS):
+        code = f"P{number}"
+        last_units = 30 if number == PRODUCTS - 1 else 500
+        feed.write(line(day(-101), "product", code, name=f"Medicine {number}", min_shelf_days=90))
+        for batch, units in enumerate([250, 250, 250, 250, last_units]):
+            expires = str(day(400 + batch))
+            feed.write(line(day(-101), "receipt", code, batch=f"B{batch}", units=units, expires=expires))
+        feed.write(line(day(-9), "purchase", code, id="X", units=900, due=str(day(60)), expires=str(day(900))))
+    for offset in range(-100, 0):
+        order = line(day(offset), "order", "CODE", units=10)
+        feed.writelines(order.replace("CODE", f"P{number}") for number in range(PRODUCTS))
+
+
+def timed(what, board, text):
+    started = time.monotonic()
+    board.wait_for(text)
+    print(f"{what}: {time.monotonic() - started:.2f} s")
+
+
+with RunningBoard(".", "--today", str(TODAY)) as board:
+    timed("start", board, "! Short of 570 units from 10 Jan to 7 Mar")
+
+    with open("feed.jsonl", "a") as feed:
+        feed.write(line(TODAY, "recall", "P5000", batch="B4"))
+    timed("recall", board, "now")
+
+    board.press("/p5000\r")
+    timed("find", board, "! Short of 600 units from 7 Jan to 7 Mar")
+
+    board.press("a")
+    timed("acknowledge", board, "! 500 units of batch B4 recalled")
+    board.quit()
