@@ -81,6 +81,9 @@ fn Warehouse.advance_to(edit self, day: Day) {
     if @has_run_out { @demand.add_partial_day(@ordered) } else { @demand.add_whole_day(@ordered) }
     @day += 1
     @balances.retain(balance => balance.left > 0 and balance.lot.expires >= @day)
+
+    // Days with neither stock nor orders say nothing, and there may be centuries of them.
+    if @balances.is_empty() { @day = day }
     @ordered = 0
     @has_run_out = @is_out()
   }

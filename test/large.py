@@ -13,12 +13,13 @@ def day(offset):
     return TODAY + datetime.timedelta(offset)
 
 
-# Each product sells 10 a day, and has 500 left, except that the last has 30.
+# Each product sells 10 a day, and has 500 left, except that the last has 30. Its own line has
+# the date that some systems write for one that's unknown.
 with open("feed.jsonl", "w") as feed:
     for number in range(PRODUCTS):
         code = f"P{number}"
         last_units = 30 if number == PRODUCTS - 1 else 500
-        feed.write(line(day(-101), "product", code, name=f"Medicine {number}", min_shelf_days=90))
+        feed.write(line("0001-01-01", "product", code, name=f"Medicine {number}", min_shelf_days=90))
         for batch, units in enumerate([250, 250, 250, 250, last_units]):
             expires = str(day(400 + batch))
             feed.write(line(day(-101), "receipt", code, batch=f"B{batch}", units=units, expires=expires))
