@@ -17,3 +17,43 @@
 5. Trying a delivery date changes nothing real.
 6. An acknowledgement isn't lost, and never hides a new problem or one that has become clearly worse.
 7. The board shows what the feed says now, or tells me that it can't.
+
+## Other rules
+### Stock
+- A lot can be sold on a day if its expiry date is at least `min_shelf_days` away. What's left after
+  its last such day is waste.
+- The feed doesn't say which batch filled an order, so it's taken to be the available one that
+  expires first. A batch leaves the board after its expiry date.
+- Recalled lots, short-dated lots in the warehouse and late deliveries are held out of the
+  projection, and each is a problem. Short-dated units count as waste, and recalled ones don't.
+- A delivery counts from the start of the day that it's due, and is late from the next. Only a
+  receipt that names its purchase reduces what's still expected.
+
+### Demand
+- The estimate is the average over the last 28 days that had stock from start to end, rounded up to
+  a thousandth of a unit.
+- Any other day since the first of those, and today so far, joins the average only if it raises it.
+  So a product that has never had stock for a whole day goes by its busiest day.
+- What has been ordered today is taken off today's projected demand.
+- A day with an empty shelf is a gap for any product that has demand, however slowly it sells.
+
+### Acknowledgements
+- A shortage comes back if it starts earlier, ends later, or demand has risen by over a tenth. One
+  that had no end in sight comes back when its start is over a week later, so weekly while it lasts.
+- Waste comes back if it grows by over a tenth, a recall if it grows at all, and a late delivery if
+  it misses a new date.
+- The board that saves an acknowledgement shows it only once it's safely saved. If the file is
+  damaged, every problem shows as open, and the file is left alone.
+- Acknowledging doesn't change a strip or the order of the list, and can't be done in a trial.
+
+### The feed
+- Events count in the order of their dates, and in the file's order within a day. One that's dated
+  after today waits for its day, except that a recall counts at once.
+- A product's first line also covers the days before it. A product with no such line isn't shown,
+  and gets a warning.
+- Codes of products, batches and purchases ignore ASCII case and surrounding spaces.
+- A line that can't be read is skipped, with a warning that stays on the screen. Unknown fields are
+  ignored, and a line that's repeated counts twice.
+- A line has at most 4,294,967,295 units, and a product's lines at most a trillion in all.
+- The file may be edited or replaced while the board runs. If it can't be read, the board keeps its
+  last figures and says that they're out of date. At the start, that's an error.
