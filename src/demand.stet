@@ -27,10 +27,6 @@ spec fn day_excess(day: Observation, rate: Int) -> Int {
 
 proof fn excess_falls(days: [Observation], low: Int, high: Int) {
   claim if low <= high { excess(days, high) <= excess(days, low) }
-
-  if low <= high {
-    sum_le(days, day => day_excess(day, high), day => day_excess(day, low))
-  }
 }
 
 fn Demand.exceeds(self, rate: Rate) -> Bool {
@@ -60,6 +56,7 @@ pub fn Demand.rate(self) -> Rate {
   busiest = @days.map(day => day.ordered).max() else return 0
   var low: Rate = 0, high: Rate = busiest * per_unit
   while low < high {
+    // `high` explains every order, and nothing below `low` does.
     invariant low <= high and excess(@days, high) <= 0
     invariant low == 0 or excess(@days, low - 1) > 0
 

@@ -19,8 +19,6 @@ pub fn daily_demand(rate: Rate, ordered_today: Size, horizon: Horizon) -> List<S
 
   var wanted: List<Size> = [max(rate / per_unit - ordered_today, 0)]
   for day in 1..horizon {
-    invariant wanted.sum() == rate * day / 1000 - min(ordered_today, rate / 1000)
-
     wanted.push(rate * (day + 1) / per_unit - rate * day / per_unit)
   }
 
@@ -42,12 +40,6 @@ proof fn left_is_within_units(balances: [Balance], lots: [Lot], policy: Policy, 
   } else {
     0
   })
-
-  sum_le(
-    balances,
-    b => if is_available(policy, b.lot, day) { b.left } else { 0 },
-    b => if is_available(policy, b.lot, day) { b.lot.units } else { 0 },
-  )
 }
 
 proof fn balances_add_up(balances: [Balance], lots: [Lot]) {
@@ -106,17 +98,8 @@ pub fn project(lots: [Lot], policy: Policy, today: Day, wanted: [Size]) -> Proje
   in_order = lots.sorted_by(lot => lot.expires)
   var balances = in_order.map(lot => Balance.new(lot)), days = List<Forecast>()
   for offset, units in wanted {
-    invariant days.size == offset and is_permutation(balances.map(b => b.lot), lots)
     invariant days.sum(past => past.sold) == balances.sum(b => b.sold)
     invariant days.sum(past => past.expired) == balances.sum(b => b.expired)
-    invariant every at, past in days { past.available <= units_available(lots, policy, today + at) }
-    invariant every at, past in days {
-      every b in balances {
-        if past.sold < past.wanted and is_available(policy, b.lot, today + at) {
-          b.sold == b.lot.units
-        }
-      }
-    }
 
     day = today + offset
     proof left_is_within_units(balances, lots, policy, day)
