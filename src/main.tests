@@ -1,4 +1,5 @@
 // These tests run the real main on a simulated machine, where waiting takes no time.
+import sim
 import extra/tui
 import server/scenarios {
   HostProcess, becomes_true, move_clock, power_loss, read_file, remove_file, run_command,
@@ -81,6 +82,8 @@ test "two buyers acknowledge at once, and each sees both" with scenarios {
     boards = [open_board(), open_board()]
     expect boards.all(board => shows(board, "! Baclofen"))
     simulate(only: [], () => {
+      // The simulator may otherwise pause a board for longer than `shows` waits.
+      sim.set_max_delay(20ms)
       boards[0].type_text("a")
       boards[1].type_text("\x1b[Ba")
       expect boards.all(board => shows(board, "✓ Aspirin") and shows(board, "✓ Baclofen"))
