@@ -48,10 +48,11 @@ pub fn purchase(
   expires: Int = 900,
   batch: Str? = none,
   code: Str = "A",
+  day: Int = -1,
 ) -> Text {
   named = if batch is some(name) { ",\"batch\":\"{name}\"" } else { "" }
   dates = "\"due\":\"{date(due)}\",\"expires\":\"{date(expires)}\""
-  line(-1, "purchase", code, "\"id\":\"{id}\",\"units\":{units},{dates}{named}")
+  line(day, "purchase", code, "\"id\":\"{id}\",\"units\":{units},{dates}{named}")
 }
 
 pub fn recall(day: Int, batch: Str, code: Str = "A") -> Text {

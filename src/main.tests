@@ -5,7 +5,7 @@ import server/scenarios {
   HostProcess, becomes_true, move_clock, power_loss, read_file, remove_file, run_command,
   set_disk_fault, start_command, write_file,
 }
-import ./lines { recall, selling }
+import ./lines { date, order, product, purchase, recall, receipt, selling }
 
 const feed = "stock/feed.jsonl"
 const acknowledged = "stock/acknowledged.json"
@@ -14,8 +14,8 @@ fn with_feed(contents: Str, story: fn()) {
   scenarios.run(main, autostart: false, settings: ["TZ=UTC"], files: [(feed, contents)], story)
 }
 
-fn open_board() -> HostProcess {
-  start_command("stock --today 2027-01-07", has_terminal: true)
+fn open_board(day: Int = 0) -> HostProcess {
+  start_command("stock --today {date(day)}", has_terminal: true)
 }
 
 fn screen(board: HostProcess) -> Text {
@@ -138,5 +138,103 @@ test "a damaged file of acknowledgements is reported, and left alone" with scena
     expect shows(board, "Every problem shows as open")
     board.type_text("a")
     expect shows(board, "That wasn't saved") and read_file(acknowledged) == "oops"
+  })
+}
+
+const first_gap = "Short of 200 units from 17 Jan to 5 Feb"
+
+// This feed has `first_gap`.
+fn amoxicillin() -> Text {
+  product(30, day: -3, code: "AMX", name: "Amoxicillin")
+    + receipt(-3, "B1", 120, 400, code: "AMX")
+    + order(-2, 10, "AMX")
+    + order(-1, 10, "AMX")
+    + bought("P1", 2000, due: 30, day: -1)
+}
+
+fn bought(id: Str, units: Int, due: Int = 8, day: Int = 0) -> Text {
+  purchase(id, units, due, expires: 500, code: "AMX", day: day)
+}
+
+fn add_to_feed(more: Str) {
+  so_far = read_file(feed) else panic("there's a feed")
+  write_file(feed, "{so_far}{more}")
+}
+
+fn quit(board: HostProcess) {
+  board.type_text("q")
+  expect board.wait_for_exit(1s) == 0
+}
+
+fn with_first_gap_acknowledged(story: fn(HostProcess)) {
+  with_feed(amoxicillin(), () => {
+    board = open_board()
+    expect shows(board, "! {first_gap}")
+    board.type_text("a")
+    expect shows(board, "✓ Amoxicillin")
+    story(board)
+  })
+}
+
+test "a shortage reopens when its remedy is canceled, cut or put off" with scenarios {
+  (remedy, setback, gap) = each(
+    (bought("P2", 300), bought("P2", 0), first_gap),
+    (bought("P2", 300), bought("P2", 50), "Short of 150 units from 22 Jan to 5 Feb"),
+    (bought("P2", 300), bought("P2", 300, due: 25), "Short of 150 units from 17 Jan to 31 Jan"),
+    (bought("P1", 2000, due: 9), bought("P1", 2000, due: 30), first_gap),
+  )
+  with_first_gap_acknowledged(board => {
+    add_to_feed(remedy)
+    expect shows(board, "No problems")
+    add_to_feed(setback)
+    expect shows(board, "! {gap}")
+    board.type_text("o")
+    expect shows(board, "1 product (only open problems)") and shows(board, "! Amoxicillin")
+  })
+}
+
+test "a setback counts with no board open, and can be acknowledged for everyone" with scenarios {
+  with_first_gap_acknowledged(board => {
+    quit(board)
+    add_to_feed(bought("P2", 300) + bought("P2", 0))
+    (mine, theirs) = (open_board(), open_board())
+    expect shows(mine, "! {first_gap}") and shows(theirs, "! {first_gap}")
+    mine.type_text("a")
+    expect shows(mine, "✓ Amoxicillin") and shows(theirs, "✓ Amoxicillin")
+    quit(mine)
+    expect shows(open_board(), "✓ Amoxicillin")
+  })
+}
+
+test "new, repeated, better and other products' purchases reopen nothing" with scenarios {
+  with_first_gap_acknowledged(board => {
+    add_to_feed(bought("P2", 50) + bought("P2", 50) + bought("P2", 80))
+    add_to_feed(product(day: 0) + purchase("P2", 300, 8, day: 0) + purchase("P2", 0, 8, day: 0))
+    expect shows(board, "2 products")
+    board.type_text("\r")
+    expect shows(board, "✓ Short of 120 units from 25 Jan to 5 Feb")
+  })
+}
+
+test "a setback that's dated tomorrow reopens the shortage then" with scenarios {
+  with_first_gap_acknowledged(board => {
+    add_to_feed(order(0, 10, "AMX") + bought("P2", 300) + bought("P2", 0, day: 1))
+    expect shows(board, "No problems")
+    expect shows(open_board(day: 1), "! {first_gap}")
+  })
+}
+
+test "an acknowledgement in the old format holds only while there's no setback" with scenarios {
+  with_feed(amoxicillin(), () => {
+    write_file(
+      acknowledged,
+      `{"by_product":{"AMX":[{"shortage":{"from":"2027-01-17","until":"2027-02-05","units":200,"rate":10000}}]}}`,
+    )
+    board = open_board()
+    expect shows(board, "✓ Amoxicillin")
+    add_to_feed(bought("P2", 300, day: -3) + bought("P2", 0, day: -2))
+    expect shows(board, "! {first_gap}")
+    board.type_text("a")
+    expect shows(board, "✓ Amoxicillin")
   })
 }
