@@ -1,4 +1,6 @@
-import ./lines { date }
+import ./app { App }
+import ./board { Board }
+import ./lines { date, purchase, selling, today }
 import ./problem { Late, Loss }
 
 fn gap(from: Int, until: Int?, rate: Size = 10_000) -> Problem {
@@ -47,4 +49,111 @@ test "acknowledging and reopening touch one problem of one product" {
   expect not seen.has("A", waste("B1", 40)) and seen.has("A", gap(5, 9))
   expect seen.has("B", waste("B1", 40)) and not seen.has("C", gap(5, 9))
   expect json.decode_saved<Acknowledgements>(json.encode(seen)) == seen
+}
+
+type Name = a | b
+type Offset = Int where -1 <= it <= 1
+
+// With so few values, a line often repeats another or differs from it in just one way.
+data Terms { is_small: Bool, is_slow: Bool, is_short_dated: Bool }
+
+type Step =
+  | buy(code: Name, id: Name, Offset, Terms)
+  | acknowledge(which: u8)
+  | reopen(which: u8)
+  | next_day
+  | remove_old_days
+  | restart
+
+// The model knows each purchase line by the step that wrote it, which the feed doesn't say.
+data Written { step: Size, code: Text, id: Name, day: Int, terms: Terms }
+data Noted { code: Text, problem: Problem, setbacks: List<Size> }
+
+fn Written.line(self) -> Text {
+  units = if @terms.is_small { 10 } else { 20 }
+  due = if @terms.is_slow { 12 } else { 8 }
+  expires = if @terms.is_short_dated { 500 } else { 900 }
+  purchase(@id.name, units, due, expires, code: @code, day: @day)
+}
+
+fn Written.is_setback(self, written: [Written]) -> Bool {
+  earlier = written.filter(other => {
+    other.code == @code and other.id == @id and (other.day, other.step) < (@day, @step)
+  })
+
+  previous = earlier.max_by(other => (other.day, other.step)) else return false
+  @terms.is_small > previous.terms.is_small
+    or @terms.is_slow > previous.terms.is_slow
+    or @terms.is_short_dated > previous.terms.is_short_dated
+}
+
+type Model { day: Int = 0, written: List<Written> = [], noted: List<Noted> = [] }
+
+// Each product has waste as well as shortages.
+fn Model.feed(self) -> Text {
+  selling(10, 90, expires: 3)
+    + selling(10, 90, expires: 3, code: "B")
+    + @written.map(each => each.line()).join("")
+}
+
+fn Model.setbacks(self, code: Str) -> List<Size> {
+  @written
+    .filter(line => line.code == code and line.day <= @day and line.is_setback(@written))
+    .map(line => line.step)
+}
+
+// `covers` has the other reasons for a problem to come back, and its own claims.
+fn Model.is_open(self, code: Str, problem: Problem) -> Bool {
+  not @noted.any(noted => {
+    noted.code == code
+      and covers(noted.problem, problem)
+      and (problem is not :shortage(_) or @setbacks(code).all(step => noted.setbacks.has(step)))
+  })
+}
+
+fn pick_problem(app: App, which: u8) -> (Text, Problem)? {
+  var problems = List<(Text, Problem)>()
+  for code, row in app.board.rows {
+    for problem in row.outlook.problems { problems.push((code, problem)) }
+  }
+
+  if problems.is_empty() { none } else { problems[which % problems.size] }
+}
+
+test "an acknowledged shortage reopens just when its product has a new setback" (
+  steps: List<Step>,
+) {
+  var model = Model {}, saved = Acknowledgements.new(), app = App.new(Board.new(today, 20))
+  app.catch_up(model.feed())
+  for at, step in steps.first_items(60) {
+    match step {
+      :buy(name, id, offset, terms) => {
+        code = name.name.upper_ascii()
+        model.written.push(Written { step: at, code, id, day: model.day + offset, terms })
+      }
+      :acknowledge(which) => if pick_problem(app, which) is some((code, problem)) {
+        if not model.is_open(code, problem) { continue }
+        saved.apply(:acknowledge(code, problem))
+        model.noted.push(Noted { code, problem, setbacks: model.setbacks(code) })
+      }
+      :reopen(which) => if pick_problem(app, which) is some((code, problem)) {
+        saved.apply(:reopen(code, problem))
+        model.noted.retain(noted => noted.code != code or not covers(noted.problem, problem))
+      }
+      :next_day => model.day += 1
+      :remove_old_days => {
+        yesterday = model.day - 1
+        model.written.retain(line => line.day >= yesterday)
+      }
+      :restart => app = App.new(Board.new(today + model.day, 20))
+    }
+
+    app.set_today(today + model.day)
+    app.catch_up(model.feed())
+    app.set_acknowledged(json.decode_saved<Acknowledgements>(json.encode(saved)))
+    for code, row in app.board.rows {
+      expect app.open_problems(row)
+        == row.outlook.problems.filter(problem => model.is_open(code, problem))
+    }
+  }
 }
