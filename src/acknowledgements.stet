@@ -23,7 +23,7 @@ fn covers_shortage(then: Shortage, now: Shortage) -> Bool {
   now.until is some(last) and last.day_number() <= end.day_number()
 }
 
-// Returns whether acknowledging `then` also answers for `now`.
+// Returns whether `now` is the same problem as `then`, and looks little or no worse.
 fn covers(then: Problem, now: Problem) -> Bool {
   claim if then == now { result }
 
@@ -53,8 +53,35 @@ fn covers(then: Problem, now: Problem) -> Bool {
   }
 }
 
+fn has_new_setback(then: Problem, now: Problem) -> Bool {
+  then is :shortage(seen)
+    and now is :shortage(new)
+    and not seen.setbacks.value.has_all(new.setbacks.value)
+}
+
 pub fn Acknowledgements.has(self, code: Str, problem: Problem) -> Bool {
-  @by_product.get(code) is some(seen) and seen.any(each => covers(each, problem))
+  spec saved = @by_product.get(code) else []
+
+  // A shortage is dealt with only if it was acknowledged after every setback that it has had.
+  claim if result and problem is :shortage(new) {
+    any each in saved {
+      each is :shortage(seen)
+        and covers(each, problem)
+        and every setback in new.setbacks.value { seen.setbacks.value.has(setback) }
+    }
+  }
+
+  // One that hasn't changed stays dealt with until there's a new setback.
+  claim every each in saved {
+    if each is :shortage(seen)
+        and problem is :shortage(new)
+        and (new.from, new.until, new.rate) == (seen.from, seen.until, seen.rate) {
+      result or any setback in new.setbacks.value { not seen.setbacks.value.has(setback) }
+    }
+  }
+
+  @by_product.get(code) is some(seen)
+    and seen.any(each => covers(each, problem) and not has_new_setback(each, problem))
 }
 
 pub fn Acknowledgements.apply(edit self, request: Request) {

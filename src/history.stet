@@ -1,6 +1,7 @@
 // Replays one product's events, to find what it has today and how fast it sells.
 import ./demand { Demand, Rate }
 import ./event { Event, Product, Purchase }
+import ./setback { Setback }
 import ./stock { Balance, Day, Lot, Policy }
 
 // Where a product stands today.
@@ -11,6 +12,8 @@ pub data Position {
   on_hand: List<Lot>,
   // What's still to come of each purchase, in the order that they're due.
   expected: List<Lot>,
+  // The setbacks that count by today. Each of the product's shortages shares them.
+  setbacks: Frozen<Set<Setback>>,
   rate: Rate,
   // How many days with stock the rate rests on.
   whole_days: Size,
@@ -57,7 +60,8 @@ pub fn replay(events: [Event], today: Day) -> Position? {
   }
 
   warehouse.advance_to(today)
-  var position = warehouse.position(waiting: in_order.size - past)
+  setbacks = setback.find_all(in_order[..past])
+  var position = warehouse.position(setbacks, waiting: in_order.size - past)
   for event in events {
     if event.change.value is :recall(recall) { position.policy.recalled.add(recall.batch) }
   }
@@ -110,7 +114,7 @@ fn Warehouse.apply(edit self, event: Event) {
   if @is_out() { @has_run_out = true }
 }
 
-fn Warehouse.position(take self, waiting: Size) -> Position {
+fn Warehouse.position(take self, take setbacks: Set<Setback>, waiting: Size) -> Position {
   var on_hand = List<Lot>(), expected = List<Lot>()
   for balance in @balances {
     if balance.left > 0 and balance.lot.expires >= @day {
@@ -137,6 +141,7 @@ fn Warehouse.position(take self, waiting: Size) -> Position {
     policy: @policy,
     on_hand,
     expected,
+    setbacks: Frozen.of(setbacks),
     rate: @demand.rate(),
     whole_days: @demand.whole_days(),
     ordered_today: @ordered,

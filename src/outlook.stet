@@ -1,6 +1,5 @@
 // What lies ahead for one product: each day's state, each lot's fate, and the problems in those.
 import time { Date }
-import ./demand { Rate }
 import ./history { Position }
 import ./problem { Late, Loss, Problem, Shortage }
 import ./projection { Forecast, Horizon }
@@ -78,6 +77,11 @@ pub fn assess(position: Position, today: Day, horizon: Horizon) -> Outlook {
       + result.balances.sum(b => b.sold + b.expired + b.left)
     == (position.on_hand + position.expected).sum(lot => lot.units)
 
+  // No shortage leaves out a setback, whether or not that changed it.
+  claim every problem in result.problems {
+    if problem is :shortage(shortage) { identical(shortage.setbacks, position.setbacks) }
+  }
+
   policy = position.policy
   (lots, held) = set_aside(position.on_hand + position.expected, policy, today)
   wanted = projection.daily_demand(position.rate, position.ordered_today, horizon)
@@ -90,7 +94,7 @@ pub fn assess(position: Position, today: Day, horizon: Horizon) -> Outlook {
 
   Outlook {
     available: position.on_hand.sum(lot => if policy.allows(lot, today) { lot.units } else { 0 }),
-    problems: shortages(days, projected.days, today, position.rate)
+    problems: shortages(days, projected.days, today, position)
       + lot_problems(projected.balances, held),
     days,
     balances: projected.balances,
@@ -98,7 +102,12 @@ pub fn assess(position: Position, today: Day, horizon: Horizon) -> Outlook {
   }
 }
 
-fn shortages(days: [DayState], forecasts: [Forecast], today: Day, rate: Rate) -> List<Problem> {
+fn shortages(
+  days: [DayState],
+  forecasts: [Forecast],
+  today: Day,
+  position: Position,
+) -> List<Problem> {
   var found = List<Problem>(), start = 0
   for run in days.chunks_by(day => day.is_short) {
     end = start + run.size
@@ -107,7 +116,8 @@ fn shortages(days: [DayState], forecasts: [Forecast], today: Day, rate: Rate) ->
         from: Date.from_day_number(today + start),
         until: if end < days.size { Date.from_day_number(today + end - 1) } else { none },
         units: forecasts[start..end].sum(day => day.wanted - day.sold),
-        rate,
+        rate: position.rate,
+        setbacks: position.setbacks,
       }))
     }
 

@@ -1,3 +1,4 @@
+import ./demand { Rate }
 import ./lines { date, order, position, product, purchase, recall, receipt, selling, today }
 
 fn look(feed: Str) -> Outlook { assess(position(feed), today, 10) }

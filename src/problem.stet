@@ -2,13 +2,21 @@
 import time { Date }
 import ./calendar
 import ./demand { Rate }
+import ./setback { Setback }
 import ./stock { Day }
 
 pub type Problem = shortage(Shortage) | waste(Loss) | recalled(Loss) | late(Late)
 
 // A run of days without enough stock. `until` is the last, or none if the end isn't in sight, and
 // `rate` is the demand that it was worked out from.
-pub data Shortage { from: Date, until: Date?, units: Size, rate: Rate }
+pub data Shortage {
+  from: Date,
+  until: Date?,
+  units: Size,
+  rate: Rate,
+  // All that its product has had so far. If it was saved without them, every setback is new to it.
+  setbacks: Frozen<Set<Setback>> = Frozen.of(Set()),
+}
 
 // `lot` is a name such as "batch B1" or "delivery P7".
 pub data Loss { lot: Text, units: Size }
