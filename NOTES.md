@@ -1,13 +1,7 @@
 # Notes
 
 ## Open questions about the spec
-- **Where do orders, receipts and recalls come from?** The spec names no format. The board follows a
-  file with one JSON object on each line, which the wholesaler's own systems add to.
-- **Are "orders" the customers' or the wholesaler's?** The board follows both, and calls the second
-  kind purchases. A purchase is what has a delivery date to try.
-- **How little shelf life is too little?** Each product says so itself, in days.
-- **Does an order that couldn't be filled wait for the next delivery?** Here it doesn't. It counts
-  as demand, and is then lost.
+None.
 
 ## Rules that must always hold
 1. A recalled batch, or one with too little shelf life, never counts as available.
@@ -17,11 +11,15 @@
 5. Trying a delivery date changes nothing real.
 6. An acknowledgement isn't lost, and never hides a new problem or one that has become clearly worse.
 7. The board shows what the feed says now, or tells me that it can't.
+8. A shortage never shows as dealt with on an acknowledgement made before its product's latest
+   setback.
+9. An acknowledged shortage that hasn't changed stays acknowledged until its product has a new
+   setback.
 
 ## Other rules
 ### Stock
-- A lot can be sold on a day if its expiry date is at least `min_shelf_days` away. What's left after
-  its last such day is waste.
+- A lot can be sold on a day if its expiry date is at least its product's `min_shelf_days` away.
+  What's left after its last such day is waste.
 - The feed doesn't say which batch filled an order, so it's taken to be the available one that
   expires first. A batch leaves the board after its expiry date.
 - Recalled lots, short-dated lots in the warehouse and late deliveries are held out of the
@@ -34,13 +32,21 @@
   a thousandth of a unit.
 - Any other day since the first of those, and today so far, joins the average only if it raises it.
   So a product that has never had stock for a whole day goes by its busiest day.
+- An order that couldn't be filled counts as demand, and doesn't wait for the next delivery.
 - What has been ordered today is taken off today's projected demand.
 - A day with an empty shelf is a gap for any product that has demand, however slowly it sells.
 
 ### Acknowledgements
 - A shortage comes back if it starts earlier, ends later, or demand has risen by over a tenth. One
   that had no end in sight comes back when its start is over a week later, so weekly while it lasts.
-- Waste comes back if it grows by over a tenth, a recall if it grows at all, and a late delivery if
+- All of a product's shortages also come back after a setback, as README.md describes. A line that's
+  worse in one way is a setback even if it's better in another, or its purchase has been received.
+  A new purchase, a repeated line and a trial aren't setbacks.
+- A purchase's "line before" goes by the order in which events count. A setback is new unless it
+  already counted on the buyer's board when they acknowledged, so a backdated one is new too.
+- An acknowledgement that was saved with no record of setbacks answers for a shortage only while its
+  product has none.
+ if it grows by over a tenth, a recall if it grows at all, and a late delivery if
   it misses a new date.
 - The board that saves an acknowledgement shows it only once it's safely saved. If the file is
   damaged, every problem shows as open, and the file is left alone.

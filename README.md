@@ -46,6 +46,20 @@ An order is a customer's, and a purchase is an order to a supplier. A purchase m
 and a receipt needn't name a `purchase`. Write a product or a purchase again to change it, and give
 a purchase 0 units to cancel it. NOTES.md has the finer rules.
 
+## Setbacks
+A setback is a purchase line with fewer units, a later due date or an earlier expiry date than that
+purchase's line before it. From its day, it reopens all of the product's acknowledged shortages, for
+every buyer, until they're acknowledged again.
+
+Setbacks are found in the feed as it stands, so change a purchase by adding a line. An edit that
+leaves no trace of a setback reopens nothing, and can bring back an earlier `✓`. That happens if you
+change a purchase's only line in place, delete a setback or the line that it was worse than, or
+delete a setback and write the very same one again.
+
+Removing old days from the feed doesn't make the remaining setbacks new. But the board can't tell a
+setback from a new one if you edit its id, units or dates, or add or remove a copy of its line above
+it, and it then shows the shortages as open.
+
 ## What's proved
 - A lot that's recalled or has too little shelf life adds nothing to a product's stock figure, and
   never covers a day. Every recall among a product's events is applied, whatever its date.
@@ -58,12 +72,15 @@ a purchase 0 units to cancel it. NOTES.md has the finer rules.
 - A trial changes only the dates of deliveries, and moving one leaves the real board as it was.
 - An acknowledgement doesn't answer for another kind of problem, another lot, or a problem that has
   become worse by the rules in NOTES.md.
+- A shortage counts as acknowledged only if one acknowledgement of it recorded every setback that
+  was found for its product. One that hasn't changed stays acknowledged until another is found.
 - A cell of a strip shows a gap or waste exactly when one of its days has one.
 
 ## What's only tested
-Reading and following the feed; replaying it to find what's on hand, what's expected and which days
-had stock; turning the projection into problems; the screens and their keys; and saving
-acknowledgements, which is tested with two buyers at once, a failing disk and power cuts. The
-projection is also compared with a model that follows each unit, and a live board with a new one.
+Reading and following the feed; replaying it to find what's on hand, what's expected, which days
+had stock and which lines are setbacks; turning the projection into problems; the screens and their
+keys; and saving acknowledgements, which is tested with two buyers at once, a failing disk and power
+cuts. The projection is also compared with a model that follows each unit, the open problems with
+one that follows each purchase line, and a live board with a new one.
 
 With 10,000 products and a million orders, it starts in about 2 seconds and takes about 300 MB.
