@@ -46,7 +46,7 @@ None.
   already counted on the buyer's board when they acknowledged, so a backdated one is new too.
 - An acknowledgement that was saved with no record of setbacks answers for a shortage only while its
   product has none.
- if it grows by over a tenth, a recall if it grows at all, and a late delivery if
+- Waste comes back if it grows by over a tenth, a recall if it grows at all, and a late delivery if
   it misses a new date.
 - The board that saves an acknowledgement shows it only once it's safely saved. If the file is
   damaged, every problem shows as open, and the file is left alone.
