@@ -23,26 +23,39 @@ fn covers_shortage(then: Shortage, now: Shortage) -> Bool {
   now.until is some(last) and last.day_number() <= end.day_number()
 }
 
+// The rule in NOTES.md's words, which the claims use so that they share nothing with the code:
+// `now` is the same problem as `then`, and hasn't become clearly worse.
+spec fn is_no_worse(then: Problem, now: Problem) -> Bool {
+  match now {
+    :shortage(new) => then is :shortage(seen)
+      and new.from.day_number() >= seen.from.day_number()
+      and new.rate * 10 <= seen.rate * 11
+      and match seen.until {
+        some(end) => new.until is some(last) and last.day_number() <= end.day_number()
+        none => new.from.day_number() <= seen.from.day_number() + 7
+      }
+    :waste(new) =>
+      then is :waste(seen) and new.lot == seen.lot and new.units * 10 <= seen.units * 11
+    :recalled(new) => then is :recalled(seen) and new.lot == seen.lot and new.units <= seen.units
+    :late(_) => then == now
+  }
+}
+
+// Whether an acknowledgement of `then` deals with `now`.
+spec fn answers_for(then: Problem, now: Problem) -> Bool {
+  if then is :shortage(seen) and now is :shortage(new) {
+    if any setback in new.setbacks.value { not seen.setbacks.value.has(setback) } { return false }
+  }
+
+  is_no_worse(then, now)
+}
+
 // Returns whether `now` is the same problem as `then`, and looks little or no worse.
 fn covers(then: Problem, now: Problem) -> Bool {
   claim if then == now { result }
 
   // It never hides another problem, or this one when it has become clearly worse.
-  claim if result {
-    match now {
-      :shortage(new) => then is :shortage(seen)
-        and new.from.day_number() >= seen.from.day_number()
-        and new.rate * 10 <= seen.rate * 11
-        and match seen.until {
-          some(end) => new.until is some(last) and last.day_number() <= end.day_number()
-          none => new.from.day_number() <= seen.from.day_number() + 7
-        }
-      :waste(new) =>
-        then is :waste(seen) and new.lot == seen.lot and new.units * 10 <= seen.units * 11
-      :recalled(new) => then is :recalled(seen) and new.lot == seen.lot and new.units <= seen.units
-      :late(_) => then == now
-    }
-  }
+  claim result == is_no_worse(then, now)
 
   match (then, now) {
     (:shortage(seen), :shortage(new)) => covers_shortage(seen, new)
@@ -59,8 +72,14 @@ fn has_new_setback(then: Problem, now: Problem) -> Bool {
     and not seen.setbacks.value.has_all(new.setbacks.value)
 }
 
+spec fn Acknowledgements.of(self, code: Str) -> [Problem] { @by_product.get(code) else [] }
+
 pub fn Acknowledgements.has(self, code: Str, problem: Problem) -> Bool {
-  spec saved = @by_product.get(code) else []
+  spec saved = @of(code)
+
+  // Whatever its kind, a problem is dealt with just when an acknowledgement for its own product
+  // answers for it.
+  claim result == any each in saved { answers_for(each, problem) }
 
   // A shortage is dealt with only if it was acknowledged after every setback that it has had.
   claim if result and problem is :shortage(new) {
@@ -88,6 +107,21 @@ pub fn Acknowledgements.apply(edit self, request: Request) {
   claim match request {
     :acknowledge(code, problem) => @has(code, problem)
     :reopen(code, problem) => not @has(code, problem)
+  }
+
+  // No acknowledgement is lost, except those that cover a problem which is reopened.
+  claim every code: Text {
+    every each in (old self).of(code) {
+      @of(code).has(each)
+        or request is :reopen(product, problem) and product == code and is_no_worse(each, problem)
+    }
+  }
+
+  // None appears but the one that was asked for.
+  claim every code: Text {
+    every each in @of(code) {
+      (old self).of(code).has(each) or request == :acknowledge(code, each)
+    }
   }
 
   match request {

@@ -56,6 +56,15 @@ pub fn App.set_acknowledged(edit self, take acknowledged: Acknowledgements) {
 }
 
 pub fn App.open_problems(self, row: Row) -> List<Problem> {
+  // A problem is left out only if it's dealt with.
+  claim every problem in row.outlook.problems {
+    result.has(problem) or @acknowledged.has(row.code, problem)
+  }
+
+  claim every problem in result {
+    row.outlook.problems.has(problem) and not @acknowledged.has(row.code, problem)
+  }
+
   row.outlook.problems.filter(problem => not @acknowledged.has(row.code, problem))
 }
 

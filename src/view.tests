@@ -175,6 +175,35 @@ test "an acknowledged problem comes back when the delivery slips" {
   expect desk.screen().contains("! Baclofen")
 }
 
+test "acknowledged waste, recalls and late deliveries come back only when they're clearly worse" {
+  (start, shown, about_the_same, worse) = each(
+    (
+      receipt(-1, "B1", 100, 5),
+      "100 units of batch B1 can't be sold in time",
+      receipt(0, "B1", 10, 5),
+      receipt(0, "B1", 1, 5),
+    ),
+    (
+      receipt(-1, "B1", 100) + recall(0, "B1"),
+      "100 units of batch B1 recalled",
+      recall(0, "B1"),
+      receipt(0, "B1", 1),
+    ),
+    (
+      purchase("P1", 100, -2),
+      "Delivery P1 was due on 5 Jan",
+      purchase("P1", 90, -2),
+      purchase("P1", 90, -1),
+    ),
+  )
+  var desk = Desk(product() + start)
+  expect desk.screen().contains("! {shown}") and desk.screen("a").contains("✓ Aspirin")
+  desk.app.catch_up(product() + start + about_the_same)
+  expect desk.screen().contains("✓ Aspirin")
+  desk.app.catch_up(product() + start + about_the_same + worse)
+  expect desk.screen().contains("! Aspirin") and not desk.screen("\r").contains("✓")
+}
+
 test "nothing can be acknowledged in a trial" {
   var desk = Desk(three_products())
   _ = desk.press("t>a")
