@@ -21,6 +21,23 @@ pub data Outlook {
   problems: List<Problem>,
 }
 
+// What each reason means, which the claims use so that they share nothing with the code. A recall
+// comes before the other two.
+spec fn is_true_of(reason: Hold, lot: Lot, policy: Policy, today: Day) -> Bool {
+  if lot.batch is some(batch) and policy.recalled.has(batch) { return reason == :recalled }
+  match reason {
+    :recalled => false
+    :short_dated => lot.purchase is none and lot.expires - today < policy.min_shelf_days
+    :late => lot.purchase is not none and lot.arrives < today
+  }
+}
+
+spec fn is_unusable(lot: Lot, policy: Policy, today: Day) -> Bool {
+  is_true_of(:recalled, lot, policy, today)
+    or is_true_of(:short_dated, lot, policy, today)
+    or is_true_of(:late, lot, policy, today)
+}
+
 fn hold(lot: Lot, policy: Policy, today: Day) -> Hold? {
   if policy.is_recalled(lot) { return :recalled }
   if lot.purchase is not none {
@@ -35,6 +52,9 @@ fn set_aside(all: [Lot], policy: Policy, today: Day) -> (List<Lot>, List<Held>) 
   claim result.0.sum(lot => lot.units) + result.1.sum(held => held.lot.units)
     == all.sum(lot => lot.units)
   claim every lot in result.0 { all.has(lot) }
+  claim result.0 == all.filter(lot => not is_unusable(lot, policy, today))
+  claim result.1.map(held => held.lot) == all.filter(lot => is_unusable(lot, policy, today))
+  claim every held in result.1 { is_true_of(held.reason, held.lot, policy, today) }
 
   var lots = List<Lot>(), held = List<Held>()
   for lot in all {
@@ -76,6 +96,22 @@ pub fn assess(position: Position, today: Day, horizon: Horizon) -> Outlook {
   claim result.held.sum(held => held.lot.units)
       + result.balances.sum(b => b.sold + b.expired + b.left)
     == (position.on_hand + position.expected).sum(lot => lot.units)
+
+  // Just the recalled, short-dated and late lots are held back, each for its true reason, and every
+  // other lot is projected.
+  spec all = position.on_hand + position.expected
+  claim result.held.map(held => held.lot)
+    == all.filter(lot => is_unusable(lot, position.policy, today))
+  claim every held in result.held { is_true_of(held.reason, held.lot, position.policy, today) }
+  claim is_permutation(
+    result.balances.map(b => b.lot),
+    all.filter(lot => not is_unusable(lot, position.policy, today)),
+  )
+
+  // Stock that could be sold today is never held back.
+  claim every held in result.held {
+    held.lot.purchase is not none or not is_available(position.policy, held.lot, today)
+  }
 
   // No shortage leaves out a setback, whether or not that changed it.
   claim every problem in result.problems {

@@ -52,6 +52,20 @@ test "a late delivery isn't relied on, but one that's due today is" {
   expect due.problems.is_empty() and due.available == 20
 }
 
+test "a recall is the reason given for a lot that's also short-dated or late" {
+  outlook = look(
+    product(30)
+      + receipt(-1, "B1", 5, 29)
+      + receipt(-1, "B2", 6, 29)
+      + receipt(-1, "B3", 7, 30)
+      + purchase("P1", 8, -1, batch: "B1")
+      + recall(0, "B1")
+  )
+  expect outlook.held.map(held => (held.lot.units, held.reason))
+    == [(5, :recalled), (6, :short_dated), (8, :recalled)]
+  expect outlook.available == 7
+}
+
 test "an empty shelf is a gap for a slow seller, and not for a product that nobody orders" {
   slow = product() + receipt(-29, "B1", 9) + order(-28, 1) + recall(0, "B1")
   expect look(slow).problems[0] == shortage(0, none, 0, rate: 36)
