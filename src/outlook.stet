@@ -77,6 +77,25 @@ fn day_state(day: Forecast, has_demand: Bool) -> DayState {
   }
 }
 
+spec fn is_short_on(problem: Problem, day: Int) -> Bool {
+  problem is :shortage(shortage)
+    and shortage.from.day_number() <= day
+    and (shortage.until is none or shortage.until is some(last) and day <= last.day_number())
+}
+
+// Whether the shortage reaches a good day, or the edge of what can be seen, on both sides.
+spec fn is_whole_gap(shortage: Shortage, days: [DayState], today: Day) -> Bool {
+  first = shortage.from.day_number() - today
+  if not 0 <= first < days.size or first > 0 and days[first - 1].is_short { return false }
+  last = shortage.until else return true
+  next = last.day_number() + 1 - today
+  first < next < days.size and not days[next].is_short
+}
+
+spec fn units_short(problem: Problem) -> Int {
+  if problem is :shortage(shortage) { shortage.units } else { 0 }
+}
+
 pub fn assess(position: Position, today: Day, horizon: Horizon) -> Outlook {
   // Recalled and short-dated units are neither counted today nor used to cover a day.
   claim result.available == position.on_hand.sum(lot => {
@@ -113,6 +132,30 @@ pub fn assess(position: Position, today: Day, horizon: Horizon) -> Outlook {
     held.lot.purchase is not none or not is_available(position.policy, held.lot, today)
   }
 
+  // A day is in one shortage if it's short, and otherwise in none.
+  claim every at, day in result.days {
+    result.problems.count(problem => is_short_on(problem, today + at))
+      == if day.is_short { 1 } else { 0 }
+  }
+
+  // A gap isn't split in two, and has an end only if that's in sight.
+  claim every problem in result.problems {
+    if problem is :shortage(shortage) {
+      is_whole_gap(shortage, result.days, today) and shortage.rate == position.rate
+    }
+  }
+
+  // There's no false alarm: a day is short only if every lot that it could have used sells out.
+  claim every at, day in result.days {
+    every b in result.balances {
+      if day.is_short and is_available(position.policy, b.lot, today + at) { b.sold == b.lot.units }
+    }
+  }
+
+  // Every unit that's wanted is either sold or in a shortage.
+  claim result.balances.sum(b => b.sold) + result.problems.sum(problem => units_short(problem))
+    == position.rate * horizon / 1000 - min(position.ordered_today, position.rate / 1000)
+
   // No shortage leaves out a setback, whether or not that changed it.
   claim every problem in result.problems {
     if problem is :shortage(shortage) { identical(shortage.setbacks, position.setbacks) }
@@ -123,6 +166,8 @@ pub fn assess(position: Position, today: Day, horizon: Horizon) -> Outlook {
   wanted = projection.daily_demand(position.rate, position.ordered_today, horizon)
   projected = projection.project(lots, policy, today, wanted)
   proof permutation_sum(projected.balances.map(b => b.lot), lots, lot => lot.units)
+  prove projected.days.sum(day => day.wanted - day.sold)
+    == wanted.sum() - projected.balances.sum(b => b.sold)
   days = List.filled_by(horizon, at => DayState {
     ..day_state(projected.days[at], position.rate > 0),
     has_delivery: lots.any(lot => lot.purchase is not none and lot.arrives == today + at),
@@ -144,8 +189,40 @@ fn shortages(
   today: Day,
   position: Position,
 ) -> List<Problem> {
+  proved require forecasts.size == days.size
+  proved require every at, day in days {
+    day.is_short or forecasts[at].sold == forecasts[at].wanted
+  }
+
+  claim every problem in result {
+    problem is :shortage(shortage)
+      and is_whole_gap(shortage, days, today)
+      and shortage.rate == position.rate
+      and identical(shortage.setbacks, position.setbacks)
+  }
+
+  claim every at, day in days {
+    result.count(problem => is_short_on(problem, today + at)) == if day.is_short { 1 } else { 0 }
+  }
+
+  claim result.sum(problem => units_short(problem)) == forecasts.sum(day => day.wanted - day.sold)
+
   var found = List<Problem>(), start = 0
-  for run in days.chunks_by(day => day.is_short) {
+  runs = days.chunks_by(day => day.is_short)
+  for number, run in runs {
+    invariant 0 <= start <= days.size
+    invariant start == 0 or start == days.size or days[start - 1].is_short != days[start].is_short
+    invariant identical(runs[number..], days[start..].chunks_by(day => day.is_short))
+    invariant every at, day in days {
+      found.count(problem => is_short_on(problem, today + at))
+        == if at < start and day.is_short { 1 } else { 0 }
+    }
+
+    invariant found.sum(problem => units_short(problem))
+      == forecasts[..start].sum(day => day.wanted - day.sold)
+
+    prove identical(run, days[start..start + run.size])
+    prove every day in run { day.is_short == run[0].is_short }
     end = start + run.size
     if run[0].is_short {
       found.push(:shortage(Shortage {
@@ -166,6 +243,9 @@ fn shortages(
 // A batch that came in several receipts is one problem. Waste stays the same problem when it's no
 // longer a forecast and the batch is short-dated.
 fn lot_problems(balances: [Balance], held_lots: [Held]) -> List<Problem> {
+  claim every problem in result { problem is not :shortage(_) }
+  claim result.sum(problem => units_short(problem)) == 0
+
   var late = List<Problem>(), recalled = Map<Text, Size>(), wasted = Map<Text, Size>()
   for held in held_lots {
     match held.reason {

@@ -64,6 +64,11 @@ pub fn project(lots: [Lot], policy: Policy, today: Day, wanted: [Size]) -> Proje
       + result.balances.sum(b => b.left)
     == lots.sum(lot => lot.units)
 
+  // The days and the lots tell the same story.
+  claim result.days.sum(day => day.sold) == result.balances.sum(b => b.sold)
+  claim result.days.sum(day => day.expired) == result.balances.sum(b => b.expired)
+  claim result.days.sum(day => day.wanted) == wanted.sum()
+
   // No day relies on a lot that's recalled, short-dated or still to come.
   claim result.days.size == wanted.size
   claim every at, day in result.days { day.available <= units_available(lots, policy, today + at) }
@@ -92,6 +97,13 @@ pub fn project(lots: [Lot], policy: Policy, today: Day, wanted: [Size]) -> Proje
   claim every at, day in result.days {
     every b in result.balances {
       if day.sold < day.wanted and is_available(policy, b.lot, today + at) { b.sold == b.lot.units }
+    }
+  }
+
+  // The same goes for a day with an empty shelf, even if nothing is wanted on it.
+  claim every at, day in result.days {
+    every b in result.balances {
+      if day.available == 0 and is_available(policy, b.lot, today + at) { b.sold == b.lot.units }
     }
   }
 
