@@ -2,7 +2,7 @@
 import time { Date }
 import ./history { Position }
 import ./problem { Late, Loss, Problem, Shortage }
-import ./projection { Forecast, Horizon }
+import ./projection { Forecast, Horizon, write_off_day }
 import ./stock { Balance, Day, Lot, Policy, is_available }
 
 pub data DayState { has_stock: Bool, is_short: Bool, has_waste: Bool, has_delivery: Bool = false }
@@ -96,6 +96,53 @@ spec fn units_short(problem: Problem) -> Int {
   if problem is :shortage(shortage) { shortage.units } else { 0 }
 }
 
+spec fn name_of(lot: Lot) -> [u8] {
+  if lot.purchase is some(id) { "delivery " + id } else { "batch " + (lot.batch else "") }
+}
+
+spec fn held_units(held_lots: [Held], reason: Hold, name: [u8]) -> Int {
+  held_lots.sum(held => {
+    if held.reason == reason and name_of(held.lot) == name { held.lot.units } else { 0 }
+  })
+}
+
+spec fn expired_units(balances: [Balance], name: [u8]) -> Int {
+  balances.sum(b => if name_of(b.lot) == name { b.expired } else { 0 })
+}
+
+spec fn short_dated_units(held_lots: [Held]) -> Int {
+  held_lots.sum(held => if held.reason == :short_dated { held.lot.units } else { 0 })
+}
+
+spec fn wasted_units(problem: Problem) -> Int {
+  if problem is :waste(loss) { loss.units } else { 0 }
+}
+
+spec fn reports_held(problem: Problem, held: Held) -> Bool {
+  match held.reason {
+    :recalled => problem is :recalled(loss) and loss.lot == name_of(held.lot)
+    :short_dated => problem is :waste(loss) and loss.lot == name_of(held.lot)
+    :late => problem is :late(late)
+      and held.lot.purchase == late.purchase
+      and late.due.day_number() == held.lot.arrives
+  }
+}
+
+spec fn reports_expiry(problem: Problem, balance: Balance) -> Bool {
+  problem is :waste(loss) and loss.lot == name_of(balance.lot)
+}
+
+// Whether a problem about a lot has all of that lot's lost units, or is a delivery that's late.
+spec fn is_accurate(problem: Problem, balances: [Balance], held_lots: [Held]) -> Bool {
+  match problem {
+    :shortage(_) => true
+    :waste(loss) => loss.units
+      == expired_units(balances, loss.lot) + held_units(held_lots, :short_dated, loss.lot)
+    :recalled(loss) => loss.units == held_units(held_lots, :recalled, loss.lot)
+    :late(_) => any held in held_lots { reports_held(problem, held) }
+  }
+}
+
 pub fn assess(position: Position, today: Day, horizon: Horizon) -> Outlook {
   // Recalled and short-dated units are neither counted today nor used to cover a day.
   claim result.available == position.on_hand.sum(lot => {
@@ -155,6 +202,27 @@ pub fn assess(position: Position, today: Day, horizon: Horizon) -> Outlook {
   // Every unit that's wanted is either sold or in a shortage.
   claim result.balances.sum(b => b.sold) + result.problems.sum(problem => units_short(problem))
     == position.rate * horizon / 1000 - min(position.ordered_today, position.rate / 1000)
+
+  // Every lot that expires or is held back is in a problem, which has the right figures. No unit is
+  // waste twice.
+  claim every held in result.held {
+    any problem in result.problems { reports_held(problem, held) }
+  }
+
+  claim every b in result.balances {
+    b.expired == 0 or any problem in result.problems { reports_expiry(problem, b) }
+  }
+
+  claim every problem in result.problems { is_accurate(problem, result.balances, result.held) }
+  claim result.problems.sum(problem => wasted_units(problem))
+    == result.balances.sum(b => b.expired) + short_dated_units(result.held)
+
+  // A day is marked with waste just when a lot's unsold units are written off at its end.
+  claim every at, day in result.days {
+    day.has_waste == any b in result.balances {
+      b.expired > 0 and write_off_day(position.policy, b.lot, today) == today + at
+    }
+  }
 
   // No shortage leaves out a setback, whether or not that changed it.
   claim every problem in result.problems {
@@ -245,9 +313,41 @@ fn shortages(
 fn lot_problems(balances: [Balance], held_lots: [Held]) -> List<Problem> {
   claim every problem in result { problem is not :shortage(_) }
   claim result.sum(problem => units_short(problem)) == 0
+  claim every held in held_lots {
+    any problem in result { reports_held(problem, held) }
+  }
+
+  claim every b in balances {
+    b.expired == 0 or any problem in result { reports_expiry(problem, b) }
+  }
+
+  claim every problem in result { is_accurate(problem, balances, held_lots) }
+  claim result.sum(problem => wasted_units(problem))
+    == balances.sum(b => b.expired) + short_dated_units(held_lots)
 
   var late = List<Problem>(), recalled = Map<Text, Size>(), wasted = Map<Text, Size>()
-  for held in held_lots {
+  for at, held in held_lots {
+    invariant every name: Text {
+      (recalled.get(name) else 0) == held_units(held_lots[..at], :recalled, name)
+    }
+
+    invariant every name: Text {
+      (wasted.get(name) else 0) == held_units(held_lots[..at], :short_dated, name)
+    }
+
+    invariant wasted.values().sum() == short_dated_units(held_lots[..at])
+    invariant every problem in late {
+      problem is :late(_) and is_accurate(problem, balances, held_lots)
+    }
+
+    invariant every each in held_lots[..at] {
+      match each.reason {
+        :recalled => any name, _ in recalled { name == name_of(each.lot) }
+        :short_dated => any name, _ in wasted { name == name_of(each.lot) }
+        :late => any problem in late { reports_held(problem, each) }
+      }
+    }
+
     match held.reason {
       :recalled => recalled.get_or_insert(lot_name(held.lot), 0) += held.lot.units
       :short_dated => wasted.get_or_insert(lot_name(held.lot), 0) += held.lot.units
@@ -258,18 +358,40 @@ fn lot_problems(balances: [Balance], held_lots: [Held]) -> List<Problem> {
     }
   }
 
-  for balance in balances {
+  for at, balance in balances {
+    invariant every each in held_lots {
+      each.reason != :short_dated or any name, _ in wasted { name == name_of(each.lot) }
+    }
+
+    invariant every b in balances[..at] {
+      b.expired == 0 or any name, _ in wasted { name == name_of(b.lot) }
+    }
+
+    invariant wasted.values().sum()
+      == balances[..at].sum(b => b.expired) + short_dated_units(held_lots)
+    invariant every name: Text {
+      (wasted.get(name) else 0)
+        == expired_units(balances[..at], name) + held_units(held_lots, :short_dated, name)
+    }
+
     if balance.expired > 0 {
       wasted.get_or_insert(lot_name(balance.lot), 0) += balance.expired
     }
   }
 
-  late
-    + recalled.map((lot, units) => Problem.recalled(Loss { lot, units }))
-    + wasted.map((lot, units) => Problem.waste(Loss { lot, units }))
+  recalls = recalled.map((lot, units) => Problem.recalled(Loss { lot, units }))
+  waste = wasted.map((lot, units) => Problem.waste(Loss { lot, units }))
+  prove late.sum(problem => wasted_units(problem)) == 0
+  prove recalls.sum(problem => wasted_units(problem)) == 0
+  prove waste.sum(problem => wasted_units(problem)) == wasted.values().sum()
+  prove every lot, units in recalled { recalls.has(:recalled(Loss { lot, units })) }
+  prove every lot, units in wasted { waste.has(:waste(Loss { lot, units })) }
+  late + recalls + waste
 }
 
 pub fn lot_name(lot: Lot) -> Text {
+  claim result == name_of(lot)
+
   if lot.purchase is some(id) { return "delivery {id}" }
   "batch {lot.batch else panic("a receipt names its batch")}"
 }

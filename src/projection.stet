@@ -29,6 +29,11 @@ spec fn units_available(lots: [Lot], policy: Policy, day: Int) -> Int {
   lots.sum(lot => if is_available(policy, lot, day) { lot.units } else { 0 })
 }
 
+// The first day from today on at whose end the lot has arrived, and can't be sold any more.
+pub spec fn write_off_day(policy: Policy, lot: Lot, today: Day) -> Int {
+  max(today, max(lot.arrives, lot.expires - policy.min_shelf_days))
+}
+
 proof fn left_is_within_units(balances: [Balance], lots: [Lot], policy: Policy, day: Int) {
   require is_permutation(balances.map(b => b.lot), lots)
 
@@ -68,6 +73,11 @@ pub fn project(lots: [Lot], policy: Policy, today: Day, wanted: [Size]) -> Proje
   claim result.days.sum(day => day.sold) == result.balances.sum(b => b.sold)
   claim result.days.sum(day => day.expired) == result.balances.sum(b => b.expired)
   claim result.days.sum(day => day.wanted) == wanted.sum()
+  claim every at, day in result.days {
+    (day.expired > 0) == any b in result.balances {
+      b.expired > 0 and write_off_day(policy, b.lot, today) == today + at
+    }
+  }
 
   // No day relies on a lot that's recalled, short-dated or still to come.
   claim result.days.size == wanted.size
@@ -112,15 +122,55 @@ pub fn project(lots: [Lot], policy: Policy, today: Day, wanted: [Size]) -> Proje
   for offset, units in wanted {
     invariant days.sum(past => past.sold) == balances.sum(b => b.sold)
     invariant days.sum(past => past.expired) == balances.sum(b => b.expired)
+    invariant days.size == offset
+    invariant balances.size == in_order.size
+    invariant every at, b in balances { b.lot == in_order[at] }
+    invariant every at, past in days {
+      every b in balances {
+        if (past.sold < past.wanted or past.available == 0)
+            and is_available(policy, b.lot, today + at) {
+          b.sold == b.lot.units
+        }
+      }
+    }
+
+    invariant every b in balances {
+      if write_off_day(policy, b.lot, today) < today + offset {
+        b.left == 0
+      } else {
+        b.expired == 0
+      }
+    }
+
+    invariant every b in balances {
+      b.expired == 0 or days[write_off_day(policy, b.lot, today) - today].expired > 0
+    }
+
+    invariant every at, past in days {
+      past.expired == 0 or any b in balances {
+        b.expired > 0 and write_off_day(policy, b.lot, today) == today + at
+      }
+    }
 
     day = today + offset
+    spec at_dawn = balances
+    prove identical(balances.map(b => b.lot), in_order)
     proof left_is_within_units(balances, lots, policy, day)
     available = stock.available(balances, policy, day)
     sold = stock.sell(edit balances, policy, day, units)
+    spec at_dusk = balances
     expired = stock.write_off(edit balances, policy, day)
+    prove every at, b in at_dawn { b.expired == 0 or balances[at] == b }
+    prove every at, b in at_dusk {
+      if b.left > 0 and is_over(policy, b.lot, day) {
+        balances[at].expired > 0 and write_off_day(policy, balances[at].lot, today) == day
+      }
+    }
+
     days.push(Forecast { wanted: units, available, sold, expired })
   }
 
+  prove identical(balances.map(b => b.lot), in_order)
   proof balances_add_up(balances, lots)
   Projection { days, balances }
 }

@@ -101,6 +101,7 @@ pub fn sell(edit balances: [Balance], policy: Policy, day: Day, wanted: Size) ->
 // Returns how many units that is.
 pub fn write_off(edit balances: [Balance], policy: Policy, day: Day) -> Size {
   claim balances.sum(b => b.expired) == (old balances).sum(b => b.expired) + result
+  claim (result > 0) == any b in old balances { b.left > 0 and is_over(policy, b.lot, day) }
   claim every at, balance in balances {
     balance.lot == (old balances)[at].lot
       and balance.sold == (old balances)[at].sold
