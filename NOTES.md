@@ -1,7 +1,11 @@
 # Notes
 
 ## Open questions about the spec
-None.
+- **Do the days before a recall's date count as days with stock, once the recall is in the feed?**
+  Here they do, since the feed doesn't say when a line was written. The board holds the batch back
+  at once, but until the recall's date, orders are still taken to come out of it, and a quiet day
+  lowers the estimate. If the warehouse stops selling when it hears of a recall, that bends rule 3,
+  so date a recall with the day that sales stopped.
 
 ## Rules that must always hold
 1. A recalled batch, or one with too little shelf life, never counts as available.
@@ -30,8 +34,9 @@ None.
 ### Demand
 - The estimate is the average over the last 28 days that had stock from start to end, rounded up to
   a thousandth of a unit.
-- Any other day since the first of those, and today so far, joins the average only if it raises it.
-  So a product that has never had stock for a whole day goes by its busiest day.
+- Any other day, and today so far, joins the average only if it raises it, and is forgotten once 28
+  days with stock have followed it. So a product that has never had stock for a whole day goes by
+  its busiest day.
 - An order that couldn't be filled counts as demand, and doesn't wait for the next delivery.
 - What has been ordered today is taken off today's projected demand.
 - A day with an empty shelf is a gap for any product that has demand, however slowly it sells.
@@ -54,7 +59,7 @@ None.
 
 ### The feed
 - Events count in the order of their dates, and in the file's order within a day. One that's dated
-  after today waits for its day, except that a recall counts at once.
+  after today waits for its day, except that a recall holds its batch back at once.
 - A product's first line also covers the days before it. A product with no such line isn't shown,
   and gets a warning.
 - Codes of products, batches and purchases ignore ASCII case and surrounding spaces.

@@ -50,6 +50,18 @@ test "an event that's dated later waits, but a recall doesn't" {
   expect found.units_on_hand() == [100] and found.policy.recalled.has("B1") and found.waiting == 3
 }
 
+test "the days before a recall's date had stock, though it's held back at once" {
+  feed = selling(10, 100) + recall(5, "B1")
+  expect position(feed).policy.recalled.has("B1") and position(feed).rate == 10_000
+  expect position(feed, 1).rate == 5000
+  expect position(feed, 5).rate == position(feed, 50).rate
+}
+
+test "a rush from before there was stock counts until 28 days with stock have followed it" {
+  feed = product() + order(-2, 290) + receipt(-1, "B1", 5)
+  expect position(feed, 27).rate == 10_358 and position(feed, 28).rate == 0
+}
+
 test "a new minimum shelf life doesn't rewrite the past" {
   found = position(product(0) + receipt(-5, "B1", 30, 20) + order(-4, 10) + product(60, day: -2))
   expect found.units_on_hand() == [20] and found.policy.min_shelf_days == 60
@@ -71,4 +83,200 @@ test "a purchase is expected until it's received or canceled" {
 
 test "a product that nothing describes has no position" {
   expect replay([event.parse(order(0, 1))], today) is none
+}
+
+type Name = a | b | c
+type Few = Int where 0 <= it <= 6
+
+// `wait` moves the next lines on by some days, and `backdate` puts them before those written.
+type Step =
+  | describe(min_shelf_days: Few)
+  | order(units: Few)
+  | receive(batch: Name, units: Few, life: Few, is_lasting: Bool, purchase: Name?)
+  | buy(id: Name, units: Few, due: Few)
+  | recall(batch: Name)
+  | wait(days: Few)
+  | backdate(days: Few)
+
+data Dated { day: Int, step: Step }
+
+fn code(name: Name) -> Text { name.name.upper_ascii() }
+
+fn expiry(day: Int, life: Few, is_lasting: Bool) -> Int {
+  day + life - 1 + if is_lasting { 60 } else { 0 }
+}
+
+fn dated(steps: [Step]) -> List<Dated> {
+  var written: List<Dated> = [Dated { day: 2, step: :describe(1) }], day = 0
+  for step in steps.first_items(40) {
+    match step {
+      :wait(days) => day += days
+      :backdate(days) => day -= days
+      else => written.push(Dated { day, step })
+    }
+  }
+
+  written
+}
+
+fn Dated.line(self) -> Text {
+  match @step {
+    :describe(days) => product(days, @day)
+    :order(units) => order(@day, units)
+    :receive(batch, units, life, is_lasting, id) => receipt(
+      @day,
+      batch.name,
+      units * 3,
+      expiry(@day, life, is_lasting),
+      id.map(each => each.name),
+    )
+    :buy(id, units, due) => purchase(id.name, units * 4, @day + due, day: @day)
+    :recall(batch) => recall(@day, batch.name)
+    :wait(_) | :backdate(_) => ""
+  }
+}
+
+fn feed_of(written: [Dated]) -> Text { written.map(line => line.line()).join("") }
+
+// `receipt` is the place of the unit's line in the feed.
+data Unit { receipt: Size, batch: Name, expires: Int }
+
+// The model goes through every day and follows each unit, by the rules in NOTES.md.
+type Model {
+  min_shelf_days: Int,
+  shelf: List<Unit> = [],
+  recalled: List<Name> = [],
+  whole_days: List<(Int, Size)> = [],
+  other_days: List<(Int, Size)> = [],
+}
+
+fn Model.next_to_sell(self, day: Int) -> Size? {
+  var best: Size? = none
+  for at, unit in @shelf {
+    if @recalled.has(unit.batch) or unit.expires - day < @min_shelf_days { continue }
+    if best is some(other) and @shelf[other].expires <= unit.expires { continue }
+    best = at
+  }
+
+  best
+}
+
+fn Model.live_through(edit self, written: [Dated], day: Int, is_today: Bool) {
+  var ordered = 0, always_had_stock = @next_to_sell(day) is not none
+  for at, line in written {
+    if line.day != day { continue }
+    match line.step {
+      :describe(days) => @min_shelf_days = days
+      :order(units) => {
+        ordered += units
+        for _ in 0..units { _ = @shelf.remove(@next_to_sell(day) else break) }
+      }
+      :receive(batch, units, life, is_lasting, _) => @shelf.grow_by(units * 3, Unit {
+        receipt: at,
+        batch,
+        expires: expiry(day, life, is_lasting),
+      })
+      :recall(batch) => @recalled.push(batch)
+      :buy(_, _, _) | :wait(_) | :backdate(_) => {}
+    }
+
+    if @next_to_sell(day) is none { always_had_stock = false }
+  }
+
+  if always_had_stock and not is_today {
+    @whole_days.push((day, ordered))
+  } else {
+    @other_days.push((day, ordered))
+  }
+
+  @shelf.retain(unit => unit.expires >= day)
+}
+
+fn Model.after(written: [Dated], last_day: Int) -> Model {
+  first = written.filter(line => line.step is :describe(_)).min_by(line => line.day)
+  some(:describe(min_shelf_days)) = first?.step else panic("there's a product line")
+  var model = Model { min_shelf_days }
+  for day in min(written.map(line => line.day).min() else 0, last_day)..=last_day {
+    model.live_through(written, day, is_today: day == last_day)
+  }
+
+  model
+}
+
+// The other days join the average, busiest first, for as long as they raise it.
+fn Model.rate(self) -> Rate {
+  recent = @whole_days.last_items(28)
+  others = @other_days.filter(other => recent.size < 28 or other.0 > recent[0].0)
+  var total = recent.sum(day => day.1), days = recent.size
+  for ordered in others.map(other => other.1).sorted().reversed() {
+    if days == 0 or ordered * days > total { (total, days) = (total + ordered, days + 1) }
+  }
+
+  (total * 1000).ceil_div(days)
+}
+
+// Returns the units still to come of this purchase and the day that they're due.
+fn outstanding(counted: [Dated], id: Name) -> (Int, Int)? {
+  lines = counted.filter(line => line.step is :buy(bought, _, _) and bought == id)
+  latest = try lines.sorted_by(line => line.day).last()
+  :buy(_, units, due) = latest.step else panic("it's a purchase")
+  received = counted.sum(line => {
+    if line.step is :receive(_, got, _, _, against) and against == id { got * 3 } else { 0 }
+  })
+
+  if units * 4 > received { (units * 4 - received, today + latest.day + due) } else { none }
+}
+
+type LastDay = Int where -2 <= it <= 70
+
+test "the replay agrees with a model that follows each unit through each day" (
+  steps: List<Step>,
+  last_day: LastDay,
+) {
+  written = dated(steps)
+  found = position(feed_of(written), last_day)
+  model = Model.after(written, last_day)
+
+  shelf = model.shelf.sorted_by(unit => unit.expires)
+  expect found.on_hand == shelf.chunks_by(unit => unit.receipt).map(units => Lot {
+    batch: code(units[0].batch),
+    units: units.size,
+    arrives: today + written[units[0].receipt].day,
+    expires: today + units[0].expires,
+  })
+
+  expect found.policy.min_shelf_days == model.min_shelf_days
+  expect (found.rate, found.whole_days) == (model.rate(), min(model.whole_days.size, 28))
+  expect found.ordered_today == model.other_days.last()?.1
+
+  counted = written.filter(line => line.day <= last_day)
+  expect found.waiting == written.size - counted.size
+  for name in Name.all {
+    expect found.policy.recalled.has(code(name)) == written.any(line => line.step == :recall(name))
+    expect found.expected
+        .first_where(lot => lot.purchase == code(name))
+        .map(lot => (lot.units, lot.arrives))
+      == outstanding(counted, name)
+  }
+}
+
+// This doesn't ask the model, or the replay, which days count as without stock. A recall takes a
+// day's stock away only from its own date, which NOTES.md has as an open question.
+test "while there's nothing to sell, the estimate doesn't fall from one day to the next" (
+  steps: List<Step>,
+) {
+  written = dated(steps)
+  for day in 0..12 {
+    before = position(feed_of(written), day)
+    can_sell = before.on_hand.any(lot => {
+      lot.expires - (today + day) >= before.policy.min_shelf_days
+        and not written.any(
+          line => line.day <= day and line.step is :recall(batch) and lot.batch == code(batch)
+        )
+    })
+
+    if not can_sell {
+      expect position(feed_of(written), day + 1).rate >= before.rate
+    }
+  }
 }
