@@ -1,8 +1,11 @@
 // Replays one product's events, to find what it has today and how fast it sells.
+part proofs/history
+
+import time
 import ./demand { Demand, Rate }
 import ./event { Event, Product, Purchase }
 import ./setback { Setback }
-import ./stock { Balance, Day, Lot, Policy }
+import ./stock { Balance, Day, Lot, Policy, is_available }
 
 // Where a product stands today.
 pub data Position {
@@ -26,18 +29,107 @@ type Warehouse {
   name: Text,
   policy: Policy,
   day: Day,
-  // These are kept in expiry order.
   balances: List<Balance> = [],
+  // The lots that have left the warehouse.
+  gone: ProofOnly<List<Balance>> = proof_only([]),
   purchases: Map<Text, Purchase> = Map(),
   received: Map<Text, Size> = Map(),
   demand: Demand = Demand.new(),
   ordered: Size = 0,
   has_run_out: Bool = true,
 }
+  // The lots are in expiry order, so the first to expire is sold first.
+  claim every later in 0..@balances.size {
+    every earlier in 0..later {
+      @balances[earlier].lot.expires <= @balances[later].lot.expires
+    }
+  }
 
-// Events count in the order of their dates, and in the feed's order within a day. Returns none if
-// no event describes the product, since there's then no telling how much shelf life it needs.
+  // A lot leaves only when it's sold out or past its expiry date.
+  claim every b in @gone { b.expired == 0 and (b.left == 0 or b.lot.expires < @day) }
+  claim every b in @balances { b.expired == 0 and b.lot.arrives <= @day }
+
+// Events count in the order of their dates, and in the feed's order within a day.
+pub fn in_date_order(events: [Event]) -> List<Event> {
+  claim is_in_date_order(result)
+  claim keeps_ties(result, events, (a, b) => a.date < b.date)
+
+  in_order = events.sorted_by(event => event.date)
+  proof dates_are_in_order(in_order)
+  in_order
+}
+
+spec fn is_in_date_order(events: [Event]) -> Bool {
+  every later in 0..events.size {
+    every earlier in 0..later {
+      events[earlier].date.day_number() <= events[later].date.day_number()
+    }
+  }
+}
+
+// The events that count by today.
+pub spec fn up_to(events: [Event], today: Day) -> [Event] {
+  events.filter(event => event.date.day_number() <= today)
+}
+
+spec fn units_received(event: Event) -> Int {
+  if event.change.value is :receipt(receipt) { receipt.units } else { 0 }
+}
+
+spec fn units_ordered(event: Event) -> Int {
+  if event.change.value is :order(order) { order.units } else { 0 }
+}
+
+spec fn is_receipt_of(event: Event, lot: Lot) -> Bool {
+  event.change.value is :receipt(receipt)
+    and lot.batch == receipt.batch
+    and lot.purchase is none
+    and lot.units == receipt.units
+    and lot.arrives == event.date.day_number()
+    and lot.expires == receipt.expires.day_number()
+}
+
+// Whether each receipt has exactly one of these balances, and no more has been sold than ordered.
+spec fn accounts_for(balances: [Balance], events: [Event]) -> Bool {
+  balances.sum(b => b.lot.units) == events.sum(event => units_received(event))
+    and balances.sum(b => b.sold) <= events.sum(event => units_ordered(event))
+    and every lot: Lot {
+      balances.count(b => b.lot == lot) == events.count(event => is_receipt_of(event, lot))
+    }
+}
+
+spec fn unexpired(balances: [Balance], today: Day) -> [Lot] {
+  balances
+    .filter(b => b.left > 0 and b.lot.expires >= today)
+    .map(b => Lot { ..b.lot, units: b.left })
+}
+
+spec fn units_expired(balances: [Balance], today: Day) -> Int {
+  balances.sum(b => if b.lot.expires < today { b.left } else { 0 })
+}
+
+spec data Fates { balances: List<Balance> }
+
+spec fn explains(fates: Fates, on_hand: [Lot], events: [Event], today: Day) -> Bool {
+  accounts_for(fates.balances, events)
+    and on_hand == unexpired(fates.balances, today)
+    and fates.balances.sum(b => b.sold)
+        + units_expired(fates.balances, today)
+        + on_hand.sum(lot => lot.units)
+      == events.sum(event => units_received(event))
+}
+
+spec fn Warehouse.all_lots(self) -> [Balance] { @gone + @balances }
+
+spec fn Warehouse.sellable(self) -> Int {
+  @balances.sum(b => if is_available(@policy, b.lot, @day) { b.left } else { 0 })
+}
+
+// Returns none if no event describes the product, since there's then no telling how much shelf life
+// it needs.
 pub fn replay(events: [Event], today: Day) -> Position? {
+  spec counted = up_to(in_date_order(events), today)
+
   // No recall is missed, whatever its date and wherever it is in the feed.
   claim if result is some(position) {
     every event in events {
@@ -45,28 +137,55 @@ pub fn replay(events: [Event], today: Day) -> Position? {
     }
   }
 
-  in_order = events.sorted_by(event => event.date)
+  // Every unit that was received is sold, expired or on hand, exactly once.
+  claim if result is some(position) {
+    any fates: Fates { explains(fates, position.on_hand, counted, today) }
+  }
+
+  in_order = in_date_order(events)
   first = try first_description(in_order)
-  var warehouse = Warehouse {
-    name: first.name,
-    policy: Policy { min_shelf_days: first.min_shelf_days },
-    day: min(in_order[0].date.day_number(), today),
-  }
-
   past = in_order.partition_point(event => event.date.day_number() <= today)
-  for event in in_order[..past] {
-    warehouse.advance_to(event.date.day_number())
-    warehouse.apply(event)
-  }
-
-  warehouse.advance_to(today)
+  proof past_is_counted(in_order, past, today)
+  warehouse = Warehouse.after(in_order[..past], first, today)
   setbacks = setback.find_all(in_order[..past])
+  proof shelf_is_explained(warehouse, unexpired(warehouse.balances, today), in_order[..past])
   var position = warehouse.position(setbacks, waiting: in_order.size - past)
   for event in events {
     if event.change.value is :recall(recall) { position.policy.recalled.add(recall.batch) }
   }
 
   position
+}
+
+// Takes the events that count by today, in the order that they count.
+fn Warehouse.after(events: [Event], first: Product, today: Day) -> Warehouse {
+  proved require every event in events { event.date.day_number() <= today }
+  proved require is_in_date_order(events)
+
+  claim result.day == today
+  claim accounts_for(result.all_lots(), events)
+
+  var warehouse = Warehouse {
+    name: first.name,
+    policy: Policy { min_shelf_days: first.min_shelf_days },
+    day: if events.first() is some(event) { event.date.day_number() } else { today },
+  }
+
+  for at, event in events {
+    invariant warehouse.day <= today
+    invariant at == events.size or warehouse.day <= events[at].date.day_number()
+    invariant accounts_for(warehouse.all_lots(), events[..at])
+
+    spec before = warehouse.all_lots()
+    warehouse.advance_to(event.date.day_number())
+    proof order_is_irrelevant(before, warehouse.all_lots(), events[..at])
+    warehouse.apply(event)
+  }
+
+  spec before = warehouse.all_lots()
+  warehouse.advance_to(today)
+  proof order_is_irrelevant(before, warehouse.all_lots(), events)
+  warehouse
 }
 
 // This one also covers the days before its own.
@@ -81,9 +200,17 @@ fn first_description(events: [Event]) -> Product? {
 fn Warehouse.is_out(self) -> Bool { stock.available(@balances, @policy, @day) == 0 }
 
 fn Warehouse.advance_to(edit self, day: Day) {
+  claim @day == max(day, old @day)
+
+  // Time alone sells nothing, and loses no lot.
+  claim is_permutation(@all_lots(), (old self).all_lots())
+
   while @day < day {
+    invariant is_permutation(@all_lots(), (old self).all_lots())
+
     if @has_run_out { @demand.add_partial_day(@ordered) } else { @demand.add_whole_day(@ordered) }
     @day += 1
+    @gone = proof_only(@gone + @balances.filter(b => b.left == 0 or b.lot.expires < @day))
     @balances.retain(balance => balance.left > 0 and balance.lot.expires >= @day)
 
     // Days with neither stock nor orders say nothing, and there may be centuries of them.
@@ -94,6 +221,20 @@ fn Warehouse.advance_to(edit self, day: Day) {
 }
 
 fn Warehouse.apply(edit self, event: Event) {
+  proved require event.date.day_number() == @day
+
+  claim @day == old @day and identical(@gone, old @gone)
+
+  // Only a receipt adds units, and an order sells as many as there are to sell.
+  claim @balances.sum(b => b.lot.units)
+    == (old @balances).sum(b => b.lot.units) + units_received(event)
+  claim @balances.sum(b => b.sold)
+    == (old @balances).sum(b => b.sold) + min(units_ordered(event), (old self).sellable())
+  claim every lot: Lot {
+    @balances.count(b => b.lot == lot)
+      == (old @balances).count(b => b.lot == lot) + if is_receipt_of(event, lot) { 1 } else { 0 }
+  }
+
   match event.change.value {
     :product(product) => (@name, @policy.min_shelf_days) = (product.name, product.min_shelf_days)
     :order(order) => {
@@ -115,6 +256,8 @@ fn Warehouse.apply(edit self, event: Event) {
 }
 
 fn Warehouse.position(take self, take setbacks: Set<Setback>, waiting: Size) -> Position {
+  claim result.on_hand == unexpired((old self).balances, (old self).day)
+
   var on_hand = List<Lot>(), expected = List<Lot>()
   for balance in @balances {
     if balance.left > 0 and balance.lot.expires >= @day {
