@@ -75,13 +75,47 @@ proof fn excess_covers_whole_days(days: [Observation], rate: Int) {
   if days.size > 0 { excess_covers_whole_days(days[..days.size - 1], rate) }
 }
 
+// Whether every rate that's too low for `other` is too low for this one. Unlike a comparison of two
+// calls of `rate`, this can be chained.
+pub spec fn Demand.is_at_least(self, other: Demand) -> Bool {
+  every rate: Rate { excess(@days, rate) >= excess(other.days, rate) }
+}
+
+pub proof fn rate_is_at_least(higher: Demand, lower: Demand) {
+  require higher.is_at_least(lower)
+
+  claim if lower.rate() returns low {
+    if higher.rate() returns high { high >= low }
+  } by {
+    if lower.rate() returns low {
+      if higher.rate() returns high { excess_falls(lower.days, high, low - 1) }
+    }
+  }
+}
+
+// Whether this is `before` with one more day that had stock, less the days that have left the
+// window. A day leaves once 28 days with stock have followed it.
+pub spec fn Demand.adds_whole_day_to(self, before: Demand, ordered: Size) -> Bool {
+  all = before.days + [Observation { ordered, is_whole: true }]
+  start = all.size - @days.size
+  0 <= start < all.size
+    and @days == all[start..]
+    and (start == 0 or @days.count(day => day.is_whole) == 28)
+    and @days[1..].count(day => day.is_whole) < 28
+}
+
 pub fn Demand.whole_days(self) -> Size { @days.count(day => day.is_whole) }
 
 // Adds a day on which there was stock throughout, and forgets the days that leave the window.
 pub fn Demand.add_whole_day(edit self, ordered: Size) {
+  claim @adds_whole_day_to(old self, ordered)
+
   @days.push(Observation { ordered, is_whole: true })
   var extra = @whole_days() - window, start = 0
   while extra > 0 or (extra == 0 and not @days[start].is_whole) {
+    invariant 0 <= start < @days.size and extra == @days[start..].count(day => day.is_whole) - 28
+    invariant start == 0 or extra >= 0
+
     if @days[start].is_whole { extra -= 1 }
     start += 1
   }
@@ -98,6 +132,8 @@ pub fn Demand.add_partial_day(edit self, ordered: Size) {
       if @rate() returns after { excess_falls((old self).days, after, before - 1) }
     }
   }
+
+  claim @is_at_least(old self) and @whole_days() == (old self).whole_days()
 
   if ordered > 0 { @days.push(Observation { ordered, is_whole: false }) }
 }

@@ -36,6 +36,7 @@ type Warehouse {
   received: Map<Text, Size> = Map(),
   demand: Demand = Demand.new(),
   ordered: Size = 0,
+  // Whether there has been a moment on this day with nothing to sell.
   has_run_out: Bool = true,
 }
   // The lots are in expiry order, so the first to expire is sold first.
@@ -48,6 +49,9 @@ type Warehouse {
   // A lot leaves only when it's sold out or past its expiry date.
   claim every b in @gone { b.expired == 0 and (b.left == 0 or b.lot.expires < @day) }
   claim every b in @balances { b.expired == 0 and b.lot.arrives <= @day }
+
+  // An empty shelf is never missed.
+  claim @has_run_out or sellable(@balances, @policy, @day) > 0
 
 // Events count in the order of their dates, and in the feed's order within a day.
 pub fn in_date_order(events: [Event]) -> List<Event> {
@@ -121,9 +125,11 @@ spec fn explains(fates: Fates, on_hand: [Lot], events: [Event], today: Day) -> B
 
 spec fn Warehouse.all_lots(self) -> [Balance] { @gone + @balances }
 
-spec fn Warehouse.sellable(self) -> Int {
-  @balances.sum(b => if is_available(@policy, b.lot, @day) { b.left } else { 0 })
+spec fn sellable(balances: [Balance], policy: Policy, day: Day) -> Int {
+  balances.sum(b => if is_available(policy, b.lot, day) { b.left } else { 0 })
 }
+
+spec fn Warehouse.sellable(self) -> Int { sellable(@balances, @policy, @day) }
 
 // Returns none if no event describes the product, since there's then no telling how much shelf life
 // it needs.
@@ -197,27 +203,53 @@ fn first_description(events: [Event]) -> Product? {
   none
 }
 
-fn Warehouse.is_out(self) -> Bool { stock.available(@balances, @policy, @day) == 0 }
-
 fn Warehouse.advance_to(edit self, day: Day) {
   claim @day == max(day, old @day)
 
   // Time alone sells nothing, and loses no lot.
   claim is_permutation(@all_lots(), (old self).all_lots())
 
+  // Once there's nothing to sell, no number of days lowers the estimate.
+  claim if (old self).sellable() == 0 {
+    @demand.is_at_least(old @demand) and @demand.whole_days() == (old @demand).whole_days()
+  }
+
   while @day < day {
     invariant is_permutation(@all_lots(), (old self).all_lots())
+    invariant if (old self).sellable() == 0 {
+      @sellable() == 0
+        and @demand.is_at_least(old @demand)
+        and @demand.whole_days() == (old @demand).whole_days()
+    }
 
-    if @has_run_out { @demand.add_partial_day(@ordered) } else { @demand.add_whole_day(@ordered) }
-    @day += 1
-    @gone = proof_only(@gone + @balances.filter(b => b.left == 0 or b.lot.expires < @day))
-    @balances.retain(balance => balance.left > 0 and balance.lot.expires >= @day)
+    @start_next_day()
 
     // Days with neither stock nor orders say nothing, and there may be centuries of them.
     if @balances.is_empty() { @day = day }
-    @ordered = 0
-    @has_run_out = @is_out()
   }
+}
+
+fn Warehouse.start_next_day(edit self) {
+  claim @day == old @day + 1 and @ordered == 0
+  claim is_permutation(@all_lots(), (old self).all_lots())
+  claim @sellable() <= (old self).sellable()
+
+  // A day that had a moment with nothing to sell doesn't lower the estimate, or push another day
+  // out of the window. Every other day joins the average, with its orders.
+  claim if old @has_run_out {
+    @demand.is_at_least(old @demand) and @demand.whole_days() == (old @demand).whole_days()
+  } else {
+    @demand.adds_whole_day_to(old @demand, old @ordered)
+  }
+
+  claim @has_run_out == (@sellable() == 0)
+
+  if @has_run_out { @demand.add_partial_day(@ordered) } else { @demand.add_whole_day(@ordered) }
+  @day += 1
+  @gone = proof_only(@gone + @balances.filter(b => b.left == 0 or b.lot.expires < @day))
+  @balances.retain(balance => balance.left > 0 and balance.lot.expires >= @day)
+  @ordered = 0
+  @has_run_out = stock.available(@balances, @policy, @day) == 0
 }
 
 fn Warehouse.apply(edit self, event: Event) {
@@ -234,6 +266,11 @@ fn Warehouse.apply(edit self, event: Event) {
     @balances.count(b => b.lot == lot)
       == (old @balances).count(b => b.lot == lot) + if is_receipt_of(event, lot) { 1 } else { 0 }
   }
+
+  // The day is without stock just if it was already, or there's now nothing to sell. An order
+  // counts in full, whether or not it's filled.
+  claim @has_run_out == (old @has_run_out or @sellable() == 0)
+  claim @ordered == old @ordered + units_ordered(event) and identical(@demand, old @demand)
 
   match event.change.value {
     :product(product) => (@name, @policy.min_shelf_days) = (product.name, product.min_shelf_days)
@@ -252,11 +289,14 @@ fn Warehouse.apply(edit self, event: Event) {
     :recall(recall) => @policy.recalled.add(recall.batch)
   }
 
-  if @is_out() { @has_run_out = true }
+  if stock.available(@balances, @policy, @day) == 0 { @has_run_out = true }
 }
 
 fn Warehouse.position(take self, take setbacks: Set<Setback>, waiting: Size) -> Position {
   claim result.on_hand == unexpired((old self).balances, (old self).day)
+
+  // Today isn't over, so it can't lower the estimate.
+  claim if (old self).demand.rate() returns before { result.rate >= before }
 
   var on_hand = List<Lot>(), expected = List<Lot>()
   for balance in @balances {
