@@ -148,6 +148,9 @@ pub fn replay(events: [Event], today: Day) -> Position? {
     any fates: Fates { explains(fates, position.on_hand, counted, today) }
   }
 
+  // The setbacks are just those among the lines that count by today.
+  claim if result is some(position) { setback.are_setbacks_of(position.setbacks.value, counted) }
+
   in_order = in_date_order(events)
   first = try first_description(in_order)
   past = in_order.partition_point(event => event.date.day_number() <= today)
@@ -293,6 +296,7 @@ fn Warehouse.apply(edit self, event: Event) {
 }
 
 fn Warehouse.position(take self, take setbacks: Set<Setback>, waiting: Size) -> Position {
+  claim identical(result.setbacks.value, old setbacks)
   claim result.on_hand == unexpired((old self).balances, (old self).day)
 
   // Today isn't over, so it can't lower the estimate.
