@@ -4,7 +4,7 @@ part proofs/history
 import time
 import ./demand { Demand, Rate }
 import ./event { Event, Product, Purchase }
-import ./setback { Setback }
+import ./setback { Setback, are_setbacks_of, latest_line }
 import ./stock { Balance, Day, Lot, Policy, is_available }
 
 // Where a product stands today.
@@ -123,6 +123,57 @@ spec fn explains(fates: Fates, on_hand: [Lot], events: [Event], today: Day) -> B
       == events.sum(event => units_received(event))
 }
 
+spec fn is_recall_of(event: Event, batch: Text) -> Bool {
+  event.change.value is :recall(recall) and recall.batch == batch
+}
+
+// The shelf life that the last product line asks for, or `otherwise` if there's none.
+spec fn shelf_life_after(events: [Event], otherwise: Int) -> Int {
+  event = events.last() else return otherwise
+  if event.change.value is :product(product) { return product.min_shelf_days }
+  shelf_life_after(events[..events.size - 1], otherwise)
+}
+
+spec fn units_delivered(event: Event, id: Text) -> Int {
+  if event.change.value is :receipt(receipt) and receipt.purchase == id { receipt.units } else { 0 }
+}
+
+// What the purchase's latest line promises, less the receipts that name it.
+spec fn units_to_come(events: [Event], id: Text) -> Int {
+  purchase = latest_line(events, id) else return 0
+  purchase.units - events.sum(event => units_delivered(event, id))
+}
+
+spec fn is_expected(lot: Lot, events: [Event]) -> Bool {
+  lot.purchase is some(id)
+    and latest_line(events, id) is some(purchase)
+    and lot.units == units_to_come(events, id)
+    and is_promised_by(purchase, lot)
+}
+
+spec fn is_promised_by(purchase: Purchase, lot: Lot) -> Bool {
+  lot.batch == purchase.batch
+    and lot.arrives == purchase.due.day_number()
+    and lot.expires == purchase.expires.day_number()
+}
+
+spec fn Warehouse.units_to_come(self, id: Text) -> Int {
+  purchase = @purchases.get(id) else return 0
+  purchase.units - (@received.get(id) else 0)
+}
+
+// Whether the purchases and the policy are as these events leave them.
+spec fn Warehouse.has_records_of(self, events: [Event], first: Product) -> Bool {
+  @policy.min_shelf_days == shelf_life_after(events, first.min_shelf_days)
+    and (every batch: Text {
+      @policy.recalled.has(batch) == any event in events { is_recall_of(event, batch) }
+    })
+    and (every id: Text { @purchases.get(id) == latest_line(events, id) })
+    and every id: Text {
+      (@received.get(id) else 0) == events.sum(event => units_delivered(event, id))
+    }
+}
+
 spec fn Warehouse.all_lots(self) -> [Balance] { @gone + @balances }
 
 spec fn sellable(balances: [Balance], policy: Policy, day: Day) -> Int {
@@ -143,13 +194,39 @@ pub fn replay(events: [Event], today: Day) -> Position? {
     }
   }
 
+  // No other batch is taken to be recalled.
+  claim if result is some(position) {
+    every batch in position.policy.recalled {
+      any event in events { is_recall_of(event, batch) }
+    }
+  }
+
+  // The shelf life is that of the latest product line that counts, or else of the first there is.
+  claim (result is none) == every event in events { event.change.value is not :product(_) }
+  claim if result is some(position) {
+    first_description(in_date_order(events)) is some(first)
+      and position.policy.min_shelf_days == shelf_life_after(counted, first.min_shelf_days)
+  }
+
+  // Each purchase that has units to come is expected once, as its latest line has it.
+  claim if result is some(position) {
+    every lot in position.expected { is_expected(lot, counted) }
+  }
+
+  claim if result is some(position) {
+    every id: Text {
+      position.expected.count(lot => lot.purchase == id)
+        == if units_to_come(counted, id) > 0 { 1 } else { 0 }
+    }
+  }
+
   // Every unit that was received is sold, expired or on hand, exactly once.
   claim if result is some(position) {
     any fates: Fates { explains(fates, position.on_hand, counted, today) }
   }
 
   // The setbacks are just those among the lines that count by today.
-  claim if result is some(position) { setback.are_setbacks_of(position.setbacks.value, counted) }
+  claim if result is some(position) { are_setbacks_of(position.setbacks.value, counted) }
 
   in_order = in_date_order(events)
   first = try first_description(in_order)
@@ -159,11 +236,19 @@ pub fn replay(events: [Event], today: Day) -> Position? {
   setbacks = setback.find_all(in_order[..past])
   proof shelf_is_explained(warehouse, unexpired(warehouse.balances, today), in_order[..past])
   var position = warehouse.position(setbacks, waiting: in_order.size - past)
-  for event in events {
-    if event.change.value is :recall(recall) { position.policy.recalled.add(recall.batch) }
+  add_recalls(edit position.policy.recalled, events)
+  position
+}
+
+fn add_recalls(edit recalled: Set<Text>, events: [Event]) {
+  claim every batch: Text {
+    recalled.has(batch)
+      == ((old recalled).has(batch) or any event in events { is_recall_of(event, batch) })
   }
 
-  position
+  for event in events {
+    if event.change.value is :recall(recall) { recalled.add(recall.batch) }
+  }
 }
 
 // Takes the events that count by today, in the order that they count.
@@ -173,6 +258,7 @@ fn Warehouse.after(events: [Event], first: Product, today: Day) -> Warehouse {
 
   claim result.day == today
   claim accounts_for(result.all_lots(), events)
+  claim result.has_records_of(events, first)
 
   var warehouse = Warehouse {
     name: first.name,
@@ -184,6 +270,7 @@ fn Warehouse.after(events: [Event], first: Product, today: Day) -> Warehouse {
     invariant warehouse.day <= today
     invariant at == events.size or warehouse.day <= events[at].date.day_number()
     invariant accounts_for(warehouse.all_lots(), events[..at])
+    invariant warehouse.has_records_of(events[..at], first)
 
     spec before = warehouse.all_lots()
     warehouse.advance_to(event.date.day_number())
@@ -199,6 +286,11 @@ fn Warehouse.after(events: [Event], first: Product, today: Day) -> Warehouse {
 
 // This one also covers the days before its own.
 fn first_description(events: [Event]) -> Product? {
+  claim match events.first_where(event => event.change.value is :product(_)) {
+    some(event) => event.change.value is :product(product) and result == product
+    none => result is none
+  }
+
   for event in events {
     if event.change.value is :product(product) { return product }
   }
@@ -270,6 +362,31 @@ fn Warehouse.apply(edit self, event: Event) {
       == (old @balances).count(b => b.lot == lot) + if is_receipt_of(event, lot) { 1 } else { 0 }
   }
 
+  // Each record changes only by its own kind of line.
+  claim @policy.min_shelf_days
+    == if event.change.value is :product(product) {
+      product.min_shelf_days
+    } else {
+      old @policy.min_shelf_days
+    }
+
+  claim every batch: Text {
+    @policy.recalled.has(batch) == ((old @policy.recalled).has(batch) or is_recall_of(event, batch))
+  }
+
+  claim every id: Text {
+    @purchases.get(id)
+      == if event.change.value is :purchase(purchase) and purchase.id == id {
+        purchase
+      } else {
+        (old @purchases).get(id)
+      }
+  }
+
+  claim every id: Text {
+    (@received.get(id) else 0) == ((old @received).get(id) else 0) + units_delivered(event, id)
+  }
+
   // The day is without stock just if it was already, or there's now nothing to sell. An order
   // counts in full, whether or not it's filled.
   claim @has_run_out == (old @has_run_out or @sellable() == 0)
@@ -299,6 +416,19 @@ fn Warehouse.position(take self, take setbacks: Set<Setback>, waiting: Size) -> 
   claim identical(result.setbacks.value, old setbacks)
   claim result.on_hand == unexpired((old self).balances, (old self).day)
 
+  claim identical(result.policy, (old self).policy)
+  claim every lot in result.expected {
+    lot.purchase is some(id)
+      and (old self).purchases.get(id) is some(purchase)
+      and lot.units == (old self).units_to_come(id)
+      and is_promised_by(purchase, lot)
+  }
+
+  claim every id: Text {
+    result.expected.count(lot => lot.purchase == id)
+      == if (old self).units_to_come(id) > 0 { 1 } else { 0 }
+  }
+
   // Today isn't over, so it can't lower the estimate.
   claim if (old self).demand.rate() returns before { result.rate >= before }
 
@@ -310,6 +440,11 @@ fn Warehouse.position(take self, take setbacks: Set<Setback>, waiting: Size) -> 
   }
 
   for id, purchase in @purchases {
+    invariant every each: Text {
+      expected.count(lot => lot.purchase == each)
+        == if not _rest.has(each) and @units_to_come(each) > 0 { 1 } else { 0 }
+    }
+
     outstanding = purchase.units - (@received.get(id) else 0)
     if outstanding <= 0 { continue }
     expected.push(Lot {
@@ -321,7 +456,12 @@ fn Warehouse.position(take self, take setbacks: Set<Setback>, waiting: Size) -> 
     })
   }
 
+  spec unsorted = expected
   expected.sort_by(lot => lot.arrives)
+  prove every id: Text {
+    expected.count(lot => lot.purchase == id) == unsorted.count(lot => lot.purchase == id)
+  }
+
   @demand.add_partial_day(@ordered)
   Position {
     name: @name,
