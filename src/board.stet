@@ -1,4 +1,5 @@
 // Every product's outlook, kept up to date with the feed and the calendar.
+import ./event { Event }
 import ./feed { Feed }
 import ./history { Position }
 import ./outlook { Outlook }
@@ -17,8 +18,26 @@ pub type Board {
   pub readonly latest: Day? = none,
   feed: Feed = Feed.new(),
 }
+  // No row is ever left out of date. A new board is up to date, so every board is.
+  claim every method {
+    if (old self).is_up_to_date() { @is_up_to_date() }
+  }
 
-pub fn Board.new(today: Day, horizon: Horizon) -> Board { Board { today, horizon } }
+// Whether this product's row is what its events give today, or missing just if they give none.
+spec fn Board.is_current(self, code: Text) -> Bool {
+  ledger = @feed.ledgers.get(code) else return not @rows.has(code)
+  identical(@rows.get(code), row_for(code, ledger.events, @today, @horizon))
+}
+
+spec fn Board.is_up_to_date(self) -> Bool {
+  every code: Text { @is_current(code) }
+}
+
+pub fn Board.new(today: Day, horizon: Horizon) -> Board {
+  claim result.is_up_to_date()
+
+  Board { today, horizon }
+}
 
 // Takes all that the feed's file now holds.
 pub fn Board.catch_up(edit self, contents: [u8]) {
@@ -36,20 +55,34 @@ pub fn Board.set_today(edit self, today: Day) {
 }
 
 fn Board.reassess_all(edit self) {
+  claim @is_up_to_date()
+
   @rows.clear()
   @latest = none
   for code in @feed.ledgers.keys() { @reassess(code) }
 }
 
 fn Board.reassess(edit self, code: Str) {
+  claim @is_current(code)
+  claim every other: Text {
+    other == code or identical(@rows.get(other), (old @rows).get(other))
+  }
+
   ledger = @feed.ledgers.get(code) else panic("the feed named this product")
   for event in ledger.events {
     day = event.date.day_number()
     if day <= @today { @latest = max(day, @latest else day) }
   }
 
-  position = history.replay(ledger.events, @today) else return
-  @rows[code] = Row { code, outlook: outlook.assess(position, @today, @horizon), position }
+  match take row_for(code, ledger.events, @today, @horizon) {
+    some(row) => @rows[code] = row
+    none => _ = @rows.swap_remove(code)
+  }
+}
+
+fn row_for(code: Str, events: [Event], today: Day, horizon: Horizon) -> Row? {
+  position = try history.replay(events, today)
+  Row { code, outlook: outlook.assess(position, today, horizon), position }
 }
 
 fn Board.list_warnings(self) -> List<Text> {

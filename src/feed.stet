@@ -30,12 +30,25 @@ pub fn Feed.new() -> Feed { Feed {} }
 
 // Takes all that the file now holds.
 pub fn Feed.catch_up(edit self, contents: [u8]) -> Update {
+  // The update leaves out no product whose events have changed.
+  claim if result is :added_to(products) {
+    every code: Text {
+      products.has(code) or identical(@ledgers.get(code), (old @ledgers).get(code))
+    }
+  }
+
   is_continued = @is_continued_by(contents)
   if not is_continued { self = Feed {} }
 
   var changed = Set<Text>()
   @unfinished = none
   while @size < contents.size {
+    invariant if is_continued {
+      every code: Text {
+        changed.has(code) or identical(@ledgers.get(code), (old @ledgers).get(code))
+      }
+    }
+
     (line, rest) = contents[@size..].cut('\n')
     if not line.trim().is_empty() {
       @add(line, edit changed) catch refusal {
@@ -68,6 +81,11 @@ fn Feed.is_continued_by(self, contents: [u8]) -> Bool {
 }
 
 fn Feed.add(edit self, line: [u8], edit changed: Set<Text>) {
+  claim every code: Text {
+    changed.has(code)
+      or not (old changed).has(code) and identical(@ledgers.get(code), (old @ledgers).get(code))
+  }
+
   parsed = event.parse(line) catch e { fail Refusal { reason: "{e}" } }
   edit ledger = @ledgers.get_or_insert(parsed.product, Ledger {})
   if ledger.total_units + parsed.units() > max_total_units {

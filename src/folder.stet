@@ -54,6 +54,10 @@ fn Folder.read_acknowledged(edit self, edit app: App) {
 
 // A file that can't be read is tried again next time, and meanwhile the board says so.
 pub fn Folder.poll(edit self, edit app: App) {
+  claim Folder.read_feed called and Folder.read_acknowledged called
+  claim (Folder.read_feed returned _ and Folder.read_acknowledged returned _)
+    == app.alarms.is_empty()
+
   app.alarms.clear()
   @read_feed(edit app) catch e { app.alarms.push("Out of date! Can't read {e}") }
   @read_acknowledged(edit app) catch e {

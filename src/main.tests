@@ -39,6 +39,15 @@ test "the board follows the feed until q is pressed" with scenarios {
   })
 }
 
+test "the board notices an edit that leaves the feed the same size" with scenarios {
+  with_feed(selling(10, 50), () => {
+    board = open_board()
+    expect shows(board, "in 5d")
+    write_file(feed, selling(10, 70))
+    expect shows(board, "in 7d")
+  })
+}
+
 test "the board says that it's out of date while the feed is missing" with scenarios {
   with_feed(selling(10, 50), () => {
     board = open_board()
