@@ -76,7 +76,8 @@ pub fn App.open_selected(edit self) {
 
 // Starts a trial on the open page, or moves on to its next delivery.
 pub fn App.try_next_delivery(edit self) {
-  claim identical(@board, old @board)
+  // A trial changes neither the board nor the acknowledgements, and asks for nothing to be saved.
+  claim identical(self, App { ..old self, page: @page, notice: @notice })
 
   edit page = @page else return
   row = @board.rows.get(page.code) else return
@@ -91,7 +92,7 @@ pub fn App.try_next_delivery(edit self) {
 }
 
 pub fn App.move_delivery(edit self, days: Int) {
-  claim identical(@board, old @board)
+  claim identical(self, App { ..old self, page: @page })
 
   edit page = @page else return
   row = @board.rows.get(page.code) else return
