@@ -68,3 +68,5 @@
 - A line has at most 4,294,967,295 units, and a product's lines at most a trillion in all.
 - The file may be edited or replaced while the board runs. If it can't be read, the board keeps its
   last figures and says that they're out of date. At the start, that's an error.
+- A change is noticed by the file's size, time and identity, and the file is read once more 2
+  seconds later. After that, an edit in place that keeps the size and puts the time back is missed.

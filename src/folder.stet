@@ -9,17 +9,30 @@ import ./problem { Problem }
 // The screen is frozen while it waits for another board to finish saving.
 const max_wait = 2s
 
+// The coarsest clock that a disk keeps a file's time by, which is FAT's.
+const disk_tick = 2s
+
 type Watched {
   path: Path,
   // How the file looked just before it was last read.
   seen: io.Stat? = none,
+  // A second edit within a tick of the first can leave the file looking the same, so it's read once
+  // more when that tick is over.
+  recheck_at: MonotonicTime? = none,
 }
 
 // If this fails, the next call reads the file again, changed or not.
 fn Watched.read_if_changed<E>(edit self, use: fn([u8]) fails E) {
   seen = @seen.take()
   current = io.stat(@path)
-  if current is none or current != seen { use(io.read(@path)) }
+  if current is none or current != seen {
+    @recheck_at = Clock.monotonic() + disk_tick
+    use(io.read(@path))
+  } else if @recheck_at is some(due) and Clock.monotonic() >= due {
+    @recheck_at = none
+    use(io.read(@path))
+  }
+
   @seen = current
 }
 
