@@ -1,0 +1,84 @@
+// The terms that the outlook's claims are written in. They share nothing with its code.
+part of outlook
+
+// What each reason means. A recall comes before the other two.
+spec fn is_true_of(reason: Hold, lot: Lot, policy: Policy, today: Day) -> Bool {
+  if lot.batch is some(batch) and policy.recalled.has(batch) { return reason == :recalled }
+  match reason {
+    :recalled => false
+    :short_dated => lot.purchase is none and lot.expires - today < policy.min_shelf_days
+    :late => lot.purchase is not none and lot.arrives < today
+  }
+}
+
+spec fn is_unusable(lot: Lot, policy: Policy, today: Day) -> Bool {
+  is_true_of(:recalled, lot, policy, today)
+    or is_true_of(:short_dated, lot, policy, today)
+    or is_true_of(:late, lot, policy, today)
+}
+
+spec fn is_short_on(problem: Problem, day: Int) -> Bool {
+  problem is :shortage(shortage)
+    and shortage.from.day_number() <= day
+    and (shortage.until is none or shortage.until is some(last) and day <= last.day_number())
+}
+
+// Whether the shortage reaches a good day, or the edge of what can be seen, on both sides.
+spec fn is_whole_gap(shortage: Shortage, days: [DayState], today: Day) -> Bool {
+  first = shortage.from.day_number() - today
+  if not 0 <= first < days.size or first > 0 and days[first - 1].is_short { return false }
+  last = shortage.until else return true
+  next = last.day_number() + 1 - today
+  first < next < days.size and not days[next].is_short
+}
+
+spec fn units_short(problem: Problem) -> Int {
+  if problem is :shortage(shortage) { shortage.units } else { 0 }
+}
+
+spec fn name_of(lot: Lot) -> [u8] {
+  if lot.purchase is some(id) { "delivery " + id } else { "batch " + (lot.batch else "") }
+}
+
+spec fn held_units(held_lots: [Held], reason: Hold, name: [u8]) -> Int {
+  held_lots.sum(held => {
+    if held.reason == reason and name_of(held.lot) == name { held.lot.units } else { 0 }
+  })
+}
+
+spec fn expired_units(balances: [Balance], name: [u8]) -> Int {
+  balances.sum(b => if name_of(b.lot) == name { b.expired } else { 0 })
+}
+
+spec fn short_dated_units(held_lots: [Held]) -> Int {
+  held_lots.sum(held => if held.reason == :short_dated { held.lot.units } else { 0 })
+}
+
+spec fn wasted_units(problem: Problem) -> Int {
+  if problem is :waste(loss) { loss.units } else { 0 }
+}
+
+spec fn reports_held(problem: Problem, held: Held) -> Bool {
+  match held.reason {
+    :recalled => problem is :recalled(loss) and loss.lot == name_of(held.lot)
+    :short_dated => problem is :waste(loss) and loss.lot == name_of(held.lot)
+    :late => problem is :late(late)
+      and held.lot.purchase == late.purchase
+      and late.due.day_number() == held.lot.arrives
+  }
+}
+
+spec fn reports_expiry(problem: Problem, balance: Balance) -> Bool {
+  problem is :waste(loss) and loss.lot == name_of(balance.lot)
+}
+
+// Whether a problem about a lot has all of that lot's lost units, or is a delivery that's late.
+spec fn is_accurate(problem: Problem, balances: [Balance], held_lots: [Held]) -> Bool {
+  match problem {
+    :shortage(_) => true
+    :waste(loss) => loss.units
+      == expired_units(balances, loss.lot) + held_units(held_lots, :short_dated, loss.lot)
+    :recalled(loss) => loss.units == held_units(held_lots, :recalled, loss.lot)
+    :late(_) => any held in held_lots { reports_held(problem, held) }
+  }
+}
