@@ -56,8 +56,10 @@ pub fn Demand.rate(self) -> Rate {
   busiest = @days.map(day => day.ordered).max() else return 0
   var low: Rate = 0, high: Rate = busiest * per_unit
   while low < high {
-    // `high` explains every order, and nothing below `low` does.
+    // `high` explains every order.
     invariant low <= high and excess(@days, high) <= 0
+
+    // Nothing below `low` does.
     invariant low == 0 or excess(@days, low - 1) > 0
 
     middle = (low + high) / 2

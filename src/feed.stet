@@ -43,12 +43,6 @@ pub fn Feed.catch_up(edit self, contents: [u8]) -> Update {
   var changed = Set<Text>()
   @unfinished = none
   while @size < contents.size {
-    invariant if is_continued {
-      every code: Text {
-        changed.has(code) or identical(@ledgers.get(code), (old @ledgers).get(code))
-      }
-    }
-
     (line, rest) = contents[@size..].cut('\n')
     if not line.trim().is_empty() {
       @add(line, edit changed) catch refusal {

@@ -1,7 +1,6 @@
 // Replays one product's events, to find what it has today and how fast it sells.
 part proofs/history_terms, proofs/history
 
-import time
 import ./demand { Demand, Rate }
 import ./event { Event, Product, Purchase }
 import ./setback { Setback, are_setbacks_of, latest_line }
@@ -58,9 +57,7 @@ fn in_date_order(events: [Event]) -> List<Event> {
   claim is_in_date_order(result)
   claim keeps_ties(result, events, (a, b) => a.date < b.date)
 
-  in_order = events.sorted_by(event => event.date)
-  proof dates_are_in_order(in_order)
-  in_order
+  events.sorted_by(event => event.date)
 }
 
 // Returns none if no event describes the product, since there's then no telling how much shelf life
@@ -191,7 +188,6 @@ fn Warehouse.advance_to(edit self, day: Day) {
   }
 
   while @day < day {
-    invariant is_permutation(@all_lots(), (old self).all_lots())
     invariant if (old self).sellable() == 0 {
       @sellable() == 0
         and @demand.is_at_least(old @demand)

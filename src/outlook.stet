@@ -152,9 +152,6 @@ pub fn assess(position: Position, today: Day, horizon: Horizon) -> Outlook {
   (lots, held) = set_aside(position.on_hand + position.expected, policy, today)
   wanted = projection.daily_demand(position.rate, position.ordered_today, horizon)
   projected = projection.project(lots, policy, today, wanted)
-  proof permutation_sum(projected.balances.map(b => b.lot), lots, lot => lot.units)
-  prove projected.days.sum(day => day.wanted - day.sold)
-    == wanted.sum() - projected.balances.sum(b => b.sold)
   days = List.filled_by(horizon, at => DayState {
     ..day_state(projected.days[at], position.rate > 0),
     has_delivery: lots.any(lot => lot.purchase is not none and lot.arrives == today + at),

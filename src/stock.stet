@@ -78,8 +78,10 @@ pub fn sell(edit balances: [Balance], policy: Policy, day: Day, wanted: Size) ->
 
   var unmet = wanted
   for at, edit balance in balances {
-    // Later lots are untouched, and while anything is still wanted, the earlier ones are used up.
+    // Later lots are untouched.
     invariant every rest in at..balances.size { balances[rest] == (old balances)[rest] }
+
+    // While anything is still wanted, the earlier ones are used up.
     invariant every earlier in 0..at {
       unmet == 0
         or balances[earlier].left == 0

@@ -8,10 +8,8 @@ proof fn shelf_is_explained(warehouse: Warehouse, on_hand: [Lot], events: [Event
   claim any fates: Fates { explains(fates, on_hand, events, warehouse.day) }
 
   prove unexpired(warehouse.gone, warehouse.day).size == 0
-  prove on_hand == unexpired(warehouse.all_lots(), warehouse.day)
 
   every_unit_has_one_fate(warehouse.all_lots(), warehouse.day)
-  prove explains(Fates { balances: warehouse.all_lots() }, on_hand, events, warehouse.day)
 }
 
 proof fn every_unit_has_one_fate(balances: [Balance], today: Day) {
@@ -28,20 +26,6 @@ proof fn past_is_counted(in_order: [Event], past: Int, today: Day) {
   require every at, event in in_order { (at < past) == (event.date.day_number() <= today) }
 
   claim identical(in_order[..past], in_order.filter(event => event.date.day_number() <= today))
-}
-
-proof fn dates_are_in_order(events: [Event]) {
-  require every later in 0..events.size {
-    every earlier in 0..later { not (events[later].date < events[earlier].date) }
-  }
-
-  claim every later in 0..events.size {
-    every earlier in 0..later {
-      events[earlier].date.day_number() <= events[later].date.day_number()
-    }
-  } by {
-    time.epoch_day_is_monotonic(events[later].date, events[earlier].date)
-  }
 }
 
 proof fn order_is_irrelevant(before: [Balance], after: [Balance], events: [Event]) {
