@@ -61,26 +61,59 @@ setback from a new one if you edit its id, units or dates, or add or remove a co
 it, and it then shows the shortages as open.
 
 ## What's proved
+The proofs start from the events that were read, and end before the screens. They cover the calls
+that return: overflow and indexes that aren't proved safe are checked at run time.
+
+**Stock**
 - A lot that's recalled or has too little shelf life adds nothing to a product's stock figure, and
-  never covers a day. Every recall among a product's events is applied, whatever its date.
-- Every unit on hand or on order is either held out of the projection, or is sold, expired or left
-  over exactly once.
-- Adding a day without stock never lowers the estimate of demand, and the estimate is at least the
-  average of the recent days that had stock.
-- Lots are lined up by expiry, and a sale never skips an available one. Demand goes unmet on a day
-  only if every projected lot that it could have used sells out.
-- A trial changes only the dates of deliveries, and moving one leaves the real board as it was.
-- An acknowledgement doesn't answer for another kind of problem, another lot, or a problem that has
-  become worse by the rules in NOTES.md.
-- A shortage counts as acknowledged only if one acknowledgement of it recorded every setback that
-  was found for its product. One that hasn't changed stays acknowledged until another is found.
-- A cell of a strip shows a gap or waste exactly when one of its days has one.
+  never covers a day. Every recall among a product's events is applied, whatever its date, and no
+  other batch is taken to be recalled. The shelf life is that of the product line in force.
+- Just the recalled, short-dated and late lots are held out of the projection, each for its true
+  reason. Every other unit on hand or on order is sold, expired or left over exactly once.
+- Each unit that was received is sold, expired or on hand, exactly once, and no more is sold than
+  was ordered. An order sells as many units as there are to sell. That the replay takes in every
+  order is only tested.
+- Each purchase that has units to come is expected once, as its latest line has it, less its
+  receipts.
+- Lots are lined up by expiry, in the past and in the projection, and a sale never skips an
+  available one. A day is short only if every projected lot that it could have used sells out.
+
+**Demand**
+- A day counts as without stock just if there was nothing to sell at its start or after one of its
+  events. Such a day doesn't lower the estimate or push another out of the last 28, and today so far
+  doesn't lower it either. The estimate is at least the average of the recent days that had stock.
+  This is proved of each step of the replay, and the estimate of a whole feed is only tested.
+
+**Problems**
+- Every short day is in exactly one shortage, and no other day is in any. A gap isn't split, and
+  every unit of projected demand is either sold or counted in a shortage.
+- Every unit that expires in the projection or is short-dated is counted once, in a waste problem
+  that names its lot. Every recalled lot and late delivery is in a problem too, with its units or
+  its date. A day is marked with waste just when units are written off at its end.
+- A cell of a strip shows a gap or waste exactly when one of its days has one. Dividing the days
+  among the cells is only tested.
+
+**Acknowledgements**
+- A problem of any kind counts as acknowledged just when its product has an acknowledgement of the
+  same kind, and of the same lot if it has one, and it hasn't become worse by the rules in NOTES.md.
+  For a shortage, that acknowledgement must also have recorded every one of the product's setbacks.
+- Every setback among the lines that count is found, no other line is taken for one, and every
+  shortage carries them all. When lines are added after those that counted at an acknowledgement,
+  there's a setback that it didn't record just if one of them is a setback. Backdated lines and
+  removed ones are only tested.
+- Acknowledging a problem removes no acknowledgement, and reopening one removes only those that
+  cover it. Keeping them in the file is only tested.
+
+**The board**
+- Every product's row is what its events give for the board's date, however the feed grew or the
+  date moved. Each look at the folder raises an alarm just if one of its two files couldn't be read.
+- A trial changes only the dates of deliveries. Starting or moving one leaves the real board and the
+  acknowledgements as they were, and asks for nothing to be saved.
 
 ## What's only tested
-Reading and following the feed; replaying it to find what's on hand, what's expected, which days
-had stock and which lines are setbacks; turning the projection into problems; the screens and their
-keys; and saving acknowledgements, which is tested with two buyers at once, a failing disk and power
-cuts. The projection is also compared with a model that follows each unit, the open problems with
-one that follows each purchase line, and a live board with a new one.
+Noticing that the feed has changed, and reading its lines; the parts named above; the screens and
+their keys; and saving acknowledgements, which is tested with two buyers at once, a failing disk and
+power cuts. The replay and the projection are each compared with a model that follows every unit,
+the open problems with one that follows each purchase line, and a live board with a new one.
 
 With 10,000 products and a million orders, it starts in about 2 seconds and takes about 300 MB.
