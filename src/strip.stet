@@ -41,6 +41,8 @@ fn used_width(day_count: Size, room: Size) -> Size {
 
 // Draws the days in at most `room` columns.
 pub fn draw(days: [DayState], room: Size) -> List<Run> {
+  require days.size > 0
+
   width = used_width(days.size, room)
   cells = List.filled_by(width, column => {
     first = column * days.size / width
