@@ -15,6 +15,10 @@ test "a recall takes the batch off the board at once" {
   expect board.available("A") == 0 and board.available("B") == 70 and board.latest == today
 }
 
+test "a recall that was pasted with a no-break space stops its batch" {
+  expect board_of(selling(10, 100) + recall(0, "B1\u{a0}")).available("A") == 0
+}
+
 test "a batch that's short-dated by the next day stops counting then" {
   var board = board_of(product(30) + receipt(-1, "B1", 50, 30))
   expect board.available("A") == 50
