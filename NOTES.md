@@ -62,7 +62,8 @@
   after today waits for its day, except that a recall holds its batch back at once.
 - A product's first line also covers the days before it. A product with no such line isn't shown,
   and gets a warning.
-- Codes of products, batches and purchases ignore ASCII case and surrounding spaces.
+- Codes of products, batches and purchases ignore ASCII case, and any kind of space or invisible
+  mark around them.
 - A line that can't be read is skipped, with a warning that stays on the screen. Unknown fields are
   ignored, and a line that's repeated counts twice.
 - A line has at most 4,294,967,295 units, and a product's lines at most a trillion in all.

@@ -2,6 +2,7 @@
 import unicode
 import ./acknowledgements { Acknowledgements, Request }
 import ./board { Board, Row }
+import ./event
 import ./problem { Problem }
 import ./stock { Day }
 import ./trial { Trial }
@@ -127,7 +128,7 @@ fn App.rank(self, row: Row) -> Int {
 
 // The selection stays with its product, so that a key doesn't land on another that has moved up.
 fn App.relist(edit self) {
-  wanted = unicode.lower(@search.trim())
+  wanted = unicode.lower(event.trimmed(@search))
   var keyed = List<(Int, Text, Text)>()
   for code, row in @board.rows {
     if @shows_only_open and @open_problems(row).is_empty() { continue }

@@ -2,9 +2,10 @@
 import format
 import json { Json }
 import time { Date }
+import unicode
 
 // Names a product, a batch or a purchase.
-pub type Code = Text where not it.is_blank(), "can't be blank"
+pub type Code = Text where not trimmed(it).is_empty(), "can't be blank"
 
 pub data Event is Json { date: Date, product: Code, change: format.Flat<Change> }
 
@@ -50,7 +51,12 @@ pub fn parse(line: [u8]) -> Event {
 
 // A recall that was typed as "ab12 " has to stop batch AB12.
 fn normalize(edit code: Code) {
-  code = code.trim().upper_ascii()  // allow(slow-guard): a code is a few bytes long.
+  code = trimmed(code).upper_ascii()  // allow(slow-guard): a code is a few bytes long.
+}
+
+// Text that's copied from a page or a PDF can have a no-break space or a mark with no width.
+pub fn trimmed(text: Str) -> Str {
+  unicode.trim_where(text, char => char.is_space() or unicode.is_default_ignorable(char))
 }
 
 pub fn Event.units(self) -> u32 {

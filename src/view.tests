@@ -78,6 +78,7 @@ test "/ finds products by name or code, and its letters aren't shortcuts" {
   expect not desk.session.has_quit() and desk.app.order == :shortage
   expect desk.screen("\x7f\x7féTH\r").contains(`matching "éTH"`) and desk.app.listed == ["QS7"]
   expect desk.highlighted(escape).starts_with("Éther") and desk.app.listed.size == 4
+  expect desk.screen("/qs7\u{a0}\r").contains("1 of 4 products")
   expect desk.screen("/zz\r").contains("0 of 4 products")
 }
 
