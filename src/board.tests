@@ -19,6 +19,18 @@ test "a recall that was pasted with a no-break space stops its batch" {
   expect board_of(selling(10, 100) + recall(0, "B1\u{a0}")).available("A") == 0
 }
 
+test "a recall that's dated ahead has a warning until it, or another of its batch, counts" {
+  feed = selling(10, 100) + recall(40, "B1")
+  var board = board_of(feed)
+  expect board.warnings.size == 1
+  expect board.warnings[0].starts_with("A's recall of batch B1 is dated ahead, on 16 Feb.")
+  expect board_of(feed + recall(0, "B2")).warnings == board.warnings
+  expect board_of(feed + recall(0, "B1")).warnings.is_empty()
+
+  board.set_today(today + 40)
+  expect board.warnings.is_empty()
+}
+
 test "a batch that's short-dated by the next day stops counting then" {
   var board = board_of(product(30) + receipt(-1, "B1", 50, 30))
   expect board.available("A") == 50
