@@ -73,24 +73,44 @@ type Step =
   | drop_first_line
   | next_day
 
+fn Board.take_step(edit self, step: Step, edit feed: Text) {
+  match step {
+    :describe(code, day, days) => feed += product(days.abs(), day, code.name)
+    :order(code, day, units) => feed += order(day, units, code.name)
+    :receive(code, day, batch, units, expires) => {
+      feed += receipt(day, batch.name, units, expires + 6, batch.name, code.name)
+    }
+    :buy(code, id, units, due, expires) => {
+      feed += purchase(id.name, units, due, expires + 6, id.name, code.name)
+    }
+    :recall(code, day, batch) => feed += recall(day, batch.name, code.name)
+    :drop_first_line => feed = feed.cut('\n').1 else ""
+    :next_day => return @set_today(@today + 1)
+  }
+
+  @catch_up(feed)
+}
+
 test "a live board is the same as one that has just been opened" (steps: List<Step>) {
   var feed = "", live = board_of("")
   for step in steps.first_items(40) {
-    match step {
-      :describe(code, day, days) => feed += product(days.abs(), day, code.name)
-      :order(code, day, units) => feed += order(day, units, code.name)
-      :receive(code, day, batch, units, expires) => {
-        feed += receipt(day, batch.name, units, expires + 6, batch.name, code.name)
-      }
-      :buy(code, id, units, due, expires) => {
-        feed += purchase(id.name, units, due, expires + 6, id.name, code.name)
-      }
-      :recall(code, day, batch) => feed += recall(day, batch.name, code.name)
-      :drop_first_line => feed = feed.cut('\n').1 else ""
-      :next_day => live.set_today(live.today + 1)
-    }
-
-    live.catch_up(feed)
+    live.take_step(step, edit feed)
     expect live == board_of(feed, live.today)
+  }
+}
+
+// This goes only by what a buyer sees.
+test "a product with no stock on the board keeps its estimate, unless a warning names it" (
+  steps: List<Step>,
+) {
+  var feed = product() + receipt(-2, "A", 100) + order(-1, 10), board = board_of(feed)
+  for step in steps.first_items(40) {
+    board.take_step(step, edit feed)
+    for code, row in board_of(feed, board.today + 1).rows {
+      before = board.rows.get(code) else panic("the day doesn't change what's listed")
+      if before.outlook.available == 0 and row.position.rate < before.position.rate {
+        expect board.warnings.any(warning => warning.starts_with(code))
+      }
+    }
   }
 }
