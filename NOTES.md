@@ -4,8 +4,10 @@
 - **Do the days before a recall's date count as days with stock, once the recall is in the feed?**
   Here they do, since the feed doesn't say when a line was written. The board holds the batch back
   at once, but until the recall's date, orders are still taken to come out of it, and a quiet day
-  lowers the estimate. If the warehouse stops selling when it hears of a recall, that bends rule 3,
-  so date a recall with the day that sales stopped.
+  lowers the estimate. If the warehouse stops selling when it hears of a recall, that breaks rule 3
+  and overstates the other batches. So until that date, a warning asks for a recall that's dated the
+  day that sales stopped. If none is added, the figures stay wrong after the warning has gone. The
+  alternative is for a recall's line to say when it was written.
 
 ## Rules that must always hold
 1. A recalled batch, or one with too little shelf life, never counts as available.

@@ -1,4 +1,6 @@
 // Every product's outlook, kept up to date with the feed and the calendar.
+import time { Date }
+import ./calendar
 import ./event { Event }
 import ./feed { Feed }
 import ./history { Position }
@@ -52,6 +54,7 @@ pub fn Board.catch_up(edit self, contents: [u8]) {
 pub fn Board.set_today(edit self, today: Day) {
   @today = today
   @reassess_all()
+  @warnings = @list_warnings()
 }
 
 fn Board.reassess_all(edit self) {
@@ -91,11 +94,31 @@ fn Board.list_warnings(self) -> List<Text> {
     warnings.push("Line {last.line} is unfinished or wrong: {last.reason}")
   }
 
-  for code, _ in @feed.ledgers {
+  for code, ledger in @feed.ledgers {
     if not @rows.has(code) {
       warnings.push("{code} isn't shown, since it has no product line")
+    }
+
+    for batch, date in first_recalls(ledger.events) {
+      if date.day_number() <= @today { continue }
+      warnings.push(
+        "{code}'s recall of batch {batch} is dated ahead, on {calendar.near(date, @today)}. "
+          + "The batch is held back, but the stock and demand may be wrong. "
+          + "If its sales have stopped, add a recall that's dated the day they did."
+      )
     }
   }
 
   warnings
+}
+
+// Returns the earliest date on which each batch is recalled.
+fn first_recalls(events: [Event]) -> Map<Text, Date> {
+  var dates = Map<Text, Date>()
+  for event in events {
+    :recall(recall) = event.change.value else continue
+    dates[recall.batch] = min(event.date, dates.get(recall.batch) else event.date)
+  }
+
+  dates
 }

@@ -26,7 +26,7 @@ pub fn show(edit app: App) {
 }
 
 fn warnings_dialog(edit app: App) {
-  ui.dialog("warnings", "Left out of the board", width: :percent(90), height: :percent(80), () => {
+  ui.dialog("warnings", "Faults in the feed", width: :percent(90), height: :percent(80), () => {
     ui.scroll_list("warnings", app.board.warnings.size, at => ui.text(app.board.warnings[at]))
     if ui.is_pressed(:escape, help: "close") { app.shows_warnings = false }
     ui.key_help()
