@@ -205,6 +205,13 @@ test "acknowledged waste, recalls and late deliveries come back only when they'r
   expect desk.screen().contains("! Aspirin") and not desk.screen("\r").contains("✓")
 }
 
+test "a works after a trial that had no problems" {
+  var desk = Desk(three_products())
+  expect desk.screen("t<").contains("First shortage 12 Jan → none")
+  expect desk.screen(escape).contains("! Short of 30 units")
+  expect desk.screen("a").contains("✓ Short of 30 units")
+}
+
 test "nothing can be acknowledged in a trial" {
   var desk = Desk(three_products())
   _ = desk.press("t>a")
