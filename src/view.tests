@@ -212,6 +212,27 @@ test "a works after a trial that had no problems" {
   expect desk.screen("a").contains("✓ Short of 30 units")
 }
 
+type PageStep = try_a_week_earlier | try_a_week_later | close_the_gap | open_the_gap | press_down
+
+test "a and u work on a page, however its problems have come and gone" (steps: List<PageStep>) {
+  with_gap = selling(10, 50) + purchase("P1", 500, 8)
+  var desk = Desk(with_gap)
+  _ = desk.press("\r")
+  for step in steps.first_items(20) {
+    match step {
+      :try_a_week_earlier => for keys in ["t<", escape] { _ = desk.press(keys) }
+      :try_a_week_later => for keys in ["t>", escape] { _ = desk.press(keys) }
+      :close_the_gap => desk.app.catch_up(with_gap + receipt(0, "B2", 30))
+      :open_the_gap => desk.app.catch_up(with_gap)
+      :press_down => _ = desk.press(down)
+    }
+
+    if desk.screen().contains("Short of") {
+      expect desk.screen("a").contains("✓ Short of") and desk.screen("u").contains("! Short of")
+    }
+  }
+}
+
 test "nothing can be acknowledged in a trial" {
   var desk = Desk(three_products())
   _ = desk.press("t>a")
