@@ -123,6 +123,8 @@ fn problem_list(app: App, page: Page, problems: [Problem]) -> Size {
     return 0
   }
 
+  // While there were no problems, the focus went to the lots.
+  ui.autofocus("problems")
   has_focus = ui.has_focus("problems")
   ui.list("problems", problems.size, page.problem, at => {
     is_done = page.trial is none and app.acknowledged.has(page.code, problems[at])
