@@ -247,3 +247,18 @@ test "an acknowledgement in the old format holds only while there's no setback" 
     expect shows(board, "✓ Amoxicillin")
   })
 }
+
+test "a key that was meant for a small shortage doesn't acknowledge a large one" with scenarios {
+  with_feed(selling(10, 50) + purchase("P1", 5000, 6), () => {
+    board = open_board()
+    expect shows(board, "! Short of 10 units on 12 Jan")
+    add_to_feed(purchase("P1", 0, 6))
+    expect shows(board, "! Short of 850 units")
+    board.type_text("a")
+    expect shows(board, "That wasn't acknowledged") and read_file(acknowledged) is none
+
+    scenarios.wait(1s)
+    board.type_text("a")
+    expect shows(board, "✓ Aspirin") and not screen(board).contains("That wasn't")
+  })
+}
