@@ -262,3 +262,49 @@ test "a key that was meant for a small shortage doesn't acknowledge a large one"
     expect shows(board, "✓ Aspirin") and not screen(board).contains("That wasn't")
   })
 }
+
+// Aspirin has a shortage and waste, and Baclofen has a later shortage.
+fn three_problems() -> Text {
+  selling(10, 90, expires: 4)
+    + purchase("P1", 5000, 8)
+    + selling(10, 70, code: "B", name: "Baclofen")
+}
+
+type Meanwhile = longer_gap | setback | gap_closed | product_gone | small_order | other_product
+
+fn Meanwhile.feed(self) -> Text {
+  match self {
+    :longer_gap => three_problems() + recall(0, "B1")
+    :setback => three_problems() + purchase("P1", 4000, 8, day: 0)
+    :gap_closed => three_problems() + receipt(0, "B2", 30)
+    :product_gone => selling(10, 70, code: "B") + order(0, 1, "B")
+    :small_order => three_problems() + order(0, 11)
+    :other_product => three_problems() + recall(0, "B1", "B")
+  }
+}
+
+test "as the screen changes, a counts just if the buyer has read that problem" with scenarios {
+  (meanwhile, keys) = (each(Meanwhile.all), each("", "o", "\r"))
+  with_feed(three_problems(), () => {
+    board = open_board()
+    board.type_text(keys)
+    expect shows(board, "! Short of 30 units")
+    write_file(feed, meanwhile.feed())
+    expect shows(board, "last event 7 Jan")
+    board.type_text("a")
+    scenarios.wait(1s)
+    expect (read_file(acknowledged) is not none) == (meanwhile is :small_order | :other_product)
+  })
+}
+
+test "two buyers who go for the same problem don't acknowledge the next" with scenarios {
+  with_feed(three_problems(), () => {
+    (mine, theirs) = (open_board(), open_board())
+    expect shows(mine, "! Short of 30 units") and shows(theirs, "! Short of 30 units")
+    theirs.type_text("a")
+    expect shows(mine, "! 40 units of batch B1")
+    mine.type_text("a")
+    scenarios.wait(1s)
+    expect shows(mine, "! 40 units of batch B1") and shows(theirs, "! 40 units of batch B1")
+  })
+}
