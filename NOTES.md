@@ -57,6 +57,8 @@
   it misses a new date.
 - The board that saves an acknowledgement shows it only once it's safely saved. If the file is
   damaged, every problem shows as open, and the file is left alone.
+- If the feed, the date or another buyer replaces the selected problem, or makes it clearly worse,
+  `a` and `u` are refused for 0.7 seconds, with a notice. The key was meant for what was there before.
 - Acknowledging doesn't change a strip or the order of the list, and can't be done in a trial.
 
 ### The feed

@@ -72,6 +72,13 @@ fn has_new_setback(then: Problem, now: Problem) -> Bool {
     and not seen.setbacks.value.has_all(new.setbacks.value)
 }
 
+// Returns whether a buyer who has dealt with `then` has dealt with `now`.
+pub fn deals_with(then: Problem, now: Problem) -> Bool {
+  claim result == answers_for(then, now)
+
+  covers(then, now) and not has_new_setback(then, now)
+}
+
 spec fn Acknowledgements.of(self, code: Str) -> [Problem] { @by_product.get(code) else [] }
 
 pub fn Acknowledgements.has(self, code: Str, problem: Problem) -> Bool {
@@ -99,8 +106,7 @@ pub fn Acknowledgements.has(self, code: Str, problem: Problem) -> Bool {
     }
   }
 
-  @by_product.get(code) is some(seen)
-    and seen.any(each => covers(each, problem) and not has_new_setback(each, problem))
+  @by_product.get(code) is some(seen) and seen.any(each => deals_with(each, problem))
 }
 
 pub fn Acknowledgements.apply(edit self, request: Request) {

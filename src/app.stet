@@ -71,6 +71,32 @@ pub fn App.open_problems(self, row: Row) -> List<Problem> {
 
 pub fn App.row_at(self, place: Size) -> read Row? { @board.rows.get(try @listed.get(place)) }
 
+// Returns the problem that the keys act on, after its product's code. A trial has none.
+pub fn App.selected_problem(self) -> (Text, Problem)? {
+  page = @page else {
+    row = try @row_at(@selected)
+    return (row.code, try @open_problems(row).first())
+  }
+
+  if page.trial is not none { return none }
+
+  // If the list has just become shorter, its last row is about to be selected.
+  problems = (try @board.rows.get(page.code)).outlook.problems
+  (page.code, try (problems.get(page.problem) else problems.last()))
+}
+
+// Returns whether the selected problem is another than `before`, or has become clearly worse.
+pub fn App.selects_other_than(self, before: (Text, Problem)?) -> Bool {
+  (code, problem) = @selected_problem() else return false
+  (seen_code, seen) = before else return true
+  code != seen_code or not acknowledgements.deals_with(seen, problem)
+}
+
+pub fn App.refuse(edit self, request: Request) {
+  done = if request is :acknowledge(_, _) { "acknowledged" } else { "reopened" }
+  @notice = "That wasn't {done}, since the problem had just changed. Check it first."
+}
+
 pub fn App.open_selected(edit self) {
   if @listed.get(@selected) is some(code) { @page = Page { code } }
 }

@@ -57,13 +57,13 @@ fn selection_line(edit app: App) {
 fn next_problem(edit app: App) {
   row = app.row_at(app.selected) else return ui.label("")
   open = app.open_problems(row)
-  first = open.first() else return ui.label(
+  (code, first) = app.selected_problem() else return ui.label(
     if row.outlook.problems.is_empty() { "No problems" } else { "✓ Every problem is acknowledged" }
   )
 
   more = if open.size > 1 { " (and {open.size - 1} more)" } else { "" }
   ui.label("! {first.describe(app.board.today)}{more}", style: Style { bold: true })
-  if ui.is_pressed(:char('a'), help: "acknowledge") { app.request = :acknowledge(row.code, first) }
+  if ui.is_pressed(:char('a'), help: "acknowledge") { app.request = :acknowledge(code, first) }
 }
 
 fn flag(app: App, row: Row) {

@@ -102,5 +102,6 @@ pub fn Folder.save(edit self, request: Request, edit app: App) {
   }
 
   @unconfirmed.clear()
+  app.notice.clear()
   app.set_acknowledged(changed)
 }

@@ -31,6 +31,9 @@ Options is cli.Cli { folder as "FOLDER", today as "--today DATE" }
 
 const poll_interval = 500ms
 
+// A key that comes sooner than this after the selected problem changed was meant for the old one.
+const reading_time = 700ms
+
 // How long the program has to finish after a signal such as SIGTERM.
 const time_to_stop = 5s
 
@@ -45,17 +48,27 @@ fn Calendar.today(self) -> Day {
 
 // The board is too large to copy for each key, as `ui.run` would to undo a panic.
 fn run_on_screen(edit app: App, edit folder: Folder, calendar: Calendar) -> ui.Ending {
+  var read_by = Clock.monotonic()
   (ending, received) = terminal.full_screen(time_to_stop, screen => with ScreenIo = screen.io() {
     ui.run_without_undo(
       ui.Options { theme: view.theme },
       (edit provider) => with ui.View = edit provider {
-        if ui.every("poll", poll_interval) {
+        // Polls wait for the reading time too, since a slow one would hold keys up until it's over.
+        if ui.every("poll", poll_interval) and Clock.monotonic() >= read_by {
+          shown = app.selected_problem()
           app.set_today(calendar.today())
           folder.poll(edit app)
+          if app.selects_other_than(shown) { read_by = Clock.monotonic() + reading_time }
         }
 
         view.show(edit app)
-        if app.request.take() is some(request) { folder.save(request, edit app) }
+        if app.request.take() is some(request) {
+          if Clock.monotonic() < read_by {
+            app.refuse(request)
+          } else {
+            folder.save(request, edit app)
+          }
+        }
       },
     )
   })

@@ -33,7 +33,7 @@ test "the board follows the feed until q is pressed" with scenarios {
     board = open_board()
     expect shows(board, "in 5d")
     write_file(feed, selling(10, 50) + recall(0, "B1"))
-    expect shows(board, "now")
+    expect shows(board, " now ")
     board.type_text("q")
     expect board.wait_for_exit(1s) == 0
   })
@@ -243,6 +243,7 @@ test "an acknowledgement in the old format holds only while there's no setback" 
     expect shows(board, "✓ Amoxicillin")
     add_to_feed(bought("P2", 300, day: -3) + bought("P2", 0, day: -2))
     expect shows(board, "! {first_gap}")
+    scenarios.wait(reading_time)
     board.type_text("a")
     expect shows(board, "✓ Amoxicillin")
   })
@@ -294,6 +295,20 @@ test "as the screen changes, a counts just if the buyer has read that problem" w
     board.type_text("a")
     scenarios.wait(1s)
     expect (read_file(acknowledged) is not none) == (meanwhile is :small_order | :other_product)
+  })
+}
+
+// Reading takes no time here, but a large feed would hold an early key up until it counted.
+test "the feed isn't read while the buyer reads a problem that has just changed" with scenarios {
+  with_feed(three_problems(), () => {
+    board = open_board()
+    expect shows(board, "! Short of 30 units")
+    add_to_feed(recall(0, "B1"))
+    while screen(board).contains("! Short of 30 units") { scenarios.wait(50ms) }
+
+    add_to_feed(product(code: "C"))
+    scenarios.wait(600ms)
+    expect screen(board).contains("2 products") and shows(board, "3 products")
   })
 }
 

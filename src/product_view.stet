@@ -80,9 +80,8 @@ fn forecast(edit app: App, edit page: Page, row: Row) {
   rows = shown.problems.size.clamp(1, max_problem_rows)
   ui.panel("Problems{suffix}", height: :fixed(rows + 2), () => {
     page.problem = problem_list(app, page, shown.problems)
-    if tried is none and shown.problems.get(page.problem) is some(problem) {
-      acknowledgement_key(edit app, page.code, problem)
-    }
+    app.page = page
+    acknowledgement_key(edit app)
   })
 
   ui.panel("Lots{suffix}, in the order that they're sold", height: :fill, () => {
@@ -135,7 +134,8 @@ fn problem_list(app: App, page: Page, problems: [Problem]) -> Size {
   })
 }
 
-fn acknowledgement_key(edit app: App, code: Str, problem: Problem) {
+fn acknowledgement_key(edit app: App) {
+  (code, problem) = app.selected_problem() else return
   if app.acknowledged.has(code, problem) {
     if ui.is_pressed(:char('u'), help: "reopen") { app.request = :reopen(code, problem) }
   } else if ui.is_pressed(:char('a'), help: "acknowledge") {

@@ -40,7 +40,7 @@ with RunningBoard(".", "--today", str(TODAY)) as board:
 
     with open("feed.jsonl", "a") as feed:
         feed.write(line(TODAY, "recall", "P5000", batch="B4"))
-    timed("recall", board, "now")
+    timed("recall", board, " now ")
 
     board.press("/p5000\r")
     timed("find", board, "! Short of 600 units from 7 Jan to 7 Mar")

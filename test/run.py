@@ -1,5 +1,7 @@
 #!/usr/bin/env python3
 """Types into the built program while its feed grows, and starts it again."""
+import time
+
 from running_board import RunningBoard, line
 
 with open("feed.jsonl", "w") as feed:
@@ -11,7 +13,8 @@ with RunningBoard(".", "--today", "2027-01-07") as board:
     board.wait_for("in 5d")
     with open("feed.jsonl", "a") as feed:
         feed.write(line("2027-01-07", "recall", "A", batch="B1"))
-    board.wait_for("now")
+    board.wait_for(" now ")
+    time.sleep(1)  # A problem can't be acknowledged before there's been time to read it.
     board.press("a")
     board.wait_for("! 50 units of batch B1 recalled")
     board.quit()
