@@ -8,6 +8,20 @@ const feed: Path = "stock/feed.jsonl"
 
 with Fs, Disk, FileInfo, FileControl = FakeDisk.new()
 
+fn Folder.settle(edit self, edit app: App) {
+  for _ in 0..6 {
+    _ = tasks.sleep(500ms)
+    @poll(edit app)
+  }
+}
+
+// Leaves the file's time as it was.
+fn edit_in_place(contents: Str) {
+  before = io.stat(feed) else panic("there's a feed")
+  io.open_to_write(feed).write_at(0, contents)
+  file_details.set_times(feed, before.modified, before.modified)
+}
+
 test "an edit within one tick of the disk's clock is noticed, even if it keeps the size" {
   var folder = Folder.new("stock"), app = App.new(Board.new(today, 20))
   io.make_folders("stock")
@@ -25,5 +39,15 @@ test "an edit within one tick of the disk's clock is noticed, even if it keeps t
     folder.poll(edit app)
   }
 
+  expect app.board.rows.get("A")?.outlook.available == 50
+}
+
+test "an edit that keeps the size and puts the time back is noticed, however late it comes" {
+  var folder = Folder.new("stock"), app = App.new(Board.new(today, 20))
+  io.make_folders("stock")
+  io.save(feed, selling(10, 70))
+  folder.settle(edit app)
+  edit_in_place(selling(10, 50))
+  folder.settle(edit app)
   expect app.board.rows.get("A")?.outlook.available == 50
 }

@@ -1,5 +1,6 @@
 #!/usr/bin/env python3
 """Types into the built program while its feed grows, and starts it again."""
+import os
 import time
 
 from running_board import RunningBoard, line
@@ -21,4 +22,15 @@ with RunningBoard(".", "--today", "2027-01-07") as board:
 
 with RunningBoard(".", "--today", "2027-01-07") as board:
     board.wait_for("! 50 units of batch B1 recalled")
+    board.quit()
+
+# Opening a named pipe would wait for ever.
+with RunningBoard(".", "--today", "2027-01-07") as board:
+    board.wait_for("Aspirin")
+    for name, alarm in [("acknowledged.json", "shows as open"), ("feed.jsonl", "Out of date!")]:
+        os.mkfifo("pipe")
+        os.rename("pipe", name)
+        board.wait_for(alarm, seconds=20)
+    board.press("a")
+    board.wait_for("That wasn't saved", seconds=20)
     board.quit()
