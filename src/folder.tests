@@ -51,3 +51,34 @@ test "an edit that keeps the size and puts the time back is noticed, however lat
   folder.settle(edit app)
   expect app.board.rows.get("A")?.outlook.available == 50
 }
+
+type Units = Int where 10 <= it <= 89  // All of these give a feed of the same size.
+
+type Change = replace(Units) | edit_quietly(Units) | remove
+
+test "whatever is done to the feed, the board soon shows it or raises an alarm" (
+  changes: List<Change>,
+) {
+  var folder = Folder.new("stock"), app = App.new(Board.new(today, 20)), in_feed: Units? = none
+  io.make_folders("stock")
+  for change in changes.first_items(10) {
+    match change {
+      :replace(units) => {
+        io.save(feed, selling(10, units))
+        in_feed = units
+      }
+      :edit_quietly(units) => if in_feed is not none {
+        edit_in_place(selling(10, units))
+        in_feed = units
+      }
+      :remove => {
+        io.remove(feed)
+        in_feed = none
+      }
+    }
+
+    folder.settle(edit app)
+    expect app.alarms.is_empty() == (in_feed is not none)
+    if in_feed is some(units) { expect app.board.rows.get("A")?.outlook.available == units }
+  }
+}
