@@ -73,5 +73,6 @@
 - A line has at most 4,294,967,295 units, and a product's lines at most a trillion in all.
 - The file may be edited or replaced while the board runs. If it can't be read, the board keeps its
   last figures and says that they're out of date. At the start, that's an error.
-- A change is noticed by the file's size, time and identity, and the file is read once more 2
-  seconds later. After that, an edit in place that keeps the size and puts the time back is missed.
+- A change is noticed by the file's size, times and identity, and the file is read once more 2
+  seconds later. An edit that keeps the size and puts the time back is missed only on a disk that
+  keeps no separate time of change, such as FAT. A named pipe counts as a file that can't be read.

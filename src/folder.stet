@@ -1,7 +1,9 @@
 // The board's files, and keeping the app in step with them. The feed is only ever read. Several
 // boards can share the file of acknowledgements.
+import file_details
 import io
 import json
+import system { FileTime }
 import ./acknowledgements { Acknowledgements, Request }
 import ./app { App }
 import ./problem { Problem }
@@ -12,10 +14,26 @@ const max_wait = 2s
 // The coarsest clock that a disk keeps a file's time by, which is FAT's.
 const disk_tick = 2s
 
+// How a file looks from outside. A writer can put `modified` back, but not `changed`.
+data Stamp { size: Int, device: Int, inode: Int, modified: FileTime, changed: FileTime }
+
+// Returns none if the file is missing. Refuses a named pipe, which would freeze the board.
+fn stamp_of(path: Path) -> Stamp? {
+  found = try file_details.metadata(path, follow: true)
+  if found.kind != :file { fail io.error(path, :not_file) }
+  Stamp {
+    size: found.size,
+    device: found.device,
+    inode: found.inode,
+    modified: found.modified,
+    changed: found.changed,
+  }
+}
+
 type Watched {
   path: Path,
   // How the file looked just before it was last read.
-  seen: io.Stat? = none,
+  seen: Stamp? = none,
   // A second edit within a tick of the first can leave the file looking the same, so it's read once
   // more when that tick is over.
   recheck_at: MonotonicTime? = none,
@@ -24,7 +42,7 @@ type Watched {
 // If this fails, the next call reads the file again, changed or not.
 fn Watched.read_if_changed<E>(edit self, use: fn([u8]) fails E) {
   seen = @seen.take()
-  current = io.stat(@path)
+  current = stamp_of(@path)
   if current is none or current != seen {
     @recheck_at = Clock.monotonic() + disk_tick
     use(io.read(@path))

@@ -26,13 +26,15 @@ test "an edit within one tick of the disk's clock is noticed, even if it keeps t
   var folder = Folder.new("stock"), app = App.new(Board.new(today, 20))
   io.make_folders("stock")
   io.save(feed, selling(10, 70))
+  tick = Fs.time
+  edit_in_place(selling(10, 70))
+  before = stamp_of(feed)
   folder.poll(edit app)
-  before = io.stat(feed) else panic("there's a feed")
 
   // A real disk's clock may not have moved since the last write, but the fake one's always has.
-  io.open_to_write(feed).write_at(0, selling(10, 50))
-  file_details.set_times(feed, before.modified, before.modified)
-  expect io.stat(feed) == before
+  Fs.time = tick
+  edit_in_place(selling(10, 50))
+  expect stamp_of(feed) == before
 
   for _ in 0..5 {
     _ = tasks.sleep(500ms)
