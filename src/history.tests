@@ -62,6 +62,15 @@ test "a rush from before there was stock counts until 28 days with stock have fo
   expect position(feed, 27).rate == 10_358 and position(feed, 28).rate == 0
 }
 
+test "stock that was received on an unknown date is quick to replay" {
+  set_time_limit(10s)
+  year_one = -719_162 - today
+  for units in 1..=2000 {
+    found = position(product() + receipt(year_one, "B1", units + 28) + order(-1, 28))
+    expect found.units_on_hand() == [units] and (found.rate, found.whole_days) == (1000, 28)
+  }
+}
+
 test "a new minimum shelf life doesn't rewrite the past" {
   found = position(product(0) + receipt(-5, "B1", 30, 20) + order(-4, 10) + product(60, day: -2))
   expect found.units_on_hand() == [20] and found.policy.min_shelf_days == 60
