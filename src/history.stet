@@ -179,6 +179,9 @@ fn first_description(events: [Event]) -> Product? {
 fn Warehouse.advance_to(edit self, day: Day) {
   claim @day == max(day, old @day)
 
+  // However long the wait, only about a window's worth of its days are gone through.
+  claim Warehouse.start_next_day.calls.size <= 29
+
   // Time alone sells nothing, and loses no lot.
   claim is_permutation(@all_lots(), (old self).all_lots())
 
