@@ -190,7 +190,18 @@ fn Warehouse.advance_to(edit self, day: Day) {
     @demand.is_at_least(old @demand) and @demand.whole_days() == (old @demand).whole_days()
   }
 
-  while @day < day {
+  if day <= @day { return }
+  @start_next_day()
+
+  // The rest have no orders. Of those with stock, only the last 28 would stay in the window.
+  end = stock.lasts_until(@balances, @policy, @day, day)
+  @day = max(@day, end - demand.window)
+  while @day < end {
+    invariant @day <= end and @has_run_out == (@sellable() == 0)
+    invariant end == day
+      or every b in @balances { b.left == 0 or not is_available(@policy, b.lot, end) }
+    invariant is_permutation(@all_lots(), (old self).all_lots())
+    invariant Warehouse.start_next_day.calls.size + end - @day <= 29
     invariant if (old self).sellable() == 0 {
       @sellable() == 0
         and @demand.is_at_least(old @demand)
@@ -198,10 +209,10 @@ fn Warehouse.advance_to(edit self, day: Day) {
     }
 
     @start_next_day()
-
-    // Days with neither stock nor orders say nothing, and there may be centuries of them.
-    if @balances.is_empty() { @day = day }
   }
+
+  // Days with neither stock nor orders say nothing.
+  @day = day
 }
 
 fn Warehouse.start_next_day(edit self) {

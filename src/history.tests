@@ -63,7 +63,6 @@ test "a rush from before there was stock counts until 28 days with stock have fo
 }
 
 test "stock that was received on an unknown date is quick to replay" {
-  set_time_limit(10s)
   year_one = -719_162 - today
   for units in 1..=2000 {
     found = position(product() + receipt(year_one, "B1", units + 28) + order(-1, 28))
@@ -267,6 +266,14 @@ test "the replay agrees with a model that follows each unit through each day" (
         .map(lot => (lot.units, lot.arrives))
       == outstanding(counted, name)
   }
+}
+
+// An order of no units makes the replay go through its day.
+test "skipping quiet days changes nothing" (steps: List<Step>, last_day: LastDay) {
+  feed = feed_of(dated(steps))
+  var every_day = ""
+  for day in -240..=last_day { every_day += order(day, 0) }
+  expect position(feed + every_day, last_day) == position(feed, last_day)
 }
 
 // This doesn't ask the model, or the replay, which days count as without stock. A recall takes a

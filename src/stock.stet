@@ -47,6 +47,30 @@ pub fn available(balances: [Balance], policy: Policy, day: Day) -> Size {
   balances.sum(balance => if policy.allows(balance.lot, day) { balance.left } else { 0 })
 }
 
+// If nothing is sold or arrives, returns the first day from `day` on with nothing to sell, or
+// `limit` if that's sooner.
+pub fn lasts_until(balances: [Balance], policy: Policy, day: Day, limit: Day) -> Day {
+  proved require day <= limit
+
+  claim day <= result <= limit
+  claim result == day or any b in balances {
+    b.left > 0 and is_available(policy, b.lot, day) and is_available(policy, b.lot, result - 1)
+  }
+
+  claim result == limit or every b in balances {
+    b.left == 0 or b.lot.arrives > day or not is_available(policy, b.lot, result)
+  }
+
+  var end = day
+  for balance in balances {
+    if balance.left > 0 and policy.allows(balance.lot, day) {
+      end = max(end, min(policy.last_sale_day(balance.lot) + 1, limit))
+    }
+  }
+
+  end
+}
+
 // Sells up to `wanted` units from the first lots that are available, and returns how many it sold.
 pub fn sell(edit balances: [Balance], policy: Policy, day: Day, wanted: Size) -> Size {
   claim result == min(wanted, (old balances).sum(b => if is_available(policy, b.lot, day) {
