@@ -23,3 +23,4 @@ expect [99_999, 100_000, 9_999_999, 10_000_000].map(n => compact(n))
   == ["99,999", "100k", "9999k", "10M"]
 
 expect [0, 36, 12_400, 1_250_000].map(rate => daily(rate)) == ["0.0", "0.1", "12.4", "1,250"]
+expect [99_900, 99_901, 100_900].map(rate => daily(rate)) == ["99.9", "100", "101"]
