@@ -16,7 +16,7 @@ pub fn compact(units: Size) -> Text {
 // Rounds up, so that a slow seller doesn't read as 0.
 pub fn daily(rate: Rate) -> Text {
   tenths = rate.ceil_div(per_unit / 10)
-  if tenths < 1000 { "{tenths / 10}.{tenths % 10}" } else { compact(rate / per_unit) }
+  if tenths < 1000 { "{tenths / 10}.{tenths % 10}" } else { compact(rate.ceil_div(per_unit)) }
 }
 
 expect [99_999, 100_000, 9_999_999, 10_000_000].map(n => compact(n))
