@@ -52,6 +52,8 @@ pub fn Board.catch_up(edit self, contents: [u8]) {
 }
 
 pub fn Board.set_today(edit self, today: Day) {
+  claim @today == today and identical(@feed, old @feed)
+
   @today = today
   @reassess_all()
   @warnings = @list_warnings()

@@ -11,11 +11,18 @@ pub data Forecast { wanted: Size, available: Size, sold: Size, expired: Size }
 // `days` starts with today, and `balances` are as they stand at the end of the last one.
 pub data Projection { days: List<Forecast>, balances: List<Balance> }
 
+// The whole units that this rate adds up to by the end of a day, where today is day 0.
+spec fn due_by(rate: Int, day: Int) -> Int { rate * (day + 1) / 1000 }
+
 // Turns a rate into whole units for each day, and carries the fractions forward. What has been
 // ordered today has already left the stock, so it's not wanted again.
 pub fn daily_demand(rate: Rate, ordered_today: Size, horizon: Horizon) -> List<Size> {
   claim result.size == horizon
   claim result.sum() == rate * horizon / 1000 - min(ordered_today, rate / 1000)
+
+  // No unit is wanted early or late, which would move the first shortage.
+  claim result[0] == max(rate / 1000 - ordered_today, 0)
+  claim every day in 1..horizon { result[day] == due_by(rate, day) - due_by(rate, day - 1) }
 
   var wanted: List<Size> = [max(rate / per_unit - ordered_today, 0)]
   for day in 1..horizon {

@@ -40,6 +40,13 @@ pub fn Trial.applied_to(self, position: Position) -> Position {
     lot == Lot { ..position.expected[at], arrives: lot.arrives }
   }
 
+  // Each has the date that's being tried for it, and the others keep their own.
+  claim every at, lot in position.expected {
+    if lot.purchase is some(id) {
+      result.expected[at].arrives == (@dates.get(id) else lot.arrives)
+    }
+  }
+
   Position {
     ..position,
     expected: position.expected.map(lot => Lot { ..lot, arrives: @arrival(lot) }),
