@@ -1,0 +1,45 @@
+import ./lines { selling, today }
+
+type Life = Int where 0 <= it <= 25
+
+data Stocked { units: u8, life: Life, is_dealt_with: Bool }
+
+// These are worked out for sales of 10 a day and a horizon of 20 days.
+fn Stocked.covered_days(self) -> Int { min(min(Int(@units) / 10, @life + 1), 20) }
+
+fn Stocked.waste(self) -> Int {
+  if @life < 20 { max(@units - (@life + 1) * 10, 0) } else { 0 }
+}
+
+test "the list has just the products that it should, in each order" (
+  products: List<Stocked>,
+  shows_only_open: Bool,
+) {
+  var app = App.new(Board.new(today, 20)), saved = Acknowledgements.new(), feed = ""
+  for at, product in products { feed += selling(10, product.units, product.life, "{at}") }
+  app.catch_up(feed)
+
+  var wanted = List<Int>()
+  for at, product in products {
+    row = app.board.rows.get("{at}") else panic("it's in the feed")
+    if product.is_dealt_with {
+      for problem in row.outlook.problems { saved.apply(:acknowledge(row.code, problem)) }
+    }
+
+    has_problem = product.covered_days() < 20 or product.waste() > 0
+    if not shows_only_open or (has_problem and not product.is_dealt_with) { wanted.push(at) }
+  }
+
+  if shows_only_open { app.toggle_only_open() }
+  app.set_acknowledged(saved)
+  for _ in Order.all {
+    listed = app.listed.map(code => code.to_int() else panic("the codes are numbers"))
+    expect listed.sorted() == wanted
+    if app.order == :shortage {
+      expect listed.map(at => products[at].covered_days()).is_sorted()
+    }
+
+    if app.order == :waste { expect listed.map(at => -products[at].waste()).is_sorted() }
+    app.next_order()
+  }
+}
