@@ -8,6 +8,23 @@
   and overstates the other batches. So until that date, a warning asks for a recall that's dated the
   day that sales stopped. If none is added, the figures stay wrong after the warning has gone. The
   alternative is for a recall's line to say when it was written.
+- **Should an acknowledged shortage come back when more units are short on the same days?** Here it
+  doesn't, which bends rule 6: "Short of 1 unit on 12 Jan" keeps its `✓` when a recall makes it
+  1,000. It could come back on growing by a tenth, as waste does, but rule 9 would then need an
+  exception for a shortage with no end in sight, which grows as the horizon moves.
+- **Is it a setback when a delivery is recalled or late?** Here only a purchase line can be one. So
+  a shortage that the delivery had closed comes back with its old `✓`, beside an open problem for
+  the delivery. The alternative is to reopen the shortage too.
+- **Does a purchase keep its batch if a later line leaves that out?** Here it doesn't, so a delivery
+  of a recalled batch counts again once it's written with no `batch`. Keeping the batch would be
+  safer, but would also hold back a replacement whose batch isn't known yet.
+- **Should a recall that matches no batch get a warning?** Here it doesn't, since many recalls are
+  of batches that were never stocked. So a mistyped batch number goes unnoticed.
+- **Should a feed that has gone quiet raise an alarm, and after how long?** Here the heading only
+  gives the last event's date. Quiet days count as days without orders, so after four weeks a
+  product in stock shows no demand and no shortage.
+- **Should waste beyond the horizon be a problem?** Here it isn't, so 5,000 units that sell 10 a day
+  and expire in 120 days show as "No problems", unless you pass a larger `--days`.
 
 ## Rules that must always hold
 1. A recalled batch, or one with too little shelf life, never counts as available.
@@ -57,8 +74,10 @@
   it misses a new date.
 - The board that saves an acknowledgement shows it only once it's safely saved. If the file is
   damaged, every problem shows as open, and the file is left alone.
+- If a delivery splits an acknowledged shortage, both parts stay acknowledged, and reopening either
+  reopens both.
 - If the feed, the date or another buyer replaces the selected problem, or makes it clearly worse,
-  `a` and `u` are refused for 0.7 seconds, with a notice. The key was meant for what was there before.
+  the board holds still for 0.7 seconds, and refuses `a` and `u` with a notice.
 - Acknowledging doesn't change a strip or the order of the list, and can't be done in a trial.
 
 ### The feed

@@ -82,7 +82,12 @@ that return: overflow and indexes that aren't proved safe are checked at run tim
 - A day counts as without stock just if there was nothing to sell at its start or after one of its
   events. Such a day doesn't lower the estimate or push another out of the last 28, and today so far
   doesn't lower it either. The estimate is at least the average of the recent days that had stock.
-  This is proved of each step of the replay, and the estimate of a whole feed is only tested.
+  This is proved of each step of the replay. Skipping a long run of quiet days, and the estimate of
+  a whole feed, are only tested.
+- There, a batch counts as something to sell until its recall's date, though the board holds it back
+  at once. So a recall that's dated ahead can lower the estimate. Its warning is only tested.
+- The estimate is spread evenly over the days ahead, less today's orders. That each day's figure
+  reaches the right day of the strip is only tested.
 
 **Problems**
 - Every short day is in exactly one shortage, and no other day is in any. A gap isn't split, and
@@ -107,13 +112,14 @@ that return: overflow and indexes that aren't proved safe are checked at run tim
 **The board**
 - Every product's row is what its events give for the board's date, however the feed grew or the
   date moved. Each look at the folder raises an alarm just if one of its two files couldn't be read.
-- A trial changes only the dates of deliveries. Starting or moving one leaves the real board and the
-  acknowledgements as they were, and asks for nothing to be saved.
+- A trial changes only the dates of deliveries, to those that are being tried. Starting or moving
+  one leaves the real board and the acknowledgements as they were, and asks for nothing to be saved.
 
 ## What's only tested
-Noticing that the feed has changed, and reading its lines; the parts named above; the screens and
-their keys; and saving acknowledgements, which is tested with two buyers at once, a failing disk and
-power cuts. The replay and the projection are each compared with a model that follows every unit,
-the open problems with one that follows each purchase line, and a live board with a new one.
+Noticing that the feed has changed, and reading its lines; the parts named above; the list's order;
+the screens and their keys, including that a key doesn't land on a problem that has just changed;
+and saving acknowledgements, which is tested with two buyers at once, a failing disk and power cuts.
+The replay and the projection are each compared with a model that follows every unit, the open
+problems with one that follows each purchase line, and a live board with a new one.
 
 With 10,000 products and a million orders, it starts in about 2 seconds and takes about 300 MB.
