@@ -157,10 +157,14 @@ pub fn assess(position: Position, today: Day, horizon: Horizon) -> Outlook {
     has_delivery: lots.any(lot => lot.purchase is not none and lot.arrives == today + at),
   })
 
+  of_lots = lot_problems(projected.balances, held)
+  prove every at in 0..horizon {
+    of_lots.count(problem => is_short_on(problem, today + at)) == 0
+  }
+
   Outlook {
     available: position.on_hand.sum(lot => if policy.allows(lot, today) { lot.units } else { 0 }),
-    problems: shortages(days, projected.days, today, position)
-      + lot_problems(projected.balances, held),
+    problems: shortages(days, projected.days, today, position) + of_lots,
     days,
     balances: projected.balances,
     held,
