@@ -161,8 +161,8 @@ fn amoxicillin() -> Text {
     + bought("P1", 2000, due: 30, day: -1)
 }
 
-fn bought(id: Str, units: Int, due: Int = 8, day: Int = 0) -> Text {
-  purchase(id, units, due, expires: 500, code: "AMX", day: day)
+fn bought(id: Str, units: Int, due: Int = 8, day: Int = 0, batch: Str? = none) -> Text {
+  purchase(id, units, due, expires: 500, batch: batch, code: "AMX", day: day)
 }
 
 fn add_to_feed(more: Str) {
@@ -321,5 +321,17 @@ test "two buyers who go for the same problem don't acknowledge the next" with sc
     mine.type_text("a")
     scenarios.wait(1s)
     expect shows(mine, "! 40 units of batch B1") and shows(theirs, "! 40 units of batch B1")
+  })
+}
+
+test "a recalled delivery is held back until its purchase names another batch" with scenarios {
+  recalled = amoxicillin() + bought("P2", 300, batch: "B2") + recall(0, "B2", "AMX")
+  with_feed(recalled + each("", bought("P2", 0)) + bought("P2", 300), () => {
+    board = open_board()
+    expect shows(board, "! {first_gap} (and 1 more)")
+    board.type_text("a")
+    expect shows(board, "! 300 units of delivery P2 recalled")
+    add_to_feed(bought("P2", 300, batch: "B3"))
+    expect shows(board, "No problems")
   })
 }
