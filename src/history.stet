@@ -98,6 +98,14 @@ pub fn replay(events: [Event], today: Day) -> Position? {
     }
   }
 
+  // A delivery is of the batch that its purchase last named, so only naming another gets it past a
+  // recall.
+  claim if result is some(position) {
+    every lot in position.expected {
+      lot.purchase is some(id) and lot.batch == last_named_batch(counted, id)
+    }
+  }
+
   // Every unit that was received is sold, expired or on hand, exactly once.
   claim if result is some(position) {
     any fates: Fates { explains(fates, position.on_hand, counted, today) }

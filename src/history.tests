@@ -101,7 +101,7 @@ type Step =
   | describe(min_shelf_days: Few)
   | order(units: Few)
   | receive(batch: Name, units: Few, life: Few, is_lasting: Bool, purchase: Name?)
-  | buy(id: Name, units: Few, due: Few)
+  | buy(id: Name, units: Few, due: Few, batch: Name?)
   | recall(batch: Name)
   | wait(days: Few)
   | backdate(days: Few)
@@ -138,7 +138,8 @@ fn Dated.line(self) -> Text {
       expiry(@day, life, is_lasting),
       id.map(each => each.name),
     )
-    :buy(id, units, due) => purchase(id.name, units * 4, @day + due, day: @day)
+    :buy(id, units, due, batch) =>
+      purchase(id.name, units * 4, @day + due, batch: batch.map(each => each.name), day: @day)
     :recall(batch) => recall(@day, batch.name)
     :wait(_) | :backdate(_) => ""
   }
@@ -185,7 +186,7 @@ fn Model.live_through(edit self, written: [Dated], day: Int, is_today: Bool) {
         expires: expiry(day, life, is_lasting),
       })
       :recall(batch) => @recalled.push(batch)
-      :buy(_, _, _) | :wait(_) | :backdate(_) => {}
+      :buy(_, _, _, _) | :wait(_) | :backdate(_) => {}
     }
 
     if @next_to_sell(day) is none { always_had_stock = false }
@@ -223,16 +224,20 @@ fn Model.rate(self) -> Rate {
   (total * 1000).ceil_div(days)
 }
 
-// Returns the units still to come of this purchase and the day that they're due.
-fn outstanding(counted: [Dated], id: Name) -> (Int, Int)? {
-  lines = counted.filter(line => line.step is :buy(bought, _, _) and bought == id)
-  latest = try lines.sorted_by(line => line.day).last()
-  :buy(_, units, due) = latest.step else panic("it's a purchase")
+// Returns the units still to come of this purchase, the day that they're due and their batch.
+fn outstanding(counted: [Dated], id: Name) -> (Int, Int, Text?)? {
+  lines = counted
+    .filter(line => line.step is :buy(bought, _, _, _) and bought == id)
+    .sorted_by(line => line.day)
+  latest = try lines.last()
+  :buy(_, units, due, _) = latest.step else panic("it's a purchase")
+  named = lines.filter_map(line => if line.step is :buy(_, _, _, batch) { batch } else { none })
   received = counted.sum(line => {
     if line.step is :receive(_, got, _, _, against) and against == id { got * 3 } else { 0 }
   })
 
-  if units * 4 > received { (units * 4 - received, today + latest.day + due) } else { none }
+  if units * 4 <= received { return none }
+  (units * 4 - received, today + latest.day + due, named.last().map(batch => code(batch)))
 }
 
 type LastDay = Int where -2 <= it <= 70
@@ -263,7 +268,7 @@ test "the replay agrees with a model that follows each unit through each day" (
     expect found.policy.recalled.has(code(name)) == written.any(line => line.step == :recall(name))
     expect found.expected
         .first_where(lot => lot.purchase == code(name))
-        .map(lot => (lot.units, lot.arrives))
+        .map(lot => (lot.units, lot.arrives, lot.batch))
       == outstanding(counted, name)
   }
 }

@@ -83,6 +83,16 @@ spec fn units_to_come(events: [Event], id: Text) -> Int {
   purchase.units - events.sum(event => units_delivered(event, id))
 }
 
+// The batch on the last of the purchase's lines that names one.
+spec fn last_named_batch(events: [Event], id: Text) -> Text? {
+  event = try events.last()
+  if event.change.value is :purchase(line) and line.id == id and line.batch is some(batch) {
+    return batch
+  }
+
+  last_named_batch(events[..events.size - 1], id)
+}
+
 spec fn is_expected(lot: Lot, events: [Event]) -> Bool {
   lot.purchase is some(id)
     and latest_line(events, id) is some(purchase)
