@@ -15,9 +15,6 @@
 - **Is it a setback when a delivery is recalled or late?** Here only a purchase line can be one. So
   a shortage that the delivery had closed comes back with its old `✓`, beside an open problem for
   the delivery. The alternative is to reopen the shortage too.
-- **Does a purchase keep its batch if a later line leaves that out?** Here it doesn't, so a delivery
-  of a recalled batch counts again once it's written with no `batch`. Keeping the batch would be
-  safer, but would also hold back a replacement whose batch isn't known yet.
 - **Should a recall that matches no batch get a warning?** Here it doesn't, since many recalls are
   of batches that were never stocked. So a mistyped batch number goes unnoticed.
 - **Should a feed that has gone quiet raise an alarm, and after how long?** Here the heading only
@@ -38,6 +35,7 @@
    setback.
 9. An acknowledged shortage that hasn't changed stays acknowledged until its product has a new
    setback.
+10. A delivery of a recalled batch never counts as available until its purchase names another batch.
 
 ## Other rules
 ### Stock
@@ -49,6 +47,8 @@
   projection, and each is a problem. Short-dated units count as waste, and recalled ones don't.
 - A delivery counts from the start of the day that it's due, and is late from the next. Only a
   receipt that names its purchase reduces what's still expected.
+- The batch that a purchase last named goes by the order in which events count. A receipt doesn't
+  change the batch of what's still expected.
 
 ### Demand
 - The estimate is the average over the last 28 days that had stock from start to end, rounded up to

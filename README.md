@@ -46,6 +46,10 @@ An order is a customer's, and a purchase is an order to a supplier. A purchase m
 and a receipt needn't name a `purchase`. Write a product or a purchase again to change it, and give
 a purchase 0 units to cancel it. NOTES.md has the finer rules.
 
+A purchase keeps the batch that it last named until a later line names another, even through a
+cancellation. So if a delivery is recalled, a replacement whose batch isn't known yet needs a new
+purchase id.
+
 ## Setbacks
 A setback is a purchase line with fewer units, a later due date or an earlier expiry date than that
 purchase's line before it. From its day, it reopens all of the product's acknowledged shortages, for
@@ -74,7 +78,7 @@ that return: overflow and indexes that aren't proved safe are checked at run tim
   was ordered. An order sells as many units as there are to sell. That the replay takes in every
   order is only tested.
 - Each purchase that has units to come is expected once, as its latest line has it, less its
-  receipts.
+  receipts. It's of the batch that it last named.
 - Lots are lined up by expiry, in the past and in the projection, and a sale never skips an
   available one. A day is short only if every projected lot that it could have used sells out.
 

@@ -32,6 +32,8 @@ type Warehouse {
   // The lots that have left the warehouse.
   gone: ProofOnly<List<Balance>> = proof_only([]),
   purchases: Map<Text, Purchase> = Map(),
+  // The batch that each purchase last named. Its latest line may leave that out.
+  batches: Map<Text, Text> = Map(),
   received: Map<Text, Size> = Map(),
   demand: Demand = Demand.new(),
   ordered: Size = 0,
@@ -283,6 +285,15 @@ fn Warehouse.apply(edit self, event: Event) {
   }
 
   claim every id: Text {
+    @batches.get(id)
+      == if event.change.value is :purchase(line) and line.id == id and line.batch is some(batch) {
+        batch
+      } else {
+        (old @batches).get(id)
+      }
+  }
+
+  claim every id: Text {
     (@received.get(id) else 0) == ((old @received).get(id) else 0) + units_delivered(event, id)
   }
 
@@ -297,7 +308,10 @@ fn Warehouse.apply(edit self, event: Event) {
       @ordered += order.units
       _ = stock.sell(edit @balances, @policy, @day, order.units)
     }
-    :purchase(purchase) => @purchases[purchase.id] = purchase
+    :purchase(purchase) => {
+      @purchases[purchase.id] = purchase
+      if purchase.batch is some(batch) { @batches[purchase.id] = batch }
+    }
     :receipt(receipt) => {
       expires = receipt.expires.day_number()
       lot = Lot { batch: receipt.batch, units: receipt.units, arrives: @day, expires }
@@ -319,6 +333,7 @@ fn Warehouse.position(take self, take setbacks: Set<Setback>, waiting: Size) -> 
     lot.purchase is some(id)
       and (old self).purchases.get(id) is some(purchase)
       and lot.units == (old self).units_to_come(id)
+      and lot.batch == (old self).batches.get(id)
       and is_promised_by(purchase, lot)
   }
 
@@ -346,7 +361,7 @@ fn Warehouse.position(take self, take setbacks: Set<Setback>, waiting: Size) -> 
     outstanding = purchase.units - (@received.get(id) else 0)
     if outstanding <= 0 { continue }
     expected.push(Lot {
-      batch: purchase.batch,
+      batch: @batches.get(id),
       purchase: id,
       units: outstanding,
       arrives: purchase.due.day_number(),

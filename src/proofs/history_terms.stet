@@ -101,9 +101,7 @@ spec fn is_expected(lot: Lot, events: [Event]) -> Bool {
 }
 
 spec fn is_promised_by(purchase: Purchase, lot: Lot) -> Bool {
-  lot.batch == purchase.batch
-    and lot.arrives == purchase.due.day_number()
-    and lot.expires == purchase.expires.day_number()
+  lot.arrives == purchase.due.day_number() and lot.expires == purchase.expires.day_number()
 }
 
 spec fn Warehouse.units_to_come(self, id: Text) -> Int {
@@ -118,6 +116,7 @@ spec fn Warehouse.has_records_of(self, events: [Event], first: Product) -> Bool 
       @policy.recalled.has(batch) == any event in events { is_recall_of(event, batch) }
     })
     and (every id: Text { @purchases.get(id) == latest_line(events, id) })
+    and (every id: Text { @batches.get(id) == last_named_batch(events, id) })
     and every id: Text {
       (@received.get(id) else 0) == events.sum(event => units_delivered(event, id))
     }
