@@ -335,3 +335,25 @@ test "a recalled delivery is held back until its purchase names another batch" w
     expect shows(board, "No problems")
   })
 }
+
+test "a recall that's dated well after the orders above it counts from the last" with scenarios {
+  (above, day, figures, gap) = each(
+    ("", 3, " 0   10.0 ", "Short of 270 units from 10 Jan to 5 Feb"),
+    ("", 13, " 0   10.0 ", "Short of 170 units from 20 Jan to 5 Feb"),
+    (order(6, 1), 13, " 0    2.3 ", "Short of 37 units from 20 Jan to 5 Feb"),
+  )
+  with_feed(amoxicillin() + above + recall(7, "B1", "AMX"), () => {
+    board = open_board(day)
+    expect shows(board, "! {gap}") and shows(board, figures)
+  })
+}
+
+test "a recall that's dated ahead fills no order below it, and keeps its warning" with scenarios {
+  more = receipt(0, "B2", 500, 500, code: "AMX") + recall(7, "B1", "AMX") + order(0, 10, "AMX")
+  with_feed(amoxicillin() + more, () => {
+    board = open_board()
+    board.type_text("\r")
+    expect shows(board, "490 units available") and shows(board, "100 units of batch B1 recalled")
+    expect shows(board, "AMX's recall of batch B1 is dated ahead, on 14 Jan.")
+  })
+}
