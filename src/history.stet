@@ -263,6 +263,11 @@ fn Warehouse.apply(edit self, event: Event) {
       == (old @balances).count(b => b.lot == lot) + if is_receipt_of(event, lot) { 1 } else { 0 }
   }
 
+  // Once a recall counts, its batch fills no order.
+  claim every batch in old @policy.recalled {
+    units_sold_of(@balances, batch) == units_sold_of(old @balances, batch)
+  }
+
   // Each record changes only by its own kind of line.
   claim @policy.min_shelf_days
     == if event.change.value is :product(product) {

@@ -50,8 +50,15 @@ test "an event that's dated later waits, but a recall doesn't" {
   expect found.units_on_hand() == [100] and found.policy.recalled.has("B1") and found.waiting == 3
 }
 
-test "the days before a recall's date had stock, though it's held back at once" {
-  feed = selling(10, 100) + recall(5, "B1")
+test "a recall keeps its date just if that's at most a day after the latest order above it" {
+  start = selling(10, 100)
+  expect position(start + order(4, 1, "B") + order(0, 1, "B") + recall(5, "B1"), 50).rate == 1667
+  expect position(start + order(3, 1, "B") + recall(5, "B1"), 50).rate == 2500
+  expect position(start + recall(5, "B1") + order(4, 1, "B"), 50).rate == 10_000
+}
+
+test "a recall with no order above it keeps its date, though its batch is held back at once" {
+  feed = recall(5, "B1") + selling(10, 100)
   expect position(feed).policy.recalled.has("B1") and position(feed).rate == 10_000
   expect position(feed, 1).rate == 5000
   expect position(feed, 5).rate == position(feed, 50).rate
@@ -100,6 +107,7 @@ type Few = Int where 0 <= it <= 6
 type Step =
   | describe(min_shelf_days: Few)
   | order(units: Few)
+  | order_another_product
   | receive(batch: Name, units: Few, life: Few, is_lasting: Bool, purchase: Name?)
   | buy(id: Name, units: Few, due: Few, batch: Name?)
   | recall(batch: Name)
@@ -131,6 +139,7 @@ fn Dated.line(self) -> Text {
   match @step {
     :describe(days) => product(days, @day)
     :order(units) => order(@day, units)
+    :order_another_product => order(@day, 1, "B")
     :receive(batch, units, life, is_lasting, id) => receipt(
       @day,
       batch.name,
@@ -146,6 +155,20 @@ fn Dated.line(self) -> Text {
 }
 
 fn feed_of(written: [Dated]) -> Text { written.map(line => line.line()).join("") }
+
+// Gives each recall the day that it counts from, by the rule in README.md.
+fn as_counted(written: [Dated]) -> List<Dated> {
+  List.filled_by(written.size, at => {
+    line = written[at]
+    orders = written[..at].filter(above => above.step is :order(_) | :order_another_product)
+    latest = orders.map(above => above.day).max() else return line
+    if line.step is :recall(_) and line.day > latest + 1 {
+      Dated { ..line, day: latest }
+    } else {
+      line
+    }
+  })
+}
 
 // `receipt` is the place of the unit's line in the feed.
 data Unit { receipt: Size, batch: Name, expires: Int }
@@ -186,7 +209,7 @@ fn Model.live_through(edit self, written: [Dated], day: Int, is_today: Bool) {
         expires: expiry(day, life, is_lasting),
       })
       :recall(batch) => @recalled.push(batch)
-      :buy(_, _, _, _) | :wait(_) | :backdate(_) => {}
+      :order_another_product | :buy(_, _, _, _) | :wait(_) | :backdate(_) => {}
     }
 
     if @next_to_sell(day) is none { always_had_stock = false }
@@ -248,7 +271,7 @@ test "the replay agrees with a model that follows each unit through each day" (
 ) {
   written = dated(steps)
   found = position(feed_of(written), last_day)
-  model = Model.after(written, last_day)
+  model = Model.after(as_counted(written), last_day)
 
   shelf = model.shelf.sorted_by(unit => unit.expires)
   expect found.on_hand == shelf.chunks_by(unit => unit.receipt).map(units => Lot {
@@ -282,16 +305,17 @@ test "skipping quiet days changes nothing" (steps: List<Step>, last_day: LastDay
 }
 
 // This doesn't ask the model, or the replay, which days count as without stock. A recall takes a
-// day's stock away only from its own date, which NOTES.md has as an open question.
+// day's stock away only once it counts.
 test "while there's nothing to sell, the estimate doesn't fall from one day to the next" (
   steps: List<Step>,
 ) {
   written = dated(steps)
+  counted = as_counted(written)
   for day in 0..12 {
     before = position(feed_of(written), day)
     can_sell = before.on_hand.any(lot => {
       lot.expires - (today + day) >= before.policy.min_shelf_days
-        and not written.any(
+        and not counted.any(
           line => line.day <= day and line.step is :recall(batch) and lot.batch == code(batch)
         )
     })
@@ -300,4 +324,22 @@ test "while there's nothing to sell, the estimate doesn't fall from one day to t
       expect position(feed_of(written), day + 1).rate >= before.rate
     }
   }
+}
+
+// This doesn't ask which day the recalls count from.
+test "putting recalls further ahead changes neither the demand nor the stock" (
+  steps: List<Step>,
+  delay: Few,
+) {
+  written = dated(steps)
+  end = written.map(line => line.day).max() else panic("there's a product line")
+  feed = feed_of(written) + order(end, 1)
+  var sooner = copy feed, later = copy feed
+  for name in Name.all {
+    sooner += recall(end + 2, name.name)
+    later += recall(end + 3 + delay, name.name)
+  }
+
+  below = order(end + 2, 1)
+  expect position(later + below, end + 10) == position(sooner + below, end + 10)
 }

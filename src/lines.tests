@@ -1,6 +1,6 @@
 // Writes lines of a feed for the other tests. Days are counted from `today`.
 import time { Date }
-import ./event
+import ./feed { Feed }
 import ./history { Position }
 
 pub const today = 20_825  // 2027-01-07
@@ -72,7 +72,9 @@ pub fn selling(
     + order(-1, daily, code)
 }
 
-pub fn position(feed: Str, day: Int = 0) -> Position {
-  history.replay(feed.lines().map(text => event.parse(text)), today + day)
-    else panic("no product line")
+pub fn position(contents: Str, day: Int = 0) -> Position {
+  var whole = Feed.new()
+  _ = whole.catch_up(contents)
+  ledger = whole.ledgers.get("A") else panic("no line for product A")
+  history.replay(ledger.events, today + day) else panic("no product line")
 }

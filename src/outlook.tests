@@ -67,7 +67,7 @@ test "a recall is the reason given for a lot that's also short-dated or late" {
 }
 
 test "an empty shelf is a gap for a slow seller, and not for a product that nobody orders" {
-  slow = product() + receipt(-29, "B1", 9) + order(-28, 1) + recall(0, "B1")
+  slow = product() + receipt(-29, "B1", 9) + order(-28, 1) + order(-1, 1, "B") + recall(0, "B1")
   expect look(slow).problems[0] == shortage(0, none, 0, rate: 36)
   expect look(product()).problems.is_empty()
 }

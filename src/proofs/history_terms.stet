@@ -46,6 +46,10 @@ spec fn unexpired(balances: [Balance], today: Day) -> [Lot] {
     .map(b => Lot { ..b.lot, units: b.left })
 }
 
+spec fn units_sold_of(balances: [Balance], batch: Text) -> Int {
+  balances.sum(b => if b.lot.batch == batch { b.sold } else { 0 })
+}
+
 spec fn units_expired(balances: [Balance], today: Day) -> Int {
   balances.sum(b => if b.lot.expires < today { b.left } else { 0 })
 }
