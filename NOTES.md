@@ -1,13 +1,6 @@
 # Notes
 
 ## Open questions about the spec
-- **Do the days before a recall's date count as days with stock, once the recall is in the feed?**
-  Here they do, since the feed doesn't say when a line was written. The board holds the batch back
-  at once, but until the recall's date, orders are still taken to come out of it, and a quiet day
-  lowers the estimate. If the warehouse stops selling when it hears of a recall, that breaks rule 3
-  and overstates the other batches. So until that date, a warning asks for a recall that's dated the
-  day that sales stopped. If none is added, the figures stay wrong after the warning has gone. The
-  alternative is for a recall's line to say when it was written.
 - **Should an acknowledged shortage come back when more units are short on the same days?** Here it
   doesn't, which bends rule 6: "Short of 1 unit on 12 Jan" keeps its `✓` when a recall makes it
   1,000. It could come back on growing by a tenth, as waste does, but rule 9 would then need an
@@ -36,6 +29,7 @@
 9. An acknowledged shortage that hasn't changed stays acknowledged until its product has a new
    setback.
 10. A delivery of a recalled batch never counts as available until its purchase names another batch.
+11. Once a recall counts, its batch fills no order and gives no day stock.
 
 ## Other rules
 ### Stock
@@ -83,6 +77,11 @@
 ### The feed
 - Events count in the order of their dates, and in the file's order within a day. One that's dated
   after today waits for its day, except that a recall holds its batch back at once.
+- A recall can count from an earlier date than its own, as README.md describes. Every order above it
+  that isn't skipped is looked at, even one of 0 units or dated after today. The warnings, the
+  heading's last event and a page's count of lines dated after today go by the date on its line.
+- A batch whose recalls are all dated after today gets a warning, which asks for one that's dated
+  the day that its sales stopped.
 - A product's first line also covers the days before it. A product with no such line isn't shown,
   and gets a warning.
 - Codes of products, batches and purchases ignore ASCII case, and any kind of space or invisible

@@ -50,6 +50,23 @@ A purchase keeps the batch that it last named until a later line names another, 
 cancellation. So if a delivery is recalled, a replacement whose batch isn't known yet needs a new
 purchase id.
 
+## Recalls
+A recalled batch is held back at once, whatever the recall's date. But the feed can't say when its
+sales stopped, which decides the orders that it filled and the days that had stock. So the board
+takes the latest date among the orders above the recall in the file, of any product. If the recall
+is dated more than a day after that, it counts as if it had that date. Otherwise, or with no order
+above it, it keeps its own.
+
+That can guess wrong in both directions:
+- **Too early,** if the batch really was on sale until the recall's date, as when a Monday's recall
+  follows Friday's orders, or older orders are written below it. The quiet days between may then be
+  left out, so demand can be too high. The orders between come out of other batches, so the stock
+  is too low. Move the recall below an order that's dated its own day or the day before.
+- **Too late,** if a recall that's dated ahead keeps its date, or gets one that's still ahead. That
+  happens when it's dated the day after the latest order, when no order is above it, or when an
+  order above it is dated ahead too, as in a feed that's sorted by date. Demand can then wear away,
+  and the other batches can be overstated. Add a recall that's dated the day that sales stopped.
+
 ## Setbacks
 A setback is a purchase line with fewer units, a later due date or an earlier expiry date than that
 purchase's line before it. From its day, it reopens all of the product's acknowledged shortages, for
@@ -88,8 +105,9 @@ that return: overflow and indexes that aren't proved safe are checked at run tim
   doesn't lower it either. The estimate is at least the average of the recent days that had stock.
   This is proved of each step of the replay. Skipping a long run of quiet days, and the estimate of
   a whole feed, are only tested.
-- There, a batch counts as something to sell until its recall's date, though the board holds it back
-  at once. So a recall that's dated ahead can lower the estimate. Its warning is only tested.
+- There, a batch counts as something to sell until its recall counts, though the board holds it back
+  at once. From then on, it fills no order and gives no day stock. Choosing the day that a recall
+  counts from is only tested, and so is the warning for one that's dated ahead.
 - The estimate is spread evenly over the days ahead, less today's orders. That each day's figure
   reaches the right day of the strip is only tested.
 

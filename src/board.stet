@@ -75,7 +75,7 @@ fn Board.reassess(edit self, code: Str) {
 
   ledger = @feed.ledgers.get(code) else panic("the feed named this product")
   for event in ledger.events {
-    day = event.date.day_number()
+    day = event.written_date().day_number()
     if day <= @today { @latest = max(day, @latest else day) }
   }
 
@@ -114,12 +114,13 @@ fn Board.list_warnings(self) -> List<Text> {
   warnings
 }
 
-// Returns the earliest date on which each batch is recalled.
+// Returns the earliest date that's written on a recall of each batch.
 fn first_recalls(events: [Event]) -> Map<Text, Date> {
   var dates = Map<Text, Date>()
   for event in events {
     :recall(recall) = event.change.value else continue
-    dates[recall.batch] = min(event.date, dates.get(recall.batch) else event.date)
+    date = event.written_date()
+    dates[recall.batch] = min(date, dates.get(recall.batch) else date)
   }
 
   dates

@@ -31,6 +31,11 @@ test "a recall that's dated ahead has a warning until it, or another of its batc
   expect board.warnings.is_empty()
 }
 
+test "the last event goes by the date that's written on a recall" {
+  feed = selling(10, 100) + recall(5, "B1")
+  expect board_of(feed).latest == today - 1 and board_of(feed, today + 5).latest == today + 5
+}
+
 test "a batch that's short-dated by the next day stops counting then" {
   var board = board_of(product(30) + receipt(-1, "B1", 50, 30))
   expect board.available("A") == 50

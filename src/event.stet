@@ -7,6 +7,7 @@ import unicode
 // Names a product, a batch or a purchase.
 pub type Code = Text where not trimmed(it).is_empty(), "can't be blank"
 
+// `date` is the day that it counts from.
 pub data Event is Json { date: Date, product: Code, change: format.Flat<Change> }
 
 pub type Change =
@@ -28,7 +29,10 @@ pub data Purchase { id: Code, units: u32, due: Date, expires: Date, batch: Code?
 
 pub data Receipt { batch: Code, units: u32, expires: Date, purchase: Code? = none }
 
-pub data Recall { batch: Code }
+// `written` is the date on its line, if it counts from an earlier one.
+pub data Recall { batch: Code, written: Date? = none }
+
+pub Recall is Json { skip written }
 
 pub fn parse(line: [u8]) -> Event {
   var event = json.decode<Event>(line)
@@ -57,6 +61,17 @@ fn normalize(edit code: Code) {
 // Text that's copied from a page or a PDF can have a no-break space or a mark with no width.
 pub fn trimmed(text: Str) -> Str {
   unicode.trim_where(text, char => char.is_space() or unicode.is_default_ignorable(char))
+}
+
+// The feed can't say when a recalled batch stopped selling. So a recall that's dated more than a
+// day after the latest order above it is taken to have come on that order's day.
+pub fn Event.backdate_recall(edit self, latest_order: Date) {
+  if @date.day_number() <= latest_order.day_number() + 1 { return }
+  if edit @change.value is :recall(recall) { recall.written = replace(edit @date, latest_order) }
+}
+
+pub fn Event.written_date(self) -> Date {
+  if @change.value is :recall(recall) and recall.written is some(date) { date } else { @date }
 }
 
 pub fn Event.units(self) -> u32 {

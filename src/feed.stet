@@ -1,4 +1,5 @@
 // The events in the feed's file, by product. When the file grows, only its new lines are parsed.
+import time { Date }
 import xxh
 import ./event { Event }
 
@@ -19,6 +20,7 @@ pub type Feed {
   size: Size = 0,
   checksum: u64 = xxh.xxh64([]),
   line_breaks: Size = 0,
+  latest_order: Date? = none,
 }
 
 // After `restarted`, any product may have changed or gone.
@@ -80,10 +82,15 @@ fn Feed.add(edit self, line: [u8], edit changed: Set<Text>) {
       or not (old changed).has(code) and identical(@ledgers.get(code), (old @ledgers).get(code))
   }
 
-  parsed = event.parse(line) catch e { fail Refusal { reason: "{e}" } }
+  var parsed = event.parse(line) catch e { fail Refusal { reason: "{e}" } }
   edit ledger = @ledgers.get_or_insert(parsed.product, Ledger {})
   if ledger.total_units + parsed.units() > max_total_units {
     fail Refusal { reason: "it takes {parsed.product} past a trillion units" }
+  }
+
+  if @latest_order is some(date) { parsed.backdate_recall(date) }
+  if parsed.change.value is :order(_) {
+    @latest_order = max(parsed.date, @latest_order else parsed.date)
   }
 
   changed.add(parsed.product)

@@ -1,4 +1,4 @@
-import ./lines { order, product, recall }
+import ./lines { date, order, product, recall }
 
 fn read(contents: Str) -> Feed {
   var feed = Feed.new()
@@ -39,6 +39,18 @@ test "a last line counts as soon as it's whole, with or without its line break" 
 test "a product can't pass a trillion units" {
   feed = read(order(0, 4_000_000_000).repeat(251))
   expect feed.event_count() == 250 and feed.skipped[0].reason.contains("trillion")
+}
+
+test "an order that was skipped or has been removed doesn't decide a recall's date" {
+  full = order(0, 4_000_000_000).repeat(250)
+  var feed = read(order(8, 1))
+  _ = feed.catch_up(full + order(8, 1) + recall(9, "B1"))
+  expect feed.ledgers.get("A")?.events.last()?.date == date(0)
+}
+
+test "a line can't give itself another written date" {
+  line = recall(9, "B1").replace(`"batch"`, `"written":"2020-01-01","batch"`)
+  expect event.parse(line).written_date() == date(9)
 }
 
 type Piece = line | unended_line | line_break | carriage_return | space | junk

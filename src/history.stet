@@ -20,7 +20,7 @@ pub data Position {
   // How many days with stock the rate rests on.
   whole_days: Size,
   ordered_today: Size,
-  // How many events are dated after today, and so don't count yet.
+  // How many lines are dated after today. Only a recall among them can count yet.
   waiting: Size,
 }
 
@@ -123,7 +123,8 @@ pub fn replay(events: [Event], today: Day) -> Position? {
   warehouse = Warehouse.after(in_order[..past], first, today)
   setbacks = setback.find_all(in_order[..past])
   proof shelf_is_explained(warehouse, unexpired(warehouse.balances, today), in_order[..past])
-  var position = warehouse.position(setbacks, waiting: in_order.size - past)
+  waiting = events.count(event => event.written_date().day_number() > today)
+  var position = warehouse.position(setbacks, waiting)
   add_recalls(edit position.policy.recalled, events)
   position
 }

@@ -286,7 +286,8 @@ test "the replay agrees with a model that follows each unit through each day" (
   expect found.ordered_today == model.other_days.last()?.1
 
   counted = written.filter(line => line.day <= last_day)
-  expect found.waiting == written.size - counted.size
+  expect found.waiting
+    == written.count(line => line.day > last_day and line.step != :order_another_product)
   for name in Name.all {
     expect found.policy.recalled.has(code(name)) == written.any(line => line.step == :recall(name))
     expect found.expected
