@@ -233,7 +233,12 @@ test "a setback that's dated tomorrow reopens the shortage then" with scenarios 
   })
 }
 
-test "an acknowledgement in the old format holds only while there's no setback" with scenarios {
+test "an acknowledgement in the old format holds only while nothing has gone wrong" with scenarios {
+  wrong = each(
+    bought("P2", 300, day: -3) + bought("P2", 0, day: -2),
+    bought("P2", 300, batch: "B2") + recall(0, "B2", "AMX"),
+    bought("P2", 300, due: -1),
+  )
   with_feed(amoxicillin(), () => {
     write_file(
       acknowledged,
@@ -241,7 +246,7 @@ test "an acknowledgement in the old format holds only while there's no setback" 
     )
     board = open_board()
     expect shows(board, "✓ Amoxicillin")
-    add_to_feed(bought("P2", 300, day: -3) + bought("P2", 0, day: -2))
+    add_to_feed(wrong)
     expect shows(board, "! {first_gap}")
     scenarios.wait(reading_time)
     board.type_text("a")
@@ -355,5 +360,36 @@ test "a recall that's dated ahead fills no order below it, and keeps its warning
     board.type_text("\r")
     expect shows(board, "490 units available") and shows(board, "100 units of batch B1 recalled")
     expect shows(board, "AMX's recall of batch B1 is dated ahead, on 14 Jan.")
+  })
+}
+
+test "a shortage reopens for every buyer when the stock that closed it is recalled" with scenarios {
+  (remedy, lot) = each(
+    (bought("P2", 300, batch: "B2"), "delivery P2"),
+    (receipt(0, "B2", 300, 500, code: "AMX"), "batch B2"),
+  )
+  with_first_gap_acknowledged(mine => {
+    theirs = open_board()
+    add_to_feed(remedy + recall(0, "B2", "AMX"))
+    expect shows(mine, "! {first_gap}") and shows(theirs, "! {first_gap}")
+
+    scenarios.wait(reading_time)
+    mine.type_text("\r\x1b[Ba")
+    expect shows(mine, "✓ 300 units of {lot} recalled") and shows(mine, "! {first_gap}")
+    mine.type_text("\x1b[Aa")
+    expect shows(mine, "✓ {first_gap}") and shows(theirs, "✓ Amoxicillin")
+    quit(mine)
+    expect shows(open_board(), "✓ Amoxicillin")
+  })
+}
+
+test "a shortage reopens when the delivery that closed it is late" with scenarios {
+  with_feed(amoxicillin() + order(0, 10, "AMX"), () => {
+    board = open_board()
+    board.type_text("a")
+    expect shows(board, "✓ Amoxicillin")
+    add_to_feed(bought("P2", 300, due: 0))
+    expect shows(board, "No problems")
+    expect shows(open_board(day: 1), "! {first_gap} (and 1 more)")
   })
 }
