@@ -1,6 +1,6 @@
 import ./app { App }
 import ./board { Board }
-import ./lines { date, purchase, selling, today }
+import ./lines { date, order, purchase, recall, receipt, selling, today }
 import ./problem { Late, Loss }
 
 fn gap(from: Int, until: Int?, rate: Size = 10_000) -> Problem {
@@ -51,29 +51,84 @@ test "acknowledging and reopening touch one problem of one product" {
   expect json.decode_saved<Acknowledgements>(json.encode(seen)) == seen
 }
 
+fn shortage_with(more: Str, day: Int = 0) -> Problem {
+  var board = Board.new(today + day, 20)
+  board.catch_up(selling(10, 60) + order(0, 10) + purchase("P1", 500, 10) + more)
+  row = board.rows.get("A") else panic("it's in the feed")
+  row.outlook.problems[0]
+}
+
+test "a recalled lot or a late delivery is new even if it has the name of an earlier one" {
+  (seen, more) = each(
+    (purchase("P2", 90, -2), purchase("P2", 90, -3)),
+    (purchase("P2", 90, -2, batch: "B2"), recall(0, "B2")),
+    (
+      purchase("P2", 90, 2, batch: "B2") + recall(0, "B2"),
+      purchase("P2", 90, 2, batch: "B3") + recall(0, "B3"),
+    ),
+    (
+      receipt(0, "B2", 90) + recall(0, "B2"),
+      purchase("P2", 90, 2) + receipt(0, "B2", 90, purchase: "P2"),
+    ),
+  )
+  (then, now) = (shortage_with(seen), shortage_with(seen + more))
+  expect then is :shortage(_) and covers(then, now) and not deals_with(then, now)
+}
+
+test "a recalled lot or a late delivery isn't new because it ages, changes size or goes" {
+  (seen, more) = each(
+    (purchase("P2", 90, -2), purchase("P2", 95, -2)),
+    (purchase("P2", 90, -2), receipt(0, "B2", 10, purchase: "P2")),
+    (purchase("P2", 90, -2), purchase("P2", 90, -2, batch: "B2")),
+    (purchase("P2", 90, 0, batch: "B2") + recall(0, "B2"), recall(1, "B2")),
+    (receipt(0, "B2", 90, expires: 0) + recall(0, "B2"), recall(1, "B9")),
+  )
+  then = shortage_with(seen)
+  expect then is :shortage(_) and deals_with(then, shortage_with(seen + more, day: 1))
+}
+
 type Name = a | b
 type Offset = Int where -1 <= it <= 1
 
 // With so few values, a line often repeats another or differs from it in just one way.
-data Terms { is_small: Bool, is_slow: Bool, is_short_dated: Bool }
+data Terms { is_small: Bool, is_soon: Bool, is_slow: Bool, is_short_dated: Bool }
+
+fn Terms.due(self) -> Int {
+  if @is_soon {
+    return if @is_slow { 0 } else { -1 }
+  }
+
+  if @is_slow { 12 } else { 8 }
+}
 
 type Step =
-  | buy(code: Name, id: Name, Offset, Terms)
+  | buy(code: Name, id: Name, Offset, Terms, batch: Name?)
+  | receive(code: Name, batch: Name)
+  | recall(code: Name, batch: Name, Offset)
   | acknowledge(which: u8)
   | reopen(which: u8)
   | next_day
   | remove_old_days
   | restart
 
-// The model knows each purchase line by the step that wrote it, which the feed doesn't say.
-data Written { step: Size, code: Text, id: Name, day: Int, terms: Terms }
-data Noted { code: Text, problem: Problem, setbacks: List<Size> }
+// The model knows each purchase line and receipt by the step that wrote it, which the feed doesn't
+// say.
+data Written { step: Size, code: Text, id: Name, day: Int, terms: Terms, batch: Name? }
+data Received { step: Size, code: Text, batch: Name, day: Int }
+data Recalled { code: Text, batch: Name, day: Int }
+
+type Trouble =
+  | setback(step: Size)
+  | recalled_receipt(step: Size)
+  | recalled_delivery(id: Name, batch: Name)
+  | late(id: Name, due: Int)
+
+data Noted { code: Text, problem: Problem, troubles: List<Trouble> }
 
 fn Written.line(self) -> Text {
   units = if @terms.is_small { 10 } else { 20 }
-  due = if @terms.is_slow { 12 } else { 8 }
   expires = if @terms.is_short_dated { 500 } else { 900 }
-  purchase(@id.name, units, due, expires, code: @code, day: @day)
+  purchase(@id.name, units, @terms.due(), expires, @batch.map(batch => batch.name), @code, @day)
 }
 
 fn Written.is_setback(self, written: [Written]) -> Bool {
@@ -83,23 +138,53 @@ fn Written.is_setback(self, written: [Written]) -> Bool {
 
   previous = earlier.max_by(other => (other.day, other.step)) else return false
   @terms.is_small > previous.terms.is_small
-    or @terms.is_slow > previous.terms.is_slow
+    or @terms.due() > previous.terms.due()
     or @terms.is_short_dated > previous.terms.is_short_dated
 }
 
-type Model { day: Int = 0, written: List<Written> = [], noted: List<Noted> = [] }
+type Model {
+  day: Int = 0,
+  written: List<Written> = [],
+  received: List<Received> = [],
+  recalled: List<Recalled> = [],
+  noted: List<Noted> = [],
+}
 
 // Each product has waste as well as shortages.
 fn Model.feed(self) -> Text {
   selling(10, 90, expires: 3)
     + selling(10, 90, expires: 3, code: "B")
     + @written.map(each => each.line()).join("")
+    + @received.map(each => receipt(each.day, each.batch.name, 10, code: each.code)).join("")
+    + @recalled.map(each => recall(each.day, each.batch.name, each.code)).join("")
 }
 
-fn Model.setbacks(self, code: Str) -> List<Size> {
-  @written
-    .filter(line => line.code == code and line.day <= @day and line.is_setback(@written))
-    .map(line => line.step)
+fn Model.is_recalled(self, code: Str, batch: Name) -> Bool {
+  @recalled.any(each => each.code == code and each.batch == batch)
+}
+
+fn Model.troubles(self, code: Str) -> List<Trouble> {
+  counted = @written.filter(line => line.code == code and line.day <= @day)
+  var found =
+    counted.filter(line => line.is_setback(@written)).map(line => Trouble.setback(line.step))
+  for lot in @received {
+    if lot.code == code and @is_recalled(code, lot.batch) {
+      found.push(:recalled_receipt(lot.step))
+    }
+  }
+
+  for id in Name.all {
+    its_lines = counted.filter(line => line.id == id).sorted_by(line => line.day)
+    latest = its_lines.last() else continue
+    if its_lines.filter_map(line => line.batch).last() is some(batch)
+        and @is_recalled(code, batch) {
+      found.push(:recalled_delivery(id, batch))
+    } else if latest.terms.due() < @day {
+      found.push(:late(id, latest.terms.due()))
+    }
+  }
+
+  found
 }
 
 // `covers` has the other reasons for a problem to come back, and its own claims.
@@ -107,7 +192,7 @@ fn Model.is_open(self, code: Str, problem: Problem) -> Bool {
   not @noted.any(noted => {
     noted.code == code
       and covers(noted.problem, problem)
-      and (problem is not :shortage(_) or @setbacks(code).all(step => noted.setbacks.has(step)))
+      and (problem is not :shortage(_) or @troubles(code).all(each => noted.troubles.has(each)))
   })
 }
 
@@ -120,21 +205,29 @@ fn pick_problem(app: App, which: u8) -> (Text, Problem)? {
   if problems.is_empty() { none } else { problems[which % problems.size] }
 }
 
-test "an acknowledged shortage reopens just when its product has a new setback" (
+test "an acknowledged shortage reopens just for a new setback, recalled lot or late delivery" (
   steps: List<Step>,
 ) {
   var model = Model {}, saved = Acknowledgements.new(), app = App.new(Board.new(today, 20))
   app.catch_up(model.feed())
   for at, step in steps.first_items(60) {
     match step {
-      :buy(name, id, offset, terms) => {
+      :buy(name, id, offset, terms, batch) => {
         code = name.name.upper_ascii()
-        model.written.push(Written { step: at, code, id, day: model.day + offset, terms })
+        model.written.push(Written { step: at, code, id, day: model.day + offset, terms, batch })
+      }
+      :receive(name, batch) => {
+        code = name.name.upper_ascii()
+        model.received.push(Received { step: at, code, batch, day: model.day })
+      }
+      :recall(name, batch, offset) => {
+        code = name.name.upper_ascii()
+        model.recalled.push(Recalled { code, batch, day: model.day + offset })
       }
       :acknowledge(which) => if pick_problem(app, which) is some((code, problem)) {
         if not model.is_open(code, problem) { continue }
         saved.apply(:acknowledge(code, problem))
-        model.noted.push(Noted { code, problem, setbacks: model.setbacks(code) })
+        model.noted.push(Noted { code, problem, troubles: model.troubles(code) })
       }
       :reopen(which) => if pick_problem(app, which) is some((code, problem)) {
         saved.apply(:reopen(code, problem))
