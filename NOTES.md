@@ -5,9 +5,9 @@
   doesn't, which bends rule 6: "Short of 1 unit on 12 Jan" keeps its `✓` when a recall makes it
   1,000. It could come back on growing by a tenth, as waste does, but rule 9 would then need an
   exception for a shortage with no end in sight, which grows as the horizon moves.
-- **Is it a setback when a delivery is recalled or late?** Here only a purchase line can be one. So
-  a shortage that the delivery had closed comes back with its old `✓`, beside an open problem for
-  the delivery. The alternative is to reopen the shortage too.
+- **Is another receipt of a batch that's already recalled a new recalled lot?** Here it is, as it has
+  its own row among the lots, and it may be the delivery that had closed the shortage. So is a
+  recalled delivery once it's received. The alternative is to reopen a shortage once for each batch.
 - **Should a recall that matches no batch get a warning?** Here it doesn't, since many recalls are
   of batches that were never stocked. So a mistyped batch number goes unnoticed.
 - **Should a feed that has gone quiet raise an alarm, and after how long?** Here the heading only
@@ -26,8 +26,8 @@
 7. The board shows what the feed says now, or tells me that it can't.
 8. A shortage never shows as dealt with on an acknowledgement made before its product's latest
    setback.
-9. An acknowledged shortage that hasn't changed stays acknowledged until its product has a new
-   setback.
+9. An unchanged shortage stays acknowledged unless its product has a new setback, recalled lot or
+   late delivery, and is then always open.
 10. A delivery of a recalled batch never counts as available until its purchase names another batch.
 11. Once a recall counts, its batch fills no order and gives no day stock.
 
@@ -63,7 +63,10 @@
 - A purchase's "line before" goes by the order in which events count. A setback is new unless it
   already counted on the buyer's board when they acknowledged, so a backdated one is new too.
 - An acknowledgement that was saved with no record of setbacks answers for a shortage only while its
-  product has none.
+  product has none. The same goes for recalled lots and late deliveries.
+- A recalled lot in the warehouse is known by its batch and the day that it was received, a recalled
+  delivery by its purchase and batch, and a late one by its purchase and due date. A change of units
+  makes none of them new. A recalled delivery doesn't also count as late.
 - Waste comes back if it grows by over a tenth, a recall if it grows at all, and a late delivery if
   it misses a new date.
 - The board that saves an acknowledgement shows it only once it's safely saved. If the file is

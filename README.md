@@ -81,6 +81,11 @@ Removing old days from the feed doesn't make the remaining setbacks new. But the
 setback from a new one if you edit its id, units or dates, or add or remove a copy of its line above
 it, and it then shows the shortages as open.
 
+A shortage is also open while its product has a recalled lot or a late delivery that wasn't on the
+buyer's board when they acknowledged it. A delivery that misses a new date is a new one.
+Acknowledging the recall or the late delivery doesn't deal with the shortage, which can itself be
+acknowledged again.
+
 ## What's proved
 The proofs start from the events that were read, and end before the screens. They cover the calls
 that return: overflow and indexes that aren't proved safe are checked at run time.
@@ -123,7 +128,9 @@ that return: overflow and indexes that aren't proved safe are checked at run tim
 **Acknowledgements**
 - A problem of any kind counts as acknowledged just when its product has an acknowledgement of the
   same kind, and of the same lot if it has one, and it hasn't become worse by the rules in NOTES.md.
-  For a shortage, that acknowledgement must also have recorded every one of the product's setbacks.
+  For a shortage, that acknowledgement must also have recorded every one of the product's setbacks,
+  recalled lots and late deliveries. Every shortage records just the lots that are held back as
+  recalled or late.
 - Every setback among the lines that count is found, no other line is taken for one, and every
   shortage carries them all. When lines are added after those that counted at an acknowledgement,
   there's a setback that it didn't record just if one of them is a setback. Backdated lines and
@@ -142,6 +149,7 @@ Noticing that the feed has changed, and reading its lines; the parts named above
 the screens and their keys, including that a key doesn't land on a problem that has just changed;
 and saving acknowledgements, which is tested with two buyers at once, a failing disk and power cuts.
 The replay and the projection are each compared with a model that follows every unit, the open
-problems with one that follows each purchase line, and a live board with a new one.
+problems with one that follows each purchase line, receipt and recall, and a live board with a new
+one.
 
 With 10,000 products and a million orders, it starts in about 2 seconds and takes about 300 MB.

@@ -41,10 +41,16 @@ spec fn is_no_worse(then: Problem, now: Problem) -> Bool {
   }
 }
 
+// Whether the product has a recalled lot or a late delivery that it didn't have for `seen`.
+spec fn withholds_more(seen: Shortage, new: Shortage) -> Bool {
+  any lot, count in new.withheld.value { count > (seen.withheld.value.get(lot) else 0) }
+}
+
 // Whether an acknowledgement of `then` deals with `now`.
 spec fn answers_for(then: Problem, now: Problem) -> Bool {
   if then is :shortage(seen) and now is :shortage(new) {
     if any setback in new.setbacks.value { not seen.setbacks.value.has(setback) } { return false }
+    if withholds_more(seen, new) { return false }
   }
 
   is_no_worse(then, now)
@@ -72,11 +78,17 @@ fn has_new_setback(then: Problem, now: Problem) -> Bool {
     and not seen.setbacks.value.has_all(new.setbacks.value)
 }
 
+fn has_new_withheld(then: Problem, now: Problem) -> Bool {
+  then is :shortage(seen)
+    and now is :shortage(new)
+    and new.withheld.value.any((lot, count) => count > (seen.withheld.value.get(lot) else 0))
+}
+
 // Returns whether a buyer who has dealt with `then` has dealt with `now`.
 pub fn deals_with(then: Problem, now: Problem) -> Bool {
   claim result == answers_for(then, now)
 
-  covers(then, now) and not has_new_setback(then, now)
+  covers(then, now) and not has_new_setback(then, now) and not has_new_withheld(then, now)
 }
 
 spec fn Acknowledgements.of(self, code: Str) -> [Problem] { @by_product.get(code) else [] }
@@ -88,21 +100,25 @@ pub fn Acknowledgements.has(self, code: Str, problem: Problem) -> Bool {
   // answers for it.
   claim result == any each in saved { answers_for(each, problem) }
 
-  // A shortage is dealt with only if it was acknowledged after every setback that it has had.
+  // A shortage is dealt with only if it was acknowledged after every setback that it has had, and
+  // with each of its product's recalled lots and late deliveries on the board.
   claim if result and problem is :shortage(new) {
     any each in saved {
       each is :shortage(seen)
         and covers(each, problem)
         and every setback in new.setbacks.value { seen.setbacks.value.has(setback) }
+        and not withholds_more(seen, new)
     }
   }
 
-  // One that hasn't changed stays dealt with until there's a new setback.
+  // One that hasn't changed stays dealt with unless one of those is new.
   claim every each in saved {
     if each is :shortage(seen)
         and problem is :shortage(new)
         and (new.from, new.until, new.rate) == (seen.from, seen.until, seen.rate) {
-      result or any setback in new.setbacks.value { not seen.setbacks.value.has(setback) }
+      result
+        or withholds_more(seen, new)
+        or any setback in new.setbacks.value { not seen.setbacks.value.has(setback) }
     }
   }
 

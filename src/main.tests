@@ -234,10 +234,10 @@ test "a setback that's dated tomorrow reopens the shortage then" with scenarios 
 }
 
 test "an acknowledgement in the old format holds only while nothing has gone wrong" with scenarios {
-  wrong = each(
-    bought("P2", 300, day: -3) + bought("P2", 0, day: -2),
-    bought("P2", 300, batch: "B2") + recall(0, "B2", "AMX"),
-    bought("P2", 300, due: -1),
+  (wrong, afterward) = each(
+    (bought("P2", 300, day: -3) + bought("P2", 0, day: -2), "✓ Amoxicillin"),
+    (bought("P2", 300, batch: "B2") + recall(0, "B2", "AMX"), "! 300 units of delivery P2"),
+    (bought("P2", 300, due: -1), "! Delivery P2 was due"),
   )
   with_feed(amoxicillin(), () => {
     write_file(
@@ -250,7 +250,7 @@ test "an acknowledgement in the old format holds only while nothing has gone wro
     expect shows(board, "! {first_gap}")
     scenarios.wait(reading_time)
     board.type_text("a")
-    expect shows(board, "✓ Amoxicillin")
+    expect shows(board, afterward)
   })
 }
 

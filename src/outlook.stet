@@ -3,7 +3,7 @@ part proofs/outlook_terms
 
 import time { Date }
 import ./history { Position }
-import ./problem { Late, Loss, Problem, Shortage }
+import ./problem { Late, Loss, Problem, Shortage, Withheld }
 import ./projection { Forecast, Horizon, write_off_day }
 import ./stock { Balance, Day, Lot, Policy, is_available }
 
@@ -148,6 +148,11 @@ pub fn assess(position: Position, today: Day, horizon: Horizon) -> Outlook {
     if problem is :shortage(shortage) { identical(shortage.setbacks, position.setbacks) }
   }
 
+  // Every shortage records each recalled lot and late delivery, and nothing else.
+  claim every problem in result.problems {
+    if problem is :shortage(shortage) { is_tally_of(shortage.withheld.value, result.held) }
+  }
+
   policy = position.policy
   (lots, held) = set_aside(position.on_hand + position.expected, policy, today)
   wanted = projection.daily_demand(position.rate, position.ordered_today, horizon)
@@ -157,6 +162,7 @@ pub fn assess(position: Position, today: Day, horizon: Horizon) -> Outlook {
     has_delivery: lots.any(lot => lot.purchase is not none and lot.arrives == today + at),
   })
 
+  withheld = Frozen.of(count_withheld(held))
   of_lots = lot_problems(projected.balances, held)
   prove every at in 0..horizon {
     of_lots.count(problem => is_short_on(problem, today + at)) == 0
@@ -164,10 +170,42 @@ pub fn assess(position: Position, today: Day, horizon: Horizon) -> Outlook {
 
   Outlook {
     available: position.on_hand.sum(lot => if policy.allows(lot, today) { lot.units } else { 0 }),
-    problems: shortages(days, projected.days, today, position) + of_lots,
+    problems: shortages(days, projected.days, today, position, withheld) + of_lots,
     days,
     balances: projected.balances,
     held,
+  }
+}
+
+fn count_withheld(held_lots: [Held]) -> Map<Withheld, Size> {
+  claim is_tally_of(result, held_lots)
+
+  var counts = Map<Withheld, Size>()
+  for at, held in held_lots {
+    invariant is_tally_of(counts, held_lots[..at])
+
+    if held.as_withheld() is some(withheld) { counts.get_or_insert(withheld, 0) += 1 }
+  }
+
+  counts
+}
+
+fn Held.as_withheld(self) -> Withheld? {
+  claim (result is none) == (@reason == :short_dated)
+  claim every withheld: Withheld { (result == withheld) == is_known_by(self, withheld) }
+
+  day = Date.from_day_number(@lot.arrives)
+  match @reason {
+    :short_dated => none
+    :late => :late_delivery(@lot.purchase else panic("only a delivery can be late"), day)
+    :recalled => {
+      batch = @lot.batch else panic("a recalled lot has a batch")
+      if @lot.purchase is some(id) {
+        :recalled_delivery(id, batch)
+      } else {
+        :recalled_receipt(batch, day)
+      }
+    }
   }
 }
 
@@ -176,6 +214,7 @@ fn shortages(
   forecasts: [Forecast],
   today: Day,
   position: Position,
+  withheld: Frozen<Map<Withheld, Size>>,
 ) -> List<Problem> {
   proved require forecasts.size == days.size
   proved require every at, day in days {
@@ -187,6 +226,7 @@ fn shortages(
       and is_whole_gap(shortage, days, today)
       and shortage.rate == position.rate
       and identical(shortage.setbacks, position.setbacks)
+      and identical(shortage.withheld, withheld)
   }
 
   claim every at, day in days {
@@ -219,6 +259,7 @@ fn shortages(
         units: forecasts[start..end].sum(day => day.wanted - day.sold),
         rate: position.rate,
         setbacks: position.setbacks,
+        withheld,
       }))
     }
 

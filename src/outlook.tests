@@ -3,8 +3,22 @@ import ./lines { date, order, position, product, purchase, recall, receipt, sell
 
 fn look(feed: Str) -> Outlook { assess(position(feed), today, 10) }
 
-fn shortage(from: Int, until: Int?, units: Size, rate: Rate = 10_000) -> Problem {
-  :shortage(Shortage { from: date(from), until: until.map(day => date(day)), units, rate })
+fn shortage(
+  from: Int,
+  until: Int?,
+  units: Size,
+  rate: Rate = 10_000,
+  without: Withheld? = none,
+) -> Problem {
+  var withheld = Map<Withheld, Size>()
+  if without is some(lot) { withheld[lot] = 1 }
+  :shortage(Shortage {
+    from: date(from),
+    until: until.map(day => date(day)),
+    units,
+    rate,
+    withheld: Frozen.of(withheld),
+  })
 }
 
 test "enough stock is no problem" {
@@ -30,8 +44,10 @@ test "a batch that expires unsold is waste, and leaves a gap" {
 test "a recalled batch isn't available, and isn't counted again as waste" {
   outlook = look(selling(10, 500, expires: 3) + recall(0, "B1"))
   expect outlook.available == 0 and outlook.balances.is_empty()
-  expect outlook.problems
-    == [shortage(0, none, 100), :recalled(Loss { lot: "batch B1", units: 500 })]
+  expect outlook.problems == [
+    shortage(0, none, 100, without: :recalled_receipt("B1", date(-2))),
+    :recalled(Loss { lot: "batch B1", units: 500 }),
+  ]
 }
 
 test "a delivery of a recalled batch covers nothing" {
@@ -47,7 +63,10 @@ test "short-dated receipts of one batch are one problem" {
 
 test "a late delivery isn't relied on, but one that's due today is" {
   late = look(selling(10, 20) + purchase("P1", 500, -1))
-  expect late.problems == [shortage(2, none, 80), :late(Late { purchase: "P1", due: date(-1) })]
+  expect late.problems == [
+    shortage(2, none, 80, without: :late_delivery("P1", date(-1))),
+    :late(Late { purchase: "P1", due: date(-1) }),
+  ]
   due = look(selling(10, 20) + purchase("P1", 500, 0))
   expect due.problems.is_empty() and due.available == 20
 }
@@ -68,6 +87,7 @@ test "a recall is the reason given for a lot that's also short-dated or late" {
 
 test "an empty shelf is a gap for a slow seller, and not for a product that nobody orders" {
   slow = product() + receipt(-29, "B1", 9) + order(-28, 1) + order(-1, 1, "B") + recall(0, "B1")
-  expect look(slow).problems[0] == shortage(0, none, 0, rate: 36)
+  expect look(slow).problems[0]
+    == shortage(0, none, 0, rate: 36, without: :recalled_receipt("B1", date(-29)))
   expect look(product()).problems.is_empty()
 }

@@ -16,7 +16,16 @@ pub data Shortage {
   rate: Rate,
   // All that its product has had so far. If it was saved without them, every setback is new to it.
   setbacks: Frozen<Set<Setback>> = Frozen.of(Set()),
+  // Its product's recalled lots and late deliveries. They're counted, since a batch can be received
+  // twice in a day. If it was saved without them, every one is new to it.
+  withheld: Frozen<Map<Withheld, Size>> = Frozen.of(Map()),
 }
+
+// What a recalled lot or a late delivery is known by. It stays the same one if its units change.
+pub type Withheld =
+  | recalled_receipt(batch: Text, received: Date)
+  | recalled_delivery(purchase: Text, batch: Text)
+  | late_delivery(purchase: Text, due: Date)
 
 // `lot` is a name such as "batch B1" or "delivery P7".
 pub data Loss { lot: Text, units: Size }

@@ -82,3 +82,23 @@ spec fn is_accurate(problem: Problem, balances: [Balance], held_lots: [Held]) ->
     :late(_) => any held in held_lots { reports_held(problem, held) }
   }
 }
+
+spec fn is_known_by(held: Held, withheld: Withheld) -> Bool {
+  lot = held.lot
+  match withheld {
+    :recalled_receipt(batch, received) => held.reason == :recalled
+      and lot.purchase is none
+      and lot.batch == batch
+      and lot.arrives == received.day_number()
+    :recalled_delivery(id, batch) =>
+      held.reason == :recalled and lot.purchase == id and lot.batch == batch
+    :late_delivery(id, due) =>
+      held.reason == :late and lot.purchase == id and lot.arrives == due.day_number()
+  }
+}
+
+spec fn is_tally_of(counts: Map<Withheld, Size>, held_lots: [Held]) -> Bool {
+  every withheld: Withheld {
+    (counts.get(withheld) else 0) == held_lots.count(held => is_known_by(held, withheld))
+  }
+}
