@@ -393,3 +393,19 @@ test "a shortage reopens when the delivery that closed it is late" with scenario
     expect shows(open_board(day: 1), "! {first_gap} (and 1 more)")
   })
 }
+
+test "a shortage comes back if it grows on the same days, but not by one unit" with scenarios {
+  start = amoxicillin() + bought("P1", 2000, due: 11)
+  received = receipt(0, "B2", 9, 500, code: "AMX")
+  (changed, shown) = each(
+    (received + order(0, 12, "AMX"), "! Short of 10 units on 17 Jan"),
+    (receipt(0, "B2", 8, 500, code: "AMX"), "✓ Short of 2 units on 17 Jan"),
+  )
+  with_feed(start + received, () => {
+    board = open_board()
+    board.type_text("\ra")
+    expect shows(board, "✓ Short of 1 unit on 17 Jan")
+    write_file(feed, start + changed)
+    expect shows(board, shown)
+  })
+}
