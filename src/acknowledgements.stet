@@ -31,7 +31,9 @@ spec fn is_no_worse(then: Problem, now: Problem) -> Bool {
       and new.from.day_number() >= seen.from.day_number()
       and new.rate * 10 <= seen.rate * 11
       and match seen.until {
-        some(end) => new.until is some(last) and last.day_number() <= end.day_number()
+        some(end) => new.until is some(last)
+          and last.day_number() <= end.day_number()
+          and not (new.units * 10 > seen.units * 11 and new.units - seen.units > 1)
         none => new.from.day_number() <= seen.from.day_number() + 7
       }
     :waste(new) =>
@@ -111,11 +113,12 @@ pub fn Acknowledgements.has(self, code: Str, problem: Problem) -> Bool {
     }
   }
 
-  // One that hasn't changed stays dealt with unless one of those is new.
+  // One that hasn't moved or grown stays dealt with unless one of those is new.
   claim every each in saved {
     if each is :shortage(seen)
         and problem is :shortage(new)
-        and (new.from, new.until, new.rate) == (seen.from, seen.until, seen.rate) {
+        and (new.from, new.until, new.rate) == (seen.from, seen.until, seen.rate)
+        and (new.units <= seen.units or seen.until is none) {
       result
         or withholds_more(seen, new)
         or any setback in new.setbacks.value { not seen.setbacks.value.has(setback) }
