@@ -57,6 +57,8 @@
 ### Acknowledgements
 - A shortage comes back if it starts earlier, ends later, or demand has risen by over a tenth. One
   that had no end in sight comes back when its start is over a week later, so weekly while it lasts.
+- A shortage that had an end when it was acknowledged also comes back when its units exceed the
+  acknowledged ones both by over a tenth and by more than one unit.
 - All of a product's shortages also come back after a setback, as README.md describes. A line that's
   worse in one way is a setback even if it's better in another, or its purchase has been received.
   A new purchase, a repeated line and a trial aren't setbacks.
@@ -72,7 +74,7 @@
 - The board that saves an acknowledgement shows it only once it's safely saved. If the file is
   damaged, every problem shows as open, and the file is left alone.
 - If a delivery splits an acknowledged shortage, both parts stay acknowledged, and reopening either
-  reopens both.
+  reopens both. Each part's units are compared with those of the whole.
 - If the feed, the date or another buyer replaces the selected problem, or makes it clearly worse,
   the board holds still for 0.7 seconds, and refuses `a` and `u` with a notice.
 - Acknowledging doesn't change a strip or the order of the list, and can't be done in a trial.

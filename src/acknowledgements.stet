@@ -19,7 +19,10 @@ fn is_about_as_small(now: Size, then: Size) -> Bool { now <= then + then / 10 }
 fn covers_shortage(then: Shortage, now: Shortage) -> Bool {
   slip = now.from.day_number() - then.from.day_number()
   if slip < 0 or not is_about_as_small(now.rate, then.rate) { return false }
+
+  // Without an end, the units grow just because the horizon moves.
   end = then.until else return slip <= max_slip_days
+  if now.units > then.units + 1 and not is_about_as_small(now.units, then.units) { return false }
   now.until is some(last) and last.day_number() <= end.day_number()
 }
 

@@ -3,8 +3,8 @@ import ./board { Board }
 import ./lines { date, order, purchase, recall, receipt, selling, today }
 import ./problem { Late, Loss }
 
-fn gap(from: Int, until: Int?, rate: Size = 10_000) -> Problem {
-  :shortage(Shortage { from: date(from), until: until.map(day => date(day)), units: 1, rate })
+fn gap(from: Int, until: Int?, rate: Size = 10_000, units: Size = 1) -> Problem {
+  :shortage(Shortage { from: date(from), until: until.map(day => date(day)), units, rate })
 }
 
 fn waste(lot: Str, units: Size) -> Problem { :waste(Loss { lot, units }) }
@@ -24,6 +24,14 @@ test "a shortage stays quiet as it shrinks, and comes back if it spreads or deep
 test "a shortage with no end in sight doesn't hide one that starts over a week later" {
   expect covers(gap(5, none), gap(12, none)) and covers(gap(5, none), gap(5, 9))
   expect not covers(gap(5, none), gap(13, none))
+}
+
+test "a shortage that had an end may grow by a tenth or one unit, and one that had none by any" {
+  (seen, most) = each((0, 1), (1, 2), (19, 20), (20, 22), (200, 220))
+  expect covers(gap(5, 20, units: seen), gap(5, 20, units: most))
+  expect not covers(gap(5, 20, units: seen), gap(5, 20, units: most + 1))
+  expect covers(gap(5, none, units: seen), gap(5, none, units: 641))
+  expect covers(gap(5, none, units: seen), gap(5, 20, units: 641))
 }
 
 test "waste may grow by a tenth, but a recall not at all" {
