@@ -409,3 +409,19 @@ test "a shortage comes back if it grows on the same days, but not by one unit" w
     expect shows(board, shown)
   })
 }
+
+test "a feed with no orders for over three days has an alarm until one comes" with scenarios {
+  alarm = "No orders since 6 Jan. If the feed has stopped, the figures are wrong."
+  with_feed(amoxicillin(), () => {
+    earlier = open_board(day: 2)
+    expect shows(earlier, "Amoxicillin") and not screen(earlier).contains("No orders")
+
+    board = open_board(day: 3)
+    expect shows(board, alarm) and shows(board, " 100    4.0 ")
+    board.type_text("\r")
+    add_to_feed(receipt(3, "B2", 5, 500, code: "AMX") + order(4, 10, "AMX"))
+    expect shows(board, "105 units available") and shows(board, alarm)
+    add_to_feed(order(3, 10, "AMX"))
+    expect shows(board, "95 units available") and not screen(board).contains("No orders")
+  })
+}
