@@ -255,6 +255,43 @@ test "w lists every warning" {
   expect not desk.screen(escape).contains("Z isn't shown")
 }
 
+type Recent = Int where -8 <= it <= 2
+
+// Product B has no product line.
+type FeedStep =
+  | order(Recent, is_of_b: Bool)
+  | other_lines(Recent)
+  | drop_first_line
+  | move_day(Recent)
+
+test "each screen has the alarm just while the latest order up to today is over 3 days old" (
+  steps: List<FeedStep>,
+  is_on_page: Bool,
+) {
+  var desk = Desk(product()), day = 0, written = List<(Text, Int?)>()
+  if is_on_page { _ = desk.press("\r") }
+  for step in steps.first_items(20) {
+    match step {
+      :order(offset, is_of_b) =>
+        written.push((order(day + offset, 1, if is_of_b { "B" } else { "A" }), day + offset))
+      :other_lines(offset) =>
+        written.push((receipt(day + offset, "B1", 9) + recall(day + offset, "B1"), none))
+      :drop_first_line => if written.size > 0 { _ = written.remove(0) }
+      :move_day(offset) => day -= offset
+    }
+
+    desk.app.set_today(today + day)
+    desk.app.catch_up(product() + written.map(line => line.0).join(""))
+    latest = written.filter_map(line => line.1).filter(ordered => ordered <= day).max()
+    if latest is some(ordered) and day - ordered >= 4 {
+      since = calendar.near_day(today + ordered, today + day)
+      expect desk.screen().contains("No orders since {since}. If the feed has stopped")
+    } else {
+      expect not desk.screen().contains("No orders")
+    }
+  }
+}
+
 fn troubled_products() -> Text {
   three_products()
     + purchase("P2", 40, -2, code: "B")
