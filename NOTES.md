@@ -1,18 +1,11 @@
 # Notes
 
 ## Open questions about the spec
-- **Should an acknowledged shortage come back when more units are short on the same days?** Here it
-  doesn't, which bends rule 6: "Short of 1 unit on 12 Jan" keeps its `✓` when a recall makes it
-  1,000. It could come back on growing by a tenth, as waste does, but rule 9 would then need an
-  exception for a shortage with no end in sight, which grows as the horizon moves.
 - **Is another receipt of a batch that's already recalled a new recalled lot?** Here it is, as it has
   its own row among the lots, and it may be the delivery that had closed the shortage. So is a
   recalled delivery once it's received. The alternative is to reopen a shortage once for each batch.
 - **Should a recall that matches no batch get a warning?** Here it doesn't, since many recalls are
   of batches that were never stocked. So a mistyped batch number goes unnoticed.
-- **Should a feed that has gone quiet raise an alarm, and after how long?** Here the heading only
-  gives the last event's date. Quiet days count as days without orders, so after four weeks a
-  product in stock shows no demand and no shortage.
 - **Should waste beyond the horizon be a problem?** Here it isn't, so 5,000 units that sell 10 a day
   and expire in 120 days show as "No problems", unless you pass a larger `--days`.
 
@@ -96,6 +89,8 @@
 - A line has at most 4,294,967,295 units, and a product's lines at most a trillion in all.
 - The file may be edited or replaced while the board runs. If it can't be read, the board keeps its
   last figures and says that they're out of date. At the start, that's an error.
+- For the alarm about a stopped feed, an order counts even if it's of 0 units or its product isn't
+  shown.
 - A change is noticed by the file's size, times and identity, and the file is read once more 2
   seconds later. An edit that keeps the size and puts the time back is missed only on a disk that
   keeps no separate time of change, such as FAT. A named pipe counts as a file that can't be read.

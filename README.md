@@ -50,6 +50,10 @@ A purchase keeps the batch that it last named until a later line names another, 
 cancellation. So if a delivery is recalled, a replacement whose batch isn't known yet needs a new
 purchase id.
 
+When the latest order up to today, of any product, is more than 3 days old, the board and each
+product's page have an alarm that the feed may have stopped. It changes no figure. A feed with no
+orders up to today gets none.
+
 ## Recalls
 A recalled batch is held back at once, whatever the recall's date. But the feed can't say when its
 sales stopped, which decides the orders that it filled and the days that had stock. So the board

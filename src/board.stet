@@ -8,6 +8,9 @@ import ./outlook { Outlook }
 import ./projection { Horizon }
 import ./stock { Day }
 
+// After this many days with no order, the feed may have stopped.
+const max_quiet_days = 3
+
 pub data Row { code: Text, position: Position, outlook: Outlook }
 
 pub type Board {
@@ -16,8 +19,10 @@ pub type Board {
   pub readonly rows: Map<Text, Row> = Map(),
   // What the feed says that the board couldn't take into account.
   pub readonly warnings: List<Text> = [],
-  // The last day that has an event, up to today. It shows whether the feed has stalled.
+  // The last day that has an event, up to today.
   pub readonly latest: Day? = none,
+  // The last day that has an order, up to today.
+  latest_order: Day? = none,
   feed: Feed = Feed.new(),
 }
   // No row is ever left out of date. A new board is up to date, so every board is.
@@ -59,11 +64,17 @@ pub fn Board.set_today(edit self, today: Day) {
   @warnings = @list_warnings()
 }
 
+// Returns the day of the latest order, if it's so long ago that the feed may have stopped.
+pub fn Board.quiet_since(self) -> Day? {
+  if @latest_order is some(day) and @today - day > max_quiet_days { day } else { none }
+}
+
 fn Board.reassess_all(edit self) {
   claim @is_up_to_date()
 
   @rows.clear()
   @latest = none
+  @latest_order = none
   for code in @feed.ledgers.keys() { @reassess(code) }
 }
 
@@ -76,7 +87,9 @@ fn Board.reassess(edit self, code: Str) {
   ledger = @feed.ledgers.get(code) else panic("the feed named this product")
   for event in ledger.events {
     day = event.written_date().day_number()
-    if day <= @today { @latest = max(day, @latest else day) }
+    if day > @today { continue }
+    @latest = max(day, @latest else day)
+    if event.change.value is :order(_) { @latest_order = max(day, @latest_order else day) }
   }
 
   match take row_for(code, ledger.events, @today, @horizon) {

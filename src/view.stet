@@ -55,6 +55,14 @@ fn heading(app: App) {
 
 fn alarms(app: App) {
   for message in app.alarms { ui.text(message, style: alarm) }
+  if app.board.quiet_since() is some(day) {
+    since = calendar.near_day(day, app.board.today)
+    ui.text(
+      "No orders since {since}. If the feed has stopped, the figures are wrong.",
+      style: alarm,
+    )
+  }
+
   if app.board.warnings.first() is some(first) {
     count = app.board.warnings.size.with_noun("warning", "warnings")
     ui.label("{count} (press w). {first}", style: alarm)
