@@ -425,3 +425,17 @@ test "a feed with no orders for over three days has an alarm until one comes" wi
     expect shows(board, "95 units available") and not screen(board).contains("No orders")
   })
 }
+
+test "a recall that matches nothing has a warning for a week, and still holds" with scenarios {
+  warning = "1 warning (press w). AMX's recall of batch BI matches no receipt or purchase"
+  with_feed(amoxicillin() + recall(0, "BI", "AMX").repeat(2), () => {
+    (board, last_day, day_after) = (open_board(), open_board(day: 7), open_board(day: 8))
+    expect shows(board, warning) and shows(board, " 100   10.0 ") and shows(last_day, warning)
+    expect shows(day_after, "Amoxicillin") and not screen(day_after).contains("warning")
+
+    add_to_feed(receipt(0, "BI", 50, 500, code: "AMX"))
+    board.type_text("\r")
+    expect shows(board, "! 50 units of batch BI recalled") and shows(board, "100 units available")
+    expect not screen(board).contains("warning")
+  })
+}
