@@ -105,7 +105,7 @@ test "a live board is the same as one that has just been opened" (steps: List<St
 }
 
 // This goes only by what a buyer sees.
-test "a product with no stock on the board keeps its estimate, unless a warning names it" (
+test "a product with no stock on the board keeps its estimate, unless a recall is dated ahead" (
   steps: List<Step>,
 ) {
   var feed = product() + receipt(-2, "A", 100) + order(-1, 10), board = board_of(feed)
@@ -114,8 +114,48 @@ test "a product with no stock on the board keeps its estimate, unless a warning 
     for code, row in board_of(feed, board.today + 1).rows {
       before = board.rows.get(code) else panic("the day doesn't change what's listed")
       if before.outlook.available == 0 and row.position.rate < before.position.rate {
-        expect board.warnings.any(warning => warning.starts_with(code))
+        expect board.warnings.any(
+          warning => warning.starts_with(code) and warning.contains("is dated ahead")
+        )
       }
     }
+  }
+}
+
+type Kind = receipt | purchase | cancellation | recall
+type Around = Int where -9 <= it <= 3
+
+data Mention { kind: Kind, code: Name, batch: Name, day: Around }
+
+fn Mention.line(self) -> Text {
+  match @kind {
+    :receipt => receipt(@day, @batch.name, 5, expires: @day, code: @code.name)
+    :purchase => purchase("P1", 5, 9, batch: @batch.name, code: @code.name, day: @day)
+    :cancellation => purchase("P1", 0, 9, batch: @batch.name, code: @code.name, day: @day)
+    :recall => recall(@day, @batch.name, @code.name)
+  }
+}
+
+test "just the recently recalled batches that no other line names get a warning, once each" (
+  mentions: List<Mention>,
+) {
+  // The old order makes every recall count from long before the date on its line.
+  var feed = product() + order(-30, 1), board = board_of(feed)
+  for at, mention in mentions.first_items(12) {
+    feed += mention.line()
+    board.catch_up(feed)
+
+    var wanted = List<Text>()
+    for code in Name.all {
+      for batch in Name.all {
+        same = mentions[..at + 1].filter(each => each.code == code and each.batch == batch)
+        if same.all(each => each.kind == :recall) and same.any(each => each.day >= -7) {
+          wanted.push("{code.name}'s recall of batch {batch.name} matches no receipt or purchase")
+        }
+      }
+    }
+
+    found = board.warnings.filter(warning => warning.contains("matches no"))
+    expect found.map(warning => warning.lower_ascii()).sorted() == wanted
   }
 }
