@@ -4,8 +4,6 @@
 - **Is another receipt of a batch that's already recalled a new recalled lot?** Here it is, as it has
   its own row among the lots, and it may be the delivery that had closed the shortage. So is a
   recalled delivery once it's received. The alternative is to reopen a shortage once for each batch.
-- **Should a recall that matches no batch get a warning?** Here it doesn't, since many recalls are
-  of batches that were never stocked. So a mistyped batch number goes unnoticed.
 - **Should waste beyond the horizon be a problem?** Here it isn't, so 5,000 units that sell 10 a day
   and expire in 120 days show as "No problems", unless you pass a larger `--days`.
 
@@ -80,6 +78,7 @@
   heading's last event and a page's count of lines dated after today go by the date on its line.
 - A batch whose recalls are all dated after today gets a warning, which asks for one that's dated
   the day that its sales stopped.
+- The warnings for recalls that match nothing are listed after all the others.
 - A product's first line also covers the days before it. A product with no such line isn't shown,
   and gets a warning.
 - Codes of products, batches and purchases ignore ASCII case, and any kind of space or invisible

@@ -71,6 +71,10 @@ That can guess wrong in both directions:
   order above it is dated ahead too, as in a feed that's sorted by date. Demand can then wear away,
   and the other batches can be overstated. Add a recall that's dated the day that sales stopped.
 
+A recall may be mistyped, so it gets a warning if no receipt or purchase line of its product,
+whatever its date, names its batch. That lasts until 7 days after the latest date written on such a
+recall, that day included. The recall still holds back that batch if it ever arrives.
+
 ## Setbacks
 A setback is a purchase line with fewer units, a later due date or an earlier expiry date than that
 purchase's line before it. From its day, it reopens all of the product's acknowledged shortages, for
@@ -149,9 +153,10 @@ that return: overflow and indexes that aren't proved safe are checked at run tim
   one leaves the real board and the acknowledgements as they were, and asks for nothing to be saved.
 
 ## What's only tested
-Noticing that the feed has changed, and reading its lines; the parts named above; the list's order;
-the screens and their keys, including that a key doesn't land on a problem that has just changed;
-and saving acknowledgements, which is tested with two buyers at once, a failing disk and power cuts.
+Noticing that the feed has changed, and reading its lines; the warnings, and the alarm for a feed
+that has stopped; the parts named above; the list's order; the screens and their keys, including
+that a key doesn't land on a problem that has just changed; and saving acknowledgements, which is
+tested with two buyers at once, a failing disk and power cuts.
 The replay and the projection are each compared with a model that follows every unit, the open
 problems with one that follows each purchase line, receipt and recall, and a live board with a new
 one.

@@ -11,6 +11,9 @@ import ./stock { Day }
 // After this many days with no order, the feed may have stopped.
 const max_quiet_days = 3
 
+// Many recalls are of batches that were never stocked, so their warnings last only this long.
+const unmatched_recall_days = 7
+
 pub data Row { code: Text, position: Position, outlook: Outlook }
 
 pub type Board {
@@ -109,32 +112,54 @@ fn Board.list_warnings(self) -> List<Text> {
     warnings.push("Line {last.line} is unfinished or wrong: {last.reason}")
   }
 
+  // These are often harmless, so they go last. The screen shows only the first warning.
+  var unmatched = List<Text>()
   for code, ledger in @feed.ledgers {
     if not @rows.has(code) {
       warnings.push("{code} isn't shown, since it has no product line")
     }
 
-    for batch, date in first_recalls(ledger.events) {
-      if date.day_number() <= @today { continue }
+    recalls = recall_dates(ledger.events)
+    for batch, dates in recalls {
+      if dates.first.day_number() <= @today { continue }
+      date = calendar.near(dates.first, @today)
       warnings.push(
-        "{code}'s recall of batch {batch} is dated ahead, on {calendar.near(date, @today)}. "
+        "{code}'s recall of batch {batch} is dated ahead, on {date}. "
           + "The batch is held back, but the stock and demand may be wrong. "
           + "If its sales have stopped, add a recall that's dated the day they did."
       )
     }
+
+    for batch in unmatched_batches(recalls, ledger.events, @today) {
+      unmatched.push("{code}'s recall of batch {batch} matches no receipt or purchase")
+    }
   }
 
-  warnings
+  warnings + unmatched
 }
 
-// Returns the earliest date that's written on a recall of each batch.
-fn first_recalls(events: [Event]) -> Map<Text, Date> {
-  var dates = Map<Text, Date>()
+// The earliest and the latest date that's written on a recall of one batch.
+data RecallDates { first: Date, last: Date }
+
+fn recall_dates(events: [Event]) -> Map<Text, RecallDates> {
+  var recalls = Map<Text, RecallDates>()
   for event in events {
     :recall(recall) = event.change.value else continue
     date = event.written_date()
-    dates[recall.batch] = min(date, dates.get(recall.batch) else date)
+    edit dates = recalls.get_or_insert(recall.batch, RecallDates { first: date, last: date })
+    dates = RecallDates { first: min(dates.first, date), last: max(dates.last, date) }
   }
 
-  dates
+  recalls
+}
+
+// Returns the recently recalled batches that no receipt or purchase line names.
+fn unmatched_batches(recalls: Map<Text, RecallDates>, events: [Event], today: Day) -> Set<Text> {
+  var batches = Set<Text>()
+  for batch, dates in recalls {
+    if today <= dates.last.day_number() + unmatched_recall_days { batches.add(batch) }
+  }
+
+  if batches.is_empty() { return batches }
+  batches.difference(Set.of(events.filter_map(event => event.supplied_batch())))
 }

@@ -24,7 +24,7 @@ test "a recall that's dated ahead has a warning until it, or another of its batc
   var board = board_of(feed)
   expect board.warnings.size == 1
   expect board.warnings[0].starts_with("A's recall of batch B1 is dated ahead, on 16 Feb.")
-  expect board_of(feed + recall(0, "B2")).warnings == board.warnings
+  expect board_of(feed + receipt(0, "B2", 1) + recall(0, "B2")).warnings == board.warnings
   expect board_of(feed + recall(0, "B1")).warnings.is_empty()
 
   board.set_today(today + 40)

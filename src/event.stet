@@ -74,6 +74,14 @@ pub fn Event.written_date(self) -> Date {
   if @change.value is :recall(recall) and recall.written is some(date) { date } else { @date }
 }
 
+pub fn Event.supplied_batch(self) -> Text? {
+  match @change.value {
+    :purchase(purchase) => purchase.batch
+    :receipt(receipt) => receipt.batch
+    :product(_) | :order(_) | :recall(_) => none
+  }
+}
+
 pub fn Event.units(self) -> u32 {
   match @change.value {
     :order(order) => order.units
