@@ -1,16 +1,20 @@
 # Notes
 
 ## Open questions about the spec
-- **Is another receipt of a batch that's already recalled a new recalled lot?** Here it is, as it has
-  its own row among the lots, and it may be the delivery that had closed the shortage. So is a
+- **Is another receipt of a batch that's already recalled a new recalled lot?** Here it is, as it
+  has its own row among the lots, and it may be the delivery that had closed the shortage. So is a
   recalled delivery once it's received. The alternative is to reopen a shortage once for each batch.
+- **Should a recalled delivery's own problem come back when its next batch is recalled too?** Here
+  "300 units of delivery P2 recalled" keeps its `✓`, which bends rule 6, though the product's
+  shortages reopen. The alternative is to know that problem by its batch as well.
 - **Should waste beyond the horizon be a problem?** Here it isn't, so 5,000 units that sell 10 a day
   and expire in 120 days show as "No problems", unless you pass a larger `--days`.
 
 ## Rules that must always hold
 1. A recalled batch, or one with too little shelf life, never counts as available.
 2. Every projected unit is sold, expired or left over, exactly once.
-3. Days without stock don't lower the estimate of demand.
+3. Days without stock don't lower the estimate of demand. For this, a recalled batch is stock until
+   its recall counts.
 4. The batch that expires first is sold first, and no demand goes unmet while there's stock to sell.
 5. Trying a delivery date changes nothing real.
 6. An acknowledgement isn't lost, and never hides a new problem or one that has become clearly worse.

@@ -75,7 +75,7 @@ A recall may be mistyped, so it gets a warning if no receipt or purchase line of
 whatever its date, names its batch. That lasts until 7 days after the latest date written on such a
 recall, that day included. The recall still holds back that batch if it ever arrives.
 
-## Setbacks
+## When a shortage comes back
 A setback is a purchase line with fewer units, a later due date or an earlier expiry date than that
 purchase's line before it. From its day, it reopens all of the product's acknowledged shortages, for
 every buyer, until they're acknowledged again.
