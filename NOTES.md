@@ -1,14 +1,11 @@
 # Notes
 
 ## Open questions about the spec
-- **Is another receipt of a batch that's already recalled a new recalled lot?** Here it is, as it
-  has its own row among the lots, and it may be the delivery that had closed the shortage. So is a
-  recalled delivery once it's received. The alternative is to reopen a shortage once for each batch.
-- **Should a recalled delivery's own problem come back when its next batch is recalled too?** Here
-  "300 units of delivery P2 recalled" keeps its `✓`, which bends rule 6, though the product's
-  shortages reopen. The alternative is to know that problem by its batch as well.
-- **Should waste beyond the horizon be a problem?** Here it isn't, so 5,000 units that sell 10 a day
-  and expire in 120 days show as "No problems", unless you pass a larger `--days`.
+- **Is `null` a bad value for a buying term?** Here it counts as leaving the term out, as it does for
+  a purchase's batch, so the term keeps its value. The alternative is to skip the line, which hides
+  a product that has no other.
+- **Should "A delivery is late." also follow the advice of a product with no suggestion?** Here it
+  follows only a suggestion. The late delivery is still among the product's problems.
 
 ## Rules that must always hold
 1. A recalled batch, or one with too little shelf life, never counts as available.
@@ -16,7 +13,7 @@
 3. Days without stock don't lower the estimate of demand. For this, a recalled batch is stock until
    its recall counts.
 4. The batch that expires first is sold first, and no demand goes unmet while there's stock to sell.
-5. Trying a delivery date changes nothing real.
+5. Suggesting a purchase, or trying one or a delivery date, changes nothing real.
 6. An acknowledgement isn't lost, and never hides a new problem or one that has become clearly worse.
 7. The board shows what the feed says now, or tells me that it can't.
 8. A shortage never shows as dealt with on an acknowledgement made before its product's latest
@@ -25,6 +22,9 @@
    late delivery, and is then always open.
 10. A delivery of a recalled batch never counts as available until its purchase names another batch.
 11. Once a recall counts, its batch fills no order and gives no day stock.
+12. A suggestion, added to the feed as a purchase, leaves none of the days that it covers short. One
+    pack fewer would leave one short.
+13. A product's waste doesn't depend on the horizon.
 
 ## Other rules
 ### Stock
@@ -38,6 +38,8 @@
   receipt that names its purchase reduces what's still expected.
 - The batch that a purchase last named goes by the order in which events count. A receipt doesn't
   change the batch of what's still expected.
+- For waste, every projected lot is followed at today's demand for 3,660 days, today included. It's
+  the same problem once it enters the horizon. Strips, shortages and the lot table stop there.
 
 ### Demand
 - The estimate is the average over the last 28 days that had stock from start to end, rounded up to
@@ -48,6 +50,24 @@
 - An order that couldn't be filled counts as demand, and doesn't wait for the next delivery.
 - What has been ordered today is taken off today's projected demand.
 - A day with an empty shelf is a gap for any product that has demand, however slowly it sells.
+
+### Buying
+- A product line may give `lead_days` (0 to 365), `life_days` (0 to 3,660), `pack_units` (1 to
+  1,000,000, at first 1) and `cover_days` (1 to 365, at first 30). One that's left out keeps its
+  value, by the order in which events count. A product has terms once it has the first two.
+- A suggestion is due on the first short day that's at least `lead_days` away, if its order day is
+  within the horizon and new stock wouldn't arrive short-dated. It's the fewest packs that leave no
+  day short for `cover_days` days, or up to its last day of sale if that's sooner.
+- A product with no suggestion has advice only if it has a shortage within the horizon, whether or
+  not that's acknowledged.
+- The buying list has every product with advice, by order day, and then those with no suggestion.
+  Ties go by name, ignoring case, and then by code. Its selection stays with its product, and
+  nothing can be acknowledged from it.
+- A trial has at most one new purchase, which is shown as "delivery (new)". `+` and `-` change it
+  whichever delivery is picked. The advice stays that of the real board.
+- If the terms change during a trial, its purchase is rounded up to whole packs of the new size, and
+  gets the new life. It's left out while the product has no terms.
+- A delivery can be tried from today to the day after the horizon, or to its due day if that's later.
 
 ### Acknowledgements
 - A shortage comes back if it starts earlier, ends later, or demand has risen by over a tenth. One
@@ -64,6 +84,10 @@
 - A recalled lot in the warehouse is known by its batch and the day that it was received, a recalled
   delivery by its purchase and batch, and a late one by its purchase and due date. A change of units
   makes none of them new. A recalled delivery doesn't also count as late.
+- Another receipt of a recalled batch is a new recalled lot, and so is a recalled delivery once it's
+  received.
+- A recalled delivery's own problem comes back when it's of another batch. An acknowledgement of one
+  that recorded no batch doesn't cover it.
 - Waste comes back if it grows by over a tenth, a recall if it grows at all, and a late delivery if
   it misses a new date.
 - The board that saves an acknowledgement shows it only once it's safely saved. If the file is
