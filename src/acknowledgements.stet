@@ -41,7 +41,10 @@ spec fn is_no_worse(then: Problem, now: Problem) -> Bool {
       }
     :waste(new) =>
       then is :waste(seen) and new.lot == seen.lot and new.units * 10 <= seen.units * 11
-    :recalled(new) => then is :recalled(seen) and new.lot == seen.lot and new.units <= seen.units
+    :recalled(new) => then is :recalled(seen)
+      and new.lot == seen.lot
+      and new.delivery_batch == seen.delivery_batch
+      and new.units <= seen.units
     :late(_) => then == now
   }
 }
@@ -71,7 +74,8 @@ fn covers(then: Problem, now: Problem) -> Bool {
   match (then, now) {
     (:shortage(seen), :shortage(new)) => covers_shortage(seen, new)
     (:waste(seen), :waste(new)) => new.lot == seen.lot and is_about_as_small(new.units, seen.units)
-    (:recalled(seen), :recalled(new)) => new.lot == seen.lot and new.units <= seen.units
+    (:recalled(seen), :recalled(new)) =>
+      new.lot == seen.lot and new.delivery_batch == seen.delivery_batch and new.units <= seen.units
     (:late(seen), :late(new)) => new == seen
     else => false
   }

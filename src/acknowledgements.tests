@@ -9,7 +9,9 @@ fn gap(from: Int, until: Int?, rate: Size = 10_000, units: Size = 1) -> Problem 
 
 fn waste(lot: Str, units: Size) -> Problem { :waste(Loss { lot, units }) }
 
-fn recalled(lot: Str, units: Size) -> Problem { :recalled(Loss { lot, units }) }
+fn recalled(lot: Str, units: Size, delivery_batch: Text? = none) -> Problem {
+  :recalled(problem.Recalled { lot, units, delivery_batch })
+}
 
 fn late(purchase: Str, due: Int) -> Problem { :late(Late { purchase, due: date(due) }) }
 
@@ -39,6 +41,11 @@ test "waste may grow by a tenth, but a recall not at all" {
     and covers(recalled("B1", 100), recalled("B1", 99))
   expect not covers(waste("B1", 100), each(waste("B1", 111), waste("B2", 1), recalled("B1", 1)))
   expect not covers(recalled("B1", 100), each(recalled("B1", 101), recalled("B2", 1)))
+}
+
+test "a recalled delivery is covered only by an acknowledgement of its own batch" {
+  expect covers(recalled("P1", 100, "B1"), recalled("P1", 99, "B1"))
+  expect not covers(each(recalled("P1", 100, "B2"), recalled("P1", 100)), recalled("P1", 99, "B1"))
 }
 
 test "a delivery that misses its new date is late again" {

@@ -439,3 +439,28 @@ test "a recall that matches nothing has a warning for a week, and still holds" w
     expect not screen(board).contains("warning")
   })
 }
+
+test "a recalled delivery's own problem comes back when it's of another batch" with scenarios {
+  with_feed(amoxicillin() + bought("P2", 300, batch: "B2") + recall(0, "B2", "AMX"), () => {
+    board = open_board()
+    board.type_text("\r\x1b[Ba")
+    expect shows(board, "✓ 300 units of delivery P2 recalled")
+    add_to_feed(bought("P2", 290))
+    expect shows(board, "✓ 290 units of delivery P2 recalled")
+    add_to_feed(bought("P2", 300, batch: "B3") + recall(0, "B3", "AMX"))
+    expect shows(board, "! 300 units of delivery P2 recalled")
+  })
+}
+
+test "an old acknowledgement covers a recalled batch, but not a recalled delivery" with scenarios {
+  with_feed(amoxicillin() + bought("P2", 300, batch: "B1") + recall(0, "B1", "AMX"), () => {
+    write_file(
+      acknowledged,
+      `{"by_product":{"AMX":[{"recalled":{"lot":"batch B1","units":100}},{"recalled":{"lot":"delivery P2","units":300}}]}}`,
+    )
+    board = open_board()
+    board.type_text("\r")
+    expect shows(board, "✓ 100 units of batch B1 recalled")
+    expect shows(board, "! 300 units of delivery P2 recalled")
+  })
+}

@@ -3,7 +3,7 @@ part proofs/outlook_terms
 
 import time { Date }
 import ./history { Position }
-import ./problem { Late, Loss, Problem, Shortage, Withheld }
+import ./problem { Late, Loss, Problem, Recalled, Shortage, Withheld }
 import ./projection { Forecast, Horizon, write_off_day }
 import ./stock { Balance, Day, Lot, Policy, is_available }
 
@@ -286,10 +286,10 @@ fn lot_problems(balances: [Balance], held_lots: [Held]) -> List<Problem> {
   claim result.sum(problem => wasted_units(problem))
     == balances.sum(b => b.expired) + short_dated_units(held_lots)
 
-  var late = List<Problem>(), recalled = Map<Text, Size>(), wasted = Map<Text, Size>()
+  var late = List<Problem>(), recalled = Map<(Text, Text?), Size>(), wasted = Map<Text, Size>()
   for at, held in held_lots {
-    invariant every name: Text {
-      (recalled.get(name) else 0) == held_units(held_lots[..at], :recalled, name)
+    invariant every key: (Text, Text?) {
+      (recalled.get(key) else 0) == recalled_units(held_lots[..at], key.0, key.1)
     }
 
     invariant every name: Text {
@@ -303,14 +303,17 @@ fn lot_problems(balances: [Balance], held_lots: [Held]) -> List<Problem> {
 
     invariant every each in held_lots[..at] {
       match each.reason {
-        :recalled => any name, _ in recalled { name == name_of(each.lot) }
+        :recalled => any key, _ in recalled { is_recalled_as(each, key.0, key.1) }
         :short_dated => any name, _ in wasted { name == name_of(each.lot) }
         :late => any problem in late { reports_held(problem, each) }
       }
     }
 
     match held.reason {
-      :recalled => recalled.get_or_insert(lot_name(held.lot), 0) += held.lot.units
+      :recalled => {
+        delivery_batch = if held.lot.purchase is none { none } else { held.lot.batch }
+        recalled.get_or_insert((lot_name(held.lot), delivery_batch), 0) += held.lot.units
+      }
       :short_dated => wasted.get_or_insert(lot_name(held.lot), 0) += held.lot.units
       :late => late.push(:late(Late {
         purchase: held.lot.purchase else panic("only a delivery can be late"),
@@ -340,12 +343,18 @@ fn lot_problems(balances: [Balance], held_lots: [Held]) -> List<Problem> {
     }
   }
 
-  recalls = recalled.map((lot, units) => Problem.recalled(Loss { lot, units }))
+  recalls = recalled.map(((lot, delivery_batch), units) => {
+    Problem.recalled(Recalled { lot, units, delivery_batch })
+  })
+
   waste = wasted.map((lot, units) => Problem.waste(Loss { lot, units }))
   prove late.sum(problem => wasted_units(problem)) == 0
   prove recalls.sum(problem => wasted_units(problem)) == 0
   prove waste.sum(problem => wasted_units(problem)) == wasted.values().sum()
-  prove every lot, units in recalled { recalls.has(:recalled(Loss { lot, units })) }
+  prove every key, units in recalled {
+    recalls.has(:recalled(Recalled { lot: key.0, units, delivery_batch: key.1 }))
+  }
+
   prove every lot, units in wasted { waste.has(:waste(Loss { lot, units })) }
   late + recalls + waste
 }

@@ -46,7 +46,7 @@ test "a recalled batch isn't available, and isn't counted again as waste" {
   expect outlook.available == 0 and outlook.balances.is_empty()
   expect outlook.problems == [
     shortage(0, none, 100, without: :recalled_receipt("B1", date(-2))),
-    :recalled(Loss { lot: "batch B1", units: 500 }),
+    :recalled(Recalled { lot: "batch B1", units: 500 }),
   ]
 }
 

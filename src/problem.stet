@@ -5,7 +5,7 @@ import ./demand { Rate }
 import ./setback { Setback }
 import ./stock { Day }
 
-pub type Problem = shortage(Shortage) | waste(Loss) | recalled(Loss) | late(Late)
+pub type Problem = shortage(Shortage) | waste(Loss) | recalled(Recalled) | late(Late)
 
 // A run of days without enough stock. `until` is the last, or none if the end isn't in sight, and
 // `rate` is the demand that it was worked out from.
@@ -29,6 +29,10 @@ pub type Withheld =
 
 // `lot` is a name such as "batch B1" or "delivery P7".
 pub data Loss { lot: Text, units: Size }
+
+// A delivery can change its batch and keep its name, so it has `delivery_batch` as well. If it was
+// saved without that, it matches no delivery.
+pub data Recalled { lot: Text, units: Size, delivery_batch: Text? = none }
 
 pub data Late { purchase: Text, due: Date }
 

@@ -46,6 +46,21 @@ spec fn held_units(held_lots: [Held], reason: Hold, name: [u8]) -> Int {
   })
 }
 
+// A recalled lot goes by its name, and a delivery by its batch as well.
+spec fn is_recalled_as(held: Held, name: [u8], delivery_batch: Text?) -> Bool {
+  held.reason == :recalled
+    and name_of(held.lot) == name
+    and if held.lot.purchase is none {
+      delivery_batch is none
+    } else {
+      delivery_batch == held.lot.batch
+    }
+}
+
+spec fn recalled_units(held_lots: [Held], name: [u8], delivery_batch: Text?) -> Int {
+  held_lots.sum(held => if is_recalled_as(held, name, delivery_batch) { held.lot.units } else { 0 })
+}
+
 spec fn expired_units(balances: [Balance], name: [u8]) -> Int {
   balances.sum(b => if name_of(b.lot) == name { b.expired } else { 0 })
 }
@@ -60,7 +75,7 @@ spec fn wasted_units(problem: Problem) -> Int {
 
 spec fn reports_held(problem: Problem, held: Held) -> Bool {
   match held.reason {
-    :recalled => problem is :recalled(loss) and loss.lot == name_of(held.lot)
+    :recalled => problem is :recalled(loss) and is_recalled_as(held, loss.lot, loss.delivery_batch)
     :short_dated => problem is :waste(loss) and loss.lot == name_of(held.lot)
     :late => problem is :late(late)
       and held.lot.purchase == late.purchase
@@ -78,7 +93,7 @@ spec fn is_accurate(problem: Problem, balances: [Balance], held_lots: [Held]) ->
     :shortage(_) => true
     :waste(loss) => loss.units
       == expired_units(balances, loss.lot) + held_units(held_lots, :short_dated, loss.lot)
-    :recalled(loss) => loss.units == held_units(held_lots, :recalled, loss.lot)
+    :recalled(loss) => loss.units == recalled_units(held_lots, loss.lot, loss.delivery_batch)
     :late(_) => any held in held_lots { reports_held(problem, held) }
   }
 }
