@@ -7,9 +7,7 @@ data Stocked { units: u8, life: Life, is_dealt_with: Bool }
 // These are worked out for sales of 10 a day and a horizon of 20 days.
 fn Stocked.covered_days(self) -> Int { min(min(Int(@units) / 10, @life + 1), 20) }
 
-fn Stocked.waste(self) -> Int {
-  if @life < 20 { max(@units - (@life + 1) * 10, 0) } else { 0 }
-}
+fn Stocked.waste(self) -> Int { max(@units - (@life + 1) * 10, 0) }
 
 test "the list has just the products that it should, in each order" (
   products: List<Stocked>,

@@ -18,6 +18,10 @@ fn open_board(day: Int = 0) -> HostProcess {
   start_command("stock --today {date(day)}", has_terminal: true)
 }
 
+fn open_board_for(days: Int) -> HostProcess {
+  start_command("stock --today {date(0)} --days {days}", has_terminal: true)
+}
+
 fn screen(board: HostProcess) -> Text {
   var pane = tui.Pane.new(80, 24, 0)
   _ = pane.push(board.terminal_output().bytes)
@@ -462,5 +466,23 @@ test "an old acknowledgement covers a recalled batch, but not a recalled deliver
     board.type_text("\r")
     expect shows(board, "✓ 100 units of batch B1 recalled")
     expect shows(board, "! 300 units of delivery P2 recalled")
+  })
+}
+
+test "waste past the horizon is a problem, but isn't in the strip or the lots" with scenarios {
+  waste = "590 units of delivery P1 can't be sold in time"
+  with_feed(amoxicillin(), () => {
+    board = open_board()
+    expect shows(board, "   -  in 10d  ▆▆▆░░░░░░▆▆▆▆▆▆▆▆▆▆▆▆▆▆▆▆▆")
+    add_to_feed(bought("P1", 5000, due: 30))
+    expect shows(board, " 590  in 10d  ▆▆▆░░░░░░▆▆▆▆▆▆▆▆▆▆▆▆▆▆▆▆▆")
+    board.type_text("\r")
+    expect shows(board, "! {waste}") and shows(board, "5,000  600       0 4,400")
+    board.type_text("\x1b[Ba")
+    expect shows(board, "✓ {waste}")
+
+    longer = open_board_for(days: 500)
+    longer.type_text("\r")
+    expect shows(longer, "✓ {waste}")
   })
 }

@@ -18,6 +18,7 @@ pub data Outlook {
   // The units in the warehouse that can be sold today.
   available: Size,
   days: List<DayState>,
+  // Each projected lot as it stands at the horizon. The problems also have its later waste.
   balances: List<Balance>,
   held: List<Held>,
   problems: List<Problem>,
@@ -123,18 +124,19 @@ pub fn assess(position: Position, today: Day, horizon: Horizon) -> Outlook {
     == position.rate * horizon / 1000 - min(position.ordered_today, position.rate / 1000)
 
   // Every lot that expires or is held back is in a problem, which has the right figures. No unit is
-  // waste twice.
+  // waste twice. The lots are followed to their end for this, whatever the horizon.
+  spec final = fates_of(position, today)
   claim every held in result.held {
     any problem in result.problems { reports_held(problem, held) }
   }
 
-  claim every b in result.balances {
+  claim every b in final {
     b.expired == 0 or any problem in result.problems { reports_expiry(problem, b) }
   }
 
-  claim every problem in result.problems { is_accurate(problem, result.balances, result.held) }
+  claim every problem in result.problems { is_accurate(problem, final, result.held) }
   claim result.problems.sum(problem => wasted_units(problem))
-    == result.balances.sum(b => b.expired) + short_dated_units(result.held)
+    == final.sum(b => b.expired) + short_dated_units(result.held)
 
   // A day is marked with waste just when a lot's unsold units are written off at its end.
   claim every at, day in result.days {
@@ -163,7 +165,8 @@ pub fn assess(position: Position, today: Day, horizon: Horizon) -> Outlook {
   })
 
   withheld = Frozen.of(count_withheld(held))
-  of_lots = lot_problems(projected.balances, held)
+  fates = projection.final_balances(lots, policy, today, position.rate, position.ordered_today)
+  of_lots = lot_problems(fates, held)
   prove every at in 0..horizon {
     of_lots.count(problem => is_short_on(problem, today + at)) == 0
   }

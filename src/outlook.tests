@@ -91,3 +91,18 @@ test "an empty shelf is a gap for a slow seller, and not for a product that nobo
     == shortage(0, none, 0, rate: 36, without: :recalled_receipt("B1", date(-29)))
   expect look(product()).problems.is_empty()
 }
+
+test "waste is the same problem whatever the horizon" {
+  feed = selling(10, 5000, expires: 119) + purchase("P1", 70, 200, expires: 150)
+  outlook = assess(position(feed), today, each(1, 119, 120, 201, 3660))
+  expect outlook.problems.filter(problem => problem is :waste(_)) == [
+    :waste(Loss { lot: "batch B1", units: 3800 }),
+    :waste(Loss { lot: "delivery P1", units: 70 }),
+  ]
+}
+
+test "a lot is followed for 3,660 days and no more" {
+  expect look(product(30) + receipt(0, "B1", 5, expires: 3689)).waste() == 5
+  expect look(product(30) + receipt(0, "B1", 5, expires: 3690)).waste() == 0
+  expect look(product() + purchase("P1", 5, 3660, expires: 9)).waste() == 0
+}

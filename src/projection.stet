@@ -2,8 +2,11 @@
 import ./demand { Rate, per_unit }
 import ./stock { Balance, Day, Lot, Policy, is_available, is_over }
 
-// How many days to look ahead. Ten years is longer than any medicine keeps.
-pub type Horizon = Int where 1 <= it <= 3660
+// Ten years, which is longer than any medicine keeps.
+pub const max_days = 3660
+
+// How many days to look ahead.
+pub type Horizon = Int where 1 <= it <= max_days
 
 // `available` is the stock at the start of the day, with that day's deliveries.
 pub data Forecast { wanted: Size, available: Size, sold: Size, expired: Size }
@@ -180,4 +183,31 @@ pub fn project(lots: [Lot], policy: Policy, today: Day, wanted: [Size]) -> Proje
   prove identical(balances.map(b => b.lot), in_order)
   proof balances_add_up(balances, lots)
   Projection { days, balances }
+}
+
+// What `daily_demand` adds up to over this many days.
+fn total_demand(rate: Rate, ordered_today: Size, days: Size) -> Size {
+  if days == 0 { 0 } else { rate * days / per_unit - min(ordered_today, rate / per_unit) }
+}
+
+// Returns the balances that `project` would end with over the longest horizon. A day at a time
+// would be too slow for every product, so this sells at once for all the days that can use the same
+// lots.
+pub fn final_balances(
+  lots: [Lot],
+  policy: Policy,
+  today: Day,
+  rate: Rate,
+  ordered_today: Size,
+) -> List<Balance> {
+  var balances = lots.sorted_by(lot => lot.expires).map(lot => Balance.new(lot)), start = 0
+  while start < max_days {
+    end = stock.next_change(balances, policy, today + start, today + max_days) - today
+    wanted = total_demand(rate, ordered_today, end) - total_demand(rate, ordered_today, start)
+    _ = stock.sell(edit balances, policy, today + start, wanted)
+    start = end
+  }
+
+  _ = stock.write_off(edit balances, policy, today + max_days - 1)
+  balances
 }

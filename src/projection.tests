@@ -75,3 +75,22 @@ test "agrees with handing out units one at a time" (
 
   expect projected.balances.sum(balance => balance.left) == units.size
 }
+
+type Far = Int where -5 <= it <= 3700
+
+data FarLot { units: u16, arrives: Far, expires: Far, is_recalled: Bool }
+
+test "the final balances are those of projecting every day" (
+  far_lots: List<FarLot>,
+  min_shelf_days: u8,
+  rate: u16,
+  ordered_today: Small,
+) {
+  lots = far_lots.first_items(12).map(lot => {
+    batch(if lot.is_recalled { "bad" } else { "good" }, lot.units, lot.expires, lot.arrives)
+  })
+
+  policy = Policy { min_shelf_days, recalled: Set.of(["bad"]) }
+  expect final_balances(lots, policy, 0, rate, ordered_today)
+    == project(lots, policy, 0, daily_demand(rate, ordered_today, 3660)).balances
+}

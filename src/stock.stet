@@ -71,6 +71,20 @@ pub fn lasts_until(balances: [Balance], policy: Policy, day: Day, limit: Day) ->
   end
 }
 
+// Returns the first day after `day` on which a lot with units left arrives or stops selling, or
+// `limit` if that's sooner.
+pub fn next_change(balances: [Balance], policy: Policy, day: Day, limit: Day) -> Day {
+  var next = limit
+  for balance in balances {
+    if balance.left == 0 { continue }
+    lot = balance.lot
+    change = if lot.arrives > day { lot.arrives } else { policy.last_sale_day(lot) + 1 }
+    if day < change < next { next = change }
+  }
+
+  next
+}
+
 // Sells up to `wanted` units from the first lots that are available, and returns how many it sold.
 pub fn sell(edit balances: [Balance], policy: Policy, day: Day, wanted: Size) -> Size {
   claim result == min(wanted, (old balances).sum(b => if is_available(policy, b.lot, day) {

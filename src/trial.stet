@@ -26,7 +26,7 @@ pub fn Trial.choose_next(edit self, position: Position, today: Day) {
   if @arrival(lot) < today { @dates[@chosen] = today }
 }
 
-// Nothing changes once a delivery is past the horizon, so it stops there.
+// A delivery stops just past the horizon, where it leaves the strip.
 pub fn Trial.move(edit self, days: Int, position: Position, today: Day, horizon: Horizon) {
   lot = @delivery(position) else return
   @dates[@chosen] = (@arrival(lot) + days).clamp(today, max(today + horizon, lot.arrives))

@@ -17,6 +17,15 @@ spec fn is_unusable(lot: Lot, policy: Policy, today: Day) -> Bool {
     or is_true_of(:late, lot, policy, today)
 }
 
+spec fn projected_lots(position: Position, today: Day) -> [Lot] {
+  (position.on_hand + position.expected).filter(lot => not is_unusable(lot, position.policy, today))
+}
+
+spec fn fates_of(position: Position, today: Day) -> [Balance] {
+  lots = projected_lots(position, today)
+  projection.final_balances(lots, position.policy, today, position.rate, position.ordered_today)
+}
+
 spec fn is_short_on(problem: Problem, day: Int) -> Bool {
   problem is :shortage(shortage)
     and shortage.from.day_number() <= day
