@@ -19,7 +19,26 @@ pub type Change =
 
 pub Change is Json { tag = :member("type") }
 
-pub data Product { name: Text, min_shelf_days: u16 }
+// A buying term that's left out keeps its value.
+pub data Product {
+  name: Text,
+  min_shelf_days: u16,
+  lead_days: LeadDays? = none,
+  life_days: LifeDays? = none,
+  pack_units: PackUnits? = none,
+  cover_days: CoverDays? = none,
+}
+
+// From ordering to arrival.
+pub type LeadDays = Int where 0 <= it <= 365
+
+// From new stock's arrival to its expiry.
+pub type LifeDays = Int where 0 <= it <= 3660
+
+pub type PackUnits = Int where 1 <= it <= 1_000_000
+
+// How many days a purchase should cover.
+pub type CoverDays = Int where 1 <= it <= 365
 
 // A customer's order, whether or not it could be filled.
 pub data Order { units: u32 }

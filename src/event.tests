@@ -1,4 +1,4 @@
-import ./lines { purchase, recall, receipt }
+import ./lines { product, purchase, recall, receipt }
 
 fn refusal(line: Str) -> Text {
   _ = parse(line) catch e { return "{e}" }
@@ -53,4 +53,21 @@ test "a bad line is refused, with the reason" {
   expect refusal(`{"date":"2027-01-07","type":"refund","product":"A"}`).contains("type")
   expect refusal(`{"date":"2027-01-07","type":"product","product":"A","name":"A"}`)
     .contains("min_shelf_days")
+}
+
+fn product_with(term: Str, value: Str) -> Text { product().replace("}", ",\"{term}\":{value}}") }
+
+test "a buying term has to be a whole number in its range" {
+  (term, least, most) = each(
+    ("lead_days", 0, 365),
+    ("life_days", 0, 3660),
+    ("pack_units", 1, 1_000_000),
+    ("cover_days", 1, 365),
+  )
+  for good in ["{least}", "{most}"] { expect refusal(product_with(term, good)) == "accepted" }
+  for bad in ["{least - 1}", "{most + 1}", "1.5", `"5"`, "true"] {
+    expect refusal(product_with(term, bad)).contains(term)
+  }
+
+  expect parse(product_with(term, "null")) == parse(product())
 }

@@ -5,11 +5,13 @@ import ./demand { Demand, Rate }
 import ./event { Event, Product, Purchase }
 import ./setback { Setback, are_setbacks_of, latest_line }
 import ./stock { Balance, Day, Lot, Policy, is_available }
+import ./terms { Terms }
 
 // Where a product stands today.
 pub data Position {
   name: Text,
   policy: Policy,
+  terms: Terms?,
   // What's in the warehouse and not past its expiry date, whether or not it can be sold.
   on_hand: List<Lot>,
   // What's still to come of each purchase, in the order that they're due.
@@ -124,7 +126,7 @@ pub fn replay(events: [Event], today: Day) -> Position? {
   setbacks = setback.find_all(in_order[..past])
   proof shelf_is_explained(warehouse, unexpired(warehouse.balances, today), in_order[..past])
   waiting = events.count(event => event.written_date().day_number() > today)
-  var position = warehouse.position(setbacks, waiting)
+  var position = warehouse.position(terms.in_force(first, in_order[..past]), setbacks, waiting)
   add_recalls(edit position.policy.recalled, events)
   position
 }
@@ -331,7 +333,12 @@ fn Warehouse.apply(edit self, event: Event) {
   if stock.available(@balances, @policy, @day) == 0 { @has_run_out = true }
 }
 
-fn Warehouse.position(take self, take setbacks: Set<Setback>, waiting: Size) -> Position {
+fn Warehouse.position(
+  take self,
+  buying_terms: Terms?,
+  take setbacks: Set<Setback>,
+  waiting: Size,
+) -> Position {
   claim identical(result.setbacks.value, old setbacks)
   claim result.on_hand == unexpired((old self).balances, (old self).day)
   claim identical(result.policy, (old self).policy)
@@ -385,6 +392,7 @@ fn Warehouse.position(take self, take setbacks: Set<Setback>, waiting: Size) -> 
   Position {
     name: @name,
     policy: @policy,
+    terms: buying_terms,
     on_hand,
     expected,
     setbacks: Frozen.of(setbacks),

@@ -20,6 +20,12 @@ pub fn product(
   line(day, "product", code, "\"name\":\"{name}\",\"min_shelf_days\":{min_shelf_days}")
 }
 
+// Adds fields such as `lead_days` to a product line.
+pub fn with_terms(product_line: Str, terms: [(Str, Int)]) -> Text {
+  fields = terms.map(((name, value)) => ",\"{name}\":{value}").join("")
+  product_line.replace("}", "{fields}}")
+}
+
 pub fn order(day: Int, units: Int, code: Str = "A") -> Text {
   line(day, "order", code, "\"units\":{units}")
 }
