@@ -2,6 +2,7 @@
 part proofs/outlook_terms
 
 import time { Date }
+import ./demand { Rate }
 import ./history { Position }
 import ./problem { Late, Loss, Problem, Recalled, Shortage, Withheld }
 import ./projection { Forecast, Horizon, write_off_day }
@@ -34,7 +35,7 @@ fn hold(lot: Lot, policy: Policy, today: Day) -> Hold? {
 }
 
 // Returns the lots to project, and those that are held back.
-fn set_aside(all: [Lot], policy: Policy, today: Day) -> (List<Lot>, List<Held>) {
+pub fn set_aside(all: [Lot], policy: Policy, today: Day) -> (List<Lot>, List<Held>) {
   claim result.0.sum(lot => lot.units) + result.1.sum(held => held.lot.units)
     == all.sum(lot => lot.units)
   claim every lot in result.0 { all.has(lot) }
@@ -54,11 +55,10 @@ fn set_aside(all: [Lot], policy: Policy, today: Day) -> (List<Lot>, List<Held>) 
   (lots, held)
 }
 
-// A slow seller may not be wanted on a given day, but an empty shelf is still a gap.
-fn day_state(day: Forecast, has_demand: Bool) -> DayState {
+fn day_state(day: Forecast, rate: Rate) -> DayState {
   DayState {
     has_stock: day.available > 0,
-    is_short: day.sold < day.wanted or (has_demand and day.available == 0),
+    is_short: day.is_short(rate),
     has_waste: day.expired > 0,
   }
 }
@@ -160,7 +160,7 @@ pub fn assess(position: Position, today: Day, horizon: Horizon) -> Outlook {
   wanted = projection.daily_demand(position.rate, position.ordered_today, horizon)
   projected = projection.project(lots, policy, today, wanted)
   days = List.filled_by(horizon, at => DayState {
-    ..day_state(projected.days[at], position.rate > 0),
+    ..day_state(projected.days[at], position.rate),
     has_delivery: lots.any(lot => lot.purchase is not none and lot.arrives == today + at),
   })
 

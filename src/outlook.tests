@@ -1,4 +1,3 @@
-import ./demand { Rate }
 import ./lines { date, order, position, product, purchase, recall, receipt, selling, today }
 
 fn look(feed: Str) -> Outlook { assess(position(feed), today, 10) }

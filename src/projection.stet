@@ -11,6 +11,11 @@ pub type Horizon = Int where 1 <= it <= max_days
 // `available` is the stock at the start of the day, with that day's deliveries.
 pub data Forecast { wanted: Size, available: Size, sold: Size, expired: Size }
 
+// A slow seller may not be wanted on a given day, but an empty shelf is still a gap.
+pub fn Forecast.is_short(self, rate: Rate) -> Bool {
+  @sold < @wanted or (rate > 0 and @available == 0)
+}
+
 // `days` starts with today, and `balances` are as they stand at the end of the last one.
 pub data Projection { days: List<Forecast>, balances: List<Balance> }
 
@@ -19,16 +24,18 @@ spec fn due_by(rate: Int, day: Int) -> Int { rate * (day + 1) / 1000 }
 
 // Turns a rate into whole units for each day, and carries the fractions forward. What has been
 // ordered today has already left the stock, so it's not wanted again.
-pub fn daily_demand(rate: Rate, ordered_today: Size, horizon: Horizon) -> List<Size> {
-  claim result.size == horizon
-  claim result.sum() == rate * horizon / 1000 - min(ordered_today, rate / 1000)
+pub fn daily_demand(rate: Rate, ordered_today: Size, days: Size) -> List<Size> {
+  proved require days > 0
+
+  claim result.size == days
+  claim result.sum() == rate * days / 1000 - min(ordered_today, rate / 1000)
 
   // No unit is wanted early or late, which would move the first shortage.
   claim result[0] == max(rate / 1000 - ordered_today, 0)
-  claim every day in 1..horizon { result[day] == due_by(rate, day) - due_by(rate, day - 1) }
+  claim every day in 1..days { result[day] == due_by(rate, day) - due_by(rate, day - 1) }
 
   var wanted: List<Size> = [max(rate / per_unit - ordered_today, 0)]
-  for day in 1..horizon {
+  for day in 1..days {
     wanted.push(rate * (day + 1) / per_unit - rate * day / per_unit)
   }
 

@@ -1,5 +1,6 @@
 // The terms on which a product is bought.
 import ./event { CoverDays, Event, LeadDays, LifeDays, PackUnits, Product }
+import ./stock { Day, Lot }
 
 pub data Terms {
   lead_days: LeadDays,
@@ -7,6 +8,10 @@ pub data Terms {
   pack_units: PackUnits,
   cover_days: CoverDays,
 }
+
+// The id of a purchase that's only suggested or tried. The feed's ids are in upper case, so it's
+// none of theirs.
+pub const new_purchase = "(new)"
 
 const default_pack_units = 1
 const default_cover_days = 30
@@ -29,4 +34,8 @@ pub fn in_force(first: Product, events: [Event]) -> Terms? {
     pack_units: known.pack_units else default_pack_units,
     cover_days: known.cover_days else default_cover_days,
   }
+}
+
+pub fn Terms.new_stock(self, units: Size, due: Day) -> Lot {
+  Lot { batch: none, purchase: new_purchase, units, arrives: due, expires: due + @life_days }
 }

@@ -1,0 +1,60 @@
+// Works out the purchase that would close a product's next gap.
+import ./history { Position }
+import ./outlook
+import ./projection { Forecast, Horizon }
+import ./stock { Day, Lot }
+import ./terms { Terms }
+
+pub data Suggestion {
+  units: Size,
+  order_by: Day,
+  due: Day,
+  // The demand that goes unmet before it's due.
+  short_before: Size,
+  added_waste: Size,
+}
+
+// Returns none if no order within the horizon would arrive on a short day.
+pub fn suggest(position: Position, terms: Terms, today: Day, horizon: Horizon) -> Suggestion? {
+  proved require terms.life_days >= position.policy.min_shelf_days
+
+  covered_days = min(terms.cover_days, terms.life_days - position.policy.min_shelf_days + 1)
+  (lots, _) = outlook.set_aside(position.on_hand + position.expected, position.policy, today)
+
+  // This reaches the last day that an order on the horizon's last day would cover.
+  day_count = horizon - 1 + terms.lead_days + covered_days
+  wanted = projection.daily_demand(position.rate, position.ordered_today, day_count)
+  days = projection.project(lots, position.policy, today, wanted).days
+
+  reachable = days[terms.lead_days..terms.lead_days + horizon]
+  order_in = try reachable.find_where(day => day.is_short(position.rate))
+  due_in = order_in + terms.lead_days
+  units = units_to_cover(days[due_in..due_in + covered_days]).round_up(terms.pack_units)
+  with_purchase = lots + [terms.new_stock(units, today + due_in)]
+  Suggestion {
+    units,
+    order_by: today + order_in,
+    due: today + due_in,
+    short_before: days[..due_in].sum(day => day.wanted - day.sold),
+    added_waste: waste_of(with_purchase, position, today) - waste_of(lots, position, today),
+  }
+}
+
+// Returns the fewest new units that leave none of these days short. If a new unit is sold in place
+// of another, that one keeps at least as long, so each makes up for exactly one that was lacking.
+fn units_to_cover(days: [Forecast]) -> Size {
+  var unmet: Size = 0, needed: Size = 0
+  for day in days {
+    unmet += day.wanted - day.sold
+
+    // An empty shelf needs a unit to spare, even if nobody wants it that day.
+    needed = max(needed, if day.wanted == 0 and day.available == 0 { unmet + 1 } else { unmet })
+  }
+
+  needed
+}
+
+fn waste_of(lots: [Lot], position: Position, today: Day) -> Size {
+  projection.final_balances(lots, position.policy, today, position.rate, position.ordered_today)
+    .sum(balance => balance.expired)
+}
