@@ -1,5 +1,6 @@
 // Every product's outlook, kept up to date with the feed and the calendar.
 import time { Date }
+import ./advice { Advice, advise }
 import ./calendar
 import ./event { Event }
 import ./feed { Feed }
@@ -14,7 +15,7 @@ const max_quiet_days = 3
 // Many recalls are of batches that were never stocked, so their warnings last only this long.
 const unmatched_recall_days = 7
 
-pub data Row { code: Text, position: Position, outlook: Outlook }
+pub data Row { code: Text, position: Position, outlook: Outlook, advice: Advice? }
 
 pub type Board {
   pub readonly today: Day,
@@ -103,7 +104,8 @@ fn Board.reassess(edit self, code: Str) {
 
 fn row_for(code: Str, events: [Event], today: Day, horizon: Horizon) -> Row? {
   position = try history.replay(events, today)
-  Row { code, outlook: outlook.assess(position, today, horizon), position }
+  ahead = outlook.assess(position, today, horizon)
+  Row { code, advice: advise(position, ahead, today, horizon), outlook: ahead, position }
 }
 
 fn Board.list_warnings(self) -> List<Text> {

@@ -5,7 +5,7 @@ import server/scenarios {
   HostProcess, becomes_true, move_clock, power_loss, read_file, remove_file, run_command,
   set_disk_fault, start_command, write_file,
 }
-import ./lines { date, order, product, purchase, recall, receipt, selling }
+import ./lines { date, order, product, purchase, recall, receipt, selling, with_terms }
 
 const feed = "stock/feed.jsonl"
 const acknowledged = "stock/acknowledged.json"
@@ -484,5 +484,88 @@ test "waste past the horizon is a problem, but isn't in the strip or the lots" w
     longer = open_board_for(days: 500)
     longer.type_text("\r")
     expect shows(longer, "✓ {waste}")
+  })
+}
+
+const first_advice = "Buy 200 units by 12 Jan, due 17 Jan."
+
+// This feed has `first_gap` and `first_advice`.
+fn amoxicillin_with_terms() -> Text {
+  (first, some(rest)) = amoxicillin().cut('\n') else panic("it has several lines")
+  with_terms(first, [("lead_days", 5), ("life_days", 400)]) + "\n" + rest
+}
+
+fn term(name: Str, value: Int) -> Text {
+  with_terms(product(30, day: 0, code: "AMX", name: "Amoxicillin"), [(name, value)])
+}
+
+fn shows_line(board: HostProcess, text: Str) -> Bool {
+  becomes_true(2s, () => screen(board).lines().any(line => line.trim() == text))
+}
+
+fn open_page(days: Int = 90) -> HostProcess {
+  board = open_board_for(days)
+  board.type_text("\r")
+  expect shows(board, "Amoxicillin (AMX)")
+  board
+}
+
+test "a purchase is suggested once its order day is within the horizon" with scenarios {
+  with_feed(amoxicillin_with_terms(), () => {
+    expect shows_line(open_page(), first_advice) and shows_line(open_page(days: 6), first_advice)
+    expect not screen(open_page(days: 5)).lower_ascii().contains("buy")
+  })
+}
+
+test "a suggestion is in whole packs, for the days that it covers" with scenarios {
+  with_feed(amoxicillin_with_terms(), () => {
+    page = open_page()
+    add_to_feed(term("pack_units", 48))
+    expect shows_line(page, "Buy 240 units by 12 Jan, due 17 Jan.")
+    add_to_feed(term("cover_days", 7))
+    expect shows_line(page, "Buy 96 units by 12 Jan, due 17 Jan.")
+    add_to_feed(bought("P2", 96, due: 10))
+    expect shows_line(page, "Buy 96 units by 21 Jan, due 26 Jan.")
+    add_to_feed(term("pack_units", 0))
+    expect shows(page, "Line 9 was skipped") and shows(page, "Buy 96 units by 21 Jan, due 26 Jan.")
+  })
+}
+
+test "a long lead time misses some of a shortage, or all of it" with scenarios {
+  with_feed(amoxicillin_with_terms(), () => {
+    page = open_page()
+    for (days, advice) in [
+      (30, "Too late to buy."),
+      (15, "Buy 150 units by 7 Jan, due 22 Jan. 50 units short before then."),
+      (140, "Too late to buy."),
+      (141, "Buy 300 units by 6 Apr, due 25 Aug. 200 units short before then."),
+    ] {
+      add_to_feed(term("lead_days", days))
+      expect shows_line(page, advice)
+    }
+  })
+}
+
+test "a short life limits a suggestion, adds waste or rules it out" with scenarios {
+  with_feed(amoxicillin_with_terms(), () => {
+    page = open_page()
+    for (line, advice) in [
+      (term("life_days", 30), "Buy 10 units by 12 Jan, due 17 Jan."),
+      (term("life_days", 39), "Buy 100 units by 12 Jan, due 17 Jan."),
+      (term("pack_units", 48), "Buy 144 units by 12 Jan, due 17 Jan. Adds 44 units of waste."),
+      (term("life_days", 29), "New stock would be short-dated."),
+    ] {
+      add_to_feed(line)
+      expect shows_line(page, advice)
+    }
+
+    write_file(feed, amoxicillin() + term("lead_days", 5))
+    expect shows_line(page, "No buying terms.")
+  })
+}
+
+test "a suggestion's waste includes what it adds to another lot's" with scenarios {
+  with_feed(amoxicillin_with_terms() + bought("P1", 5000, due: 30) + term("pack_units", 48), () => {
+    expect shows_line(open_page(), "Buy 240 units by 12 Jan, due 17 Jan. Adds 40 units of waste.")
   })
 }

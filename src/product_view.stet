@@ -17,7 +17,7 @@ const max_problem_rows = 6
 pub fn show(edit app: App) {
   var page = app.page else return
   if app.board.rows.get(page.code) is some(row) {
-    summary(row)
+    summary(row, app.board.today)
     forecast(edit app, edit page, row)
   } else {
     ui.label("{page.code} is no longer in the feed.")
@@ -44,7 +44,7 @@ fn trial_keys(edit app: App) {
   }
 }
 
-fn summary(row: Row) {
+fn summary(row: Row, today: Day) {
   position = row.position
   ui.label("{position.name} ({row.code})", style: Style { bold: true, color: :cyan })
 
@@ -60,6 +60,8 @@ fn summary(row: Row) {
     waiting = position.waiting.with_noun("line of the feed is", "lines of the feed are")
     ui.label("{waiting} dated after today.", style: Style { color: :yellow })
   }
+
+  if row.advice is some(advice) { ui.text(advice.describe(today), style: Style { bold: true }) }
 }
 
 // During a trial, the problems and the lots are the trial's.
