@@ -16,6 +16,9 @@ pub table Order | title: Str {
 // `problem` and `lot` are the selected rows of the page's two lists.
 pub data Page { code: Text, problem: Size = 0, lot: Size = 0, trial: Trial? = none }
 
+// The products that have advice, from the top.
+pub data BuyingList { codes: List<Text> = [], selected: Size = 0 }
+
 pub type App {
   pub readonly board: Board,
   // The codes of the products in the list, from the top.
@@ -25,7 +28,9 @@ pub type App {
   pub readonly search: Text = "",
   pub readonly shows_only_open: Bool = false,
   pub is_typing_search: Bool = false,
-  // The product whose own page is showing, in place of the list.
+  // While this is open, it's shown in place of the list of all products.
+  pub buying_list: BuyingList? = none,
+  // The product whose own page is showing, in place of either list.
   pub page: Page? = none,
   pub shows_warnings: Bool = false,
   // The answer to a key that couldn't do its job.
@@ -42,12 +47,14 @@ pub fn App.new(take board: Board) -> App { App { board } }
 pub fn App.catch_up(edit self, feed: [u8]) {
   @board.catch_up(feed)
   @relist()
+  @update_buying_list()
 }
 
 pub fn App.set_today(edit self, today: Day) {
   if today == @board.today { return }
   @board.set_today(today)
   @relist()
+  @update_buying_list()
 }
 
 pub fn App.set_acknowledged(edit self, take acknowledged: Acknowledgements) {
@@ -71,9 +78,11 @@ pub fn App.open_problems(self, row: Row) -> List<Problem> {
 
 pub fn App.row_at(self, place: Size) -> read Row? { @board.rows.get(try @listed.get(place)) }
 
-// Returns the problem that the keys act on, after its product's code. A trial has none.
+// Returns the problem that the keys act on, after its product's code. A trial has none, and nor has
+// the buying list.
 pub fn App.selected_problem(self) -> (Text, Problem)? {
   page = @page else {
+    if @buying_list is not none { return none }
     row = try @row_at(@selected)
     return (row.code, try @open_problems(row).first())
   }
@@ -98,7 +107,20 @@ pub fn App.refuse(edit self, request: Request) {
 }
 
 pub fn App.open_selected(edit self) {
-  if @listed.get(@selected) is some(code) { @page = Page { code } }
+  selected = match @buying_list {
+    some(list) => list.codes.get(list.selected)
+    none => @listed.get(@selected)
+  }
+
+  if selected is some(code) { @page = Page { code } }
+}
+
+pub fn App.open_buying_list(edit self) {
+  // It changes neither the board nor the acknowledgements, and asks for nothing to be saved.
+  claim identical(self, App { ..old self, buying_list: @buying_list })
+
+  @buying_list = BuyingList {}
+  @update_buying_list()
 }
 
 // Starts a trial on the open page, or moves on to its next delivery.
@@ -152,7 +174,6 @@ fn App.rank(self, row: Row) -> Int {
   }
 }
 
-// The selection stays with its product, so that a key doesn't land on another that has moved up.
 fn App.relist(edit self) {
   wanted = unicode.lower(event.trimmed(@search))
   var keyed = List<(Int, Text, Text)>()
@@ -166,7 +187,30 @@ fn App.relist(edit self) {
 
   keyed.sort()
   listed = keyed.map(key => key.2)
-  kept = if @listed.get(@selected) is some(code) { listed.find(code) } else { none }
-  @selected = kept else min(@selected, max(listed.size - 1, 0))
+  @selected = reselect(@listed, @selected, listed)
   @listed = listed
+}
+
+fn App.update_buying_list(edit self) {
+  edit list = @buying_list else return
+  var keyed = List<(Int, Text, Text)>()
+  for code, row in @board.rows {
+    rank = match row.advice {
+      none => continue
+      some(:buy(purchase, _)) => purchase.order_by - @board.today
+      some(:cannot_buy(_)) => @board.horizon
+    }
+
+    keyed.push((rank, unicode.lower(row.position.name), code))
+  }
+
+  keyed.sort()
+  codes = keyed.map(key => key.2)
+  list = BuyingList { selected: reselect(list.codes, list.selected, codes), codes }
+}
+
+// The selection stays with its product, so that a key doesn't land on another that has moved up.
+fn reselect(before: [Text], selected: Size, after: [Text]) -> Size {
+  kept = if before.get(selected) is some(code) { after.find(code) } else { none }
+  kept else min(selected, max(after.size - 1, 0))
 }

@@ -1,4 +1,4 @@
-import ./lines { selling, today }
+import ./lines { selling, today, with_terms }
 
 type Life = Int where 0 <= it <= 25
 
@@ -40,4 +40,35 @@ test "the list has just the products that it should, in each order" (
     if app.order == :waste { expect listed.map(at => -products[at].waste()).is_sorted() }
     app.next_order()
   }
+}
+
+test "the buying list has every product with advice, by order day and then by name" (
+  products: List<(Stocked, Life?)>,
+  days_later: Life,
+) {
+  var app = App.new(Board.new(today, 20)), feed = ""
+  for at, (stocked, lead_days) in products {
+    (code, name) = ("{at}", ["b", "C", "A"][at % 3])
+    feed += selling(10, stocked.units, stocked.life, code, name)
+    if lead_days is some(days) {
+      feed += with_terms(lines.product(code: code, name: name), [
+        ("lead_days", days),
+        ("life_days", 9),
+      ])
+    }
+  }
+
+  app.search_for("nothing")
+  app.open_buying_list()
+  app.catch_up(feed)
+  app.set_today(today + days_later)
+
+  var wanted = List<(Bool, Int, Text, Text)>()
+  for code, row in app.board.rows {
+    advice = row.advice else continue
+    day = if advice is :buy(purchase, _) { purchase.order_by } else { 0 }
+    wanted.push((advice is :cannot_buy(_), day, row.position.name.upper_ascii(), code))
+  }
+
+  expect app.buying_list?.codes == wanted.sorted().map(key => key.3)
 }

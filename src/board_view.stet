@@ -21,6 +21,7 @@ pub fn show(edit app: App) {
     app.try_next_delivery()
   }
 
+  if ui.is_pressed(:char('b'), help: "buy") { app.open_buying_list() }
   if ui.is_pressed(:char('s'), help: "sort") { app.next_order() }
   if ui.is_pressed(:char('o'), help: "only open") { app.toggle_only_open() }
   if ui.is_pressed(:char('/'), help: "find") { app.is_typing_search = true }

@@ -569,3 +569,43 @@ test "a suggestion's waste includes what it adds to another lot's" with scenario
     expect shows_line(open_page(), "Buy 240 units by 12 Jan, due 17 Jan. Adds 40 units of waste.")
   })
 }
+
+test "the buying list shows all of a product's advice, whatever is acknowledged" with scenarios {
+  with_feed(amoxicillin_with_terms() + bought("P2", 300, due: -1) + recall(0, "B1", "AMX"), () => {
+    board = open_board()
+    board.type_text("aaao")
+    expect shows(board, "0 of 1 product")
+    board.type_text("b")
+    expect shows(board, "Amoxicillin")
+    expect screen(board)
+      .words()
+      .list()
+      .join(" ")
+      .contains(
+        "Buy 250 units by 7 Jan, due 12 Jan. 50 units short before then. A delivery is late."
+      )
+  })
+}
+
+fn lists(board: HostProcess, names: [Str]) -> Bool {
+  becomes_true(2s, () => {
+    screen(board).lines()[3..3 + names.size].map(line => line.cut(' ').0) == names
+  })
+}
+
+test "the buying list is by order day, and follows the feed" with scenarios {
+  zopiclone = product(30, day: -3, code: "ZOP", name: "Zopiclone")
+  others = with_terms(zopiclone, [("lead_days", 2), ("life_days", 400), ("cover_days", 11)])
+    + receipt(-3, "Z1", 3, 500, code: "ZOP")
+    + order(-2, 1, "ZOP")
+    + product(day: 0, code: "ASP")
+    + order(0, 1, "ASP")
+  with_feed(amoxicillin_with_terms() + others, () => {
+    board = open_board()
+    board.type_text("b")
+    expect shows_line(board, "Buy 6 units by 9 Jan, due 11 Jan.")
+    expect lists(board, ["Zopiclone", "Amoxicillin", "Aspirin"])
+    add_to_feed(term("lead_days", 8))
+    expect lists(board, ["Amoxicillin", "Zopiclone", "Aspirin"])
+  })
+}

@@ -1,10 +1,11 @@
-// The screen: a heading, any alarm about the files, the board or a product's page, and a line of
-// help.
+// The screen: a heading, any alarm about the files, the board, the buying list or a product's page,
+// and a line of help.
 import time { Date }
 import extra/term_ui as ui
 import extra/tui { Style }
 import ./app { App }
 import ./board_view
+import ./buying_view
 import ./calendar
 import ./product_view
 
@@ -17,7 +18,14 @@ const alarm = Style { color: :red, bold: true, reverse: true }
 pub fn show(edit app: App) {
   heading(app)
   alarms(app)
-  if app.page is none { board_view.show(edit app) } else { product_view.show(edit app) }
+  if app.page is not none {
+    product_view.show(edit app)
+  } else if app.buying_list is not none {
+    buying_view.show(edit app)
+  } else {
+    board_view.show(edit app)
+  }
+
   if ui.is_pressed(:char('q'), help: "quit") { ui.quit() }
   notice(edit app)
   ui.key_help()

@@ -1,6 +1,6 @@
 // A Session runs the view with no terminal.
 import ./board { Board }
-import ./lines { order, product, purchase, recall, receipt, selling, today }
+import ./lines { order, product, purchase, recall, receipt, selling, today, with_terms }
 
 const escape = "\x1b"
 const left = "\x1b[D"
@@ -292,8 +292,55 @@ test "each screen has the alarm just while the latest order up to today is over 
   }
 }
 
+fn terms_of(code: Str, name: Str, lead_days: Int, pack_units: Int = 1) -> Text {
+  with_terms(product(day: 0, code: code, name: name), [
+    ("lead_days", lead_days),
+    ("life_days", 100),
+    ("pack_units", pack_units),
+  ])
+}
+
+fn two_to_buy() -> Text {
+  three_products() + terms_of("B", "Baclofen", 2) + terms_of("C", "Codeine", 10)
+}
+
+test "Enter opens a page from the buying list, and Esc goes back a step at a time" {
+  var desk = Desk(two_to_buy())
+  board = desk.screen("/asp\r")
+  expect desk.screen("b").lines()[1..5].map(line => line.trim_end()) == [
+    "Buying list: 2 products, by order day",
+    "Product                                       Units      Order by           Due",
+    "Codeine                                         300         9 Jan        19 Jan",
+    "Baclofen                                         30        10 Jan        12 Jan",
+  ]
+
+  list = desk.screen("{down}a")
+  expect list.contains("Buy 30 units by 10 Jan, due 12 Jan.")
+  expect desk.screen("\r").contains("! Short of 30 units")
+  expect desk.screen(escape) == list and desk.screen(escape) == board
+}
+
+test "the buying list follows the feed and the date, and its selection stays on its product" {
+  var desk = Desk("")
+  expect desk.screen("b\r").contains("Nothing to buy")
+  desk.app.catch_up(two_to_buy())
+  expect desk.highlighted().starts_with("Codeine")
+  desk.app.catch_up(two_to_buy() + terms_of("B", "Baclofen", 5))
+  expect desk.highlighted().starts_with("Codeine") and desk.app.buying_list?.selected == 1
+  desk.app.set_today(today + 9)
+  expect desk.highlighted().lines().last() == "Codeine"
+    and desk.screen().contains("by 16 Jan, due 26 Jan")
+  desk.app.catch_up("")
+  expect desk.screen().contains("Nothing to buy")
+}
+
+test "a long name doesn't hide a row's units or its order day" {
+  var desk = Desk(terms_of("A", "Aspirin ".repeat(20), 2) + order(-1, 4_000_000_000))
+  expect desk.screen("b").lines()[3].contains(" 120,000,000,000         7 Jan")
+}
+
 fn troubled_products() -> Text {
-  three_products()
+  two_to_buy()
     + purchase("P2", 40, -2, code: "B")
     + purchase("P3", 40, 3, expires: -700_000, code: "B")
     + recall(0, "B1")
@@ -318,7 +365,9 @@ test "no keys or clicks change the forecast, or move the selection off the list"
 
 test "every screen can be drawn at any size" (columns: u8, rows: u8) {
   var desk = Desk(troubled_products(), (Int(columns), Int(rows)))
-  for keys in ["", down, "\r", "t", "t", "w"] { _ = desk.press(keys) }
+  for keys in ["", down, "\r", "t", "t", escape, escape, "b", "\r", "t", "t", "w"] {
+    _ = desk.press(keys)
+  }
 }
 
 test "the largest demand can be shown over the longest horizon, at the end of the calendar" {
