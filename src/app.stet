@@ -5,7 +5,7 @@ import ./board { Board, Row }
 import ./event
 import ./problem { Problem }
 import ./stock { Day }
-import ./trial { Trial }
+import ./trial { NewPurchase, Trial }
 
 pub table Order | title: Str {
   shortage      | "first shortage"
@@ -130,14 +130,44 @@ pub fn App.try_next_delivery(edit self) {
 
   edit page = @page else return
   row = @board.rows.get(page.code) else return
-  if row.position.expected.is_empty() {
+  var trial = page.trial else Trial {}
+  if trial.deliveries(row.position).is_empty() {
     @notice = "No delivery of {row.position.name} is expected, so there's no date to try."
     return
   }
 
-  var trial = page.trial.take() else Trial {}
   trial.choose_next(row.position, @board.today)
   page.trial = trial
+}
+
+// Starts or joins a trial on the open page, and chooses its new purchase.
+pub fn App.try_new_purchase(edit self) {
+  claim identical(self, App { ..old self, page: @page, notice: @notice })
+
+  edit page = @page else return
+  row = @board.rows.get(page.code) else return
+  terms = row.position.terms else {
+    @notice = "{row.position.name} has no buying terms, so there's no purchase to try."
+    return
+  }
+
+  purchase = if row.advice is some(:buy(suggested, _)) {
+    NewPurchase { units: suggested.units, due: suggested.due }
+  } else {
+    NewPurchase { units: terms.pack_units, due: @board.today + terms.lead_days }
+  }
+
+  var trial = page.trial.take() else Trial {}
+  trial.add(purchase, terms, @board.today)
+  page.trial = trial
+}
+
+pub fn App.resize_purchase(edit self, packs: Int) {
+  claim identical(self, App { ..old self, page: @page })
+
+  edit page = @page else return
+  terms = @board.rows.get(page.code)?.position.terms else return
+  if edit page.trial is some(trial) { trial.resize(packs, terms) }
 }
 
 pub fn App.move_delivery(edit self, days: Int) {

@@ -561,6 +561,8 @@ test "a short life limits a suggestion, adds waste or rules it out" with scenari
 
     write_file(feed, amoxicillin() + term("lead_days", 5))
     expect shows_line(page, "No buying terms.")
+    page.type_text("n")
+    expect shows(page, "there's no purchase to try") and not screen(page).contains("trial")
   })
 }
 
@@ -607,5 +609,32 @@ test "the buying list is by order day, and follows the feed" with scenarios {
     expect lists(board, ["Zopiclone", "Amoxicillin", "Aspirin"])
     add_to_feed(term("lead_days", 8))
     expect lists(board, ["Amoxicillin", "Zopiclone", "Aspirin"])
+  })
+}
+
+fn problems_shown(page: HostProcess) -> List<Text> {
+  screen(page)
+    .lines()
+    .filter_map(line => line.cut_text("! ").1.map(rest => copy rest.cut_text("  ").0))
+}
+
+test "trying the suggestion changes neither the advice nor the folder" with scenarios {
+  contents = amoxicillin_with_terms() + term("pack_units", 48)
+  advice = "Buy 240 units by 12 Jan, due 17 Jan."
+  with_feed(contents, () => {
+    page = open_page()
+    before = screen(page)
+    page.type_text("n")
+    expect shows(page, "a new purchase of 240 units on 17 Jan, which expires on 21 Feb 2028")
+    expect problems_shown(page).is_empty() and shows(page, advice)
+    page.type_text("-")
+    expect shows(page, "Short of 8 units on 5 Feb") and shows(page, advice)
+    page.type_text("\x1b[C")
+    expect shows(page, "192 units on 18 Jan, which expires on 22 Feb 2028") and shows(page, advice)
+    expect problems_shown(page) == ["Short of 10 units on 17 Jan"]
+
+    page.type_text("\x1b")
+    expect becomes_true(2s, () => screen(page) == before)
+    expect read_file(feed) == contents and read_file(acknowledged) is none
   })
 }

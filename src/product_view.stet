@@ -10,6 +10,7 @@ import ./outlook { Outlook, assess }
 import ./problem { Problem, counted }
 import ./stock { Day }
 import ./strip
+import ./terms { new_purchase }
 import ./trial { Trial }
 
 const max_problem_rows = 6
@@ -30,6 +31,7 @@ pub fn show(edit app: App) {
 
 fn page_keys(edit app: App) {
   if ui.is_pressed(:char('t'), help: "try date") { app.try_next_delivery() }
+  if ui.is_pressed(:char('n'), help: "try purchase") { app.try_new_purchase() }
   if ui.is_pressed(:escape, help: "back") { app.page = none }
 }
 
@@ -38,7 +40,10 @@ fn trial_keys(edit app: App) {
   if ui.is_pressed(:right) { app.move_delivery(1) }
   if ui.is_pressed(:char('<')) { app.move_delivery(-7) }
   if ui.is_pressed(:char('>')) { app.move_delivery(7) }
+  if ui.is_pressed(:char('-')) { app.resize_purchase(-1) }
+  if ui.is_pressed(:char('+')) { app.resize_purchase(1) }
   if ui.is_pressed(:char('t'), help: "next delivery") { app.try_next_delivery() }
+  if ui.is_pressed(:char('n'), help: "new purchase") { app.try_new_purchase() }
   if ui.is_pressed(:escape, help: "end the trial") and edit app.page is some(page) {
     page.trial = none
   }
@@ -93,7 +98,12 @@ fn forecast(edit app: App, edit page: Page, row: Row) {
 
 fn comparison(trial: Trial, row: Row, tried: Outlook, today: Day) {
   ui.column(style: Style { color: :magenta, bold: true }, () => {
-    if trial.delivery(row.position) is some(lot) {
+    if trial.chosen == new_purchase and trial.new_stock(row.position) is some(lot) {
+      (due, expires) =
+        (calendar.near_day(lot.arrives, today), calendar.near_day(lot.expires, today))
+      ui.text("Trial: a new purchase of {counted(lot.units)} on {due}, which expires on {expires}.")
+      ui.label("+ - change it by a pack. ← → move it a day, < > a week.")
+    } else if trial.delivery(row.position) is some(lot) {
       (due, moved) =
         (calendar.near_day(lot.arrives, today), calendar.near_day(trial.arrival(lot), today))
       ui.label("Trial: {trial.chosen} on {moved} (due {due}). ← → move it a day, < > a week.")

@@ -1,6 +1,7 @@
 // A Session runs the view with no terminal.
 import ./board { Board }
 import ./lines { order, product, purchase, recall, receipt, selling, today, with_terms }
+import ./outlook { assess }
 
 const escape = "\x1b"
 const left = "\x1b[D"
@@ -339,6 +340,47 @@ test "a long name doesn't hide a row's units or its order day" {
   expect desk.screen("b").lines()[3].contains(" 120,000,000,000         7 Jan")
 }
 
+test "n joins a trial, and its purchase is chosen and moved like any delivery" {
+  var desk = Desk(two_to_buy())
+  expect desk.screen("t{left}n")
+    .contains("new purchase of 30 units on 12 Jan, which expires on 22 Apr.")
+  expect desk.screen("<").contains("30 units on 7 Jan, which expires on 17 Apr.")
+  expect desk.screen("t+").contains("Trial: P1 on 14 Jan (due 15 Jan)")
+  expect desk.screen(each("t", "n")).contains("new purchase of 31 units on 7 Jan")
+  expect desk.screen("n").count("delivery (new)") == 1
+  expect desk.screen().contains("Buy 30 units by 10 Jan, due 12 Jan.")
+}
+
+test "with no suggestion, n tries one pack at the lead time, and - stops there" {
+  var desk = Desk(selling(10, 900) + terms_of("A", "Aspirin", 30, pack_units: 12))
+  expect desk.screen("\rn").contains("new purchase of 12 units on 6 Feb")
+  expect desk.screen("++").contains("new purchase of 36 units")
+  expect desk.screen("---t<>>").contains("new purchase of 12 units on 6 Feb")
+  expect not desk.screen().contains("No delivery")
+}
+
+test "a trial's new purchase follows the product's terms" {
+  var desk = Desk(two_to_buy())
+  _ = desk.press("\rn")
+  desk.app.catch_up(two_to_buy() + terms_of("B", "Baclofen", 2, pack_units: 25))
+  expect desk.screen().contains("purchase of 50 units") and desk.screen("-").contains("of 25 units")
+  desk.app.catch_up(three_products())
+  expect desk.screen("+{right}").contains("(new) is no longer expected")
+  expect desk.screen("t").contains("Trial: P1")
+}
+
+test "a trial's new purchase has the problems that it would have in the feed" {
+  feed =
+    selling(10, 50) + terms_of("A", "Aspirin", 2, 2000) + purchase("P1", 20, each(4, 7, 9), 107)
+  var desk = Desk(feed)
+  _ = desk.press("\rn<>")
+  trial = desk.app.page?.trial else panic("n starts a trial")
+  tried = assess(trial.applied_to(lines.position(feed)), today, 20)
+  bought = assess(lines.position(feed + purchase("(new)", 2000, 7, 107)), today, 20)
+  expect tried.problems.map(problem => problem.describe(today).upper_ascii())
+    == bought.problems.map(problem => problem.describe(today).upper_ascii())
+}
+
 fn troubled_products() -> Text {
   two_to_buy()
     + purchase("P2", 40, -2, code: "B")
@@ -365,7 +407,7 @@ test "no keys or clicks change the forecast, or move the selection off the list"
 
 test "every screen can be drawn at any size" (columns: u8, rows: u8) {
   var desk = Desk(troubled_products(), (Int(columns), Int(rows)))
-  for keys in ["", down, "\r", "t", "t", escape, escape, "b", "\r", "t", "t", "w"] {
+  for keys in ["", down, "\r", "t", "t", escape, escape, "b", "\r", "n", "t", "t", "w"] {
     _ = desk.press(keys)
   }
 }
@@ -381,4 +423,17 @@ test "the largest demand can be shown over the longest horizon, at the end of th
   )
   expect desk.screen().contains("Short of 3,645,359,999,999,999 units")
   expect desk.screen("t>").contains("P1 on 8 Jan 9999")
+}
+
+test "a purchase can be suggested and tried on the longest terms, past the end of the calendar" {
+  day = (Date.of(9988, 12, 31) else panic("that's a date")).day_number() - today
+  var desk = Desk("")
+  desk.app = App.new(Board.new(today + day, 3660))
+  desk.app.catch_up(
+    with_terms(product(), [("lead_days", 365), ("life_days", 3660), ("cover_days", 365)])
+      + receipt(day - 2, "B1", 9000, expires: day + 4017)
+      + order(day - 1, 1)
+  )
+  expect desk.screen("b").contains("Buy 365 units by 1 Jan 9999, due 1 Jan 10000.")
+  expect desk.screen("\rn").contains("8 Jan 10010")
 }
