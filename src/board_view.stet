@@ -16,7 +16,7 @@ pub fn show(edit app: App) {
   next_problem(edit app)
 
   if ui.is_pressed(:enter, help: "details") { app.open_selected() }
-  if ui.is_pressed(:char('t'), help: "try date") {
+  if ui.is_pressed(:char('t'), help: "try") {
     app.open_selected()
     app.try_next_delivery()
   }

@@ -59,6 +59,11 @@ test "the selection stays on its product when the list is reordered" {
   expect desk.highlighted().starts_with("Codeine") and desk.app.listed == ["A", "B", "C"]
 }
 
+test "the board's keys fit on one line of 80 columns" {
+  var desk = Desk(three_products())
+  expect desk.screen().lines()[23].starts_with("a acknowledge")
+}
+
 test "an empty feed and a bad line are both explained" {
   var desk = Desk("oops\n")
   expect desk.screen().contains("no products yet") and desk.screen().contains("Line 1 was skipped")
