@@ -1,22 +1,22 @@
-{"date":"2026-12-23","type":"product","product":"AMX500","name":"Amoxicillin 500 mg","min_shelf_days":90}
+{"date":"2026-12-23","type":"product","product":"AMX500","name":"Amoxicillin 500 mg","min_shelf_days":90,"lead_days":7,"life_days":700,"pack_units":100}
 {"date":"2026-12-23","type":"receipt","product":"AMX500","batch":"AX2291","units":1300,"expires":"2028-02-11"}
-{"date":"2026-12-23","type":"product","product":"INSGLA","name":"Insulin glargine pen","min_shelf_days":60}
+{"date":"2026-12-23","type":"product","product":"INSGLA","name":"Insulin glargine pen","min_shelf_days":60,"lead_days":14,"life_days":120,"pack_units":50}
 {"date":"2026-12-23","type":"receipt","product":"INSGLA","batch":"GL0817","units":1100,"expires":"2027-04-01"}
-{"date":"2026-12-23","type":"product","product":"VAL080","name":"Valsartan 80 mg","min_shelf_days":90}
+{"date":"2026-12-23","type":"product","product":"VAL080","name":"Valsartan 80 mg","min_shelf_days":90,"lead_days":5,"life_days":700,"pack_units":28}
 {"date":"2026-12-23","type":"receipt","product":"VAL080","batch":"VS7730","units":2400,"expires":"2027-11-03"}
 {"date":"2026-12-23","type":"receipt","product":"VAL080","batch":"VS7802","units":220,"expires":"2028-06-10"}
-{"date":"2026-12-23","type":"product","product":"SALINH","name":"Salbutamol inhaler","min_shelf_days":90}
+{"date":"2026-12-23","type":"product","product":"SALINH","name":"Salbutamol inhaler","min_shelf_days":90,"lead_days":3,"life_days":600,"pack_units":10}
 {"date":"2026-12-23","type":"receipt","product":"SALINH","batch":"SB1204","units":240,"expires":"2028-01-07"}
-{"date":"2026-12-23","type":"product","product":"MET850","name":"Metformin 850 mg","min_shelf_days":90}
+{"date":"2026-12-23","type":"product","product":"MET850","name":"Metformin 850 mg","min_shelf_days":90,"lead_days":7,"life_days":700,"pack_units":56}
 {"date":"2026-12-23","type":"receipt","product":"MET850","batch":"MF5516","units":2600,"expires":"2027-10-14"}
 {"date":"2026-12-23","type":"receipt","product":"MET850","batch":"MF5590","units":4000,"expires":"2028-09-08"}
 {"date":"2026-12-23","type":"product","product":"FLUVAC","name":"Influenza vaccine","min_shelf_days":14}
 {"date":"2026-12-23","type":"receipt","product":"FLUVAC","batch":"FV2611","units":700,"expires":"2027-02-16"}
 {"date":"2026-12-23","type":"receipt","product":"FLUVAC","batch":"FV2640","units":600,"expires":"2027-04-12"}
-{"date":"2026-12-23","type":"product","product":"EPI300","name":"Adrenaline injector","min_shelf_days":180}
+{"date":"2026-12-23","type":"product","product":"EPI300","name":"Adrenaline injector","min_shelf_days":180,"lead_days":21,"life_days":400,"pack_units":10}
 {"date":"2026-12-23","type":"receipt","product":"EPI300","batch":"EP0412","units":60,"expires":"2027-06-06"}
 {"date":"2026-12-23","type":"receipt","product":"EPI300","batch":"EP0588","units":230,"expires":"2028-03-02"}
-{"date":"2026-12-23","type":"product","product":"ATO020","name":"Atorvastatin 20 mg","min_shelf_days":90}
+{"date":"2026-12-23","type":"product","product":"ATO020","name":"Atorvastatin 20 mg","min_shelf_days":90,"lead_days":7,"life_days":700,"pack_units":28}
 {"date":"2026-12-23","type":"receipt","product":"ATO020","batch":"AT9034","units":2000,"expires":"2028-05-21"}
 {"date":"2026-12-23","type":"product","product":"DANTRO","name":"Dantrolene 20 mg vial","min_shelf_days":120}
 {"date":"2026-12-23","type":"receipt","product":"DANTRO","batch":"DN0075","units":24,"expires":"2027-07-11"}

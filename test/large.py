@@ -14,12 +14,17 @@ def day(offset):
 
 
 # Each product sells 10 a day, and has 500 left, except that the last has 30. Its own line has
-# the date that some systems write for one that's unknown.
+# the date that some systems write for one that's unknown. Every other product has the longest
+# terms, and a delivery that takes ten years to expire.
 with open("feed.jsonl", "w") as feed:
     for number in range(PRODUCTS):
         code = f"P{number}"
         last_units = 30 if number == PRODUCTS - 1 else 500
-        feed.write(line("0001-01-01", "product", code, name=f"Medicine {number}", min_shelf_days=90))
+        is_long = number % 2 == 0
+        terms = dict(lead_days=365, cover_days=365) if is_long else dict(lead_days=2, pack_units=48)
+        feed.write(line("0001-01-01", "product", code, name=f"Medicine {number}", min_shelf_days=90, life_days=3660, **terms))
+        if is_long:
+            feed.write(line(day(-9), "purchase", code, id="Y", units=90_000, due=str(day(800)), expires=str(day(3700))))
         for batch, units in enumerate([250, 250, 250, 250, last_units]):
             expires = str(day(400 + batch))
             feed.write(line(day(-101), "receipt", code, batch=f"B{batch}", units=units, expires=expires))
@@ -37,6 +42,11 @@ def timed(what, board, text):
 
 with RunningBoard(".", "--today", str(TODAY)) as board:
     timed("start", board, "! Short of 570 units from 10 Jan to 7 Mar")
+
+    board.press("b")
+    timed("buying list", board, "Buy 3,650 units by 7 Jan, due 7 Jan 2028. 2,250 units short")
+    board.press("\x1b")
+    board.wait_for("! Short of 570 units")
 
     with open("feed.jsonl", "a") as feed:
         feed.write(line(TODAY, "recall", "P5000", batch="B4"))
