@@ -5,7 +5,7 @@ import ./demand { Demand, Rate }
 import ./event { Event, Product, Purchase }
 import ./setback { Setback, are_setbacks_of, latest_line }
 import ./stock { Balance, Day, Lot, Policy, is_available }
-import ./terms { Terms }
+import ./terms { Terms, are_terms_of }
 
 // Where a product stands today.
 pub data Position {
@@ -88,6 +88,12 @@ pub fn replay(events: [Event], today: Day) -> Position? {
   claim if result is some(position) {
     first_description(in_date_order(events)) is some(first)
       and position.policy.min_shelf_days == shelf_life_after(counted, first.min_shelf_days)
+  }
+
+  // Each buying term is the last that was given.
+  claim if result is some(position) {
+    first_description(in_date_order(events)) is some(first)
+      and are_terms_of(position.terms, first, counted)
   }
 
   // Each purchase that has units to come is expected once, as its latest line has it.
@@ -339,6 +345,7 @@ fn Warehouse.position(
   take setbacks: Set<Setback>,
   waiting: Size,
 ) -> Position {
+  claim result.terms == buying_terms
   claim identical(result.setbacks.value, old setbacks)
   claim result.on_hand == unexpired((old self).balances, (old self).day)
   claim identical(result.policy, (old self).policy)

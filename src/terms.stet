@@ -16,11 +16,46 @@ pub const new_purchase = "(new)"
 const default_pack_units = 1
 const default_cover_days = 30
 
+// The rule in NOTES.md's words, which the claims use so that they share nothing with the code.
+pub spec fn are_terms_of(terms: Terms?, first: Product, events: [Event]) -> Bool {
+  found = terms
+    else return last_given(:lead, first, events) is none or last_given(:life, first, events) is none
+
+  last_given(:lead, first, events) == found.lead_days
+    and last_given(:life, first, events) == found.life_days
+    and (last_given(:pack, first, events) else 1) == found.pack_units
+    and (last_given(:cover, first, events) else 30) == found.cover_days
+}
+
+spec type Term = lead | life | pack | cover
+
+spec fn given(term: Term, line: Product) -> Int? {
+  match term {
+    :lead => line.lead_days
+    :life => line.life_days
+    :pack => line.pack_units
+    :cover => line.cover_days
+  }
+}
+
+spec fn last_given(term: Term, first: Product, events: [Event]) -> Int? {
+  event = events.last() else return given(term, first)
+  if event.change.value is :product(line) and given(term, line) is some(value) { return value }
+  last_given(term, first, events[..events.size - 1])
+}
+
 // Takes the events that count by today, in the order that they count. The product's first line also
 // covers the days before its own.
 pub fn in_force(first: Product, events: [Event]) -> Terms? {
+  claim are_terms_of(result, first, events)
+
   var known = copy first
-  for event in events {
+  for at, event in events {
+    invariant given(:lead, known) == last_given(:lead, first, events[..at])
+    invariant given(:life, known) == last_given(:life, first, events[..at])
+    invariant given(:pack, known) == last_given(:pack, first, events[..at])
+    invariant given(:cover, known) == last_given(:cover, first, events[..at])
+
     :product(line) = event.change.value else continue
     known.lead_days = line.lead_days else known.lead_days
     known.life_days = line.life_days else known.life_days
