@@ -6,7 +6,7 @@ import ./demand { Rate }
 import ./history { Position }
 import ./problem { Late, Loss, Problem, Recalled, Shortage, Withheld }
 import ./projection { Forecast, Horizon, write_off_day }
-import ./stock { Balance, Day, Lot, Policy, is_available }
+import ./stock { Balance, Day, Lot, Policy, is_available, is_over }
 
 pub data DayState { has_stock: Bool, is_short: Bool, has_waste: Bool, has_delivery: Bool = false }
 
@@ -138,6 +138,16 @@ pub fn assess(position: Position, today: Day, horizon: Horizon) -> Outlook {
   claim result.problems.sum(problem => wasted_units(problem))
     == final.sum(b => b.expired) + short_dated_units(result.held)
 
+  // Those are the page's lots, and one that's written off within the horizon has the same figures.
+  claim final.size == result.balances.size and every at, b in result.balances {
+    b.lot == final[at].lot
+      and (b == final[at] or not is_over(position.policy, b.lot, today + horizon - 1))
+  }
+
+  claim every b in result.balances {
+    b.expired == 0 or any problem in result.problems { reports_expiry(problem, b) }
+  }
+
   // A day is marked with waste just when a lot's unsold units are written off at its end.
   claim every at, day in result.days {
     day.has_waste == any b in result.balances {
@@ -166,6 +176,16 @@ pub fn assess(position: Position, today: Day, horizon: Horizon) -> Outlook {
 
   withheld = Frozen.of(count_withheld(held))
   fates = projection.final_balances(lots, policy, today, position.rate, position.ordered_today)
+  proof projection.horizon_agrees_with_end(
+    projected.balances,
+    fates,
+    projection.in_expiry_order(lots),
+    policy,
+    today,
+    position.rate,
+    position.ordered_today,
+    horizon,
+  )
   of_lots = lot_problems(fates, held)
   prove every at in 0..horizon {
     of_lots.count(problem => is_short_on(problem, today + at)) == 0
@@ -377,5 +397,16 @@ pub fn Outlook.unmet(self) -> Size {
 }
 
 pub fn Outlook.waste(self) -> Size {
+  claim result == @problems.sum(problem => wasted_units(problem))
+
   @problems.sum(problem => if problem is :waste(loss) { loss.units } else { 0 })
+}
+
+pub proof fn waste_ignores_horizon(position: Position, today: Day, one: Horizon, other: Horizon) {
+  claim if assess(position, today, one) returns first {
+    if assess(position, today, other) returns second {
+      first.problems.sum(problem => wasted_units(problem))
+        == second.problems.sum(problem => wasted_units(problem))
+    }
+  }
 }

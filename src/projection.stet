@@ -1,4 +1,6 @@
 // Plays demand forward against a product's lots, a day at a time, in expiry order.
+part proofs/projection_terms, proofs/projection
+
 import ./demand { Rate, per_unit }
 import ./stock { Balance, Day, Lot, Policy, is_available, is_over }
 
@@ -33,9 +35,12 @@ pub fn daily_demand(rate: Rate, ordered_today: Size, days: Size) -> List<Size> {
   // No unit is wanted early or late, which would move the first shortage.
   claim result[0] == max(rate / 1000 - ordered_today, 0)
   claim every day in 1..days { result[day] == due_by(rate, day) - due_by(rate, day - 1) }
+  claim identical(result, demand_over(rate, ordered_today, days))
 
   var wanted: List<Size> = [max(rate / per_unit - ordered_today, 0)]
   for day in 1..days {
+    invariant identical(wanted, demand_over(rate, ordered_today, day))
+
     wanted.push(rate * (day + 1) / per_unit - rate * day / per_unit)
   }
 
@@ -72,6 +77,8 @@ proof fn balances_add_up(balances: [Balance], lots: [Lot]) {
 
   permutation_sum(balances.map(b => b.lot), lots, lot => lot.units)
 }
+
+pub fn in_expiry_order(lots: [Lot]) -> List<Lot> { lots.sorted_by(lot => lot.expires) }
 
 pub fn project(lots: [Lot], policy: Policy, today: Day, wanted: [Size]) -> Projection {
   // Each lot has one balance, and the first to expire is the first in line.
@@ -134,11 +141,15 @@ pub fn project(lots: [Lot], policy: Policy, today: Day, wanted: [Size]) -> Proje
     }
   }
 
-  in_order = lots.sorted_by(lot => lot.expires)
+  claim wanted.size == 0
+    or are_balances_after(result.balances, in_expiry_order(lots), policy, today, wanted)
+
+  in_order = in_expiry_order(lots)
   var balances = in_order.map(lot => Balance.new(lot)), days = List<Forecast>()
   for offset, units in wanted {
     invariant days.sum(past => past.sold) == balances.sum(b => b.sold)
     invariant days.sum(past => past.expired) == balances.sum(b => b.expired)
+    invariant identical(unsold_parts(balances), unsold(in_order, policy, today, wanted[..offset]))
     invariant days.size == offset
     invariant balances.size == in_order.size
     invariant every at, b in balances { b.lot == in_order[at] }
@@ -177,6 +188,9 @@ pub fn project(lots: [Lot], policy: Policy, today: Day, wanted: [Size]) -> Proje
     sold = stock.sell(edit balances, policy, day, units)
     spec at_dusk = balances
     expired = stock.write_off(edit balances, policy, day)
+    proof sale_follows_model(at_dawn, at_dusk, policy, day, units)
+    prove identical(unsold_parts(balances), unsold_parts(at_dusk))
+    prove identical(wanted[..offset + 1][..offset], wanted[..offset])
     prove every at, b in at_dawn { b.expired == 0 or balances[at] == b }
     prove every at, b in at_dusk {
       if b.left > 0 and is_over(policy, b.lot, day) {
@@ -207,14 +221,36 @@ pub fn final_balances(
   rate: Rate,
   ordered_today: Size,
 ) -> List<Balance> {
-  var balances = lots.sorted_by(lot => lot.expires).map(lot => Balance.new(lot)), start = 0
+  claim are_balances_after(
+    result,
+    in_expiry_order(lots),
+    policy,
+    today,
+    demand_over(rate, ordered_today, 3660),
+  )
+
+  in_order = in_expiry_order(lots)
+  var balances = in_order.map(lot => Balance.new(lot)), start = 0
   while start < max_days {
+    invariant 0 <= start <= max_days and balances.size == in_order.size
+    invariant every at, b in balances { b.lot == in_order[at] and b.expired == 0 }
+    invariant identical(
+      unsold_parts(balances),
+      unsold(in_order, policy, today, demand_over(rate, ordered_today, start)),
+    )
+
+    spec before = balances
     end = stock.next_change(balances, policy, today + start, today + max_days) - today
     wanted = total_demand(rate, ordered_today, end) - total_demand(rate, ordered_today, start)
     _ = stock.sell(edit balances, policy, today + start, wanted)
+    proof sale_follows_model(before, balances, policy, today + start, wanted)
+    proof same_lots_are_unsold(before, policy, today + start, today + end)
+    proof days_join(in_order, policy, today, rate, ordered_today, start, end)
     start = end
   }
 
+  spec sold = balances
   _ = stock.write_off(edit balances, policy, today + max_days - 1)
+  prove identical(unsold_parts(balances), unsold_parts(sold))
   balances
 }

@@ -74,6 +74,15 @@ pub fn lasts_until(balances: [Balance], policy: Policy, day: Day, limit: Day) ->
 // Returns the first day after `day` on which a lot with units left arrives or stops selling, or
 // `limit` if that's sooner.
 pub fn next_change(balances: [Balance], policy: Policy, day: Day, limit: Day) -> Day {
+  proved require day < limit
+
+  claim day < result <= limit
+  claim every b in balances {
+    b.left == 0 or every later in day..result {
+      is_available(policy, b.lot, later) == is_available(policy, b.lot, day)
+    }
+  }
+
   var next = limit
   for balance in balances {
     if balance.left == 0 { continue }
@@ -83,6 +92,30 @@ pub fn next_change(balances: [Balance], policy: Policy, day: Day, limit: Day) ->
   }
 
   next
+}
+
+pub spec fn units_left(balances: [Balance], policy: Policy, day: Int) -> Int {
+  balances.sum(b => if is_available(policy, b.lot, day) { b.left } else { 0 })
+}
+
+// Whether each available lot has sold what the ones before it couldn't.
+pub spec fn is_sale(
+  before: [Balance],
+  after: [Balance],
+  policy: Policy,
+  day: Int,
+  wanted: Int,
+) -> Bool {
+  after.size == before.size and every at, b in before {
+    after[at].lot == b.lot and after[at].sold == b.sold + share(before, at, policy, day, wanted)
+  }
+}
+
+spec fn share(balances: [Balance], at: Int, policy: Policy, day: Int, wanted: Int) -> Int {
+  require 0 <= at < balances.size
+
+  if not is_available(policy, balances[at].lot, day) { return 0 }
+  min(balances[at].left, max(wanted - units_left(balances[..at], policy, day), 0))
 }
 
 // Sells up to `wanted` units from the first lots that are available, and returns how many it sold.
@@ -114,8 +147,16 @@ pub fn sell(edit balances: [Balance], policy: Policy, day: Day, wanted: Size) ->
     }
   }
 
+  claim is_sale(old balances, balances, policy, day, wanted)
+
   var unmet = wanted
   for at, edit balance in balances {
+    invariant unmet == max(wanted - units_left((old balances)[..at], policy, day), 0)
+    invariant every done in 0..at {
+      balances[done].sold
+        == (old balances)[done].sold + share(old balances, done, policy, day, wanted)
+    }
+
     // Later lots are untouched.
     invariant every rest in at..balances.size { balances[rest] == (old balances)[rest] }
 

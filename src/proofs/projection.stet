@@ -1,0 +1,155 @@
+// The lemmas that tie both ways of projecting to the model.
+part of projection
+
+proof fn sale_follows_model(
+  before: [Balance],
+  after: [Balance],
+  policy: Policy,
+  day: Int,
+  wanted: Int,
+) {
+  require stock.is_sale(before, after, policy, day, wanted)
+  require every b in before { b.expired == 0 or not is_available(policy, b.lot, day) }
+
+  claim identical(unsold_parts(after), after_sale(unsold_parts(before), policy, day, wanted))
+
+  prove every at in 0..before.size {
+    unsold_part(after[at]) == after_sale(unsold_parts(before), policy, day, wanted)[at]
+  } by {
+    left_is_unsold(before[..at], policy, day)
+    prove identical(unsold_parts(before)[..at], unsold_parts(before[..at]))
+  }
+}
+
+proof fn left_is_unsold(balances: [Balance], policy: Policy, day: Int) {
+  require every b in balances { b.expired == 0 or not is_available(policy, b.lot, day) }
+
+  claim stock.units_left(balances, policy, day)
+    == units_available(unsold_parts(balances), policy, day)
+}
+
+spec fn can_use_same_lots(lots: [Lot], policy: Policy, day: Int, later: Int) -> Bool {
+  every lot in lots {
+    lot.units == 0 or is_available(policy, lot, day) == is_available(policy, lot, later)
+  }
+}
+
+spec fn is_steady(lots: [Lot], policy: Policy, start: Int, end: Int) -> Bool {
+  every day in start..end { can_use_same_lots(lots, policy, start, day) }
+}
+
+proof fn same_lots_are_unsold(balances: [Balance], policy: Policy, start: Int, end: Int) {
+  require every b in balances { b.expired == 0 }
+  require every b in balances {
+    b.left == 0 or every day in start..end {
+      is_available(policy, b.lot, day) == is_available(policy, b.lot, start)
+    }
+  }
+
+  claim is_steady(unsold_parts(balances), policy, start, end)
+}
+
+// Two days that can use the same lots sell as one does.
+proof fn sales_join(lots: [Lot], policy: Policy, day: Int, later: Int, first: Int, second: Int) {
+  require first >= 0, second >= 0, can_use_same_lots(lots, policy, day, later)
+
+  spec between = after_sale(lots, policy, day, first)
+  claim units_available(between, policy, later)
+    == max(units_available(lots, policy, day) - first, 0)
+  claim identical(
+    after_sale(between, policy, later, second),
+    after_sale(lots, policy, day, first + second),
+  )
+
+  if lots.size > 0 {
+    sales_join(lots[..lots.size - 1], policy, day, later, first, second)
+    prove identical(between[..lots.size - 1], after_sale(lots[..lots.size - 1], policy, day, first))
+  }
+}
+
+spec fn demand_before(rate: Int, ordered_today: Int, day: Int) -> Int {
+  if day == 0 { 0 } else { due_by(rate, day - 1) - min(ordered_today, rate / 1000) }
+}
+
+// So do any number of such days in a row.
+proof fn days_join(
+  lots: [Lot],
+  policy: Policy,
+  today: Day,
+  rate: Rate,
+  ordered_today: Size,
+  start: Int,
+  end: Int,
+) {
+  spec before = unsold(lots, policy, today, demand_over(rate, ordered_today, start))
+  spec wanted = demand_before(rate, ordered_today, end) - demand_before(rate, ordered_today, start)
+
+  require 0 <= start <= end
+  require is_steady(before, policy, today + start, today + end)
+  decreases end
+
+  claim wanted >= 0
+  claim identical(
+    unsold(lots, policy, today, demand_over(rate, ordered_today, end)),
+    after_sale(before, policy, today + start, wanted),
+  )
+
+  if start < end {
+    days_join(lots, policy, today, rate, ordered_today, start, end - 1)
+    spec all = demand_over(rate, ordered_today, end)
+    prove identical(all[..end - 1], demand_over(rate, ordered_today, end - 1))
+    prove all[end - 1]
+      == demand_before(rate, ordered_today, end) - demand_before(rate, ordered_today, end - 1)
+    sales_join(before, policy, today + start, today + end - 1, wanted - all[end - 1], all[end - 1])
+  }
+}
+
+proof fn ended_lots_stay(
+  lots: [Lot],
+  policy: Policy,
+  today: Day,
+  rate: Rate,
+  ordered_today: Size,
+  days: Int,
+  more_days: Int,
+) {
+  require 0 <= days <= more_days
+  decreases more_days
+
+  claim every at, lot in lots {
+    if is_over(policy, lot, today + days - 1) {
+      unsold(lots, policy, today, demand_over(rate, ordered_today, more_days))[at]
+        == unsold(lots, policy, today, demand_over(rate, ordered_today, days))[at]
+    }
+  }
+
+  if days < more_days {
+    ended_lots_stay(lots, policy, today, rate, ordered_today, days, more_days - 1)
+    prove identical(
+      demand_over(rate, ordered_today, more_days)[..more_days - 1],
+      demand_over(rate, ordered_today, more_days - 1),
+    )
+  }
+}
+
+// A lot that's written off within the horizon has its final balance by then.
+pub proof fn horizon_agrees_with_end(
+  early: [Balance],
+  final: [Balance],
+  lots: [Lot],
+  policy: Policy,
+  today: Day,
+  rate: Rate,
+  ordered_today: Size,
+  horizon: Horizon,
+) {
+  require are_balances_after(early, lots, policy, today, demand_over(rate, ordered_today, horizon))
+  require are_balances_after(final, lots, policy, today, demand_over(rate, ordered_today, 3660))
+
+  claim early.size == final.size
+  claim every at, b in early {
+    b.lot == final[at].lot and (b == final[at] or not is_over(policy, b.lot, today + horizon - 1))
+  }
+
+  ended_lots_stay(lots, policy, today, rate, ordered_today, horizon, 3660)
+}
