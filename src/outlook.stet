@@ -5,7 +5,7 @@ import time { Date }
 import ./demand { Rate }
 import ./history { Position }
 import ./problem { Late, Loss, Problem, Recalled, Shortage, Withheld }
-import ./projection { Forecast, Horizon, write_off_day }
+import ./projection { Forecast, Horizon, Market, write_off_day }
 import ./stock { Balance, Day, Lot, Policy, is_available, is_over }
 
 pub data DayState { has_stock: Bool, is_short: Bool, has_waste: Bool, has_delivery: Bool = false }
@@ -99,6 +99,11 @@ pub fn assess(position: Position, today: Day, horizon: Horizon) -> Outlook {
     held.lot.purchase is not none or not is_available(position.policy, held.lot, today)
   }
 
+  // The short days are those of the model that a suggestion's claims use.
+  claim every at, day in result.days {
+    day.is_short == market_of(position, today).is_short(projected_lots(position, today), at)
+  }
+
   // A day is in one shortage if it's short, and otherwise in none.
   claim every at, day in result.days {
     result.problems.count(problem => is_short_on(problem, today + at))
@@ -169,6 +174,13 @@ pub fn assess(position: Position, today: Day, horizon: Horizon) -> Outlook {
   (lots, held) = set_aside(position.on_hand + position.expected, policy, today)
   wanted = projection.daily_demand(position.rate, position.ordered_today, horizon)
   projected = projection.project(lots, policy, today, wanted)
+  spec in_order = projection.in_expiry_order(lots)
+  proof projection.projection_is_predicted(
+    market_of(position, today),
+    lots,
+    in_order,
+    projected.days,
+  )
   days = List.filled_by(horizon, at => DayState {
     ..day_state(projected.days[at], position.rate),
     has_delivery: lots.any(lot => lot.purchase is not none and lot.arrives == today + at),
@@ -177,13 +189,7 @@ pub fn assess(position: Position, today: Day, horizon: Horizon) -> Outlook {
   withheld = Frozen.of(count_withheld(held))
   fates = projection.final_balances(lots, policy, today, position.rate, position.ordered_today)
   proof projection.horizon_agrees_with_end(
-    projected.balances,
-    fates,
-    projection.in_expiry_order(lots),
-    policy,
-    today,
-    position.rate,
-    position.ordered_today,
+    projected.balances, fates, in_order, policy, today, position.rate, position.ordered_today,
     horizon,
   )
   of_lots = lot_problems(fates, held)

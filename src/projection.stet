@@ -1,5 +1,5 @@
 // Plays demand forward against a product's lots, a day at a time, in expiry order.
-part proofs/projection_terms, proofs/projection
+part proofs/projection_terms, proofs/projection, proofs/market
 
 import ./demand { Rate, per_unit }
 import ./stock { Balance, Day, Lot, Policy, is_available, is_over }
@@ -78,7 +78,11 @@ proof fn balances_add_up(balances: [Balance], lots: [Lot]) {
   permutation_sum(balances.map(b => b.lot), lots, lot => lot.units)
 }
 
-pub fn in_expiry_order(lots: [Lot]) -> List<Lot> { lots.sorted_by(lot => lot.expires) }
+pub fn in_expiry_order(lots: [Lot]) -> List<Lot> {
+  claim is_permutation(result, lots) and is_in_expiry_order(result)
+
+  lots.sorted_by(lot => lot.expires)
+}
 
 pub fn project(lots: [Lot], policy: Policy, today: Day, wanted: [Size]) -> Projection {
   // Each lot has one balance, and the first to expire is the first in line.
@@ -141,6 +145,8 @@ pub fn project(lots: [Lot], policy: Policy, today: Day, wanted: [Size]) -> Proje
     }
   }
 
+  // Each day and each lot has just the figures that the plain model gives it.
+  claim are_days_of(result.days, in_expiry_order(lots), policy, today, wanted)
   claim wanted.size == 0
     or are_balances_after(result.balances, in_expiry_order(lots), policy, today, wanted)
 
@@ -150,6 +156,7 @@ pub fn project(lots: [Lot], policy: Policy, today: Day, wanted: [Size]) -> Proje
     invariant days.sum(past => past.sold) == balances.sum(b => b.sold)
     invariant days.sum(past => past.expired) == balances.sum(b => b.expired)
     invariant identical(unsold_parts(balances), unsold(in_order, policy, today, wanted[..offset]))
+    invariant are_days_of(days, in_order, policy, today, wanted)
     invariant days.size == offset
     invariant balances.size == in_order.size
     invariant every at, b in balances { b.lot == in_order[at] }
@@ -184,6 +191,7 @@ pub fn project(lots: [Lot], policy: Policy, today: Day, wanted: [Size]) -> Proje
     spec at_dawn = balances
     prove identical(balances.map(b => b.lot), in_order)
     proof left_is_within_units(balances, lots, policy, day)
+    proof left_is_unsold(balances, policy, day)
     available = stock.available(balances, policy, day)
     sold = stock.sell(edit balances, policy, day, units)
     spec at_dusk = balances

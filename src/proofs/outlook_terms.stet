@@ -17,7 +17,16 @@ spec fn is_unusable(lot: Lot, policy: Policy, today: Day) -> Bool {
     or is_true_of(:late, lot, policy, today)
 }
 
-spec fn projected_lots(position: Position, today: Day) -> [Lot] {
+pub spec fn market_of(position: Position, today: Day) -> Market {
+  Market {
+    policy: position.policy,
+    today,
+    rate: position.rate,
+    ordered_today: position.ordered_today,
+  }
+}
+
+pub spec fn projected_lots(position: Position, today: Day) -> [Lot] {
   (position.on_hand + position.expected).filter(lot => not is_unusable(lot, position.policy, today))
 }
 

@@ -39,6 +39,7 @@ spec fn after_sale(lots: [Lot], policy: Policy, day: Int, wanted: Int) -> [Lot] 
 pub spec fn unsold(lots: [Lot], policy: Policy, today: Day, wanted: [Int]) -> [Lot] {
   claim result.size == lots.size
   claim every at, lot in result { lot == Lot { ..lots[at], units: lot.units } }
+  claim every at, lot in result { lot.arrives < today + wanted.size or lot == lots[at] }
 
   last = wanted.last() else return lots
   before = unsold(lots, policy, today, wanted[..wanted.size - 1])
@@ -48,6 +49,22 @@ pub spec fn unsold(lots: [Lot], policy: Policy, today: Day, wanted: [Int]) -> [L
 spec fn unsold_part(b: Balance) -> Lot { Lot { ..b.lot, units: b.lot.units - b.sold } }
 
 spec fn unsold_parts(balances: [Balance]) -> [Lot] { balances.map(b => unsold_part(b)) }
+
+// Whether the forecasts are those of these lots, sold in this order.
+pub spec fn are_days_of(
+  days: [Forecast],
+  lots: [Lot],
+  policy: Policy,
+  today: Day,
+  wanted: [Int],
+) -> Bool {
+  days.size <= wanted.size and every at, day in days {
+    day.wanted == wanted[at]
+      and day.available
+        == units_available(unsold(lots, policy, today, wanted[..at]), policy, today + at)
+      and day.sold == min(day.wanted, day.available)
+  }
+}
 
 // Whether the balances are those of these lots, sold in this order, after these days of demand.
 pub spec fn are_balances_after(
