@@ -5,7 +5,7 @@ import ./outlook { Outlook }
 import ./problem { counted }
 import ./projection { Horizon }
 import ./stock { Day }
-import ./suggestion { Suggestion, suggest }
+import ./suggestion { Suggestion, can_reach_gap, is_right, suggest }
 
 pub type Advice = buy(Suggestion, has_late_delivery: Bool) | cannot_buy(Obstacle)
 
@@ -15,8 +15,27 @@ pub table Obstacle | message: Str {
   too_late         | "Too late to buy."
 }
 
+// The first reason that applies, or none if there's a purchase to suggest.
+spec fn obstacle_for(position: Position, today: Day, horizon: Horizon) -> Obstacle? {
+  terms = position.terms else return :no_terms
+  if terms.life_days < position.policy.min_shelf_days { return :short_dated }
+  if can_reach_gap(position, terms, today, horizon) { none } else { :too_late }
+}
+
 // Returns none if there's neither a purchase to suggest nor a shortage.
 pub fn advise(position: Position, outlook: Outlook, today: Day, horizon: Horizon) -> Advice? {
+  // No shortage goes without advice, and no purchase that could be suggested is left out.
+  spec has_shortage = outlook.days.any(day => day.is_short)
+  claim (result is none)
+    == (obstacle_for(position, today, horizon) is not none and not has_shortage)
+  claim if result is some(:cannot_buy(reason)) { obstacle_for(position, today, horizon) == reason }
+  claim if result is some(:buy(purchase, has_late_delivery)) {
+    obstacle_for(position, today, horizon) is none
+      and position.terms is some(terms)
+      and is_right(purchase, position, terms, today)
+      and has_late_delivery == any held in outlook.held { held.reason == :late }
+  }
+
   obstacle: Obstacle = match position.terms {
     none => :no_terms
     some(terms) if terms.life_days < position.policy.min_shelf_days => :short_dated

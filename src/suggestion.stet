@@ -1,8 +1,10 @@
 // Works out the purchase that would close a product's next gap.
+part proofs/suggestion_terms, proofs/suggestion
+
 import ./history { Position }
-import ./outlook
-import ./projection { Forecast, Horizon }
-import ./stock { Day, Lot }
+import ./outlook { market_of, projected_lots }
+import ./projection { Forecast, Horizon, Market }
+import ./stock { Day, Lot, Policy, is_available }
 import ./terms { Terms }
 
 pub data Suggestion {
@@ -18,6 +20,10 @@ pub data Suggestion {
 pub fn suggest(position: Position, terms: Terms, today: Day, horizon: Horizon) -> Suggestion? {
   proved require terms.life_days >= position.policy.min_shelf_days
 
+  claim (result is not none) == can_reach_gap(position, terms, today, horizon)
+  claim if result is some(purchase) { today <= purchase.order_by < today + horizon }
+  claim if result is some(purchase) { is_right(purchase, position, terms, today) }
+
   covered_days = min(terms.cover_days, terms.life_days - position.policy.min_shelf_days + 1)
   (lots, _) = outlook.set_aside(position.on_hand + position.expected, position.policy, today)
 
@@ -25,11 +31,29 @@ pub fn suggest(position: Position, terms: Terms, today: Day, horizon: Horizon) -
   day_count = horizon - 1 + terms.lead_days + covered_days
   wanted = projection.daily_demand(position.rate, position.ordered_today, day_count)
   days = projection.project(lots, position.policy, today, wanted).days
+  spec market = market_of(position, today)
+  prove identical(lots, projected_lots(position, today))
+  proof projection.projection_is_predicted(market, lots, projection.in_expiry_order(lots), days)
 
   reachable = days[terms.lead_days..terms.lead_days + horizon]
+  prove every at in terms.lead_days..terms.lead_days + horizon {
+    market.is_short(lots, at) == reachable[at - terms.lead_days].is_short(position.rate)
+  }
+
   order_in = try reachable.find_where(day => day.is_short(position.rate))
   due_in = order_in + terms.lead_days
   units = units_to_cover(days[due_in..due_in + covered_days]).round_up(terms.pack_units)
+  prove market.is_short(lots, due_in) and market.rate > 0
+  proof rounding_gives_fewest_packs(
+    market,
+    lots,
+    days,
+    terms,
+    today + due_in,
+    due_in + covered_days,
+    units,
+  )
+  proof unmet_is_predicted(market, lots, days, 0, due_in)
   with_purchase = lots + [terms.new_stock(units, today + due_in)]
   Suggestion {
     units,
@@ -43,8 +67,12 @@ pub fn suggest(position: Position, terms: Terms, today: Day, horizon: Horizon) -
 // Returns the fewest new units that leave none of these days short. If a new unit is sold in place
 // of another, that one keeps at least as long, so each makes up for exactly one that was lacking.
 fn units_to_cover(days: [Forecast]) -> Size {
+  claim result == needed_on(days)
+
   var unmet: Size = 0, needed: Size = 0
-  for day in days {
+  for at, day in days {
+    invariant unmet == unmet_on(days[..at]) and needed == needed_on(days[..at])
+
     unmet += day.wanted - day.sold
 
     // An empty shelf needs a unit to spare, even if nobody wants it that day.
