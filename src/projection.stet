@@ -39,8 +39,6 @@ pub fn daily_demand(rate: Rate, ordered_today: Size, days: Size) -> List<Size> {
 
   var wanted: List<Size> = [max(rate / per_unit - ordered_today, 0)]
   for day in 1..days {
-    invariant identical(wanted, demand_over(rate, ordered_today, day))
-
     wanted.push(rate * (day + 1) / per_unit - rate * day / per_unit)
   }
 

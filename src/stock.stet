@@ -152,10 +152,6 @@ pub fn sell(edit balances: [Balance], policy: Policy, day: Day, wanted: Size) ->
   var unmet = wanted
   for at, edit balance in balances {
     invariant unmet == max(wanted - units_left((old balances)[..at], policy, day), 0)
-    invariant every done in 0..at {
-      balances[done].sold
-        == (old balances)[done].sold + share(old balances, done, policy, day, wanted)
-    }
 
     // Later lots are untouched.
     invariant every rest in at..balances.size { balances[rest] == (old balances)[rest] }

@@ -70,9 +70,7 @@ fn units_to_cover(days: [Forecast]) -> Size {
   claim result == needed_on(days)
 
   var unmet: Size = 0, needed: Size = 0
-  for at, day in days {
-    invariant unmet == unmet_on(days[..at]) and needed == needed_on(days[..at])
-
+  for day in days {
     unmet += day.wanted - day.sold
 
     // An empty shelf needs a unit to spare, even if nobody wants it that day.

@@ -51,10 +51,7 @@ pub fn in_force(first: Product, events: [Event]) -> Terms? {
 
   var known = copy first
   for at, event in events {
-    invariant given(:lead, known) == last_given(:lead, first, events[..at])
-    invariant given(:life, known) == last_given(:life, first, events[..at])
-    invariant given(:pack, known) == last_given(:pack, first, events[..at])
-    invariant given(:cover, known) == last_given(:cover, first, events[..at])
+    invariant every term: Term { given(term, known) == last_given(term, first, events[..at]) }
 
     :product(line) = event.change.value else continue
     known.lead_days = line.lead_days else known.lead_days

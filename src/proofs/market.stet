@@ -73,7 +73,6 @@ proof fn longest_lasting_sell_last(lots: [Lot], policy: Policy, day: Int, until:
     spec others = lots[..lots.size - 1]
     longest_lasting_sell_last(others, policy, day, until, wanted)
     if last.expires - until < policy.min_shelf_days {
-      prove every lot in others { not is_available(policy, lot, until) }
       prove units_lasting(others, policy, day, until) == 0
     }
   }
@@ -108,8 +107,6 @@ proof fn models_agree(market: Market, lots: [Lot], at: Int, until: Int) {
   if at > 0 {
     spec earlier = demand_over(market.rate, market.ordered_today, at - 1)
     spec before = unsold(lots, policy, today, earlier)
-    prove identical(past[..at - 1], earlier) and past[at - 1] == market.wanted(at - 1)
-    prove identical(rest, after_sale(before, policy, today + at - 1, market.wanted(at - 1)))
     models_agree(market, lots, at - 1, until)
     models_agree(market, lots, at - 1, at - 1)
     longest_lasting_sell_last(before, policy, today + at - 1, today + until, market.wanted(at - 1))
@@ -117,7 +114,7 @@ proof fn models_agree(market: Market, lots: [Lot], at: Int, until: Int) {
   }
 }
 
-pub proof fn order_is_irrelevant(market: Market, lots: [Lot], others: [Lot], at: Int, until: Int) {
+proof fn order_is_irrelevant(market: Market, lots: [Lot], others: [Lot], at: Int, until: Int) {
   require is_permutation(lots, others)
   decreases at
 
@@ -147,6 +144,8 @@ pub proof fn projection_is_predicted(
   } by {
     demand_starts_alike(market, at, days.size)
     models_agree(market, in_order, at, at)
+
+    // The projection sorts the lots, and this model needn't.
     order_is_irrelevant(market, in_order, lots, at, at)
   }
 }
@@ -168,27 +167,7 @@ proof fn lasting_is_within_stock(market: Market, lots: [Lot], at: Int, sooner: I
 
   claim 0 <= market.lasting(lots, at, until) <= market.lasting(lots, at, sooner)
 
-  fewer_last_longer(
-    lots,
-    market.policy,
-    market.today + at,
-    market.today + sooner,
-    market.today + until,
-  )
   if at > 0 { lasting_is_within_stock(market, lots, at - 1, sooner, until) }
-}
-
-proof fn fewer_last_longer(lots: [Lot], policy: Policy, day: Int, sooner: Int, until: Int) {
-  require day <= sooner <= until
-
-  claim 0 <= units_lasting(lots, policy, day, until) <= units_lasting(lots, policy, day, sooner)
-  claim 0
-    <= units_lasting(lots, policy, day, until) - units_lasting(lots, policy, day - 1, until)
-    <= units_lasting(lots, policy, day, sooner) - units_lasting(lots, policy, day - 1, sooner)
-
-  if lots.size > 0 {
-    fewer_last_longer(lots[..lots.size - 1], policy, day, sooner, until)
-  }
 }
 
 // While a new lot can be sold, it adds its units to the stock, less the demand that would have gone

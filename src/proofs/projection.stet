@@ -17,7 +17,6 @@ proof fn sale_follows_model(
     unsold_part(after[at]) == after_sale(unsold_parts(before), policy, day, wanted)[at]
   } by {
     left_is_unsold(before[..at], policy, day)
-    prove identical(unsold_parts(before)[..at], unsold_parts(before[..at]))
   }
 }
 
@@ -63,7 +62,6 @@ proof fn sales_join(lots: [Lot], policy: Policy, day: Int, later: Int, first: In
 
   if lots.size > 0 {
     sales_join(lots[..lots.size - 1], policy, day, later, first, second)
-    prove identical(between[..lots.size - 1], after_sale(lots[..lots.size - 1], policy, day, first))
   }
 }
 
@@ -97,9 +95,6 @@ proof fn days_join(
   if start < end {
     days_join(lots, policy, today, rate, ordered_today, start, end - 1)
     spec all = demand_over(rate, ordered_today, end)
-    prove identical(all[..end - 1], demand_over(rate, ordered_today, end - 1))
-    prove all[end - 1]
-      == demand_before(rate, ordered_today, end) - demand_before(rate, ordered_today, end - 1)
     sales_join(before, policy, today + start, today + end - 1, wanted - all[end - 1], all[end - 1])
   }
 }
@@ -125,10 +120,6 @@ proof fn ended_lots_stay(
 
   if days < more_days {
     ended_lots_stay(lots, policy, today, rate, ordered_today, days, more_days - 1)
-    prove identical(
-      demand_over(rate, ordered_today, more_days)[..more_days - 1],
-      demand_over(rate, ordered_today, more_days - 1),
-    )
   }
 }
 

@@ -23,12 +23,7 @@ proof fn needed_is_exact(days: [Forecast], count: Int, units: Int) {
   claim needed_on(days[..count]) >= unmet_on(days[..count])
   claim (units < needed_on(days[..count])) == any at in 0..count { stays_short(days, at, units) }
 
-  if count > 0 {
-    needed_is_exact(days, count - 1, units)
-    prove identical(days[..count][..count - 1], days[..count - 1])
-    prove (units < needed_on(days[..count]))
-      == (units < needed_on(days[..count - 1]) or stays_short(days, count - 1, units))
-  }
+  if count > 0 { needed_is_exact(days, count - 1, units) }
 }
 
 proof fn unmet_is_predicted(market: Market, lots: [Lot], days: [Forecast], start: Int, end: Int) {
@@ -77,11 +72,6 @@ proof fn gap_means_too_few(
   } by {
     projection.new_lot_adds_stock(market, lots, new, at, at)
     unmet_is_predicted(market, lots, days, due, at)
-    prove identical(covered[..at - due], days[due..at])
-  }
-
-  prove every at in 0..end - due {
-    stays_short(covered, at, new.units) == market.is_short(lots + [new], due + at)
   }
 }
 
@@ -103,8 +93,6 @@ proof fn rounding_gives_fewest_packs(
   claim is_fewest_packs(units, due, terms, market, lots)
 
   needed_is_exact(days[start..end], end - start, 0)
-  prove stays_short(days[start..end], 0, 0)
-  prove units >= terms.pack_units
   prove every new: Lot {
     if is_purchase_of(new, new.units, due, terms, market.policy) {
       leaves_gap(new, terms, market, lots) == (new.units < needed_on(days[start..end]))
