@@ -6,6 +6,9 @@
   a product that has no other.
 - **Should "A delivery is late." also follow the advice of a product with no suggestion?** Here it
   follows only a suggestion. The late delivery is still among the product's problems.
+- **Should a trial move a delivery further past the horizon, now that this can change its waste?**
+  Here it stops on the day after the horizon, or on its due day if that's later. Pass a larger
+  `--days` to go on.
 
 ## Rules that must always hold
 1. A recalled batch, or one with too little shelf life, never counts as available.
@@ -60,6 +63,7 @@
   day short for `cover_days` days, or up to its last day of sale if that's sooner.
 - A product with no suggestion has advice only if it has a shortage within the horizon, whether or
   not that's acknowledged.
+- A suggestion can be larger than a line of the feed allows, and then takes several purchases.
 - The buying list has every product with advice, by order day, and then those with no suggestion.
   Ties go by name, ignoring case, and then by code. Its selection stays with its product, and
   nothing can be acknowledged from it.
@@ -67,7 +71,6 @@
   whichever delivery is picked. The advice stays that of the real board.
 - If the terms change during a trial, its purchase is rounded up to whole packs of the new size, and
   gets the new life. It's left out while the product has no terms.
-- A delivery can be tried from today to the day after the horizon, or to its due day if that's later.
 
 ### Acknowledgements
 - A shortage comes back if it starts earlier, ends later, or demand has risen by over a tenth. One

@@ -2,7 +2,7 @@
 
 A pharmacy wholesaler's live stock board, for the terminal. It follows orders, receipts and recalls,
 estimates each product's daily demand, and plays that forward against its batches in expiry order,
-to show what will run out and what will expire before it can be sold.
+to show what will run out, what will expire before it can be sold, and what to buy by when.
 
     stet build
     tmp/main sample --today 2027-01-07
@@ -25,6 +25,8 @@ from the local date, unless you pass `--days N` or `--today DATE`.
 | Enter, Esc | Opens a product's page, with its problems and lots, and goes back. Tab moves between the two lists |
 | `s` | Sorts by first shortage, most waste or name |
 | `t` | Tries another delivery date. ← → move it a day, `<` `>` a week, `t` picks the next delivery and Esc ends the trial |
+| `b` | Lists what to buy, by order day. Enter opens a product's page, and Esc goes back a step |
+| `n` | On a product's page, tries a new purchase: the suggestion, or else one pack. `+` and `-` change it by a pack, and it's picked and moved like any delivery |
 | `a`, `u` | Acknowledges the problem that's shown, and reopens it on the product's page |
 | `o`, `/` | Lists only products with open problems, and finds one by name or code |
 | `w`, `q` | Lists what was wrong in the feed, and quits |
@@ -35,7 +37,7 @@ writes only `acknowledged.json` there, which several buyers can share. The feed 
 each line:
 
 ```json
-{"date":"2027-01-04","type":"product","product":"AMX","name":"Amoxicillin","min_shelf_days":90}
+{"date":"2027-01-04","type":"product","product":"AMX","name":"Amoxicillin","min_shelf_days":90,"lead_days":5,"life_days":400}
 {"date":"2027-01-04","type":"purchase","product":"AMX","id":"P1","units":900,"due":"2027-01-20","expires":"2028-06-30"}
 {"date":"2027-01-05","type":"receipt","product":"AMX","batch":"B1","units":300,"expires":"2028-01-31","purchase":"P1"}
 {"date":"2027-01-06","type":"order","product":"AMX","units":40}
@@ -53,6 +55,33 @@ purchase id.
 When the latest order up to today, of any product, is more than 3 days old, the board and each
 product's page have an alarm that the feed may have stopped. It changes no figure. A feed with no
 orders up to today gets none.
+
+## What to buy
+A product line may give these terms. A later line that leaves one out keeps it, and a line with a bad
+value is skipped. A product gets suggestions once it has the first two.
+
+| Term | What it is | Range |
+|-|-|-|
+| `lead_days` | The days from ordering to arrival | 0 to 365 |
+| `life_days` | The days from new stock's arrival to its expiry | 0 to 3,660 |
+| `pack_units` | The units in a pack | 1 to 1,000,000, at first 1 |
+| `cover_days` | The days that a purchase should cover | 1 to 365, at first 30 |
+
+The product's page and the buying list then have advice such as this:
+
+> Buy 144 units by 7 Jan, due 22 Jan. 50 units short before then. Adds 44 units of waste.
+
+The purchase is due on the first short day that an order can still reach. Only its order day has to
+be within the horizon. It's the fewest packs that leave no day short for `cover_days` days, or up to
+its last day of sale if that's sooner. It doesn't count on a late delivery, and the advice says if
+there is one. A product with a shortage and no suggestion gets the reason instead.
+
+## Waste
+Waste doesn't depend on the horizon. Each lot is followed until it's sold or expires, for 3,660 days
+at most. **This assumes steady demand,** at today's estimate, so distant waste is only a rough guide
+for a seasonal product, and all that expires is waste for one with no demand yet.
+
+Strips, shortages and the table of lots stop at the horizon, so later waste is under "Left" there.
 
 ## Recalls
 A recalled batch is held back at once, whatever the recall's date. But the feed can't say when its
@@ -127,11 +156,22 @@ that return: overflow and indexes that aren't proved safe are checked at run tim
 **Problems**
 - Every short day is in exactly one shortage, and no other day is in any. A gap isn't split, and
   every unit of projected demand is either sold or counted in a shortage.
-- Every unit that expires in the projection or is short-dated is counted once, in a waste problem
-  that names its lot. Every recalled lot and late delivery is in a problem too, with its units or
-  its date. A day is marked with waste just when units are written off at its end.
+- Every unit that's short-dated, or expires in a day-by-day projection of 3,660 days, is counted
+  once, in a waste problem that names its lot. A product's waste is the same whatever the horizon.
+  A day is marked with waste just when units are written off at its end.
+- Every recalled lot and late delivery is in a problem too, with its units or its date. A recalled
+  delivery's problem records its batch.
 - A cell of a strip shows a gap or waste exactly when one of its days has one. Dividing the days
   among the cells is only tested.
+
+**Buying**
+- Each term is the last that was given among the lines that count, or on the product's first line.
+- A purchase is suggested just when the product has terms, new stock wouldn't be short-dated, and an
+  order within the horizon would arrive on a short day. It's due on the first such day. Any other
+  product with a shortage gets the first reason that applies.
+- Projected with the other lots, a suggestion leaves none of the days that it covers short, and one
+  pack fewer leaves one short. It's in whole packs, and has the right count of units short before
+  it. That a line in the feed adds just that lot is only tested, and so is the waste that it adds.
 
 **Acknowledgements**
 - A problem of any kind counts as acknowledged just when its product has an acknowledgement of the
@@ -149,16 +189,20 @@ that return: overflow and indexes that aren't proved safe are checked at run tim
 **The board**
 - Every product's row is what its events give for the board's date, however the feed grew or the
   date moved. Each look at the folder raises an alarm just if one of its two files couldn't be read.
-- A trial changes only the dates of deliveries, to those that are being tried. Starting or moving
-  one leaves the real board and the acknowledgements as they were, and asks for nothing to be saved.
+- A trial changes only the dates of deliveries, to those that are being tried, and adds at most one
+  purchase, whose size and dates are only tested. Starting or changing a trial, or opening the
+  buying list, leaves the real board, its advice and the acknowledgements as they were, and asks for
+  nothing to be saved.
 
 ## What's only tested
 Noticing that the feed has changed, and reading its lines; the warnings, and the alarm for a feed
-that has stopped; the parts named above; the list's order; the screens and their keys, including
-that a key doesn't land on a problem that has just changed; and saving acknowledgements, which is
-tested with two buyers at once, a failing disk and power cuts.
+that has stopped; the parts named above; what's in the two lists, and their order; the advice's
+words; the screens and their keys, including that a key doesn't land on a problem that has just
+changed; and saving acknowledgements, which is tested with two buyers at once, a failing disk and
+power cuts.
 The replay and the projection are each compared with a model that follows every unit, the open
 problems with one that follows each purchase line, receipt and recall, and a live board with a new
 one.
 
-With 10,000 products and a million orders, it starts in about 2 seconds and takes about 300 MB.
+With 10,000 products and a million orders, it starts in about 2 seconds and takes about 300 MB. The
+buying list then opens at once.
