@@ -1,14 +1,11 @@
 # Notes
 
 ## Open questions about the spec
-- **Is `null` a bad value for a buying term?** Here it counts as leaving the term out, as it does for
-  a purchase's batch, so the term keeps its value. The alternative is to skip the line, which hides
-  a product that has no other.
-- **Should "A delivery is late." also follow the advice of a product with no suggestion?** Here it
-  follows only a suggestion. The late delivery is still among the product's problems.
-- **Should a trial move a delivery further past the horizon, now that this can change its waste?**
-  Here it stops on the day after the horizon, or on its due day if that's later. Pass a larger
-  `--days` to go on.
+- **How far should safety days move a purchase that has a short life?** Stock that comes sooner
+  expires sooner, so the whole margin can leave a covered day short, against rule 12. Here it takes
+  the earliest day that leaves none short, even if other lots then fill its last days. The advice
+  doesn't say when that's less than the margin. The alternative is to move it only while it can
+  itself be sold on its last covered day, which would give many short-lived products no margin.
 
 ## Rules that must always hold
 1. A recalled batch, or one with too little shelf life, never counts as available.
@@ -28,6 +25,8 @@
 12. A suggestion, added to the feed as a purchase, leaves none of the days that it covers short. One
     pack fewer would leave one short.
 13. A product's waste doesn't depend on the horizon.
+14. Safety days change no stock figure, strip, problem or acknowledgement.
+15. A suggestion is never due sooner than `lead_days` from today.
 
 ## Other rules
 ### Stock
@@ -56,11 +55,16 @@
 
 ### Buying
 - A product line may give `lead_days` (0 to 365), `life_days` (0 to 3,660), `pack_units` (1 to
-  1,000,000, at first 1) and `cover_days` (1 to 365, at first 30). One that's left out keeps its
-  value, by the order in which events count. A product has terms once it has the first two.
-- A suggestion is due on the first short day that's at least `lead_days` away, if its order day is
-  within the horizon and new stock wouldn't arrive short-dated. It's the fewest packs that leave no
-  day short for `cover_days` days, or up to its last day of sale if that's sooner.
+  1,000,000, at first 1), `cover_days` (1 to 365, at first 30) and `safety_days` (0 to 365, at first
+  0). One that's left out or `null` keeps its value, by the order in which events count. A product
+  has terms once it has the first two.
+- A suggestion is for the first short day that's at least `lead_days` away, if new stock wouldn't
+  arrive short-dated. It covers `cover_days` days from then, or up to the last day of sale of stock
+  that arrives then, if that's sooner. It's the fewest packs that leave none of those days short.
+- It's due up to `safety_days` before that day, and covers the same days with the same packs. It
+  takes the earliest day that an order can reach and that leaves none of them short. That order day
+  has to be within the horizon, and the waste that it adds is that of the earlier purchase.
+- "A delivery is late." follows only a suggestion.
 - A product with no suggestion has advice only if it has a shortage within the horizon, whether or
   not that's acknowledged.
 - A suggestion can be larger than a line of the feed allows, and then takes several purchases.
@@ -69,6 +73,7 @@
   nothing can be acknowledged from it.
 - A trial has at most one new purchase, which is shown as "delivery (new)". `+` and `-` change it
   whichever delivery is picked. The advice stays that of the real board.
+- A trial moves a delivery no further than the day after the horizon, or its due day if that's later.
 - If the terms change during a trial, its purchase is rounded up to whole packs of the new size, and
   gets the new life. It's left out while the product has no terms.
 
