@@ -66,6 +66,7 @@ value is skipped. A product gets suggestions once it has the first two.
 | `life_days` | The days from new stock's arrival to its expiry | 0 to 3,660 |
 | `pack_units` | The units in a pack | 1 to 1,000,000, at first 1 |
 | `cover_days` | The days that a purchase should cover | 1 to 365, at first 30 |
+| `safety_days` | The days before a shortage that a purchase should arrive | 0 to 365, at first 0 |
 
 The product's page and the buying list then have advice such as this:
 

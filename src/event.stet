@@ -27,6 +27,7 @@ pub data Product {
   life_days: LifeDays? = none,
   pack_units: PackUnits? = none,
   cover_days: CoverDays? = none,
+  safety_days: SafetyDays? = none,
 }
 
 // From ordering to arrival.
@@ -39,6 +40,9 @@ pub type PackUnits = Int where 1 <= it <= 1_000_000
 
 // How many days a purchase should cover.
 pub type CoverDays = Int where 1 <= it <= 365
+
+// How many days before a shortage a purchase should arrive.
+pub type SafetyDays = Int where 0 <= it <= 365
 
 // A customer's order, whether or not it could be filled.
 pub data Order { units: u32 }

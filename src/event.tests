@@ -63,6 +63,7 @@ test "a buying term has to be a whole number in its range" {
     ("life_days", 0, 3660),
     ("pack_units", 1, 1_000_000),
     ("cover_days", 1, 365),
+    ("safety_days", 0, 365),
   )
   for good in ["{least}", "{most}"] { expect refusal(product_with(term, good)) == "accepted" }
   for bad in ["{least - 1}", "{most + 1}", "1.5", `"5"`, "true"] {

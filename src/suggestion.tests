@@ -3,7 +3,7 @@ import ./outlook { Outlook }
 
 test "a suggestion is due on the first short day that an order can reach" {
   feed = selling(10, 25) + purchase("P1", 30, 5)
-  terms = Terms { lead_days: 5, life_days: 9, pack_units: 48, cover_days: 30 }
+  terms = Terms { lead_days: 5, life_days: 9, pack_units: 48, cover_days: 30, safety_days: 0 }
   expect suggest(position(feed), terms, today, 3) is none
   expect suggest(position(feed), terms, today, 4) == Suggestion {
     units: 144,
@@ -56,7 +56,14 @@ test "in the feed, a suggestion leaves no covered day short, and a pack fewer do
   reach: Few,
 ) {
   life_days = case.min_shelf_days + spare_life * 3
-  terms = Terms { lead_days, life_days, pack_units: pack / 2 + 1, cover_days: cover * 3 + 1 }
+  terms = Terms {
+    lead_days,
+    life_days,
+    pack_units: pack / 2 + 1,
+    cover_days: cover * 3 + 1,
+    safety_days: 0,
+  }
+
   (feed, horizon) = (case.feed(), reach * 3 + 1)
   before = look(feed)
   order_in = before.days[lead_days..lead_days + horizon].find_where(day => day.is_short)

@@ -1,5 +1,5 @@
 // The terms on which a product is bought.
-import ./event { CoverDays, Event, LeadDays, LifeDays, PackUnits, Product }
+import ./event { CoverDays, Event, LeadDays, LifeDays, PackUnits, Product, SafetyDays }
 import ./stock { Day, Lot }
 
 pub data Terms {
@@ -7,6 +7,7 @@ pub data Terms {
   life_days: LifeDays,
   pack_units: PackUnits,
   cover_days: CoverDays,
+  safety_days: SafetyDays,
 }
 
 // The id of a purchase that's only suggested or tried. The feed's ids are in upper case, so it's
@@ -15,6 +16,7 @@ pub const new_purchase = "(new)"
 
 const default_pack_units = 1
 const default_cover_days = 30
+const default_safety_days = 0
 
 // The rule in NOTES.md's words, which the claims use so that they share nothing with the code.
 pub spec fn are_terms_of(terms: Terms?, first: Product, events: [Event]) -> Bool {
@@ -25,9 +27,10 @@ pub spec fn are_terms_of(terms: Terms?, first: Product, events: [Event]) -> Bool
     and last_given(:life, first, events) == found.life_days
     and (last_given(:pack, first, events) else 1) == found.pack_units
     and (last_given(:cover, first, events) else 30) == found.cover_days
+    and (last_given(:safety, first, events) else 0) == found.safety_days
 }
 
-spec type Term = lead | life | pack | cover
+spec type Term = lead | life | pack | cover | safety
 
 spec fn given(term: Term, line: Product) -> Int? {
   match term {
@@ -35,6 +38,7 @@ spec fn given(term: Term, line: Product) -> Int? {
     :life => line.life_days
     :pack => line.pack_units
     :cover => line.cover_days
+    :safety => line.safety_days
   }
 }
 
@@ -58,6 +62,7 @@ pub fn in_force(first: Product, events: [Event]) -> Terms? {
     known.life_days = line.life_days else known.life_days
     known.pack_units = line.pack_units else known.pack_units
     known.cover_days = line.cover_days else known.cover_days
+    known.safety_days = line.safety_days else known.safety_days
   }
 
   Terms {
@@ -65,6 +70,7 @@ pub fn in_force(first: Product, events: [Event]) -> Terms? {
     life_days: try known.life_days,
     pack_units: known.pack_units else default_pack_units,
     cover_days: known.cover_days else default_cover_days,
+    safety_days: known.safety_days else default_safety_days,
   }
 }
 
