@@ -260,3 +260,35 @@ pub fn final_balances(
   prove identical(unsold_parts(balances), unsold_parts(sold))
   balances
 }
+
+// Returns whether `project` would find a short day in `from..until`, where today is day 0. Like
+// `final_balances`, this sells at once for all the days that can use the same lots.
+pub fn has_gap(
+  lots: [Lot],
+  policy: Policy,
+  today: Day,
+  rate: Rate,
+  ordered_today: Size,
+  from: Size,
+  until: Size,
+) -> Bool {
+  in_order = in_expiry_order(lots)
+  var balances = in_order.map(lot => Balance.new(lot)), start = 0
+  while start < until {
+    end = stock.next_change(balances, policy, today + start, today + until) - today
+    before = total_demand(rate, ordered_today, start)
+    wanted = total_demand(rate, ordered_today, end) - before
+
+    // Nothing arrives on these days, so if any of them is short, the last one is.
+    if end > from and rate > 0 {
+      available = stock.available(balances, policy, today + start)
+      wanted_sooner = total_demand(rate, ordered_today, end - 1) - before
+      if available < wanted or available <= wanted_sooner { return true }
+    }
+
+    _ = stock.sell(edit balances, policy, today + start, wanted)
+    start = end
+  }
+
+  false
+}

@@ -94,3 +94,22 @@ test "the final balances are those of projecting every day" (
   expect final_balances(lots, policy, 0, rate, ordered_today)
     == project(lots, policy, 0, daily_demand(rate, ordered_today, 3660)).balances
 }
+
+test "a gap is found just when projecting every day finds one" (
+  small_lots: List<SmallLot>,
+  quarters: Small,
+  ordered_today: Small,
+) {
+  lots = small_lots.map(lot => {
+    batch(if lot.is_recalled { "bad" } else { "good" }, lot.units, lot.expires, lot.arrives / 2)
+  })
+
+  (policy, rate) = (Policy { min_shelf_days: 1, recalled: Set.of(["bad"]) }, quarters * 250)
+  days = project(lots, policy, 0, daily_demand(rate, ordered_today, 14)).days
+  for until in 1..=days.size {
+    for from in 0..until {
+      expect has_gap(lots, policy, 0, rate, ordered_today, from, until)
+        == days[from..until].any(day => day.is_short(rate))
+    }
+  }
+}
