@@ -595,13 +595,15 @@ fn lists(board: HostProcess, names: [Str]) -> Bool {
   })
 }
 
-test "the buying list is by order day, and follows the feed" with scenarios {
-  zopiclone = product(30, day: -3, code: "ZOP", name: "Zopiclone")
-  others = with_terms(zopiclone, [("lead_days", 2), ("life_days", 400), ("cover_days", 11)])
+fn zopiclone() -> Text {
+  line = product(30, day: -3, code: "ZOP", name: "Zopiclone")
+  with_terms(line, [("lead_days", 2), ("life_days", 400), ("cover_days", 11)])
     + receipt(-3, "Z1", 3, 500, code: "ZOP")
     + order(-2, 1, "ZOP")
-    + product(day: 0, code: "ASP")
-    + order(0, 1, "ASP")
+}
+
+test "the buying list is by order day, and follows the feed" with scenarios {
+  others = zopiclone() + product(day: 0, code: "ASP") + order(0, 1, "ASP")
   with_feed(amoxicillin_with_terms() + others, () => {
     board = open_board()
     board.type_text("b")
@@ -636,5 +638,94 @@ test "trying the suggestion changes neither the advice nor the folder" with scen
     page.type_text("\x1b")
     expect becomes_true(2s, () => screen(page) == before)
     expect read_file(feed) == contents and read_file(acknowledged) is none
+  })
+}
+
+const early_advice = "Buy 200 units by 9 Jan, due 14 Jan."
+
+test "safety days bring a suggestion forward, and are kept like any term" with scenarios {
+  with_feed(amoxicillin_with_terms(), () => {
+    page = open_page()
+    add_to_feed(term("safety_days", 3))
+    expect shows_line(page, early_advice)
+    add_to_feed(term("cover_days", 7))
+    expect shows_line(page, "Buy 70 units by 9 Jan, due 14 Jan.")
+    for (days, warnings) in [(366, "1 warning"), (-1, "2 warnings")] {
+      add_to_feed(term("safety_days", days))
+      expect shows(page, warnings) and shows_line(page, "Buy 70 units by 9 Jan, due 14 Jan.")
+    }
+
+    add_to_feed(term("safety_days", 0))
+    expect shows_line(page, "Buy 70 units by 12 Jan, due 17 Jan.")
+  })
+}
+
+test "safety days never put an order day before today" with scenarios {
+  with_feed(amoxicillin_with_terms() + term("safety_days", each(5, 6, 365)), () => {
+    page = open_page()
+    expect shows_line(page, "Buy 200 units by 7 Jan, due 12 Jan.")
+    add_to_feed(term("lead_days", 15))
+    expect shows_line(page, "Buy 150 units by 7 Jan, due 22 Jan. 50 units short before then.")
+  })
+}
+
+test "it's the earlier order day that has to be within the horizon" with scenarios {
+  with_feed(amoxicillin_with_terms() + term("safety_days", 3), () => {
+    expect shows_line(open_page(days: 3), early_advice)
+    expect not screen(open_page(days: 2)).lower_ascii().contains("buy")
+    page = open_page()
+    add_to_feed(term("lead_days", 137))
+    expect shows_line(page, "Too late to buy.")
+    add_to_feed(term("lead_days", 138))
+    expect shows_line(page, "Buy 300 units by 6 Apr, due 22 Aug. 200 units short before then.")
+  })
+}
+
+test "the buying list goes by the earlier order day" with scenarios {
+  with_feed(amoxicillin_with_terms() + zopiclone(), () => {
+    board = open_board()
+    board.type_text("b")
+    expect shows_line(board, "Buy 6 units by 9 Jan, due 11 Jan.")
+    expect lists(board, ["Zopiclone", "Amoxicillin"])
+    add_to_feed(term("safety_days", 4))
+    expect lists(board, ["Amoxicillin", "Zopiclone"])
+    expect screen(board).lines()[3].words().list().join(" ") == "Amoxicillin 200 8 Jan 13 Jan"
+  })
+}
+
+test "n tries the earlier purchase, which can slip by its safety days" with scenarios {
+  with_feed(amoxicillin_with_terms() + term("safety_days", 3), () => {
+    page = open_page()
+    page.type_text("n")
+    expect shows(page, "a new purchase of 200 units on 14 Jan, which expires on 18 Feb 2028")
+    expect problems_shown(page).is_empty()
+    page.type_text("\x1b[C".repeat(3))
+    expect shows(page, "200 units on 17 Jan") and problems_shown(page).is_empty()
+    page.type_text("\x1b[C")
+    expect shows(page, "200 units on 18 Jan")
+    expect problems_shown(page) == ["Short of 10 units on 17 Jan"]
+  })
+}
+
+test "safety days leave the strip and an acknowledgement as they were" with scenarios {
+  with_feed(amoxicillin_with_terms() + term("safety_days", 0), () => {
+    page = open_page()
+    page.type_text("a")
+    expect shows(page, "✓ {first_gap}")
+    before = screen(page)
+    add_to_feed(term("safety_days", 3))
+    expect shows_line(page, early_advice) and shows(page, "✓ {first_gap}")
+    expect screen(page) == before.replace(first_advice, early_advice)
+
+    add_to_feed(purchase("P2", 200, 7, expires: 407, code: "AMX", day: 0))
+    expect shows(page, "delivery P2") and problems_shown(page).is_empty()
+    expect not screen(page).contains("✓") and not screen(page).lower_ascii().contains("buy")
+  })
+}
+
+test "an earlier purchase is still in whole packs, and says what waste it adds" with scenarios {
+  early = amoxicillin_with_terms() + term("pack_units", 48) + term("safety_days", 3)
+  with_feed(early + bought("P1", 5000, due: 30), () => {
+    expect shows_line(open_page(), "Buy 240 units by 9 Jan, due 14 Jan. Adds 40 units of waste.")
   })
 }

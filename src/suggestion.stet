@@ -16,7 +16,10 @@ pub data Suggestion {
   added_waste: Size,
 }
 
-// Returns none if no order within the horizon would arrive on a short day.
+// New units that leave none of the days in `start..end` short, if they come on the first of them.
+data Need { units: Size, start: Size, end: Size }
+
+// Returns none if there's no purchase to order within the horizon.
 pub fn suggest(position: Position, terms: Terms, today: Day, horizon: Horizon) -> Suggestion? {
   proved require terms.life_days >= position.policy.min_shelf_days
 
@@ -27,32 +30,30 @@ pub fn suggest(position: Position, terms: Terms, today: Day, horizon: Horizon) -
   covered_days = min(terms.cover_days, terms.life_days - position.policy.min_shelf_days + 1)
   (lots, _) = outlook.set_aside(position.on_hand + position.expected, position.policy, today)
 
-  // This reaches the last day that an order on the horizon's last day would cover.
-  day_count = horizon - 1 + terms.lead_days + covered_days
+  // An order that would be this far off without safety days may still move into the horizon.
+  reach = horizon + terms.safety_days
+
+  // This reaches the last day that the last such order would cover.
+  day_count = reach - 1 + terms.lead_days + covered_days
   wanted = projection.daily_demand(position.rate, position.ordered_today, day_count)
   days = projection.project(lots, position.policy, today, wanted).days
   spec market = market_of(position, today)
   prove identical(lots, projected_lots(position, today))
   proof projection.projection_is_predicted(market, lots, projection.in_expiry_order(lots), days)
 
-  reachable = days[terms.lead_days..terms.lead_days + horizon]
-  prove every at in terms.lead_days..terms.lead_days + horizon {
+  reachable = days[terms.lead_days..terms.lead_days + reach]
+  prove every at in terms.lead_days..terms.lead_days + reach {
     market.is_short(lots, at) == reachable[at - terms.lead_days].is_short(position.rate)
   }
 
-  order_in = try reachable.find_where(day => day.is_short(position.rate))
+  start = terms.lead_days + try reachable.find_where(day => day.is_short(position.rate))
+  end = start + covered_days
+  units = units_to_cover(days[start..end]).round_up(terms.pack_units)
+  prove market.is_short(lots, start) and market.rate > 0
+  proof rounding_gives_fewest_packs(market, lots, days, terms, today + start, end, units)
+
+  order_in = try earliest_order(Need { units, start, end }, lots, position, terms, today, horizon)
   due_in = order_in + terms.lead_days
-  units = units_to_cover(days[due_in..due_in + covered_days]).round_up(terms.pack_units)
-  prove market.is_short(lots, due_in) and market.rate > 0
-  proof rounding_gives_fewest_packs(
-    market,
-    lots,
-    days,
-    terms,
-    today + due_in,
-    due_in + covered_days,
-    units,
-  )
   proof unmet_is_predicted(market, lots, days, 0, due_in)
   with_purchase = lots + [terms.new_stock(units, today + due_in)]
   Suggestion {
@@ -62,6 +63,29 @@ pub fn suggest(position: Position, terms: Terms, today: Day, horizon: Horizon) -
     short_before: days[..due_in].sum(day => day.wanted - day.sold),
     added_waste: waste_of(with_purchase, position, today) - waste_of(lots, position, today),
   }
+}
+
+// Stock that comes sooner expires sooner. Whether it still covers its days depends on how long the
+// lots that it's sold in place of keep, so one day can do where the next doesn't.
+fn earliest_order(
+  need: Need,
+  lots: [Lot],
+  position: Position,
+  terms: Terms,
+  today: Day,
+  horizon: Horizon,
+) -> Size? {
+  latest = need.start - terms.lead_days
+  for order_in in max(latest - terms.safety_days, 0)..min(latest, horizon) {
+    with_purchase = lots + [terms.new_stock(need.units, today + order_in + terms.lead_days)]
+    is_short = projection.has_gap(
+      with_purchase, position.policy, today, position.rate, position.ordered_today, need.start,
+      need.end,
+    )
+    if not is_short { return order_in }
+  }
+
+  if latest < horizon { latest } else { none }
 }
 
 // Returns the fewest new units that leave none of these days short. If a new unit is sold in place

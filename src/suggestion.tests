@@ -1,4 +1,4 @@
-import ./lines { order, position, product, purchase, recall, receipt, selling, today }
+import ./lines { order, position, product, purchase, recall, receipt, selling, today, with_terms }
 import ./outlook { Outlook }
 
 test "a suggestion is due on the first short day that an order can reach" {
@@ -12,6 +12,40 @@ test "a suggestion is due on the first short day that an order can reach" {
     short_before: 25,
     added_waste: 44,
   }
+}
+
+fn short_lived(safety_days: Int) -> Terms {
+  Terms { lead_days: 0, life_days: 4, pack_units: 1, cover_days: 3, safety_days }
+}
+
+fn due_in(feed: Str, terms: Terms, horizon: Int = 90) -> Int? {
+  suggest(position(feed), terms, today, horizon).map(found => found.due - today)
+}
+
+test "a purchase comes no sooner than still covers its days" {
+  // The shelf empties on day 10, as its stock expires, so days 10 to 12 need the new stock itself.
+  feed = selling(10, 100, expires: 9)
+  expect [0, 1, 2, 3, 365].map(days => due_in(feed, short_lived(days)) else -1) == [10, 9, 8, 8, 8]
+  expect due_in(feed, short_lived(5), horizon: 8) is none
+  expect due_in(feed, short_lived(5), horizon: 9) == 8
+}
+
+test "the waste that a suggestion adds is that of the earlier purchase" {
+  (days, waste) = each((0, 0), (2, 20))
+  terms = Terms { ..short_lived(days), pack_units: 50 }
+  expect suggest(position(selling(10, 100, expires: 9)), terms, today, 90)?.added_waste == waste
+}
+
+test "a short-lived purchase can come sooner if it saves stock that keeps" {
+  expect due_in(selling(10, 100), short_lived(7)) == 3
+}
+
+test "a purchase takes the earliest day that covers its days, even if a later one doesn't" {
+  // On days 5 to 9, new stock would only be sold in place of P1, which can't be kept.
+  feed = selling(10, 50) + purchase("P1", 50, 5, expires: 9)
+  terms = Terms { ..short_lived(0), life_days: 2 }
+  expect [7, 8, 9].map(days => due_in(feed, Terms { ..terms, safety_days: days }) else -1)
+    == [10, 2, 1]
 }
 
 type Few = Int where 0 <= it <= 7
@@ -82,4 +116,59 @@ test "in the feed, a suggestion leaves no covered day short, and a pack fewer do
   expect found.added_waste == bought.waste() - before.waste()
   expect found.short_before
     == if due == 0 { 0 } else { outlook.assess(position(feed), today, due).unmet() }
+}
+
+test "safety days move the same purchase to the earliest day that leaves its days covered" (
+  case: Case,
+  lead_days: Few,
+  spare_life: Few,
+  pack: Few,
+  cover: Few,
+  safety: Few,
+  reach: Few,
+) {
+  life_days = case.min_shelf_days + spare_life
+  plain = Terms {
+    lead_days,
+    life_days,
+    pack_units: pack / 2 + 1,
+    cover_days: cover + 1,
+    safety_days: 0,
+  }
+
+  (feed, horizon, safety_days) = (case.feed(), reach * 3 + 1, safety * 2)
+  suggested = suggest(position(feed), Terms { ..plain, safety_days }, today, horizon)
+  unmoved = suggest(position(feed), plain, today, 40) else {
+    expect suggested is none
+    return
+  }
+
+  start = unmoved.due - today
+  end = start + min(plain.cover_days, spare_life + 1)
+  var earliest = start
+  for early in 1..=min(safety_days, unmoved.order_by - today) {
+    tried = look(feed + purchase("NEW", unmoved.units, start - early, start - early + life_days))
+    if not tried.days[start..end].any(day => day.is_short) { earliest = start - early }
+  }
+
+  expect (suggested is not none) == (earliest - lead_days < horizon)
+  found = suggested else return
+
+  bought = look(feed + purchase("NEW", found.units, earliest, earliest + life_days))
+  fewer =
+    look(feed + purchase("NEW", found.units - plain.pack_units, earliest, earliest + life_days))
+  expect found == Suggestion {
+    ..unmoved,
+    order_by: today + earliest - lead_days,
+    due: today + earliest,
+    added_waste: bought.waste() - look(feed).waste(),
+  }
+
+  expect not bought.days[earliest..end].any(day => day.is_short)
+  expect fewer.days[start..end].any(day => day.is_short)
+}
+
+test "safety days change no stock figure, strip or problem" (case: Case, safety: Few) {
+  line = with_terms(product(case.min_shelf_days, day: 0), [("lead_days", 2), ("life_days", 9)])
+  expect look(case.feed() + with_terms(line, [("safety_days", safety)])) == look(case.feed() + line)
 }

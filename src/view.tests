@@ -357,7 +357,8 @@ test "n joins a trial, and its purchase is chosen and moved like any delivery" {
 }
 
 test "with no suggestion, n tries one pack at the lead time, and - stops there" {
-  var desk = Desk(selling(10, 900) + terms_of("A", "Aspirin", 30, pack_units: 12))
+  terms = terms_of("A", "Aspirin", 30, pack_units: 12)
+  var desk = Desk(selling(10, 900) + with_terms(terms, [("safety_days", each(0, 3))]))
   expect desk.screen("\rn").contains("new purchase of 12 units on 6 Feb")
   expect desk.screen("++").contains("new purchase of 36 units")
   expect desk.screen("---t<>>").contains("new purchase of 12 units on 6 Feb")
