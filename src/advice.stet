@@ -5,7 +5,7 @@ import ./outlook { Outlook }
 import ./problem { counted }
 import ./projection { Horizon }
 import ./stock { Day }
-import ./suggestion { Suggestion, can_reach_gap, is_right, suggest }
+import ./suggestion { Suggestion, can_order, is_right, suggest }
 
 pub type Advice = buy(Suggestion, has_late_delivery: Bool) | cannot_buy(Obstacle)
 
@@ -19,7 +19,7 @@ pub table Obstacle | message: Str {
 spec fn obstacle_for(position: Position, today: Day, horizon: Horizon) -> Obstacle? {
   terms = position.terms else return :no_terms
   if terms.life_days < position.policy.min_shelf_days { return :short_dated }
-  if can_reach_gap(position, terms, today, horizon) { none } else { :too_late }
+  if can_order(position, terms, today, horizon) { none } else { :too_late }
 }
 
 // Returns none if there's neither a purchase to suggest nor a shortage.

@@ -272,12 +272,27 @@ pub fn has_gap(
   from: Size,
   until: Size,
 ) -> Bool {
+  spec market = Market { policy, today, rate, ordered_today }
+  claim result == any at in from..until { market.is_short(lots, at) }
+
   in_order = in_expiry_order(lots)
   var balances = in_order.map(lot => Balance.new(lot)), start = 0
   while start < until {
+    invariant 0 <= start <= until and balances.size == in_order.size
+    invariant every at, b in balances { b.lot == in_order[at] and b.expired == 0 }
+    invariant identical(
+      unsold_parts(balances),
+      unsold(in_order, policy, today, demand_over(rate, ordered_today, start)),
+    )
+    invariant every at in from..start { not market.is_short(lots, at) }
+
+    spec unsold_before = balances
     end = stock.next_change(balances, policy, today + start, today + until) - today
     before = total_demand(rate, ordered_today, start)
     wanted = total_demand(rate, ordered_today, end) - before
+    proof same_lots_are_unsold(balances, policy, today + start, today + end)
+    proof left_is_unsold(balances, policy, today + start)
+    proof last_day_decides(market, lots, in_order, start, end)
 
     // Nothing arrives on these days, so if any of them is short, the last one is.
     if end > from and rate > 0 {
@@ -287,6 +302,8 @@ pub fn has_gap(
     }
 
     _ = stock.sell(edit balances, policy, today + start, wanted)
+    proof sale_follows_model(unsold_before, balances, policy, today + start, wanted)
+    proof days_join(in_order, policy, today, rate, ordered_today, start, end)
     start = end
   }
 

@@ -16,16 +16,23 @@ pub data Suggestion {
   added_waste: Size,
 }
 
-// New units that leave none of the days in `start..end` short, if they come on the first of them.
-data Need { units: Size, start: Size, end: Size }
-
 // Returns none if there's no purchase to order within the horizon.
 pub fn suggest(position: Position, terms: Terms, today: Day, horizon: Horizon) -> Suggestion? {
   proved require terms.life_days >= position.policy.min_shelf_days
 
-  claim (result is not none) == can_reach_gap(position, terms, today, horizon)
+  claim (result is not none) == can_order(position, terms, today, horizon)
   claim if result is some(purchase) { today <= purchase.order_by < today + horizon }
   claim if result is some(purchase) { is_right(purchase, position, terms, today) }
+
+  // A margin never costs a buyer a suggestion, or asks for a delivery that can't come in time.
+  claim if can_reach_gap(position, terms, today, horizon) { result is not none }
+  claim if result is some(purchase) { purchase.due >= today + terms.lead_days }
+
+  // With no margin, it's due on the short day itself.
+  claim if terms.safety_days == 0 and result is some(purchase) {
+    can_reach_gap(position, terms, today, horizon)
+      and market_of(position, today).is_short(projected_lots(position, today), purchase.due - today)
+  }
 
   covered_days = min(terms.cover_days, terms.life_days - position.policy.min_shelf_days + 1)
   (lots, _) = outlook.set_aside(position.on_hand + position.expected, position.policy, today)
@@ -52,8 +59,11 @@ pub fn suggest(position: Position, terms: Terms, today: Day, horizon: Horizon) -
   prove market.is_short(lots, start) and market.rate > 0
   proof rounding_gives_fewest_packs(market, lots, days, terms, today + start, end, units)
 
-  order_in = try earliest_order(Need { units, start, end }, lots, position, terms, today, horizon)
+  unmoved = terms.new_stock(units, today + start)
+  proof unmoved_is_unique(unmoved, days, end, position, terms, today)
+  order_in = try earliest_order(unmoved, covered_days, lots, position, terms, today, horizon)
   due_in = order_in + terms.lead_days
+  proof sooner_needs_as_many_packs(market, lots, days, terms, start, end, units, today + due_in)
   proof unmet_is_predicted(market, lots, days, 0, due_in)
   with_purchase = lots + [terms.new_stock(units, today + due_in)]
   Suggestion {
@@ -68,19 +78,40 @@ pub fn suggest(position: Position, terms: Terms, today: Day, horizon: Horizon) -
 // Stock that comes sooner expires sooner. Whether it still covers its days depends on how long the
 // lots that it's sold in place of keep, so one day can do where the next doesn't.
 fn earliest_order(
-  need: Need,
+  unmoved: Lot,
+  covered_days: Size,
   lots: [Lot],
   position: Position,
   terms: Terms,
   today: Day,
   horizon: Horizon,
 ) -> Size? {
-  latest = need.start - terms.lead_days
+  proved require is_unmoved(unmoved, position, terms, today)
+  proved require covered_days
+    == min(terms.cover_days, terms.life_days - position.policy.min_shelf_days + 1)
+  proved require identical(lots, projected_lots(position, today))
+
+  claim if result is some(day) {
+    day < horizon and can_move(unmoved, day, position, terms, today)
+  }
+
+  claim every day in 0..(result else horizon) { not can_move(unmoved, day, position, terms, today) }
+
+  start = unmoved.arrives - today
+  latest = start - terms.lead_days
   for order_in in max(latest - terms.safety_days, 0)..min(latest, horizon) {
-    with_purchase = lots + [terms.new_stock(need.units, today + order_in + terms.lead_days)]
+    invariant every day in 0..order_in { not can_move(unmoved, day, position, terms, today) }
+
+    moved = terms.new_stock(unmoved.units, today + order_in + terms.lead_days)
+    proof one_lot_decides(moved, unmoved.arrives, terms, market_of(position, today), lots)
     is_short = projection.has_gap(
-      with_purchase, position.policy, today, position.rate, position.ordered_today, need.start,
-      need.end,
+      lots + [moved],
+      position.policy,
+      today,
+      position.rate,
+      position.ordered_today,
+      start,
+      start + covered_days,
     )
     if not is_short { return order_in }
   }

@@ -161,6 +161,37 @@ proof fn demand_starts_alike(market: Market, at: Int, days: Int) {
   if at < days - 1 { demand_starts_alike(market, at, days - 1) }
 }
 
+// Over days that can use the same lots, the stock only runs down.
+proof fn last_day_decides(market: Market, lots: [Lot], in_order: [Lot], start: Int, end: Int) {
+  spec policy = market.policy
+  spec today = market.today
+  spec rest = unsold(in_order, policy, today, demand_over(market.rate, market.ordered_today, start))
+  spec available = units_available(rest, policy, today + start)
+
+  require is_permutation(in_order, lots), is_in_expiry_order(in_order), 0 <= start < end
+  require is_steady(rest, policy, today + start, today + end)
+
+  claim market.stock(lots, end - 1) == max(available - market.wanted_over(start, end - 1), 0)
+  claim market.is_short(lots, end - 1) or every at in start..end { not market.is_short(lots, at) }
+
+  prove every at in start..end {
+    market.stock(lots, at) == max(available - market.wanted_over(start, at), 0)
+  } by {
+    days_join(in_order, policy, today, market.rate, market.ordered_today, start, at)
+    sales_join(rest, policy, today + start, today + at, market.wanted_over(start, at), 0)
+    models_agree(market, in_order, at, at)
+    order_is_irrelevant(market, in_order, lots, at, at)
+  }
+
+  prove every at in start..end - 1 {
+    market.wanted_over(start, at) + market.wanted(at) <= market.wanted_over(start, end - 1)
+  }
+}
+
+spec fn Market.wanted_over(self, start: Int, end: Int) -> Int {
+  demand_before(@rate, @ordered_today, end) - demand_before(@rate, @ordered_today, start)
+}
+
 proof fn lasting_is_within_stock(market: Market, lots: [Lot], at: Int, sooner: Int, until: Int) {
   require at <= sooner <= until
   decreases at
@@ -187,5 +218,50 @@ pub proof fn new_lot_adds_stock(market: Market, lots: [Lot], new: Lot, at: Int, 
     new_lot_adds_stock(market, lots, new, at - 1, until)
     new_lot_adds_stock(market, lots, new, at - 1, at - 1)
     lasting_is_within_stock(market, lots, at - 1, at - 1, until)
+  }
+}
+
+// However much sooner than `start` it comes, and whenever it expires, it adds no more than that.
+pub proof fn sooner_lot_adds_no_more(
+  market: Market,
+  lots: [Lot],
+  new: Lot,
+  start: Int,
+  at: Int,
+  until: Int,
+) {
+  spec due = new.arrives - market.today
+
+  require 0 <= due <= start, 0 <= at <= until
+  decreases at
+
+  claim market.lasting(lots + [new], at, until)
+    <= market.lasting(lots, at, until)
+      + if at < due { 0 } else { max(new.units - market.unmet(lots, start, at), 0) }
+
+  if at > 0 {
+    sooner_lot_adds_no_more(market, lots, new, start, at - 1, until)
+    sooner_lot_adds_no_more(market, lots, new, start, at - 1, at - 1)
+    lasting_is_within_stock(market, lots, at - 1, at - 1, until)
+  }
+}
+
+pub proof fn name_is_irrelevant(
+  market: Market,
+  lots: [Lot],
+  one: Lot,
+  other: Lot,
+  at: Int,
+  until: Int,
+) {
+  require one.units == other.units, one.arrives == other.arrives, one.expires == other.expires
+  require market.policy.is_recalled(one) == market.policy.is_recalled(other)
+  decreases at
+
+  claim market.lasting(lots + [one], at, until) == market.lasting(lots + [other], at, until)
+
+  if at > 0 {
+    name_is_irrelevant(market, lots, one, other, at - 1, until)
+    name_is_irrelevant(market, lots, one, other, at - 1, at - 1)
   }
 }

@@ -63,7 +63,7 @@ proof fn gap_means_too_few(
   require new.arrives == market.today + due
   require is_purchase_of(new, new.units, new.arrives, terms, market.policy)
 
-  claim leaves_gap(new, terms, market, lots) == (new.units < needed_on(days[due..end]))
+  claim leaves_gap(new, new.arrives, terms, market, lots) == (new.units < needed_on(days[due..end]))
 
   spec covered = days[due..end]
   needed_is_exact(covered, end - due, new.units)
@@ -90,14 +90,118 @@ proof fn rounding_gives_fewest_packs(
   require units % terms.pack_units == 0
   require units - terms.pack_units < needed_on(days[start..end]) <= units
 
-  claim is_fewest_packs(units, due, terms, market, lots)
+  claim is_fewest_packs(units, due, due, terms, market, lots)
 
   needed_is_exact(days[start..end], end - start, 0)
   prove every new: Lot {
     if is_purchase_of(new, new.units, due, terms, market.policy) {
-      leaves_gap(new, terms, market, lots) == (new.units < needed_on(days[start..end]))
+      leaves_gap(new, due, terms, market, lots) == (new.units < needed_on(days[start..end]))
     }
   } by {
     gap_means_too_few(market, lots, days, terms, start, end, new)
+  }
+}
+
+// Coming sooner never lets fewer units do.
+proof fn too_few_leave_gap(
+  market: Market,
+  lots: [Lot],
+  days: [Forecast],
+  terms: Terms,
+  start: Int,
+  end: Int,
+  new: Lot,
+) {
+  require are_covered_days(market, lots, days, terms, start, end)
+  require market.today <= new.arrives <= market.today + start
+  require new.units < needed_on(days[start..end])
+
+  claim leaves_gap(new, market.today + start, terms, market, lots)
+
+  spec covered = days[start..end]
+  needed_is_exact(covered, end - start, new.units)
+  prove every at in start..end {
+    if stays_short(covered, at - start, new.units) { market.is_short(lots + [new], at) }
+  } by {
+    projection.sooner_lot_adds_no_more(market, lots, new, start, at, at)
+    unmet_is_predicted(market, lots, days, start, at)
+  }
+}
+
+proof fn sooner_needs_as_many_packs(
+  market: Market,
+  lots: [Lot],
+  days: [Forecast],
+  terms: Terms,
+  start: Int,
+  end: Int,
+  units: Int,
+  due: Int,
+) {
+  require are_covered_days(market, lots, days, terms, start, end)
+  require market.today <= due <= market.today + start
+  require units % terms.pack_units == 0, 0 <= units - terms.pack_units < needed_on(days[start..end])
+  require closes_gap(units, due, market.today + start, terms, market, lots)
+
+  claim is_fewest_packs(units, due, market.today + start, terms, market, lots)
+
+  prove every new: Lot {
+    if is_purchase_of(new, units - terms.pack_units, due, terms, market.policy) {
+      leaves_gap(new, market.today + start, terms, market, lots)
+    }
+  } by {
+    too_few_leave_gap(market, lots, days, terms, start, end, new)
+  }
+}
+
+// Trying one lot answers for the same purchase under any id.
+proof fn one_lot_decides(tried: Lot, start: Int, terms: Terms, market: Market, lots: [Lot]) {
+  require is_purchase_of(tried, tried.units, tried.arrives, terms, market.policy)
+
+  claim closes_gap(tried.units, tried.arrives, start, terms, market, lots)
+    == not leaves_gap(tried, start, terms, market, lots)
+
+  prove every new: Lot {
+    if is_purchase_of(new, tried.units, tried.arrives, terms, market.policy) {
+      leaves_gap(new, start, terms, market, lots) == leaves_gap(tried, start, terms, market, lots)
+    }
+  } by {
+    spec first = start - market.today
+    prove every at in first..first + terms.cover_days {
+      market.is_short(lots + [new], at) == market.is_short(lots + [tried], at)
+    } by {
+      projection.name_is_irrelevant(market, lots, new, tried, at, at)
+    }
+  }
+}
+
+// There's just one purchase to make with no safety days.
+proof fn unmoved_is_unique(
+  unmoved: Lot,
+  days: [Forecast],
+  end: Int,
+  position: Position,
+  terms: Terms,
+  today: Day,
+) {
+  spec market = market_of(position, today)
+  spec lots = projected_lots(position, today)
+  spec start = unmoved.arrives - today
+
+  require are_covered_days(market, lots, days, terms, start, end)
+  require is_unmoved(unmoved, position, terms, today)
+  require unmoved.units - terms.pack_units < needed_on(days[start..end]) <= unmoved.units
+
+  claim every other: Lot {
+    if is_unmoved(other, position, terms, today) {
+      other.arrives == unmoved.arrives and other.units == unmoved.units
+    }
+  } by {
+    prove other.arrives == unmoved.arrives
+    gap_means_too_few(market, lots, days, terms, start, end, other)
+    gap_means_too_few(market, lots, days, terms, start, end, Lot {
+      ..other,
+      units: other.units - terms.pack_units,
+    })
   }
 }
