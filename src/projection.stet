@@ -278,8 +278,6 @@ pub fn has_gap(
   in_order = in_expiry_order(lots)
   var balances = in_order.map(lot => Balance.new(lot)), start = 0
   while start < until {
-    invariant 0 <= start <= until and balances.size == in_order.size
-    invariant every at, b in balances { b.lot == in_order[at] and b.expired == 0 }
     invariant identical(
       unsold_parts(balances),
       unsold(in_order, policy, today, demand_over(rate, ordered_today, start)),

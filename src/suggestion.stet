@@ -100,8 +100,6 @@ fn earliest_order(
   start = unmoved.arrives - today
   latest = start - terms.lead_days
   for order_in in max(latest - terms.safety_days, 0)..min(latest, horizon) {
-    invariant every day in 0..order_in { not can_move(unmoved, day, position, terms, today) }
-
     moved = terms.new_stock(unmoved.units, today + order_in + terms.lead_days)
     proof one_lot_decides(moved, unmoved.arrives, terms, market_of(position, today), lots)
     is_short = projection.has_gap(

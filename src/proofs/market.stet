@@ -182,10 +182,6 @@ proof fn last_day_decides(market: Market, lots: [Lot], in_order: [Lot], start: I
     models_agree(market, in_order, at, at)
     order_is_irrelevant(market, in_order, lots, at, at)
   }
-
-  prove every at in start..end - 1 {
-    market.wanted_over(start, at) + market.wanted(at) <= market.wanted_over(start, end - 1)
-  }
 }
 
 spec fn Market.wanted_over(self, start: Int, end: Int) -> Int {

@@ -124,7 +124,6 @@ proof fn too_few_leave_gap(
     if stays_short(covered, at - start, new.units) { market.is_short(lots + [new], at) }
   } by {
     projection.sooner_lot_adds_no_more(market, lots, new, start, at, at)
-    unmet_is_predicted(market, lots, days, start, at)
   }
 }
 
@@ -170,6 +169,7 @@ proof fn one_lot_decides(tried: Lot, start: Int, terms: Terms, market: Market, l
     prove every at in first..first + terms.cover_days {
       market.is_short(lots + [new], at) == market.is_short(lots + [tried], at)
     } by {
+      // The model of the stock looks only at a lot's units and dates, and at whether it's recalled.
       projection.name_is_irrelevant(market, lots, new, tried, at, at)
     }
   }
@@ -197,7 +197,6 @@ proof fn unmoved_is_unique(
       other.arrives == unmoved.arrives and other.units == unmoved.units
     }
   } by {
-    prove other.arrives == unmoved.arrives
     gap_means_too_few(market, lots, days, terms, start, end, other)
     gap_means_too_few(market, lots, days, terms, start, end, Lot {
       ..other,
