@@ -1,6 +1,6 @@
-{"date":"2026-12-23","type":"product","product":"AMX500","name":"Amoxicillin 500 mg","min_shelf_days":90,"lead_days":7,"life_days":700,"pack_units":100}
+{"date":"2026-12-23","type":"product","product":"AMX500","name":"Amoxicillin 500 mg","min_shelf_days":90,"lead_days":7,"life_days":700,"pack_units":100,"safety_days":3}
 {"date":"2026-12-23","type":"receipt","product":"AMX500","batch":"AX2291","units":1300,"expires":"2028-02-11"}
-{"date":"2026-12-23","type":"product","product":"INSGLA","name":"Insulin glargine pen","min_shelf_days":60,"lead_days":14,"life_days":120,"pack_units":50}
+{"date":"2026-12-23","type":"product","product":"INSGLA","name":"Insulin glargine pen","min_shelf_days":60,"lead_days":14,"life_days":120,"pack_units":50,"safety_days":7}
 {"date":"2026-12-23","type":"receipt","product":"INSGLA","batch":"GL0817","units":1100,"expires":"2027-04-01"}
 {"date":"2026-12-23","type":"product","product":"VAL080","name":"Valsartan 80 mg","min_shelf_days":90,"lead_days":5,"life_days":700,"pack_units":28}
 {"date":"2026-12-23","type":"receipt","product":"VAL080","batch":"VS7730","units":2400,"expires":"2027-11-03"}
@@ -13,7 +13,7 @@
 {"date":"2026-12-23","type":"product","product":"FLUVAC","name":"Influenza vaccine","min_shelf_days":14}
 {"date":"2026-12-23","type":"receipt","product":"FLUVAC","batch":"FV2611","units":700,"expires":"2027-02-16"}
 {"date":"2026-12-23","type":"receipt","product":"FLUVAC","batch":"FV2640","units":600,"expires":"2027-04-12"}
-{"date":"2026-12-23","type":"product","product":"EPI300","name":"Adrenaline injector","min_shelf_days":180,"lead_days":21,"life_days":400,"pack_units":10}
+{"date":"2026-12-23","type":"product","product":"EPI300","name":"Adrenaline injector","min_shelf_days":180,"lead_days":21,"life_days":400,"pack_units":10,"safety_days":14}
 {"date":"2026-12-23","type":"receipt","product":"EPI300","batch":"EP0412","units":60,"expires":"2027-06-06"}
 {"date":"2026-12-23","type":"receipt","product":"EPI300","batch":"EP0588","units":230,"expires":"2028-03-02"}
 {"date":"2026-12-23","type":"product","product":"ATO020","name":"Atorvastatin 20 mg","min_shelf_days":90,"lead_days":7,"life_days":700,"pack_units":28}
