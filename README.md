@@ -72,10 +72,15 @@ The product's page and the buying list then have advice such as this:
 
 > Buy 144 units by 7 Jan, due 22 Jan. 50 units short before then. Adds 44 units of waste.
 
-The purchase is due on the first short day that an order can still reach. Only its order day has to
-be within the horizon. It's the fewest packs that leave no day short for `cover_days` days, or up to
-its last day of sale if that's sooner. It doesn't count on a late delivery, and the advice says if
-there is one. A product with a shortage and no suggestion gets the reason instead.
+The purchase is for the first short day that an order can still reach. It's the fewest packs that
+leave no day short for `cover_days` days from then, or for as long as new stock can be sold if that's
+less. It doesn't count on a late delivery, and the advice says if there is one. A product with a
+shortage and no suggestion gets the reason instead.
+
+It's due on that day, or up to `safety_days` before it, with the same size. Only its order day has to
+be within the horizon, and that's never before today. Stock that comes sooner also expires sooner, so
+**a short-lived product may get less than its whole margin:** the purchase takes the earliest day
+that still leaves none of the same days short. It may then add more waste, which the advice counts.
 
 ## Waste
 Waste doesn't depend on the horizon. Each lot is followed until it's sold or expires, for 3,660 days
@@ -167,12 +172,16 @@ that return: overflow and indexes that aren't proved safe are checked at run tim
 
 **Buying**
 - Each term is the last that was given among the lines that count, or on the product's first line.
-- A purchase is suggested just when the product has terms, new stock wouldn't be short-dated, and an
-  order within the horizon would arrive on a short day. It's due on the first such day. Any other
-  product with a shortage gets the first reason that applies.
+- A suggestion is for the first short day that an order can reach, and has the same size whatever the
+  safety days. It's due on the earliest day, up to that many before, that leaves none of its days
+  short. That's never sooner than `lead_days` from today.
+- It's made just when the product has terms, new stock wouldn't be short-dated, and that order day is
+  within the horizon. A product that would get one with no safety days gets one with them. A product
+  with a shortage and no suggestion gets the first reason that applies.
 - Projected with the other lots, a suggestion leaves none of the days that it covers short, and one
   pack fewer leaves one short. It's in whole packs, and has the right count of units short before
-  it. That a line in the feed adds just that lot is only tested, and so is the waste that it adds.
+  it. That a line in the feed adds just that lot is only tested, and so is the waste that it adds,
+  and that safety days change no stock figure, strip, problem or acknowledgement.
 
 **Acknowledgements**
 - A problem of any kind counts as acknowledged just when its product has an acknowledgement of the
