@@ -140,8 +140,8 @@ that return: overflow and indexes that aren't proved safe are checked at run tim
 - Just the recalled, short-dated and late lots are held out of the projection, each for its true
   reason. Every other unit on hand or on order is sold, expired or left over exactly once.
 - Each unit that was received is sold, expired or on hand, exactly once, and no more is sold than
-  was ordered. An order sells as many units as there are to sell. That the replay takes in every
-  order is only tested.
+  was ordered. An order is filled as far as the stock goes. That no order is missed is only
+  tested.
 - Each purchase that has units to come is expected once, as its latest line has it, less its
   receipts. It's of the batch that it last named.
 - Lots are lined up by expiry, in the past and in the projection, and a sale never skips an
@@ -151,17 +151,18 @@ that return: overflow and indexes that aren't proved safe are checked at run tim
 - A day counts as without stock just if there was nothing to sell at its start or after one of its
   events. Such a day doesn't lower the estimate or push another out of the last 28, and today so far
   doesn't lower it either. The estimate is at least the average of the recent days that had stock.
-  This is proved of each step of the replay. Skipping a long run of quiet days, and the estimate of
-  a whole feed, are only tested.
-- There, a batch counts as something to sell until its recall counts, though the board holds it back
-  at once. From then on, it fills no order and gives no day stock. Choosing the day that a recall
-  counts from is only tested, and so is the warning for one that's dated ahead.
-- The estimate is spread evenly over the days ahead, less today's orders. That each day's figure
-  reaches the right day of the strip is only tested.
+  This is proved one event and one day at a time. Skipping a long run of quiet days, and the estimate
+  of a whole feed, are only tested.
+- For the estimate, a recalled batch was on sale until its recall counts (see "Recalls"). From then
+  on, it fills no order and gives no day stock. Choosing that day is only tested.
+- The estimate is spread over the days ahead in whole units, less today's orders. Adding up today's
+  orders is only tested. It isn't proved that a shortage keeps its dates from one day to the next,
+  and a slow seller's can jump (REVIEWS.md, bug 1).
 
 **Problems**
 - Every short day is in exactly one shortage, and no other day is in any. A gap isn't split, and
-  every unit of projected demand is either sold or counted in a shortage.
+  the shortages add up to all the demand that goes unmet. Each one's share of those units is only
+  tested.
 - Every unit that's short-dated, or expires in a day-by-day projection of 3,660 days, is counted
   once, in a waste problem that names its lot. A product's waste is the same whatever the horizon.
   A day is marked with waste just when units are written off at its end.
@@ -171,7 +172,8 @@ that return: overflow and indexes that aren't proved safe are checked at run tim
   among the cells is only tested.
 
 **Buying**
-- Each term is the last that was given among the lines that count, or on the product's first line.
+- Each term has the last value that was given up to today. A product's first line counts even if
+  it's dated later.
 - A suggestion is for the first short day that an order can reach, and has the same size whatever the
   safety days. It's due on the earliest day, up to that many before, that leaves none of its days
   short. That's never sooner than `lead_days` from today.
@@ -180,25 +182,29 @@ that return: overflow and indexes that aren't proved safe are checked at run tim
   with a shortage and no suggestion gets the first reason that applies.
 - Projected with the other lots, a suggestion leaves none of the days that it covers short, and one
   pack fewer leaves one short. It's in whole packs, and has the right count of units short before
-  it. That a line in the feed adds just that lot is only tested, and so is the waste that it adds,
-  and that safety days change no stock figure, strip, problem or acknowledgement.
+  it.
+- Three things are only tested: the waste that a suggestion adds, that writing it in the feed gives
+  the same projection, and that safety days change no stock figure, strip, problem or
+  acknowledgement.
 
 **Acknowledgements**
-- A problem of any kind counts as acknowledged just when its product has an acknowledgement of the
-  same kind, and of the same lot if it has one, and it hasn't become worse by the rules in NOTES.md.
-  For a shortage, that acknowledgement must also have recorded every one of the product's setbacks,
-  recalled lots and late deliveries. Every shortage records just the lots that are held back as
-  recalled or late.
-- Every setback among the lines that count is found, no other line is taken for one, and every
-  shortage carries them all. When lines are added after those that counted at an acknowledgement,
-  there's a setback that it didn't record just if one of them is a setback. Backdated lines and
-  removed ones are only tested.
+- A problem counts as acknowledged just when its product has an acknowledgement of the same kind, and
+  of the same lot if it has one, and it hasn't become worse by the rules in NOTES.md. Shortages are
+  compared as the board shows them. So one whose end is no longer in sight counts as worse, even if
+  only the horizon has changed (REVIEWS.md, bug 2).
+- A shortage is also open while its product has a setback, recalled lot or late delivery that the
+  acknowledgement didn't record. It records all that the product had then, and no others.
+- Every setback up to today is found, and no other line is taken for one. A setback that's added
+  after an acknowledgement is always new to it, even if it repeats an earlier line. Backdated lines
+  and removed ones are only tested.
 - Acknowledging a problem removes no acknowledgement, and reopening one removes only those that
   cover it. Keeping them in the file is only tested.
 
 **The board**
-- Every product's row is what its events give for the board's date, however the feed grew or the
-  date moved. Each look at the folder raises an alarm just if one of its two files couldn't be read.
+- No product's row goes stale: it's the same as if it were worked out afresh, however the feed grew or
+  the date moved. That a row joins up the right stock, problems and advice is only tested.
+- Each look at the folder checks both files, and raises an alarm just if a check fails. That an
+  unreadable file fails its check is only tested.
 - A trial changes only the dates of deliveries, to those that are being tried, and adds at most one
   purchase, whose size and dates are only tested. Starting or changing a trial, or opening the
   buying list, leaves the real board, its advice and the acknowledgements as they were, and asks for
