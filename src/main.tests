@@ -729,3 +729,31 @@ test "an earlier purchase is still in whole packs, and says what waste it adds" 
     expect shows_line(open_page(), "Buy 240 units by 9 Jan, due 14 Jan. Adds 40 units of waste.")
   })
 }
+
+test "a skipped line that may be a recall is the warning that's quoted" with scenarios {
+  mistyped = recall(0, "B1", "AMX").replace("2027-01-07", "07/01/2027")
+  with_feed("oops\n" + amoxicillin_with_terms() + mistyped, () => {
+    page = open_page()
+    expect shows(page, `2 warnings (press w). Line 7 may be a recall, and was skipped: "date"`)
+    expect shows(page, "100 units available")
+
+    add_to_feed(recall(0, "BI", "AMX"))
+    page.type_text("w")
+    expect shows(page, "batch BI")
+    listed = screen(page).cut_text("Faults in the feed").1 else panic("w opens the list")
+    (above, some(below)) = listed.cut_text("batch BI") else panic("it's in the list")
+    expect above.contains("Line 7 may be a recall") and below.contains("Line 1 was skipped")
+
+    page.type_text("\x1b")
+    add_to_feed("RECALL B1\n")
+    expect shows(page, "4 warnings (press w). Line 9 may be a recall, and was skipped:")
+  })
+}
+
+test "an old recall that matches nothing has a week from the latest order above it" with scenarios {
+  warning = "2 warnings (press w). AMX's recall of batch BI matches no receipt or purchase"
+  with_feed("oops\n" + amoxicillin_with_terms() + recall(-8, "BI", "AMX"), () => {
+    expect shows(open_board(), warning) and shows(open_board(day: 6), warning)
+    expect shows(open_board(day: 7), "1 warning (press w). Line 1 was skipped:")
+  })
+}
