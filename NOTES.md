@@ -27,6 +27,8 @@
 13. A product's waste doesn't depend on the horizon.
 14. Safety days change no stock figure, strip, problem or acknowledgement.
 15. A suggestion is never due sooner than `lead_days` from today.
+16. While a skipped or unmatched recall has a warning, the warning that the screen quotes is one of
+    those.
 
 ## Other rules
 ### Stock
@@ -110,11 +112,13 @@
 - Events count in the order of their dates, and in the file's order within a day. One that's dated
   after today waits for its day, except that a recall holds its batch back at once.
 - A recall can count from an earlier date than its own, as README.md describes. Every order above it
-  that isn't skipped is looked at, even one of 0 units or dated after today. The warnings, the
-  heading's last event and a page's count of lines dated after today go by the date on its line.
+  that isn't skipped is looked at, even one of 0 units or dated after today, and the same orders
+  decide an unmatched recall's 7 days. The warning that it's dated ahead, the heading's last event
+  and a page's count of lines dated after today go by the date on its line.
 - A batch whose recalls are all dated after today gets a warning, which asks for one that's dated
   the day that its sales stopped.
-- The warnings for recalls that match nothing are listed after all the others.
+- A last line that has no line break and can't be read is called "unfinished or wrong". But if it
+  contains "recall", it gets the warning of a skipped recall.
 - A product's first line also covers the days before it. A product with no such line isn't shown,
   and gets a warning.
 - Codes of products, batches and purchases ignore ASCII case, and any kind of space or invisible

@@ -107,8 +107,13 @@ That can guess wrong in both directions:
   and the other batches can be overstated. Add a recall that's dated the day that sales stopped.
 
 A recall may be mistyped, so it gets a warning if no receipt or purchase line of its product,
-whatever its date, names its batch. That lasts until 7 days after the latest date written on such a
-recall, that day included. The recall still holds back that batch if it ever arrives.
+whatever its date, names its batch. That lasts until 7 days after its own date, or after the latest
+date among the orders above it if that's later, the seventh day included. The recall still holds back
+that batch if it ever arrives.
+
+A line that can't be read holds nothing back. If it contains "recall", in any case, its warning says
+that it may be one. Those warnings come first, latest line first, then those for recalls that match
+nothing, and then the rest. The screen quotes the first, and `w` lists them all in full.
 
 ## When a shortage comes back
 A setback is a purchase line with fewer units, a later due date or an earlier expiry date than that

@@ -3,7 +3,7 @@ import time { Date }
 import ./advice { Advice, advise }
 import ./calendar
 import ./event { Event }
-import ./feed { Feed }
+import ./feed { Feed, Skipped }
 import ./history { Position }
 import ./outlook { Outlook }
 import ./projection { Horizon }
@@ -108,24 +108,36 @@ fn row_for(code: Str, events: [Event], today: Day, horizon: Horizon) -> Row? {
   Row { code, advice: advise(position, ahead, today, horizon), outlook: ahead, position }
 }
 
+// The screen quotes only the first warning. A recall that failed may have left its batch on sale,
+// so those come before all the others.
 fn Board.list_warnings(self) -> List<Text> {
-  var warnings = @feed.skipped.map(skipped => "Line {skipped.line} was skipped: {skipped.reason}")
-  if @feed.unfinished is some(last) {
-    warnings.push("Line {last.line} is unfinished or wrong: {last.reason}")
+  var skipped_recalls = List<Text>(), unmatched = List<Text>(), others = List<Text>()
+  for skipped in @feed.skipped {
+    if skipped.may_be_recall {
+      skipped_recalls.push(skipped_recall_warning(skipped))
+    } else {
+      others.push("Line {skipped.line} was skipped: {skipped.reason}")
+    }
   }
 
-  // These are often harmless, so they go last. The screen shows only the first warning.
-  var unmatched = List<Text>()
+  if @feed.unfinished is some(last) {
+    if last.may_be_recall {
+      skipped_recalls.push(skipped_recall_warning(last))
+    } else {
+      others.push("Line {last.line} is unfinished or wrong: {last.reason}")
+    }
+  }
+
   for code, ledger in @feed.ledgers {
     if not @rows.has(code) {
-      warnings.push("{code} isn't shown, since it has no product line")
+      others.push("{code} isn't shown, since it has no product line")
     }
 
     recalls = recall_dates(ledger.events)
     for batch, dates in recalls {
       if dates.first.day_number() <= @today { continue }
       date = calendar.near(dates.first, @today)
-      warnings.push(
+      others.push(
         "{code}'s recall of batch {batch} is dated ahead, on {date}. "
           + "The batch is held back, but the stock and demand may be wrong. "
           + "If its sales have stopped, add a recall that's dated the day they did."
@@ -137,10 +149,16 @@ fn Board.list_warnings(self) -> List<Text> {
     }
   }
 
-  warnings + unmatched
+  skipped_recalls.reverse()
+  skipped_recalls + unmatched + others
 }
 
-// The earliest and the latest date that's written on a recall of one batch.
+fn skipped_recall_warning(skipped: Skipped) -> Text {
+  "Line {skipped.line} may be a recall, and was skipped: {skipped.reason}"
+}
+
+// `first` is the earliest date that's written on a recall of one batch. `last` is the latest on one
+// of them or on an order above it, since a recall can be entered long after the date of its notice.
 data RecallDates { first: Date, last: Date }
 
 fn recall_dates(events: [Event]) -> Map<Text, RecallDates> {
@@ -149,7 +167,8 @@ fn recall_dates(events: [Event]) -> Map<Text, RecallDates> {
     :recall(recall) = event.change.value else continue
     date = event.written_date()
     edit dates = recalls.get_or_insert(recall.batch, RecallDates { first: date, last: date })
-    dates = RecallDates { first: min(dates.first, date), last: max(dates.last, date) }
+    entered = max(date, recall.latest_order else date)
+    dates = RecallDates { first: min(dates.first, date), last: max(dates.last, entered) }
   }
 
   recalls

@@ -46,8 +46,9 @@ test "a batch that's short-dated by the next day stops counting then" {
 test "events wait for their product's line, and the board says so" {
   feed = recall(0, "B1") + "oops\n"
   var board = board_of(feed)
-  expect board.rows.is_empty() and board.warnings[0].starts_with("Line 2 was skipped")
-  expect board.warnings[1] == "A isn't shown, since it has no product line"
+  expect board.rows.is_empty() and board.warnings[0].contains("B1 matches no receipt")
+  expect board.warnings[1].starts_with("Line 2 was skipped")
+  expect board.warnings[2] == "A isn't shown, since it has no product line"
 
   board.catch_up(feed + selling(10, 100))
   expect board.available("A") == 0 and board.warnings.size == 1

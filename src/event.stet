@@ -52,10 +52,18 @@ pub data Purchase { id: Code, units: u32, due: Date, expires: Date, batch: Code?
 
 pub data Receipt { batch: Code, units: u32, expires: Date, purchase: Code? = none }
 
-// `written` is the date on its line, if it counts from an earlier one.
-pub data Recall { batch: Code, written: Date? = none }
+pub data Recall {
+  batch: Code,
+  // The date on its line, if it counts from an earlier one.
+  written: Date? = none,
+  // The latest date among the orders above it.
+  latest_order: Date? = none,
+}
 
-pub Recall is Json { skip written }
+pub Recall is Json {
+  skip written
+  skip latest_order
+}
 
 pub fn parse(line: [u8]) -> Event {
   var event = json.decode<Event>(line)
@@ -88,9 +96,13 @@ pub fn trimmed(text: Str) -> Str {
 
 // The feed can't say when a recalled batch stopped selling. So a recall that's dated more than a
 // day after the latest order above it is taken to have come on that order's day.
-pub fn Event.backdate_recall(edit self, latest_order: Date) {
-  if @date.day_number() <= latest_order.day_number() + 1 { return }
-  if edit @change.value is :recall(recall) { recall.written = replace(edit @date, latest_order) }
+pub fn Event.date_recall(edit self, latest_order: Date) {
+  if edit @change.value is :recall(recall) {
+    recall.latest_order = latest_order
+    if @date.day_number() > latest_order.day_number() + 1 {
+      recall.written = replace(edit @date, latest_order)
+    }
+  }
 }
 
 pub fn Event.written_date(self) -> Date {

@@ -9,7 +9,7 @@ const max_total_units = 1_000_000_000_000
 
 pub data Ledger { events: List<Event> = [], total_units: Size = 0 }
 
-pub data Skipped { line: Size, reason: Text }
+pub data Skipped { line: Size, reason: Text, may_be_recall: Bool }
 
 pub type Feed {
   pub readonly ledgers: Map<Text, Ledger> = Map(),
@@ -48,7 +48,8 @@ pub fn Feed.catch_up(edit self, contents: [u8]) -> Update {
     (line, rest) = contents[@size..].cut('\n')
     if not line.trim().is_empty() {
       @add(line, edit changed) catch refusal {
-        skipped = Skipped { line: @line_breaks + 1, reason: refusal.reason }
+        may_be_recall = line.lower_ascii().contains("recall")
+        skipped = Skipped { line: @line_breaks + 1, reason: refusal.reason, may_be_recall }
         if rest is none {
           @unfinished = skipped
           break
@@ -88,7 +89,7 @@ fn Feed.add(edit self, line: [u8], edit changed: Set<Text>) {
     fail Refusal { reason: "it takes {parsed.product} past a trillion units" }
   }
 
-  if @latest_order is some(date) { parsed.backdate_recall(date) }
+  if @latest_order is some(date) { parsed.date_recall(date) }
   if parsed.change.value is :order(_) {
     @latest_order = max(parsed.date, @latest_order else parsed.date)
   }

@@ -51,6 +51,7 @@ test "an order that was skipped or has been removed doesn't decide a recall's da
 test "a line can't give itself another written date" {
   line = recall(9, "B1").replace(`"batch"`, `"written":"2020-01-01","batch"`)
   expect event.parse(line).written_date() == date(9)
+  expect event.parse(line.replace("written", "latest_order")) == event.parse(recall(9, "B1"))
 }
 
 type Piece = line | unended_line | line_break | carriage_return | space | junk
