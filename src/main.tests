@@ -18,8 +18,8 @@ fn open_board(day: Int = 0) -> HostProcess {
   start_command("stock --today {date(day)}", has_terminal: true)
 }
 
-fn open_board_for(days: Int) -> HostProcess {
-  start_command("stock --today {date(0)} --days {days}", has_terminal: true)
+fn open_board_for(days: Int, day: Int = 0) -> HostProcess {
+  start_command("stock --today {date(day)} --days {days}", has_terminal: true)
 }
 
 fn screen(board: HostProcess) -> Text {
@@ -491,8 +491,13 @@ const first_advice = "Buy 200 units by 12 Jan, due 17 Jan."
 
 // This feed has `first_gap` and `first_advice`.
 fn amoxicillin_with_terms() -> Text {
-  (first, some(rest)) = amoxicillin().cut('\n') else panic("it has several lines")
-  with_terms(first, [("lead_days", 5), ("life_days", 400)]) + "\n" + rest
+  (_, some(rest)) = amoxicillin().cut('\n') else panic("it has several lines")
+  described(day: -3) + rest
+}
+
+fn described(day: Int, min_shelf_days: Int = 30) -> Text {
+  line = product(min_shelf_days, day, "AMX", "Amoxicillin")
+  with_terms(line, [("lead_days", 5), ("life_days", 400)])
 }
 
 fn term(name: Str, value: Int) -> Text {
@@ -503,8 +508,8 @@ fn shows_line(board: HostProcess, text: Str) -> Bool {
   becomes_true(2s, () => screen(board).lines().any(line => line.trim() == text))
 }
 
-fn open_page(days: Int = 90) -> HostProcess {
-  board = open_board_for(days)
+fn open_page(day: Int = 0, days: Int = 90) -> HostProcess {
+  board = open_board_for(days, day)
   board.type_text("\r")
   expect shows(board, "Amoxicillin (AMX)")
   board
@@ -755,5 +760,21 @@ test "an old recall that matches nothing has a week from the latest order above 
   with_feed("oops\n" + amoxicillin_with_terms() + recall(-8, "BI", "AMX"), () => {
     expect shows(open_board(), warning) and shows(open_board(day: 6), warning)
     expect shows(open_board(day: 7), "1 warning (press w). Line 1 was skipped:")
+  })
+}
+
+test "a product that's ordered monthly keeps its shortage until the next order" with scenarios {
+  orders = [-89, -59, -29].map(day => order(day, 300, "AMX")).join("")
+  with_feed(described(day: -90) + receipt(-90, "B1", 1000, 400, code: "AMX") + orders, () => {
+    page = open_page()
+    expect shows(page, "Demand is 10.4 a day")
+    expect problems_shown(page) == ["Short of 831 units from 16 Jan onward"]
+    expect shows_line(page, "Buy 303 units by 11 Jan, due 16 Jan.")
+    for (day, demand) in [(-1, "10.8"), (153, "1.7"), (154, "0.0")] {
+      expect shows(open_page(day), "Demand is {demand} a day")
+    }
+
+    add_to_feed(order(1, 300, "AMX"))
+    expect shows(open_page(day: 1), "Demand is 10.4 a day")
   })
 }
