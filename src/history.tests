@@ -235,8 +235,17 @@ fn Model.after(written: [Dated], last_day: Int) -> Model {
   model
 }
 
+fn Model.rate(self) -> Rate { max(@average(), @least_rate()) }
+
+fn Model.least_rate(self) -> Rate {
+  if @whole_days.last_items(28).any(day => day.1 > 0) { return 0 }
+  latest = @whole_days.find_last_where(day => day.1 > 0) else return 0
+  since = @whole_days[latest..]
+  if since.size > 182 { 0 } else { (since[0].1 * 1000).ceil_div(since.size) }
+}
+
 // The other days join the average, busiest first, for as long as they raise it.
-fn Model.rate(self) -> Rate {
+fn Model.average(self) -> Rate {
   recent = @whole_days.last_items(28)
   others = @other_days.filter(other => recent.size < 28 or other.0 > recent[0].0)
   var total = recent.sum(day => day.1), days = recent.size
@@ -343,4 +352,47 @@ test "putting recalls further ahead changes neither the demand nor the stock" (
 
   below = order(end + 2, 1)
   expect position(later + below, end + 10) == position(sooner + below, end + 10)
+}
+
+type Interval = Int where 1 <= it <= 182
+
+// This doesn't ask the model, or the rule for days that are all quiet.
+test "regular orders always leave some demand, and all of theirs if they're four weeks apart" (
+  interval: Interval,
+  units: u16,
+  wait: u8,
+) {
+  var feed = product() + receipt(-1, "B1", 1_000_000)
+  for number in 0..3 { feed += order(number * interval, units) }
+  rate = position(feed, 2 * interval + 1 + wait % interval).rate
+  expect (rate > 0) == (units > 0)
+  expect interval < 28 or rate * interval >= Int(units) * 1000
+}
+
+type Length = Int where 1 <= it <= 100
+
+// Its stock lasts just to its end. `units` are ordered on its second day.
+data Spell { days: Length, has_stock: Bool, units: Few }
+
+// The steps above seldom reach half a year, or a second long wait.
+test "the estimate agrees with the model over long spells with and without stock" (
+  spells: List<Spell>,
+) {
+  var feed = product(), model = Model { min_shelf_days: 0 }, start = 0
+  for spell in spells.first_items(8) {
+    end = start + spell.days
+    if spell.has_stock { feed += receipt(start, "B1", 100, expires: end) }
+    if spell.units > 0 { feed += order(start + 1, spell.units) }
+    for day in start..=end {
+      noted = (day, if day == start + 1 { spell.units } else { 0 })
+      if spell.has_stock and day > start {
+        model.whole_days.push(noted)
+      } else {
+        model.other_days.push(noted)
+      }
+    }
+
+    start = end + 1
+    expect position(feed, start).rate == model.rate()
+  }
 }
