@@ -47,7 +47,8 @@
 
 ### Demand
 - The estimate is the average over the last 28 days that had stock from start to end, rounded up to
-  a thousandth of a unit.
+  a thousandth of a unit. So is the least that it can be when they're all quiet, which README.md
+  describes. The page then still says that it's from 28 full days with stock.
 - Any other day, and today so far, joins the average only if it raises it, and is forgotten once 28
   days with stock have followed it. So a product that has never had stock for a whole day goes by
   its busiest day.

@@ -56,6 +56,15 @@ When the latest order up to today, of any product, is more than 3 days old, the 
 product's page have an alarm that the feed may have stopped. It changes no figure. A feed with no
 orders up to today gets none.
 
+## Demand
+Demand is the average of the orders on the last 28 days with stock, which are days that had some
+from start to end.
+
+If none of those had units ordered, the board takes the latest day with stock that had. Demand is at
+least that day's units, divided by the number of days with stock from then on, that day included.
+This lapses when that number passes 182. It's a guess, and **reads high for a product that's ordered
+only every few months:** 300 units a quarter is 3.3 a day, but reads as 10.0 a month after an order.
+
 ## What to buy
 A product line may give these terms. A later line that leaves one out keeps it, and a line with a bad
 value is skipped. A product gets suggestions once it has the first two.

@@ -7,6 +7,9 @@
 // How many days with stock the estimate looks back over. Whole weeks weigh each weekday equally.
 pub const window = 28
 
+// If those are all quiet, how many it looks back over for one that wasn't.
+const long_window = 182
+
 // Thousandths of a unit a day.
 pub type Rate = Size
 pub const per_unit = 1000
@@ -14,7 +17,10 @@ pub const per_unit = 1000
 // `is_whole` means that there was stock to sell from the start of the day to its end.
 data Observation { ordered: Size, is_whole: Bool }
 
-pub type Demand { days: List<Observation> = [] }
+// The quiet days with stock since the latest one that had units ordered, and that day's units.
+data Lull { days: Size = 0, ordered_before: Size = 0 }
+
+pub type Demand { days: List<Observation> = [], lull: Lull = Lull {} }
 
 pub fn Demand.new() -> Demand { Demand {} }
 
@@ -43,15 +49,40 @@ fn Demand.exceeds(self, rate: Rate) -> Bool {
   total > 0
 }
 
-// Returns the average of the days' orders, rounded up. The days without stock depend on that
-// average themselves, so this searches for the lowest rate that explains every order.
+spec fn Demand.is_too_low(self, rate: Int) -> Bool {
+  excess(@days, rate) > 0 or @lull.is_too_low(rate)
+}
+
+spec fn Lull.is_too_low(self, rate: Int) -> Bool {
+  @days >= 28 and @days + 1 <= 182 and rate * (@days + 1) < @ordered_before * 1000
+}
+
 pub fn Demand.rate(self) -> Rate {
-  claim excess(@days, result) <= 0
-  claim result == 0 or excess(@days, result - 1) > 0
+  claim every rate: Rate { @is_too_low(rate) == (rate < result) }
 
   // However many days had no stock, it's at least the average of the days that had some.
   claim result * @days.count(day => day.is_whole)
     >= 1000 * @days.sum(day => if day.is_whole { day.ordered } else { 0 })
+
+  rate = max(@average(), @lull.least_rate())
+  proof excess_covers_whole_days(@days, rate)
+  rate
+}
+
+// A product that's ordered less often than the window is long still has demand between its orders.
+fn Lull.least_rate(self) -> Rate {
+  claim every rate: Rate { @is_too_low(rate) == (rate < result) }
+
+  if window <= @days < long_window { (@ordered_before * per_unit).ceil_div(@days + 1) } else { 0 }
+}
+
+// Returns the average of the days' orders, rounded up. The days without stock depend on that
+// average themselves, so this searches for the lowest rate that explains every order.
+fn Demand.average(self) -> Rate {
+  claim every rate: Rate { (excess(@days, rate) > 0) == (rate < result) } by {
+    excess_falls(@days, result, rate)
+    excess_falls(@days, rate, result - 1)
+  }
 
   busiest = @days.map(day => day.ordered).max() else return 0
   var low: Rate = 0, high: Rate = busiest * per_unit
@@ -66,7 +97,6 @@ pub fn Demand.rate(self) -> Rate {
     if @exceeds(middle) { low = middle + 1 } else { high = middle }
   }
 
-  proof excess_covers_whole_days(@days, low)
   low
 }
 
@@ -80,7 +110,7 @@ proof fn excess_covers_whole_days(days: [Observation], rate: Int) {
 // Whether every rate that's too low for `other` is too low for this one. Unlike a comparison of two
 // calls of `rate`, this can be chained.
 pub spec fn Demand.is_at_least(self, other: Demand) -> Bool {
-  every rate: Rate { excess(@days, rate) >= excess(other.days, rate) }
+  every rate: Rate { @is_too_low(rate) or not other.is_too_low(rate) }
 }
 
 pub proof fn rate_is_at_least(higher: Demand, lower: Demand) {
@@ -88,10 +118,6 @@ pub proof fn rate_is_at_least(higher: Demand, lower: Demand) {
 
   claim if lower.rate() returns low {
     if higher.rate() returns high { high >= low }
-  } by {
-    if lower.rate() returns low {
-      if higher.rate() returns high { excess_falls(lower.days, high, low - 1) }
-    }
   }
 }
 
@@ -104,6 +130,11 @@ pub spec fn Demand.adds_whole_day_to(self, before: Demand, ordered: Size) -> Boo
     and @days == all[start..]
     and (start == 0 or @days.count(day => day.is_whole) == 28)
     and @days[1..].count(day => day.is_whole) < 28
+    and if ordered > 0 {
+      @lull.days == 0 and @lull.ordered_before == ordered
+    } else {
+      @lull.days == before.lull.days + 1 and @lull.ordered_before == before.lull.ordered_before
+    }
 }
 
 pub fn Demand.whole_days(self) -> Size { @days.count(day => day.is_whole) }
@@ -112,6 +143,7 @@ pub fn Demand.whole_days(self) -> Size { @days.count(day => day.is_whole) }
 pub fn Demand.add_whole_day(edit self, ordered: Size) {
   claim @adds_whole_day_to(old self, ordered)
 
+  if ordered > 0 { @lull = Lull { ordered_before: ordered } } else { @lull.days += 1 }
   @days.push(Observation { ordered, is_whole: true })
   var extra = @whole_days() - window, start = 0
   while extra > 0 or (extra == 0 and not @days[start].is_whole) {
@@ -125,14 +157,14 @@ pub fn Demand.add_whole_day(edit self, ordered: Size) {
   @days.remove_range(0, start)
 }
 
+// Counts quiet days with stock, but leaves them out of the window. So if there are any, a window's
+// worth of days with stock has to be added next.
+pub fn Demand.skip_whole_days(edit self, count: Size) { @lull.days += count }
+
 // Adds a day that had no stock for some or all of it, or that isn't over yet.
 pub fn Demand.add_partial_day(edit self, ordered: Size) {
   claim if (old self).rate() returns before {
     if @rate() returns after { after >= before }
-  } by {
-    if (old self).rate() returns before {
-      if @rate() returns after { excess_falls((old self).days, after, before - 1) }
-    }
   }
 
   claim @is_at_least(old self) and @whole_days() == (old self).whole_days()

@@ -214,7 +214,9 @@ fn Warehouse.advance_to(edit self, day: Day) {
 
   // The rest have no orders. Of those with stock, only the last 28 would stay in the window.
   end = stock.lasts_until(@balances, @policy, @day, day)
-  @day = max(@day, end - demand.window)
+  skipped = max(end - demand.window - @day, 0)
+  @demand.skip_whole_days(skipped)
+  @day += skipped
   while @day < end {
     invariant @day <= end and @has_run_out == (@sellable() == 0)
     invariant end == day
