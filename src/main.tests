@@ -778,3 +778,43 @@ test "a product that's ordered monthly keeps its shortage until the next order" 
     expect shows(open_page(day: 1), "Demand is 10.4 a day")
   })
 }
+
+test "a shortage reopens when the delivery that closed it arrives short-dated" with scenarios {
+  (expires, gap) =
+    each((20, first_gap), (-3153, first_gap), (31, "Short of 180 units from 19 Jan to 5 Feb"))
+  with_first_gap_acknowledged(board => {
+    add_to_feed(bought("P2", 200, due: 0))
+    expect shows(board, "No problems")
+    add_to_feed(receipt(0, "B2", 200, expires, "P2", "AMX"))
+    expect shows(board, "! {gap}")
+
+    scenarios.wait(reading_time)
+    board.type_text("\ra")
+    expect shows(board, "✓ {gap}")
+    quit(board)
+    expect shows(open_page(), "✓ {gap}")
+  })
+}
+
+test "a receipt that names no purchase, or is as promised, reopens nothing" with scenarios {
+  with_first_gap_acknowledged(board => {
+    board.type_text("\r")
+    add_to_feed(receipt(0, "B2", 200, 20, code: "AMX"))
+    expect shows(board, "! 200 units of batch B2") and shows(board, "✓ {first_gap}")
+    add_to_feed(receipt(0, "B3", 50, 500, "P1", "AMX"))
+    expect shows(board, "✓ Short of 150 units from 22 Jan to 5 Feb")
+  })
+}
+
+test "an acknowledgement from before receipts were setbacks holds until one is" with scenarios {
+  with_feed(amoxicillin() + bought("P2", 300) + bought("P2", 0), () => {
+    write_file(
+      acknowledged,
+      `{"by_product":{"AMX":[{"shortage":{"from":"2027-01-17","until":"2027-02-05","units":200,"rate":10000,"setbacks":[{"line":{"date":"2027-01-07","id":"P2","units":0,"due":"2027-01-15","expires":"2028-05-21"},"occurrence":1}],"withheld":[]}}]}}`,
+    )
+    page = open_page()
+    expect shows(page, "✓ {first_gap}")
+    add_to_feed(receipt(0, "B2", 200, 20, "P2", "AMX"))
+    expect shows(page, "! {first_gap}")
+  })
+}
