@@ -66,12 +66,14 @@ test "acknowledging and reopening touch one problem of one product" {
   expect json.decode_saved<Acknowledgements>(json.encode(seen)) == seen
 }
 
-fn shortage_with(more: Str, day: Int = 0) -> Problem {
+fn problems_with(more: Str, day: Int = 0) -> List<Problem> {
   var board = Board.new(today + day, 20)
   board.catch_up(selling(10, 60) + order(0, 10) + purchase("P1", 500, 10) + more)
   row = board.rows.get("A") else panic("it's in the feed")
-  row.outlook.problems[0]
+  row.outlook.problems
 }
+
+fn shortage_with(more: Str, day: Int = 0) -> Problem { problems_with(more, day)[0] }
 
 test "a recalled lot or a late delivery is new even if it has the name of an earlier one" {
   (seen, more) = each(
@@ -108,6 +110,14 @@ type Offset = Int where -1 <= it <= 1
 // With so few values, a line often repeats another or differs from it in just one way.
 data Terms { is_small: Bool, is_soon: Bool, is_slow: Bool, is_short_dated: Bool }
 
+fn Terms.units(self) -> Int {
+  if @is_small { 10 } else { 20 }
+}
+
+fn Terms.expires(self) -> Int {
+  if @is_short_dated { 500 } else { 900 }
+}
+
 fn Terms.due(self) -> Int {
   if @is_soon {
     return if @is_slow { 0 } else { -1 }
@@ -116,9 +126,17 @@ fn Terms.due(self) -> Int {
   if @is_slow { 12 } else { 8 }
 }
 
+type Expiry = Int where 499 <= it <= 501
+
+data Goods { batch: Name, purchase: Name?, is_empty: Bool, expires: Expiry }
+
+fn Goods.units(self) -> Int {
+  if @is_empty { 0 } else { 10 }
+}
+
 type Step =
   | buy(code: Name, id: Name, Offset, Terms, batch: Name?)
-  | receive(code: Name, batch: Name)
+  | receive(code: Name, Offset, Goods)
   | recall(code: Name, batch: Name, Offset)
   | acknowledge(which: u8)
   | reopen(which: u8)
@@ -129,7 +147,7 @@ type Step =
 // The model knows each purchase line and receipt by the step that wrote it, which the feed doesn't
 // say.
 data Written { step: Size, code: Text, id: Name, day: Int, terms: Terms, batch: Name? }
-data Received { step: Size, code: Text, batch: Name, day: Int }
+data Received { step: Size, code: Text, day: Int, goods: Goods }
 data Recalled { code: Text, batch: Name, day: Int }
 
 type Trouble =
@@ -141,17 +159,29 @@ type Trouble =
 data Noted { code: Text, problem: Problem, troubles: List<Trouble> }
 
 fn Written.line(self) -> Text {
-  units = if @terms.is_small { 10 } else { 20 }
-  expires = if @terms.is_short_dated { 500 } else { 900 }
-  purchase(@id.name, units, @terms.due(), expires, @batch.map(batch => batch.name), @code, @day)
+  batch = @batch.map(each => each.name)
+  purchase(@id.name, @terms.units(), @terms.due(), @terms.expires(), batch, @code, @day)
+}
+
+fn Received.line(self) -> Text {
+  id = @goods.purchase.map(each => each.name)
+  receipt(@day, @goods.batch.name, @goods.units(), @goods.expires, id, @code)
+}
+
+fn line_before(written: [Written], code: Str, id: Name, day: Int, step: Size) -> Written? {
+  written
+    .filter(line => line.code == code and line.id == id and (line.day, line.step) < (day, step))
+    .max_by(line => (line.day, line.step))
+}
+
+fn Received.is_setback(self, written: [Written]) -> Bool {
+  id = @goods.purchase else return false
+  promise = line_before(written, @code, id, @day, @step) else return false
+  not @goods.is_empty and @goods.expires < promise.terms.expires()
 }
 
 fn Written.is_setback(self, written: [Written]) -> Bool {
-  earlier = written.filter(other => {
-    other.code == @code and other.id == @id and (other.day, other.step) < (@day, @step)
-  })
-
-  previous = earlier.max_by(other => (other.day, other.step)) else return false
+  previous = line_before(written, @code, @id, @day, @step) else return false
   @terms.is_small > previous.terms.is_small
     or @terms.due() > previous.terms.due()
     or @terms.is_short_dated > previous.terms.is_short_dated
@@ -167,10 +197,11 @@ type Model {
 
 // Each product has waste as well as shortages.
 fn Model.feed(self) -> Text {
+  supplies =
+    @written.map(each => (each.step, each.line())) + @received.map(each => (each.step, each.line()))
   selling(10, 90, expires: 3)
     + selling(10, 90, expires: 3, code: "B")
-    + @written.map(each => each.line()).join("")
-    + @received.map(each => receipt(each.day, each.batch.name, 10, code: each.code)).join("")
+    + supplies.sorted().map(each => each.1).join("")
     + @recalled.map(each => recall(each.day, each.batch.name, each.code)).join("")
 }
 
@@ -182,8 +213,10 @@ fn Model.troubles(self, code: Str) -> List<Trouble> {
   counted = @written.filter(line => line.code == code and line.day <= @day)
   var found =
     counted.filter(line => line.is_setback(@written)).map(line => Trouble.setback(line.step))
-  for lot in @received {
-    if lot.code == code and @is_recalled(code, lot.batch) {
+  arrived = @received.filter(lot => lot.code == code and lot.day <= @day)
+  for lot in arrived {
+    if lot.is_setback(@written) { found.push(:setback(lot.step)) }
+    if not lot.goods.is_empty and @is_recalled(code, lot.goods.batch) {
       found.push(:recalled_receipt(lot.step))
     }
   }
@@ -191,6 +224,8 @@ fn Model.troubles(self, code: Str) -> List<Trouble> {
   for id in Name.all {
     its_lines = counted.filter(line => line.id == id).sorted_by(line => line.day)
     latest = its_lines.last() else continue
+    delivered = arrived.filter(lot => lot.goods.purchase == id).sum(lot => lot.goods.units())
+    if delivered >= latest.terms.units() { continue }
     if its_lines.filter_map(line => line.batch).last() is some(batch)
         and @is_recalled(code, batch) {
       found.push(:recalled_delivery(id, batch))
@@ -231,9 +266,9 @@ test "an acknowledged shortage reopens just for a new setback, recalled lot or l
         code = name.name.upper_ascii()
         model.written.push(Written { step: at, code, id, day: model.day + offset, terms, batch })
       }
-      :receive(name, batch) => {
+      :receive(name, offset, goods) => {
         code = name.name.upper_ascii()
-        model.received.push(Received { step: at, code, batch, day: model.day })
+        model.received.push(Received { step: at, code, day: model.day + offset, goods })
       }
       :recall(name, batch, offset) => {
         code = name.name.upper_ascii()
@@ -263,5 +298,32 @@ test "an acknowledged shortage reopens just for a new setback, recalled lot or l
       expect app.open_problems(row)
         == row.outlook.problems.filter(problem => model.is_open(code, problem))
     }
+  }
+}
+
+type Soon = Int where -1 <= it <= 12
+type Tens = Int where 0 <= it <= 6
+
+// What can become of a purchase.
+type Turn =
+  | rewritten(units: Tens, due: Soon, expires: Soon)
+  | received(units: Tens, expires: Soon)
+  | recalled
+
+// This doesn't ask what a setback is.
+test "whatever becomes of the purchase that closed a shortage, it doesn't come back dealt with" (
+  turns: List<Turn>,
+) {
+  seen = shortage_with("")
+  var more = purchase("P2", 50, 0, 10, "B2")
+  expect problems_with(more).all(problem => problem is not :shortage(_))
+  for turn in turns.first_items(6) {
+    more += match turn {
+      :rewritten(tens, due, expires) => purchase("P2", tens * 10, due, expires, day: 0)
+      :received(tens, expires) => receipt(0, "B2", tens * 10, expires, "P2")
+      :recalled => recall(0, "B2")
+    }
+
+    expect not problems_with(more).any(problem => deals_with(seen, problem))
   }
 }

@@ -22,10 +22,17 @@ pub spec fn latest_line(events: [Event], id: Text) -> Purchase? {
 
 // The rule in README.md's words, which the claims use so that they share nothing with the code.
 pub spec fn is_setback(events: [Event], at: Int) -> Bool {
-  0 <= at < events.size
-    and events[at].change.value is :purchase(now)
-    and latest_line(events[..at], now.id) is some(before)
-    and not (now.units >= before.units and now.due <= before.due and now.expires >= before.expires)
+  0 <= at < events.size and match events[at].change.value {
+    :purchase(now) => latest_line(events[..at], now.id) is some(before)
+      and not (now.units >= before.units
+        and now.due <= before.due
+        and now.expires >= before.expires)
+    :receipt(receipt) => receipt.units >= 1
+      and receipt.purchase is some(id)
+      and latest_line(events[..at], id) is some(before)
+      and not receipt.expires >= before.expires
+    :product(_) | :order(_) | :recall(_) => false
+  }
 }
 
 spec fn says(event: Event, line: Line) -> Bool {
