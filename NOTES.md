@@ -87,11 +87,13 @@
   acknowledged ones both by over a tenth and by more than one unit.
 - All of a product's shortages also come back after a setback, as README.md describes. A line that's
   worse in one way is a setback even if it's better in another, or its purchase has been received.
-  A new purchase, a repeated line and a trial aren't setbacks.
+  A new purchase, a repeated purchase line, a trial and a receipt with no line of its purchase before
+  it aren't setbacks.
 - A purchase's "line before" goes by the order in which events count. A setback is new unless it
   already counted on the buyer's board when they acknowledged, so a backdated one is new too.
 - An acknowledgement that was saved with no record of setbacks answers for a shortage only while its
-  product has none. The same goes for recalled lots and late deliveries.
+  product has none. The same goes for recalled lots and late deliveries. One that was saved before
+  receipts could be setbacks has no record of those, so even an older such receipt reopens it.
 - A recalled lot in the warehouse is known by its batch and the day that it was received, a recalled
   delivery by its purchase and batch, and a late one by its purchase and due date. A change of units
   makes none of them new. A recalled delivery doesn't also count as late.

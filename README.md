@@ -126,8 +126,9 @@ nothing, and then the rest. The screen quotes the first, and `w` lists them all 
 
 ## When a shortage comes back
 A setback is a purchase line with fewer units, a later due date or an earlier expiry date than that
-purchase's line before it. From its day, it reopens all of the product's acknowledged shortages, for
-every buyer, until they're acknowledged again.
+purchase's line before it. So is a receipt of at least one unit that expires earlier than its
+purchase's last line before it said. From its day, a setback reopens all of the product's
+acknowledged shortages, for every buyer, until they're acknowledged again.
 
 Setbacks are found in the feed as it stands, so change a purchase by adding a line. An edit that
 leaves no trace of a setback reopens nothing, and can bring back an earlier `✓`. That happens if you

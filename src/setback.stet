@@ -1,15 +1,43 @@
-// Finds the lines that make a purchase worse than its line before.
+// Finds the purchase lines and receipts that are worse than their purchase's line before.
 import time { Date }
-import ./event { Event, Purchase }
+import ./event { Event, Purchase, Receipt }
 
 // A setback is known by what its line says, and not by its place in the file or among the others,
 // since old lines may be removed and new ones backdated. A purchase can be canceled twice in a day,
 // so `occurrence` numbers the lines that say the same, from 1.
 pub data Setback { line: Line, occurrence: Size }
 
-pub data Line { date: Date, id: Text, units: u32, due: Date, expires: Date }
+// `id` is the purchase's. A receipt's `due` is the day that it came.
+pub data Line {
+  date: Date,
+  id: Text,
+  units: u32,
+  due: Date,
+  expires: Date,
+  is_receipt: Bool = false,
+}
 
-fn is_worse(now: Purchase, before: Purchase) -> Bool {
+// Returns none if the event isn't about a purchase.
+fn line_of(event: Event) -> Line? {
+  claim every line: Line { (result == line) == says(event, line) }
+
+  date = event.date
+  match event.change.value {
+    :purchase(Purchase { id, units, due, expires, .. }) => Line { date, id, units, due, expires }
+    :receipt(Receipt { purchase, units, expires, .. }) => Line {
+      date,
+      id: try purchase,
+      units,
+      due: date,
+      expires,
+      is_receipt: true,
+    }
+    :product(_) | :order(_) | :recall(_) => none
+  }
+}
+
+fn is_worse(now: Line, before: Purchase) -> Bool {
+  if now.is_receipt { return now.units > 0 and now.expires < before.expires }
   now.units < before.units or now.due > before.due or now.expires < before.expires
 }
 
@@ -36,6 +64,13 @@ pub spec fn is_setback(events: [Event], at: Int) -> Bool {
 }
 
 spec fn says(event: Event, line: Line) -> Bool {
+  if line.is_receipt {
+    return event.change.value is :receipt(receipt)
+      and receipt.purchase == line.id
+      and (event.date, receipt.units, event.date, receipt.expires)
+        == (line.date, line.units, line.due, line.expires)
+  }
+
   event.change.value is :purchase(purchase)
     and (event.date, purchase.id, purchase.units, purchase.due, purchase.expires)
       == (line.date, line.id, line.units, line.due, line.expires)
@@ -91,16 +126,14 @@ pub fn find_all(events: [Event]) -> Set<Setback> {
 
     invariant found.size == range_list(0, done).count(at => is_setback(events, at))
 
-    :purchase(purchase) = event.change.value else continue
-    Purchase { id, units, due, expires, .. } = purchase
-    line = Line { date: event.date, id, units, due, expires }
+    line = line_of(event) else continue
     edit occurrence = occurrences.get_or_insert(line, 0)
     occurrence += 1
-    if latest.get(id) is some(before) and is_worse(purchase, before) {
+    if latest.get(line.id) is some(before) and is_worse(line, before) {
       found.add(Setback { line, occurrence })
     }
 
-    latest[id] = purchase
+    if event.change.value is :purchase(purchase) { latest[purchase.id] = purchase }
   }
 
   found

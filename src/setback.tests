@@ -10,9 +10,10 @@ test "a line that's worse in one way is a setback, even if it's better in the ot
   expect setbacks(purchase("P1", 100, 5, 900) + change + change).size == 1
 }
 
-test "a receipt, a batch's name or another purchase isn't a setback" {
+test "a sound or empty receipt, a batch's name or another purchase isn't a setback" {
   change = each(
     receipt(0, "B1", 30, purchase: "P1"),
+    receipt(0, "B1", 0, 899, purchase: "P1"),
     purchase("P1", 100, 5, batch: "B1"),
     purchase("P2", 0, 9),
   )
@@ -33,4 +34,18 @@ test "removing an old setback neither disguises a new one nor changes the rest" 
   second = purchase("P2", 100, 5) + purchase("P2", 0, 5)
   expect not setbacks(first).has_all(setbacks(second))
   expect setbacks(first + second).has_all(setbacks(second))
+}
+
+test "a receipt is compared with its purchase's last line before it, if there is one" {
+  (promise, unit) = (purchase("P1", 100, 5, 900), receipt(0, "B1", 1, 900, "p1"))
+  longer = purchase("P1", 100, 5, 901, day: 0)
+  expect setbacks(promise + longer + unit).size == 1
+  expect setbacks(unit + purchase("P1", 100, 5, 901) + unit).size == 2
+  expect setbacks(each("", promise) + unit + longer).is_empty()
+}
+
+test "a receipt isn't taken for a purchase line that had the same figures" {
+  promise = purchase("P1", 100, 0, 900)
+  recorded = setbacks(promise + purchase("P1", 100, 0, 20, day: 0))
+  expect not recorded.has_all(setbacks(promise + receipt(0, "B1", 100, 20, "P1")))
 }
