@@ -818,3 +818,24 @@ test "an acknowledgement from before receipts were setbacks holds until one is" 
     expect shows(page, "! {first_gap}")
   })
 }
+
+test "demand stays put through a long shortage, until the orders change" with scenarios {
+  weekly = List.filled_by(22, week => order(7 * week - 147, 70, "AMX")).join("")
+  with_feed(described(day: -150) + receipt(-150, "B1", 281, 400, code: "AMX") + weekly, () => {
+    for (day, demand) in [(-120, "10.0"), (-119, "12.1"), (-60, "12.1"), (0, "12.1")] {
+      expect shows(open_page(day), "Demand is {demand} a day")
+    }
+
+    page = open_page()
+    expect shows_line(page, "Buy 362 units by 7 Jan, due 12 Jan. 48 units short before then.")
+    add_to_feed(order(0, 1420, "AMX"))
+    expect shows(page, "Demand is 20.0 a day") and shows(open_page(day: 30), "Demand is 20.0 a day")
+  })
+}
+
+test "a product that has never had stock goes by its days from the first order" with scenarios {
+  orders = order(-4, 10, "AMX") + order(-2, 50, "AMX") + order(-1, 4, "AMX")
+  with_feed(described(day: -30) + orders, () => {
+    expect shows(open_page(), "Demand is 20.0 a day")
+  })
+}
