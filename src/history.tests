@@ -244,16 +244,39 @@ fn Model.least_rate(self) -> Rate {
   if since.size > 182 { 0 } else { (since[0].1 * 1000).ceil_div(since.size) }
 }
 
-// The other days join the average, busiest first, for as long as they raise it.
+// Tries every way for the runs of other days to join the average.
 fn Model.average(self) -> Rate {
   recent = @whole_days.last_items(28)
   others = @other_days.filter(other => recent.size < 28 or other.0 > recent[0].0)
-  var total = recent.sum(day => day.1), days = recent.size
-  for ordered in others.map(other => other.1).sorted().reversed() {
-    if days == 0 or ordered * days > total { (total, days) = (total + ordered, days + 1) }
+
+  // The most units that any choices give, by the number of their days.
+  var most = Map.of_pairs([(recent.size, recent.sum(day => day.1))])
+  for run in unbroken_runs(others) {
+    first = run.find_where(ordered => ordered > 0) else continue
+    for days, units in copy most {
+      var total = units
+      for at, ordered in run[first..] {
+        total += ordered
+        edit best = most.get_or_insert(days + at + 1, total)
+        best = max(best, total)
+      }
+    }
   }
 
-  (total * 1000).ceil_div(days)
+  most
+      .filter_map((days, units) => if days > 0 { (units * 1000).ceil_div(days) } else { none })
+      .max()
+    else 0
+}
+
+fn unbroken_runs(days: [(Int, Size)]) -> List<List<Size>> {
+  var runs = List<List<Size>>()
+  for at, (day, ordered) in days {
+    if at == 0 or day != days[at - 1].0 + 1 { runs.push([]) }
+    runs[runs.size - 1].push(ordered)
+  }
+
+  runs
 }
 
 // Returns the units still to come of this purchase, the day that they're due and their batch.
@@ -367,6 +390,22 @@ test "regular orders always leave some demand, and all of theirs if they're four
   rate = position(feed, 2 * interval + 1 + wait % interval).rate
   expect (rate > 0) == (units > 0)
   expect interval < 28 or rate * interval >= Int(units) * 1000
+}
+
+type Often = Int where 1 <= it <= 28
+
+// This doesn't ask which days join the average. The days with stock and those without can each
+// have up to one order more than their share.
+test "however long a shortage is, regular orders read at most two orders in 28 days too high" (
+  interval: Often,
+  units: u16,
+  unfilled: u8,
+) {
+  filled = 28 / interval + 1
+  var feed = product() + receipt(-1, "B1", filled * units + 1)
+  for number in 0..=filled + unfilled { feed += order(number * interval, units) }
+  rate = position(feed, (filled + unfilled) * interval).rate
+  expect rate <= (Int(units) * 1000).ceil_div(interval) + (Int(units) * 2000).ceil_div(28)
 }
 
 type Length = Int where 1 <= it <= 100
