@@ -10,8 +10,9 @@
 ## Rules that must always hold
 1. A recalled batch, or one with too little shelf life, never counts as available.
 2. Every projected unit is sold, expired or left over, exactly once.
-3. Days without stock don't lower the estimate of demand. For this, a recalled batch is stock until
-   its recall counts.
+3. Days without stock never lower the estimate of demand: it doesn't fall as one passes, and is never
+   below what the days with stock give alone. For this, a recalled batch is stock until its recall
+   counts.
 4. The batch that expires first is sold first, and no demand goes unmet while there's stock to sell.
 5. Suggesting a purchase, or trying one or a delivery date, changes nothing real.
 6. An acknowledgement isn't lost, and never hides a new problem or one that has become clearly worse.
@@ -49,9 +50,8 @@
 - The estimate is the average over the last 28 days that had stock from start to end, rounded up to
   a thousandth of a unit. So is the least that it can be when they're all quiet, which README.md
   describes. The page then still says that it's from 28 full days with stock.
-- Any other day, and today so far, joins the average only if it raises it, and is forgotten once 28
-  days with stock have followed it. So a product that has never had stock for a whole day goes by
-  its busiest day.
+- The other days join by runs, as README.md describes. A run is forgotten once 28 days with stock
+  have followed it. Today so far is part of a run that reaches yesterday, even if it has stock.
 - An order that couldn't be filled counts as demand, and doesn't wait for the next delivery.
 - What has been ordered today is taken off today's projected demand.
 - A day with an empty shelf is a gap for any product that has demand, however slowly it sells.

@@ -65,6 +65,12 @@ least that day's units, divided by the number of days with stock from then on, t
 This lapses when that number passes 182. It's a guess, and **reads high for a product that's ordered
 only every few months:** 300 units a quarter is 3.3 a day, but reads as 10.0 a month after an order.
 
+The other days, and today so far, join the average by unbroken runs. A run joins from its first day
+with units ordered up to any one of its days, quiet days included, or not at all. The board takes
+whichever choices give the highest estimate, even for a product that has never had stock. That's a
+guess too, and **reads somewhat high in a shortage:** 70 units every week read as 12.1 a day. But
+it's slow to follow a rise late in a long shortage, which joins only with all the days before it.
+
 ## What to buy
 A product line may give these terms. A later line that leaves one out keeps it, and a line with a bad
 value is skipped. A product gets suggestions once it has the first two.

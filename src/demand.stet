@@ -1,8 +1,9 @@
 // Estimates a product's daily demand from its recent orders.
 //
 // A day without stock shows only part of the demand, since customers stop ordering what isn't
-// there. So such a day counts as its own orders or as the estimate, whichever is more, and it
-// doesn't use up a place in the window.
+// there. So an unbroken run of such days joins the average, from its first order, only as far as
+// gives the highest estimate. It doesn't use up places in the window.
+part proofs/demand
 
 // How many days with stock the estimate looks back over. Whole weeks weigh each weekday equally.
 pub const window = 28
@@ -14,39 +15,77 @@ const long_window = 182
 pub type Rate = Size
 pub const per_unit = 1000
 
-// `is_whole` means that there was stock to sell from the start of the day to its end.
-data Observation { ordered: Size, is_whole: Bool }
+data Observation {
+  ordered: Size,
+  // Whether there was stock to sell from the start of the day to its end.
+  is_whole: Bool,
+  // In a run without stock, the quiet days since its previous order. They join with this day.
+  quiet_before: Size = 0,
+} where quiet_before == 0 or not is_whole
 
 // The quiet days with stock since the latest one that had units ordered, and that day's units.
 data Lull { days: Size = 0, ordered_before: Size = 0 }
 
-pub type Demand { days: List<Observation> = [], lull: Lull = Lull {} }
+pub type Demand {
+  days: List<Observation> = [],
+  // The days since the last of those, which had neither stock nor orders.
+  idle_days: Size = 0,
+  lull: Lull = Lull {},
+}
 
 pub fn Demand.new() -> Demand { Demand {} }
 
-// How far the orders are above what `rate` would explain.
-spec fn excess(days: [Observation], rate: Int) -> Int { days.sum(day => day_excess(day, rate)) }
+// Which of the days join the average.
+spec data Choice { joins: List<Bool> }
+
+// Every day with stock joins. Any other can join only if the one before it does.
+spec fn is_choice(days: [Observation], joins: [Bool]) -> Bool {
+  joins.size == days.size and every at, day in days {
+    if day.is_whole { joins[at] } else { at == 0 or joins[at - 1] or not joins[at] }
+  }
+}
+
+// How far the orders of the days that join are above what `rate` would explain.
+spec fn excess_of(days: [Observation], joins: [Bool], rate: Int) -> Int {
+  (some(day), some(has_joined)) = (days.last(), joins.last()) else return 0
+  excess_of(days[..days.size - 1], joins[..joins.size - 1], rate)
+    + if has_joined { day_excess(day, rate) } else { 0 }
+}
 
 spec fn day_excess(day: Observation, rate: Int) -> Int {
-  if day.is_whole { day.ordered * 1000 - rate } else { max(day.ordered * 1000 - rate, 0) }
+  day.ordered * 1000 - rate * (day.quiet_before + 1)
 }
 
-proof fn excess_falls(days: [Observation], low: Int, high: Int) {
-  claim if low <= high { excess(days, high) <= excess(days, low) }
+spec fn excess(days: [Observation], rate: Int) -> Int { most_excess(days, rate, false) }
+
+// The most that any choice has. With `must_join`, it has to include the last day.
+spec fn most_excess(days: [Observation], rate: Int, must_join: Bool) -> Int {
+  day = days.last() else return 0
+  before = days[..days.size - 1]
+  joined = most_excess(before, rate, not day.is_whole) + day_excess(day, rate)
+  if must_join or day.is_whole { joined } else { max(joined, excess(before, rate)) }
 }
 
+// Returns whether the runs can join in such a way that the average is above `rate`.
 fn Demand.exceeds(self, rate: Rate) -> Bool {
   claim result == (excess(@days, rate) > 0)
 
-  var total = 0
+  // `joined` has the current run up to here. A huge order after a long wait takes it past an Int.
+  var best: i128 = 0, joined: i128 = 0
   for at, day in @days {
-    invariant total == excess(@days[..at], rate)
+    invariant best == excess(@days[..at], rate) and joined == most_excess(@days[..at], rate, true)
 
-    above = day.ordered * per_unit - rate
-    if day.is_whole or above > 0 { total += above }
+    above = i128(day.ordered * per_unit) - i128(rate) * (day.quiet_before + 1)
+    if day.is_whole {
+      best += above
+      joined = best
+    } else {
+      joined += above
+      best = max(best, joined)
+    }
   }
 
-  total > 0
+  best > 0
 }
 
 spec fn Demand.is_too_low(self, rate: Int) -> Bool {
@@ -76,16 +115,30 @@ fn Lull.least_rate(self) -> Rate {
   if window <= @days < long_window { (@ordered_before * per_unit).ceil_div(@days + 1) } else { 0 }
 }
 
-// Returns the average of the days' orders, rounded up. The days without stock depend on that
-// average themselves, so this searches for the lowest rate that explains every order.
+// Returns the average of the days' orders, rounded up. How far each run joins depends on that
+// average itself, so this searches for the lowest rate that explains every order.
 fn Demand.average(self) -> Rate {
+  // No choice has a higher average, and one has this.
+  claim every choice: Choice {
+    if is_choice(@days, choice.joins) { excess_of(@days, choice.joins, result) <= 0 }
+  } by {
+    no_choice_has_more(@days, choice.joins, result, false)
+  }
+
+  claim result == 0 or any choice: Choice {
+    is_choice(@days, choice.joins) and excess_of(@days, choice.joins, result - 1) > 0
+  } by {
+    some_choice_has_as_much(@days, result - 1)
+  }
+
   claim every rate: Rate { (excess(@days, rate) > 0) == (rate < result) } by {
-    excess_falls(@days, result, rate)
-    excess_falls(@days, rate, result - 1)
+    excess_falls(@days, result, rate, false)
+    excess_falls(@days, rate, result - 1, false)
   }
 
   busiest = @days.map(day => day.ordered).max() else return 0
   var low: Rate = 0, high: Rate = busiest * per_unit
+  proof busiest_day_explains_all(@days, high, false)
   while low < high {
     // `high` explains every order.
     invariant low <= high and excess(@days, high) <= 0
@@ -98,13 +151,6 @@ fn Demand.average(self) -> Rate {
   }
 
   low
-}
-
-proof fn excess_covers_whole_days(days: [Observation], rate: Int) {
-  claim excess(days, rate) + rate * days.count(day => day.is_whole)
-    >= 1000 * days.sum(day => if day.is_whole { day.ordered } else { 0 })
-
-  if days.size > 0 { excess_covers_whole_days(days[..days.size - 1], rate) }
 }
 
 // Whether every rate that's too low for `other` is too low for this one. Unlike a comparison of two
@@ -130,6 +176,7 @@ pub spec fn Demand.adds_whole_day_to(self, before: Demand, ordered: Size) -> Boo
     and @days == all[start..]
     and (start == 0 or @days.count(day => day.is_whole) == 28)
     and @days[1..].count(day => day.is_whole) < 28
+    and @idle_days == 0
     and if ordered > 0 {
       @lull.days == 0 and @lull.ordered_before == ordered
     } else {
@@ -145,6 +192,7 @@ pub fn Demand.add_whole_day(edit self, ordered: Size) {
 
   if ordered > 0 { @lull = Lull { ordered_before: ordered } } else { @lull.days += 1 }
   @days.push(Observation { ordered, is_whole: true })
+  @idle_days = 0
   var extra = @whole_days() - window, start = 0
   while extra > 0 or (extra == 0 and not @days[start].is_whole) {
     invariant 0 <= start < @days.size and extra == @days[start..].count(day => day.is_whole) - 28
@@ -169,5 +217,12 @@ pub fn Demand.add_partial_day(edit self, ordered: Size) {
 
   claim @is_at_least(old self) and @whole_days() == (old self).whole_days()
 
-  if ordered > 0 { @days.push(Observation { ordered, is_whole: false }) }
+  if ordered == 0 { return @add_idle_days(1) }
+  has_run_begun = @days.last() is some(last) and not last.is_whole
+  quiet_before = if has_run_begun { @idle_days } else { 0 }
+  @days.push(Observation { ordered, is_whole: false, quiet_before })
+  @idle_days = 0
 }
+
+// Adds days that had neither stock throughout nor orders.
+pub fn Demand.add_idle_days(edit self, count: Size) { @idle_days += count }

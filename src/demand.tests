@@ -33,21 +33,24 @@ test "a rush that empties the shelf raises the estimate until it leaves the wind
   expect demand.rate() == 10_000
 }
 
-test "a product that has never had stock goes by its busiest day" {
+test "a product that has never had stock goes by its best average from its first order" {
   var demand = Demand.new()
-  for ordered in [3, 8, 0] { demand.add_partial_day(ordered) }
-  expect demand.rate() == 8000
+  for ordered in [0, 3, 8, 0] { demand.add_partial_day(ordered) }
+  expect demand.rate() == 5500
 }
 
-test "a day without stock doesn't lower the estimate, wherever it falls" (
+test "days without stock don't lower the estimate, after any run or as a run of their own" (
   days: List<(u16, Bool)>,
-  ordered: u16,
+  more: List<u16>,
   place: u8,
 ) {
-  var without = Demand.new(), with_gap = Demand.new()
+  var without = Demand.new(), with_gap = Demand.new(), to_add = copy more
   for at, (units, is_whole) in days {
-    if at == place % days.size { with_gap.add_partial_day(ordered) }
     if is_whole {
+      if at >= place % days.size {
+        for ordered in replace(edit to_add, []) { with_gap.add_partial_day(ordered) }
+      }
+
       without.add_whole_day(units)
       with_gap.add_whole_day(units)
     } else {
@@ -56,5 +59,7 @@ test "a day without stock doesn't lower the estimate, wherever it falls" (
     }
   }
 
-  expect with_gap.rate() >= without.rate()
+  for ordered in to_add { with_gap.add_partial_day(ordered) }
+  with_stock = with_whole_days(days.filter(day => day.1).map(day => Size(day.0)))
+  expect with_gap.rate() >= without.rate() >= with_stock.rate()
 }

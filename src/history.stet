@@ -232,7 +232,7 @@ fn Warehouse.advance_to(edit self, day: Day) {
     @start_next_day()
   }
 
-  // Days with neither stock nor orders say nothing.
+  @demand.add_idle_days(day - @day)
   @day = day
 }
 

@@ -77,6 +77,11 @@ test "stock that was received on an unknown date is quick to replay" {
   }
 }
 
+test "the largest orders can end the longest run without stock" {
+  feed = product() + order(-719_162 - today, 1) + order(0, 4_000_000_000).repeat(249)
+  expect position(feed).rate == 996_000_000_001_000.ceil_div(719_163 + today)
+}
+
 test "a new minimum shelf life doesn't rewrite the past" {
   found = position(product(0) + receipt(-5, "B1", 30, 20) + order(-4, 10) + product(60, day: -2))
   expect found.units_on_hand() == [20] and found.policy.min_shelf_days == 60
