@@ -839,3 +839,41 @@ test "a product that has never had stock goes by its days from the first order" 
     expect shows(open_page(), "Demand is 20.0 a day")
   })
 }
+
+fn new_product() -> Text {
+  described(day: -3, min_shelf_days: 0) + receipt(-3, "B1", 1000, 29, code: "AMX")
+}
+
+test "waste that was acknowledged before the first order comes back after it" with scenarios {
+  with_feed(new_product(), () => {
+    page = open_page()
+    page.type_text("a")
+    expect shows(page, "✓ 1,000 units of batch B1 can't be sold in time")
+    add_to_feed(order(0, 200, "AMX"))
+    expect shows(open_page(day: 10), "! 467 units of batch B1 can't be sold in time")
+  })
+}
+
+test "waste comes back once demand has more than doubled, and can be acknowledged" with scenarios {
+  with_feed(new_product() + order(-2, 10, "AMX") + order(-1, 10, "AMX"), () => {
+    page = open_page()
+    page.type_text("\x1b[Ba")
+    expect shows(page, "✓ 680 units of batch B1")
+    add_to_feed(order(0, 40, "AMX"))
+    expect shows(page, "Demand is 20.0 a day") and shows(page, "✓ 360 units of batch B1")
+    add_to_feed(order(0, 3, "AMX"))
+    expect shows(page, "Demand is 21.0 a day") and shows(page, "! 328 units of batch B1")
+
+    scenarios.wait(reading_time)
+    page.type_text("a")
+    expect shows(page, "✓ 328 units of batch B1") and shows(open_page(), "✓ 328 units of batch B1")
+  })
+}
+
+test "an old acknowledgement of waste holds whatever the demand, until it grows" with scenarios {
+  with_feed(new_product() + order(0, 200, "AMX"), () => {
+    write_file(acknowledged, `{"by_product":{"AMX":[{"waste":{"lot":"batch B1","units":450}}]}}`)
+    expect shows(open_page(day: 10), "✓ 467 units of batch B1")
+    expect shows(open_page(day: 11), "! 508 units of batch B1")
+  })
+}
