@@ -1,6 +1,6 @@
 import ./app { App }
 import ./board { Board }
-import ./lines { date, order, purchase, recall, receipt, selling, today }
+import ./lines { date, order, product, purchase, recall, receipt, selling, today }
 import ./problem { Late, Loss }
 
 fn gap(from: Int, until: Int?, rate: Size = 10_000, units: Size = 1) -> Problem {
@@ -325,5 +325,35 @@ test "whatever becomes of the purchase that closed a shortage, it doesn't come b
     }
 
     expect not problems_with(more).any(problem => deals_with(seen, problem))
+  }
+}
+
+type Trade = order(units: Tens) | next_day | acknowledge | reopen
+
+// The model notes the figures that were on the board, and not what the problem recorded.
+test "waste is dealt with just while its units and the demand are near those that a buyer saw" (
+  trades: List<Trade>,
+  is_short_dated: Bool,
+) {
+  var feed = product(if is_short_dated { 90 } else { 0 }) + receipt(-3, "B1", 100_000, 60)
+  var board = Board.new(today, 1), saved = Acknowledgements.new(), noted = List<(Size, Size)>()
+  for trade in trades.first_items(40) {
+    if trade is :order(tens) { feed += order(board.today - today, tens * 10) }
+    if trade == :next_day { board.set_today(board.today + 1) }
+    board.catch_up(feed)
+    row = board.rows.get("A") else panic("it's in the feed")
+    problem = row.outlook.problems.last() else panic("most of the batch is waste")
+    (units, rate) = (row.outlook.waste(), row.position.rate)
+    is_dealt_with = noted.any(seen => units * 10 <= seen.0 * 11 and rate <= seen.1 * 2)
+    expect json.decode_saved<Acknowledgements>(json.encode(saved)).has("A", problem)
+      == is_dealt_with
+
+    if trade == :acknowledge and not is_dealt_with {
+      saved.apply(:acknowledge("A", problem))
+      noted.push((units, rate))
+    } else if trade == :reopen and is_dealt_with {
+      saved.apply(:reopen("A", problem))
+      noted.retain(seen => units * 10 > seen.0 * 11)
+    }
   }
 }
