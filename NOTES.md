@@ -103,6 +103,9 @@
   that recorded no batch doesn't cover it.
 - Waste comes back if it grows by over a tenth, a recall if it grows at all, and a late delivery if
   it misses a new date.
+- Waste that's already short-dated also comes back with demand, as README.md describes. Demand is
+  compared in thousandths of a unit. Reopening waste also removes the acknowledgements that only
+  demand had set aside, so their `✓` doesn't return when it falls.
 - The board that saves an acknowledgement shows it only once it's safely saved. If the file is
   damaged, every problem shows as open, and the file is left alone.
 - If a delivery splits an acknowledged shortage, both parts stay acknowledged, and reopening either

@@ -102,6 +102,10 @@ Waste doesn't depend on the horizon. Each lot is followed until it's sold or exp
 at most. **This assumes steady demand,** at today's estimate, so distant waste is only a rough guide
 for a seasonal product, and all that expires is waste for one with no demand yet.
 
+Acknowledged waste comes back if it grows by over a tenth, and while demand is more than twice what it
+was when acknowledged. So if there was none, any demand reopens it. It can be acknowledged again. An
+acknowledgement that was saved with no record of demand goes only by the units.
+
 Strips, shortages and the table of lots stop at the horizon, so later waste is under "Left" there.
 
 ## Recalls

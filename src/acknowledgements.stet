@@ -61,6 +61,13 @@ spec fn answers_for(then: Problem, now: Problem) -> Bool {
     if withholds_more(seen, new) { return false }
   }
 
+  if then is :waste(seen)
+      and now is :waste(new)
+      and seen.rate is some(was)
+      and new.rate is some(rate) {
+    if rate - was > was { return false }
+  }
+
   is_no_worse(then, now)
 }
 
@@ -93,11 +100,21 @@ fn has_new_withheld(then: Problem, now: Problem) -> Bool {
     and new.withheld.value.any((lot, count) => count > (seen.withheld.value.get(lot) else 0))
 }
 
+// This isn't part of `covers`, so that reopening waste also removes an acknowledgement from when
+// demand was lower. Otherwise its tick would return as demand fell.
+fn has_new_demand(then: Problem, now: Problem) -> Bool {
+  (:waste(seen), :waste(new)) = (then, now) else return false
+  seen.rate is some(before) and new.rate is some(after) and after > 2 * before
+}
+
 // Returns whether a buyer who has dealt with `then` has dealt with `now`.
 pub fn deals_with(then: Problem, now: Problem) -> Bool {
   claim result == answers_for(then, now)
 
-  covers(then, now) and not has_new_setback(then, now) and not has_new_withheld(then, now)
+  covers(then, now)
+    and not has_new_setback(then, now)
+    and not has_new_withheld(then, now)
+    and not has_new_demand(then, now)
 }
 
 spec fn Acknowledgements.of(self, code: Str) -> [Problem] { @by_product.get(code) else [] }
@@ -129,6 +146,13 @@ pub fn Acknowledgements.has(self, code: Str, problem: Problem) -> Bool {
       result
         or withholds_more(seen, new)
         or any setback in new.setbacks.value { not seen.setbacks.value.has(setback) }
+    }
+  }
+
+  // Once a product has demand, what was acknowledged while it had none hides no waste.
+  claim if result and problem is :waste(new) and new.rate is some(rate) and rate > 0 {
+    any each in saved {
+      each is :waste(seen) and seen.lot == new.lot and seen.rate != 0
     }
   }
 

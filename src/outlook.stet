@@ -160,6 +160,11 @@ pub fn assess(position: Position, today: Day, horizon: Horizon) -> Outlook {
     }
   }
 
+  // All waste records the demand, even if it's already short-dated.
+  claim every problem in result.problems {
+    if problem is :waste(loss) { loss.rate == position.rate }
+  }
+
   // No shortage leaves out a setback, whether or not that changed it.
   claim every problem in result.problems {
     if problem is :shortage(shortage) { identical(shortage.setbacks, position.setbacks) }
@@ -192,7 +197,7 @@ pub fn assess(position: Position, today: Day, horizon: Horizon) -> Outlook {
     projected.balances, fates, in_order, policy, today, position.rate, position.ordered_today,
     horizon,
   )
-  of_lots = lot_problems(fates, held)
+  of_lots = lot_problems(fates, held, position.rate)
   prove every at in 0..horizon {
     of_lots.count(problem => is_short_on(problem, today + at)) == 0
   }
@@ -300,8 +305,12 @@ fn shortages(
 
 // A batch that came in several receipts is one problem. Waste stays the same problem when it's no
 // longer a forecast and the batch is short-dated.
-fn lot_problems(balances: [Balance], held_lots: [Held]) -> List<Problem> {
+fn lot_problems(balances: [Balance], held_lots: [Held], rate: Rate) -> List<Problem> {
   claim every problem in result { problem is not :shortage(_) }
+  claim every problem in result {
+    if problem is :waste(loss) { loss.rate == rate }
+  }
+
   claim result.sum(problem => units_short(problem)) == 0
   claim every held in held_lots {
     any problem in result { reports_held(problem, held) }
@@ -376,7 +385,7 @@ fn lot_problems(balances: [Balance], held_lots: [Held]) -> List<Problem> {
     Problem.recalled(Recalled { lot, units, delivery_batch })
   })
 
-  waste = wasted.map((lot, units) => Problem.waste(Loss { lot, units }))
+  waste = wasted.map((lot, units) => Problem.waste(Loss { lot, units, rate }))
   prove late.sum(problem => wasted_units(problem)) == 0
   prove recalls.sum(problem => wasted_units(problem)) == 0
   prove waste.sum(problem => wasted_units(problem)) == wasted.values().sum()
@@ -384,7 +393,7 @@ fn lot_problems(balances: [Balance], held_lots: [Held]) -> List<Problem> {
     recalls.has(:recalled(Recalled { lot: key.0, units, delivery_batch: key.1 }))
   }
 
-  prove every lot, units in wasted { waste.has(:waste(Loss { lot, units })) }
+  prove every lot, units in wasted { waste.has(:waste(Loss { lot, units, rate })) }
   late + recalls + waste
 }
 

@@ -36,7 +36,8 @@ test "each gap is a problem, and a delivery ends one" {
 
 test "a batch that expires unsold is waste, and leaves a gap" {
   outlook = look(selling(10, 500, expires: 3))
-  expect outlook.problems == [shortage(4, none, 60), :waste(Loss { lot: "batch B1", units: 460 })]
+  expect outlook.problems
+    == [shortage(4, none, 60), :waste(Loss { lot: "batch B1", units: 460, rate: 10_000 })]
   expect outlook.days[3] == DayState { has_stock: true, is_short: false, has_waste: true }
 }
 
@@ -57,7 +58,7 @@ test "a delivery of a recalled batch covers nothing" {
 test "short-dated receipts of one batch are one problem" {
   outlook = look(product(30) + receipt(-2, "B1", 5, 20) + receipt(-1, "B1", 7, 20))
   expect outlook.available == 0
-    and outlook.problems == [:waste(Loss { lot: "batch B1", units: 12 })]
+    and outlook.problems == [:waste(Loss { lot: "batch B1", units: 12, rate: 0 })]
 }
 
 test "a late delivery isn't relied on, but one that's due today is" {
@@ -95,8 +96,8 @@ test "waste is the same problem whatever the horizon" {
   feed = selling(10, 5000, expires: 119) + purchase("P1", 70, 200, expires: 150)
   outlook = assess(position(feed), today, each(1, 119, 120, 201, 3660))
   expect outlook.problems.filter(problem => problem is :waste(_)) == [
-    :waste(Loss { lot: "batch B1", units: 3800 }),
-    :waste(Loss { lot: "delivery P1", units: 70 }),
+    :waste(Loss { lot: "batch B1", units: 3800, rate: 10_000 }),
+    :waste(Loss { lot: "delivery P1", units: 70, rate: 10_000 }),
   ]
 }
 

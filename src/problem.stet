@@ -27,8 +27,9 @@ pub type Withheld =
   | recalled_delivery(purchase: Text, batch: Text)
   | late_delivery(purchase: Text, due: Date)
 
-// `lot` is a name such as "batch B1" or "delivery P7".
-pub data Loss { lot: Text, units: Size }
+// `lot` is a name such as "batch B1" or "delivery P7", and `rate` is its product's demand. If it
+// was saved without that, only its units are compared.
+pub data Loss { lot: Text, units: Size, rate: Rate? = none }
 
 // A delivery can change its batch and keep its name, so it has `delivery_batch` as well. If it was
 // saved without that, it matches no delivery.
