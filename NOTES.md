@@ -1,11 +1,7 @@
 # Notes
 
 ## Open questions about the spec
-- **How far should safety days move a purchase that has a short life?** Stock that comes sooner
-  expires sooner, so the whole margin can leave a covered day short, against rule 12. Here it takes
-  the earliest day that leaves none short, even if other lots then fill its last days. The advice
-  doesn't say when that's less than the margin. The alternative is to move it only while it can
-  itself be sold on its last covered day, which would give many short-lived products no margin.
+None.
 
 ## Rules that must always hold
 1. A recalled batch, or one with too little shelf life, never counts as available.
@@ -65,8 +61,9 @@
   arrive short-dated. It covers `cover_days` days from then, or up to the last day of sale of stock
   that arrives then, if that's sooner. It's the fewest packs that leave none of those days short.
 - It's due up to `safety_days` before that day, and covers the same days with the same packs. It
-  takes the earliest day that an order can reach and that leaves none of them short. That order day
-  has to be within the horizon, and the waste that it adds is that of the earlier purchase.
+  takes the earliest day that an order can reach and that leaves none of them short, even if other
+  lots then fill its last days. That order day has to be within the horizon, and the waste that it
+  adds is that of the earlier purchase. The advice doesn't say when it gets less than its margin.
 - "A delivery is late." follows only a suggestion.
 - A product with no suggestion has advice only if it has a shortage within the horizon, whether or
   not that's acknowledged.
@@ -109,7 +106,8 @@
 - The board that saves an acknowledgement shows it only once it's safely saved. If the file is
   damaged, every problem shows as open, and the file is left alone.
 - If a delivery splits an acknowledged shortage, both parts stay acknowledged, and reopening either
-  reopens both. Each part's units are compared with those of the whole.
+  reopens both. Each part's units are compared with those of the whole. But if it had no end, a part
+  that starts over a week later is open.
 - If the feed, the date or another buyer replaces the selected problem, or makes it clearly worse,
   the board holds still for 0.7 seconds, and refuses `a` and `u` with a notice.
 - Acknowledging doesn't change a strip or the order of the list, and can't be done in a trial.

@@ -182,6 +182,15 @@ test "an acknowledged problem comes back when the delivery slips" {
   expect desk.screen().contains("! Baclofen")
 }
 
+test "when a shortage with no end is split, just a part that starts over a week later is open" {
+  (units, second) =
+    each((40, "✓ Short of 80 units from 19 Jan"), (50, "! Short of 70 units from 20 Jan"))
+  var desk = Desk(selling(10, 50))
+  expect desk.screen("\ra").contains("✓ Short of 150 units from 12 Jan onward")
+  desk.app.catch_up(selling(10, 50) + purchase("P1", units, 8))
+  expect desk.screen().contains("✓ Short of 30 units") and desk.screen().contains(second)
+}
+
 test "acknowledged waste, recalls and late deliveries come back only when they're clearly worse" {
   (start, shown, about_the_same, worse) = each(
     (
