@@ -9,7 +9,7 @@ to show what will run out, what will expire before it can be sold, and what to b
 
 ```text
   Product               Stock  A day  Waste   Short  ▏7 Jan    ▏11 Feb
-! Salbutamol inhaler        0   40.7      -     now  ░░░░░░░░░░░░░░░░░░░░░░░░░░
+! Salbutamol inhaler        0   40.0      -     now  ░░░░░░░░░░░░░░░░░░░░░░░░░░
 ! Valsartan 80 mg         220   26.3      -   in 8d  ▆▆░░░░░▆▆▆▆▆▆▆▆▆▆▆▆▆▆▆▆▆▆▆
 ! Amoxicillin 500 mg      800   35.8      -  in 22d  ▆▆▆▆▆▆░░░▆▆▆▆▆▆▆▆▆▆▆▆▆▆▆▆▆
 ! Insulin glargine pen    941   11.4    658  in 25d  ▆▆▆▆▆▆▆▽░░░░░░░░▆▆▆▆▆▆▆▆▆▆
@@ -178,6 +178,9 @@ that return: overflow and indexes that aren't proved safe are checked at run tim
   doesn't lower it either. The estimate is at least the average of the recent days that had stock.
   This is proved one event and one day at a time. Skipping a long run of quiet days, and the estimate
   of a whole feed, are only tested.
+- The estimate is the highest average that any choice of the recorded runs gives, rounded up. After 28
+  to 181 quiet days with stock, it's the least that "Demand" allows then, if that's more.
+  Recording the runs, with their quiet days and where they begin, is only tested.
 - For the estimate, a recalled batch was on sale until its recall counts (see "Recalls"). From then
   on, it fills no order and gives no day stock. Choosing that day is only tested.
 - The estimate is spread over the days ahead in whole units, less today's orders. Adding up today's
@@ -222,8 +225,11 @@ that return: overflow and indexes that aren't proved safe are checked at run tim
 - Every setback up to today is found, and no other line is taken for one. A setback that's added
   after an acknowledgement is always new to it, even if it repeats an earlier line. Backdated lines
   and removed ones are only tested.
-- Acknowledging a problem removes no acknowledgement, and reopening one removes only those that
-  cover it. Keeping them in the file is only tested.
+- All waste records its product's demand. An acknowledgement that recorded one doesn't deal with waste
+  while demand is more than twice that.
+- Acknowledging a problem removes no acknowledgement. Reopening one removes only those that cover it,
+  or would but for a setback, a recalled lot, a late delivery or, for waste, the demand. Keeping them
+  in the file is only tested.
 
 **The board**
 - No product's row goes stale: it's the same as if it were worked out afresh, however the feed grew or
@@ -236,11 +242,11 @@ that return: overflow and indexes that aren't proved safe are checked at run tim
   nothing to be saved.
 
 ## What's only tested
-Noticing that the feed has changed, and reading its lines; the warnings, and the alarm for a feed
-that has stopped; the parts named above; what's in the two lists, and their order; the advice's
-words; the screens and their keys, including that a key doesn't land on a problem that has just
-changed; and saving acknowledgements, which is tested with two buyers at once, a failing disk and
-power cuts.
+Noticing that the feed has changed, and reading its lines; the warnings and their order, and the
+alarm for a feed that has stopped; the parts named above; what's in the two lists, and their order;
+the advice's words; the screens and their keys, including that a key doesn't land on a problem that
+has just changed; and saving acknowledgements, which is tested with two buyers at once, a failing
+disk and power cuts.
 The replay and the projection are each compared with a model that follows every unit, the open
 problems with one that follows each purchase line, receipt and recall, and a live board with a new
 one.
