@@ -178,9 +178,9 @@ that return: overflow and indexes that aren't proved safe are checked at run tim
   doesn't lower it either. The estimate is at least the average of the recent days that had stock.
   This is proved one event and one day at a time. Skipping a long run of quiet days, and the estimate
   of a whole feed, are only tested.
-- The estimate is the highest average that any choice of the recorded runs gives, rounded up. After 28
-  to 181 quiet days with stock, it's the least that "Demand" allows then, if that's more.
-  Recording the runs, with their quiet days and where they begin, is only tested.
+- The estimate is the highest average that any choice of the recorded runs gives, rounded up. If the
+  last 28 days with stock were quiet, it's raised to the minimum that's described under "Demand".
+  Counting the quiet days, with or without stock, and finding where each run begins, are only tested.
 - For the estimate, a recalled batch was on sale until its recall counts (see "Recalls"). From then
   on, it fills no order and gives no day stock. Choosing that day is only tested.
 - The estimate is spread over the days ahead in whole units, less today's orders. Adding up today's
