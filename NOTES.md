@@ -1,14 +1,5 @@
 # Notes
 
-## Open questions about the spec
-- **Should a monthly product keep its demand in two more cases?** An order that empties the shelf
-  isn't on a day with stock. If there's no other, demand is 0.0 once 28 days with stock have followed
-  it. And one small order ends the look back: with 300 units 29 days ago and 1 since, demand is 0.1.
-  Both follow the rule as it was given.
-- **Should an old order hold back a rise in a long shortage?** A run joins from its first order. So a
-  product that has never had stock, with 1 unit ordered 300 days ago and 100 on each of the last 7
-  days, has a demand of 2.4. Without the old order it's 100. Rule 3 is read as allowing that.
-
 ## Rules that must always hold
 1. A recalled batch, or one with too little shelf life, never counts as available.
 2. Every projected unit is sold, expired or left over, exactly once.

@@ -154,6 +154,12 @@ buyer's board when they acknowledged it. A delivery that misses a new date is a 
 Acknowledging the recall or the late delivery doesn't deal with the shortage, which can itself be
 acknowledged again.
 
+## Known limits
+- A product that's ordered monthly can lose its demand between orders, if they empty the shelf or a
+  small one comes between them. With 300 units ordered 29 days ago and 1 since, demand is 0.1.
+- An old order holds back a rise in a long shortage. For a product that was never stocked, a week
+  of 100 a day reads as 2.4 if 1 unit was ordered 300 days ago.
+
 ## What's proved
 The proofs start from the events that were read, and end before the screens. They cover the calls
 that return: overflow and indexes that aren't proved safe are checked at run time.
