@@ -1,4 +1,4 @@
-import ./lines { selling, today, with_terms }
+import ./lines { selling, today }
 
 type Life = Int where 0 <= it <= 25
 
@@ -51,10 +51,7 @@ test "the buying list has every product with advice, by order day and then by na
     (code, name) = ("{at}", ["b", "C", "A"][at % 3])
     feed += selling(10, stocked.units, stocked.life, code, name)
     if lead_days is some(days) {
-      feed += with_terms(lines.product(code: code, name: name), [
-        ("lead_days", days),
-        ("life_days", 9),
-      ])
+      feed += lines.product(code: code, name: name, terms: "lead_days={days} life_days=9")
     }
   }
 

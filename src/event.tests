@@ -55,8 +55,6 @@ test "a bad line is refused, with the reason" {
     .contains("min_shelf_days")
 }
 
-fn product_with(term: Str, value: Str) -> Text { product().replace("}", ",\"{term}\":{value}}") }
-
 test "a buying term has to be a whole number in its range" {
   (term, least, most) = each(
     ("lead_days", 0, 365),
@@ -65,10 +63,13 @@ test "a buying term has to be a whole number in its range" {
     ("cover_days", 1, 365),
     ("safety_days", 0, 365),
   )
-  for good in ["{least}", "{most}"] { expect refusal(product_with(term, good)) == "accepted" }
-  for bad in ["{least - 1}", "{most + 1}", "1.5", `"5"`, "true"] {
-    expect refusal(product_with(term, bad)).contains(term)
+  for good in ["{least}", "{most}"] {
+    expect refusal(product(terms: "{term}={good}")) == "accepted"
   }
 
-  expect parse(product_with(term, "null")) == parse(product())
+  for bad in ["{least - 1}", "{most + 1}", "1.5", `"5"`, "true"] {
+    expect refusal(product(terms: "{term}={bad}")).contains(term)
+  }
+
+  expect parse(product(terms: "{term}=null")) == parse(product())
 }

@@ -11,19 +11,17 @@ fn line(day: Int, kind: Str, code: Str, fields: Str) -> Text {
   "\{\"date\":\"{date(day)}\",\"type\":\"{kind}\",\"product\":\"{code}\",{fields}}\n"
 }
 
+// `terms` are written as in "lead_days=5 life_days=400", where a value can be any JSON.
 pub fn product(
   min_shelf_days: Int = 0,
   day: Int = -100,
   code: Str = "A",
   name: Str = "Aspirin",
+  terms: Str = "",
 ) -> Text {
-  line(day, "product", code, "\"name\":\"{name}\",\"min_shelf_days\":{min_shelf_days}")
-}
-
-// Adds fields such as `lead_days` to a product line.
-pub fn with_terms(product_line: Str, terms: [(Str, Int)]) -> Text {
-  fields = terms.map(((name, value)) => ",\"{name}\":{value}").join("")
-  product_line.replace("}", "{fields}}")
+  var fields = "\"name\":\"{name}\",\"min_shelf_days\":{min_shelf_days}"
+  for term in terms.words() { fields += `,"` + term.replace("=", `":`) }
+  line(day, "product", code, fields)
 }
 
 pub fn order(day: Int, units: Int, code: Str = "A") -> Text {

@@ -5,7 +5,7 @@ import server/scenarios {
   HostProcess, becomes_true, move_clock, power_loss, read_file, remove_file, run_command,
   set_disk_fault, start_command, write_file,
 }
-import ./lines { date, order, product, purchase, recall, receipt, selling, with_terms }
+import ./lines { date, order, product, purchase, recall, receipt, selling }
 
 const feed = "stock/feed.jsonl"
 const acknowledged = "stock/acknowledged.json"
@@ -154,19 +154,21 @@ test "a damaged file of acknowledgements is reported, and left alone" with scena
   })
 }
 
+const usual_terms = "lead_days=5 life_days=400"
 const first_gap = "Short of 200 units from 17 Jan to 5 Feb"
+const first_advice = "Buy 200 units by 12 Jan, due 17 Jan."
 
-// This feed has `first_gap`.
-fn amoxicillin() -> Text {
-  product(30, day: -3, code: "AMX", name: "Amoxicillin")
-    + receipt(-3, "B1", 120, 400, code: "AMX")
-    + order(-2, 10, "AMX")
-    + order(-1, 10, "AMX")
+// This feed has `first_gap`, and on the usual terms `first_advice`.
+fn usual_feed(terms: Str = usual_terms) -> Text {
+  product(30, day: -3, terms: terms)
+    + receipt(-3, "B1", 120, 400)
+    + order(-2, 10)
+    + order(-1, 10)
     + bought("P1", 2000, due: 30, day: -1)
 }
 
 fn bought(id: Str, units: Int, due: Int = 8, day: Int = 0, batch: Str? = none) -> Text {
-  purchase(id, units, due, expires: 500, batch: batch, code: "AMX", day: day)
+  purchase(id, units, due, expires: 500, batch: batch, day: day)
 }
 
 fn add_to_feed(more: Str) {
@@ -180,11 +182,11 @@ fn quit(board: HostProcess) {
 }
 
 fn with_first_gap_acknowledged(story: fn(HostProcess)) {
-  with_feed(amoxicillin(), () => {
+  with_feed(usual_feed(), () => {
     board = open_board()
     expect shows(board, "! {first_gap}")
     board.type_text("a")
-    expect shows(board, "✓ Amoxicillin")
+    expect shows(board, "✓ Aspirin")
     story(board)
   })
 }
@@ -202,7 +204,7 @@ test "a shortage reopens when its remedy is canceled, cut or put off" with scena
     add_to_feed(setback)
     expect shows(board, "! {gap}")
     board.type_text("o")
-    expect shows(board, "1 product (only open problems)") and shows(board, "! Amoxicillin")
+    expect shows(board, "1 product (only open problems)") and shows(board, "! Aspirin")
   })
 }
 
@@ -213,16 +215,20 @@ test "a setback counts with no board open, and can be acknowledged for everyone"
     (mine, theirs) = (open_board(), open_board())
     expect shows(mine, "! {first_gap}") and shows(theirs, "! {first_gap}")
     mine.type_text("a")
-    expect shows(mine, "✓ Amoxicillin") and shows(theirs, "✓ Amoxicillin")
+    expect shows(mine, "✓ Aspirin") and shows(theirs, "✓ Aspirin")
     quit(mine)
-    expect shows(open_board(), "✓ Amoxicillin")
+    expect shows(open_board(), "✓ Aspirin")
   })
 }
 
 test "new, repeated, better and other products' purchases reopen nothing" with scenarios {
   with_first_gap_acknowledged(board => {
     add_to_feed(bought("P2", 50) + bought("P2", 50) + bought("P2", 80))
-    add_to_feed(product(day: 0) + purchase("P2", 300, 8, day: 0) + purchase("P2", 0, 8, day: 0))
+    add_to_feed(
+      product(day: 0, code: "B", name: "Baclofen")
+        + purchase("P2", 300, 8, code: "B", day: 0)
+        + purchase("P2", 0, 8, code: "B", day: 0)
+    )
     expect shows(board, "2 products")
     board.type_text("\r")
     expect shows(board, "✓ Short of 120 units from 25 Jan to 5 Feb")
@@ -231,7 +237,7 @@ test "new, repeated, better and other products' purchases reopen nothing" with s
 
 test "a setback that's dated tomorrow reopens the shortage then" with scenarios {
   with_first_gap_acknowledged(board => {
-    add_to_feed(order(0, 10, "AMX") + bought("P2", 300) + bought("P2", 0, day: 1))
+    add_to_feed(order(0, 10) + bought("P2", 300) + bought("P2", 0, day: 1))
     expect shows(board, "No problems")
     expect shows(open_board(day: 1), "! {first_gap}")
   })
@@ -239,17 +245,17 @@ test "a setback that's dated tomorrow reopens the shortage then" with scenarios 
 
 test "an acknowledgement in the old format holds only while nothing has gone wrong" with scenarios {
   (wrong, afterward) = each(
-    (bought("P2", 300, day: -3) + bought("P2", 0, day: -2), "✓ Amoxicillin"),
-    (bought("P2", 300, batch: "B2") + recall(0, "B2", "AMX"), "! 300 units of delivery P2"),
+    (bought("P2", 300, day: -3) + bought("P2", 0, day: -2), "✓ Aspirin"),
+    (bought("P2", 300, batch: "B2") + recall(0, "B2"), "! 300 units of delivery P2"),
     (bought("P2", 300, due: -1), "! Delivery P2 was due"),
   )
-  with_feed(amoxicillin(), () => {
+  with_feed(usual_feed(), () => {
     write_file(
       acknowledged,
-      `{"by_product":{"AMX":[{"shortage":{"from":"2027-01-17","until":"2027-02-05","units":200,"rate":10000}}]}}`,
+      `{"by_product":{"A":[{"shortage":{"from":"2027-01-17","until":"2027-02-05","units":200,"rate":10000}}]}}`,
     )
     board = open_board()
-    expect shows(board, "✓ Amoxicillin")
+    expect shows(board, "✓ Aspirin")
     add_to_feed(wrong)
     expect shows(board, "! {first_gap}")
     scenarios.wait(reading_time)
@@ -334,7 +340,7 @@ test "two buyers who go for the same problem don't acknowledge the next" with sc
 }
 
 test "a recalled delivery is held back until its purchase names another batch" with scenarios {
-  recalled = amoxicillin() + bought("P2", 300, batch: "B2") + recall(0, "B2", "AMX")
+  recalled = usual_feed() + bought("P2", 300, batch: "B2") + recall(0, "B2")
   with_feed(recalled + each("", bought("P2", 0)) + bought("P2", 300), () => {
     board = open_board()
     expect shows(board, "! {first_gap} (and 1 more)")
@@ -349,49 +355,47 @@ test "a recall that's dated well after the orders above it counts from the last"
   (above, day, figures, gap) = each(
     ("", 3, " 0   10.0 ", "Short of 270 units from 10 Jan to 5 Feb"),
     ("", 13, " 0   10.0 ", "Short of 170 units from 20 Jan to 5 Feb"),
-    (order(6, 1), 13, " 0    2.3 ", "Short of 37 units from 20 Jan to 5 Feb"),
+    (order(6, 1, "B"), 13, " 0    2.3 ", "Short of 37 units from 20 Jan to 5 Feb"),
   )
-  with_feed(amoxicillin() + above + recall(7, "B1", "AMX"), () => {
+  with_feed(usual_feed() + above + recall(7, "B1"), () => {
     board = open_board(day)
     expect shows(board, "! {gap}") and shows(board, figures)
   })
 }
 
 test "a recall that's dated ahead fills no order below it, and keeps its warning" with scenarios {
-  more = receipt(0, "B2", 500, 500, code: "AMX") + recall(7, "B1", "AMX") + order(0, 10, "AMX")
-  with_feed(amoxicillin() + more, () => {
+  more = receipt(0, "B2", 500, 500) + recall(7, "B1") + order(0, 10)
+  with_feed(usual_feed() + more, () => {
     board = open_board()
     board.type_text("\r")
     expect shows(board, "490 units available") and shows(board, "100 units of batch B1 recalled")
-    expect shows(board, "AMX's recall of batch B1 is dated ahead, on 14 Jan.")
+    expect shows(board, "A's recall of batch B1 is dated ahead, on 14 Jan.")
   })
 }
 
 test "a shortage reopens for every buyer when the stock that closed it is recalled" with scenarios {
-  (remedy, lot) = each(
-    (bought("P2", 300, batch: "B2"), "delivery P2"),
-    (receipt(0, "B2", 300, 500, code: "AMX"), "batch B2"),
-  )
+  (remedy, lot) =
+    each((bought("P2", 300, batch: "B2"), "delivery P2"), (receipt(0, "B2", 300, 500), "batch B2"))
   with_first_gap_acknowledged(mine => {
     theirs = open_board()
-    add_to_feed(remedy + recall(0, "B2", "AMX"))
+    add_to_feed(remedy + recall(0, "B2"))
     expect shows(mine, "! {first_gap}") and shows(theirs, "! {first_gap}")
 
     scenarios.wait(reading_time)
     mine.type_text("\r\x1b[Ba")
     expect shows(mine, "✓ 300 units of {lot} recalled") and shows(mine, "! {first_gap}")
     mine.type_text("\x1b[Aa")
-    expect shows(mine, "✓ {first_gap}") and shows(theirs, "✓ Amoxicillin")
+    expect shows(mine, "✓ {first_gap}") and shows(theirs, "✓ Aspirin")
     quit(mine)
-    expect shows(open_board(), "✓ Amoxicillin")
+    expect shows(open_board(), "✓ Aspirin")
   })
 }
 
 test "a shortage reopens when the delivery that closed it is late" with scenarios {
-  with_feed(amoxicillin() + order(0, 10, "AMX"), () => {
+  with_feed(usual_feed() + order(0, 10), () => {
     board = open_board()
     board.type_text("a")
-    expect shows(board, "✓ Amoxicillin")
+    expect shows(board, "✓ Aspirin")
     add_to_feed(bought("P2", 300, due: 0))
     expect shows(board, "No problems")
     expect shows(open_board(day: 1), "! {first_gap} (and 1 more)")
@@ -399,11 +403,11 @@ test "a shortage reopens when the delivery that closed it is late" with scenario
 }
 
 test "a shortage comes back if it grows on the same days, but not by one unit" with scenarios {
-  start = amoxicillin() + bought("P1", 2000, due: 11)
-  received = receipt(0, "B2", 9, 500, code: "AMX")
+  start = usual_feed() + bought("P1", 2000, due: 11)
+  received = receipt(0, "B2", 9, 500)
   (changed, shown) = each(
-    (received + order(0, 12, "AMX"), "! Short of 10 units on 17 Jan"),
-    (receipt(0, "B2", 8, 500, code: "AMX"), "✓ Short of 2 units on 17 Jan"),
+    (received + order(0, 12), "! Short of 10 units on 17 Jan"),
+    (receipt(0, "B2", 8, 500), "✓ Short of 2 units on 17 Jan"),
   )
   with_feed(start + received, () => {
     board = open_board()
@@ -416,28 +420,28 @@ test "a shortage comes back if it grows on the same days, but not by one unit" w
 
 test "a feed with no orders for over three days has an alarm until one comes" with scenarios {
   alarm = "No orders since 6 Jan. If the feed has stopped, the figures are wrong."
-  with_feed(amoxicillin(), () => {
+  with_feed(usual_feed(), () => {
     earlier = open_board(day: 2)
-    expect shows(earlier, "Amoxicillin") and not screen(earlier).contains("No orders")
+    expect shows(earlier, "Aspirin") and not screen(earlier).contains("No orders")
 
     board = open_board(day: 3)
     expect shows(board, alarm) and shows(board, " 100    4.0 ")
     board.type_text("\r")
-    add_to_feed(receipt(3, "B2", 5, 500, code: "AMX") + order(4, 10, "AMX"))
+    add_to_feed(receipt(3, "B2", 5, 500) + order(4, 10))
     expect shows(board, "105 units available") and shows(board, alarm)
-    add_to_feed(order(3, 10, "AMX"))
+    add_to_feed(order(3, 10))
     expect shows(board, "95 units available") and not screen(board).contains("No orders")
   })
 }
 
 test "a recall that matches nothing has a warning for a week, and still holds" with scenarios {
-  warning = "1 warning (press w). AMX's recall of batch BI matches no receipt or purchase"
-  with_feed(amoxicillin() + recall(0, "BI", "AMX").repeat(2), () => {
+  warning = "1 warning (press w). A's recall of batch BI matches no receipt or purchase"
+  with_feed(usual_feed() + recall(0, "BI").repeat(2), () => {
     (board, last_day, day_after) = (open_board(), open_board(day: 7), open_board(day: 8))
     expect shows(board, warning) and shows(board, " 100   10.0 ") and shows(last_day, warning)
-    expect shows(day_after, "Amoxicillin") and not screen(day_after).contains("warning")
+    expect shows(day_after, "Aspirin") and not screen(day_after).contains("warning")
 
-    add_to_feed(receipt(0, "BI", 50, 500, code: "AMX"))
+    add_to_feed(receipt(0, "BI", 50, 500))
     board.type_text("\r")
     expect shows(board, "! 50 units of batch BI recalled") and shows(board, "100 units available")
     expect not screen(board).contains("warning")
@@ -445,22 +449,22 @@ test "a recall that matches nothing has a warning for a week, and still holds" w
 }
 
 test "a recalled delivery's own problem comes back when it's of another batch" with scenarios {
-  with_feed(amoxicillin() + bought("P2", 300, batch: "B2") + recall(0, "B2", "AMX"), () => {
+  with_feed(usual_feed() + bought("P2", 300, batch: "B2") + recall(0, "B2"), () => {
     board = open_board()
     board.type_text("\r\x1b[Ba")
     expect shows(board, "✓ 300 units of delivery P2 recalled")
     add_to_feed(bought("P2", 290))
     expect shows(board, "✓ 290 units of delivery P2 recalled")
-    add_to_feed(bought("P2", 300, batch: "B3") + recall(0, "B3", "AMX"))
+    add_to_feed(bought("P2", 300, batch: "B3") + recall(0, "B3"))
     expect shows(board, "! 300 units of delivery P2 recalled")
   })
 }
 
 test "an old acknowledgement covers a recalled batch, but not a recalled delivery" with scenarios {
-  with_feed(amoxicillin() + bought("P2", 300, batch: "B1") + recall(0, "B1", "AMX"), () => {
+  with_feed(usual_feed() + bought("P2", 300, batch: "B1") + recall(0, "B1"), () => {
     write_file(
       acknowledged,
-      `{"by_product":{"AMX":[{"recalled":{"lot":"batch B1","units":100}},{"recalled":{"lot":"delivery P2","units":300}}]}}`,
+      `{"by_product":{"A":[{"recalled":{"lot":"batch B1","units":100}},{"recalled":{"lot":"delivery P2","units":300}}]}}`,
     )
     board = open_board()
     board.type_text("\r")
@@ -471,7 +475,7 @@ test "an old acknowledgement covers a recalled batch, but not a recalled deliver
 
 test "waste past the horizon is a problem, but isn't in the strip or the lots" with scenarios {
   waste = "590 units of delivery P1 can't be sold in time"
-  with_feed(amoxicillin(), () => {
+  with_feed(usual_feed(), () => {
     board = open_board()
     expect shows(board, "   -  in 10d  ▆▆▆░░░░░░▆▆▆▆▆▆▆▆▆▆▆▆▆▆▆▆▆")
     add_to_feed(bought("P1", 5000, due: 30))
@@ -487,23 +491,6 @@ test "waste past the horizon is a problem, but isn't in the strip or the lots" w
   })
 }
 
-const first_advice = "Buy 200 units by 12 Jan, due 17 Jan."
-
-// This feed has `first_gap` and `first_advice`.
-fn amoxicillin_with_terms() -> Text {
-  (_, some(rest)) = amoxicillin().cut('\n') else panic("it has several lines")
-  described(day: -3) + rest
-}
-
-fn described(day: Int, min_shelf_days: Int = 30) -> Text {
-  line = product(min_shelf_days, day, "AMX", "Amoxicillin")
-  with_terms(line, [("lead_days", 5), ("life_days", 400)])
-}
-
-fn term(name: Str, value: Int) -> Text {
-  with_terms(product(30, day: 0, code: "AMX", name: "Amoxicillin"), [(name, value)])
-}
-
 fn shows_line(board: HostProcess, text: Str) -> Bool {
   becomes_true(2s, () => screen(board).lines().any(line => line.trim() == text))
 }
@@ -511,33 +498,33 @@ fn shows_line(board: HostProcess, text: Str) -> Bool {
 fn open_page(day: Int = 0, days: Int = 90) -> HostProcess {
   board = open_board_for(days, day)
   board.type_text("\r")
-  expect shows(board, "Amoxicillin (AMX)")
+  expect shows(board, "Aspirin (A)")
   board
 }
 
 test "a purchase is suggested once its order day is within the horizon" with scenarios {
-  with_feed(amoxicillin_with_terms(), () => {
+  with_feed(usual_feed(), () => {
     expect shows_line(open_page(), first_advice) and shows_line(open_page(days: 6), first_advice)
     expect not screen(open_page(days: 5)).lower_ascii().contains("buy")
   })
 }
 
 test "a suggestion is in whole packs, for the days that it covers" with scenarios {
-  with_feed(amoxicillin_with_terms(), () => {
+  with_feed(usual_feed(), () => {
     page = open_page()
-    add_to_feed(term("pack_units", 48))
+    add_to_feed(product(30, day: 0, terms: "pack_units=48"))
     expect shows_line(page, "Buy 240 units by 12 Jan, due 17 Jan.")
-    add_to_feed(term("cover_days", 7))
+    add_to_feed(product(30, day: 0, terms: "cover_days=7"))
     expect shows_line(page, "Buy 96 units by 12 Jan, due 17 Jan.")
     add_to_feed(bought("P2", 96, due: 10))
     expect shows_line(page, "Buy 96 units by 21 Jan, due 26 Jan.")
-    add_to_feed(term("pack_units", 0))
+    add_to_feed(product(30, day: 0, terms: "pack_units=0"))
     expect shows(page, "Line 9 was skipped") and shows(page, "Buy 96 units by 21 Jan, due 26 Jan.")
   })
 }
 
 test "a long lead time misses some of a shortage, or all of it" with scenarios {
-  with_feed(amoxicillin_with_terms(), () => {
+  with_feed(usual_feed(), () => {
     page = open_page()
     for (days, advice) in [
       (30, "Too late to buy."),
@@ -545,26 +532,29 @@ test "a long lead time misses some of a shortage, or all of it" with scenarios {
       (140, "Too late to buy."),
       (141, "Buy 300 units by 6 Apr, due 25 Aug. 200 units short before then."),
     ] {
-      add_to_feed(term("lead_days", days))
+      add_to_feed(product(30, day: 0, terms: "lead_days={days}"))
       expect shows_line(page, advice)
     }
   })
 }
 
 test "a short life limits a suggestion, adds waste or rules it out" with scenarios {
-  with_feed(amoxicillin_with_terms(), () => {
+  with_feed(usual_feed(), () => {
     page = open_page()
     for (line, advice) in [
-      (term("life_days", 30), "Buy 10 units by 12 Jan, due 17 Jan."),
-      (term("life_days", 39), "Buy 100 units by 12 Jan, due 17 Jan."),
-      (term("pack_units", 48), "Buy 144 units by 12 Jan, due 17 Jan. Adds 44 units of waste."),
-      (term("life_days", 29), "New stock would be short-dated."),
+      (product(30, day: 0, terms: "life_days=30"), "Buy 10 units by 12 Jan, due 17 Jan."),
+      (product(30, day: 0, terms: "life_days=39"), "Buy 100 units by 12 Jan, due 17 Jan."),
+      (
+        product(30, day: 0, terms: "pack_units=48"),
+        "Buy 144 units by 12 Jan, due 17 Jan. Adds 44 units of waste.",
+      ),
+      (product(30, day: 0, terms: "life_days=29"), "New stock would be short-dated."),
     ] {
       add_to_feed(line)
       expect shows_line(page, advice)
     }
 
-    write_file(feed, amoxicillin() + term("lead_days", 5))
+    write_file(feed, usual_feed(terms: "") + product(30, day: 0, terms: "lead_days=5"))
     expect shows_line(page, "No buying terms.")
     page.type_text("n")
     expect shows(page, "there's no purchase to try") and not screen(page).contains("trial")
@@ -572,18 +562,21 @@ test "a short life limits a suggestion, adds waste or rules it out" with scenari
 }
 
 test "a suggestion's waste includes what it adds to another lot's" with scenarios {
-  with_feed(amoxicillin_with_terms() + bought("P1", 5000, due: 30) + term("pack_units", 48), () => {
-    expect shows_line(open_page(), "Buy 240 units by 12 Jan, due 17 Jan. Adds 40 units of waste.")
-  })
+  with_feed(
+    usual_feed() + bought("P1", 5000, due: 30) + product(30, day: 0, terms: "pack_units=48"),
+    () => {
+      expect shows_line(open_page(), "Buy 240 units by 12 Jan, due 17 Jan. Adds 40 units of waste.")
+    },
+  )
 }
 
 test "the buying list shows all of a product's advice, whatever is acknowledged" with scenarios {
-  with_feed(amoxicillin_with_terms() + bought("P2", 300, due: -1) + recall(0, "B1", "AMX"), () => {
+  with_feed(usual_feed() + bought("P2", 300, due: -1) + recall(0, "B1"), () => {
     board = open_board()
     board.type_text("aaao")
     expect shows(board, "0 of 1 product")
     board.type_text("b")
-    expect shows(board, "Amoxicillin")
+    expect shows(board, "Aspirin")
     expect screen(board)
       .words()
       .list()
@@ -601,21 +594,20 @@ fn lists(board: HostProcess, names: [Str]) -> Bool {
 }
 
 fn zopiclone() -> Text {
-  line = product(30, day: -3, code: "ZOP", name: "Zopiclone")
-  with_terms(line, [("lead_days", 2), ("life_days", 400), ("cover_days", 11)])
+  product(30, -3, "ZOP", "Zopiclone", terms: "lead_days=2 life_days=400 cover_days=11")
     + receipt(-3, "Z1", 3, 500, code: "ZOP")
     + order(-2, 1, "ZOP")
 }
 
 test "the buying list is by order day, and follows the feed" with scenarios {
-  others = zopiclone() + product(day: 0, code: "ASP") + order(0, 1, "ASP")
-  with_feed(amoxicillin_with_terms() + others, () => {
+  others = zopiclone() + product(day: 0, code: "B", name: "Baclofen") + order(0, 1, "B")
+  with_feed(usual_feed() + others, () => {
     board = open_board()
     board.type_text("b")
     expect shows_line(board, "Buy 6 units by 9 Jan, due 11 Jan.")
-    expect lists(board, ["Zopiclone", "Amoxicillin", "Aspirin"])
-    add_to_feed(term("lead_days", 8))
-    expect lists(board, ["Amoxicillin", "Zopiclone", "Aspirin"])
+    expect lists(board, ["Zopiclone", "Aspirin", "Baclofen"])
+    add_to_feed(product(30, day: 0, terms: "lead_days=8"))
+    expect lists(board, ["Aspirin", "Zopiclone", "Baclofen"])
   })
 }
 
@@ -626,7 +618,7 @@ fn problems_shown(page: HostProcess) -> List<Text> {
 }
 
 test "trying the suggestion changes neither the advice nor the folder" with scenarios {
-  contents = amoxicillin_with_terms() + term("pack_units", 48)
+  contents = usual_feed() + product(30, day: 0, terms: "pack_units=48")
   advice = "Buy 240 units by 12 Jan, due 17 Jan."
   with_feed(contents, () => {
     page = open_page()
@@ -649,57 +641,57 @@ test "trying the suggestion changes neither the advice nor the folder" with scen
 const early_advice = "Buy 200 units by 9 Jan, due 14 Jan."
 
 test "safety days bring a suggestion forward, and are kept like any term" with scenarios {
-  with_feed(amoxicillin_with_terms(), () => {
+  with_feed(usual_feed(), () => {
     page = open_page()
-    add_to_feed(term("safety_days", 3))
+    add_to_feed(product(30, day: 0, terms: "safety_days=3"))
     expect shows_line(page, early_advice)
-    add_to_feed(term("cover_days", 7))
+    add_to_feed(product(30, day: 0, terms: "cover_days=7"))
     expect shows_line(page, "Buy 70 units by 9 Jan, due 14 Jan.")
     for (days, warnings) in [(366, "1 warning"), (-1, "2 warnings")] {
-      add_to_feed(term("safety_days", days))
+      add_to_feed(product(30, day: 0, terms: "safety_days={days}"))
       expect shows(page, warnings) and shows_line(page, "Buy 70 units by 9 Jan, due 14 Jan.")
     }
 
-    add_to_feed(term("safety_days", 0))
+    add_to_feed(product(30, day: 0, terms: "safety_days=0"))
     expect shows_line(page, "Buy 70 units by 12 Jan, due 17 Jan.")
   })
 }
 
 test "safety days never put an order day before today" with scenarios {
-  with_feed(amoxicillin_with_terms() + term("safety_days", each(5, 6, 365)), () => {
+  with_feed(usual_feed() + product(30, day: 0, terms: "safety_days={each(5, 6, 365)}"), () => {
     page = open_page()
     expect shows_line(page, "Buy 200 units by 7 Jan, due 12 Jan.")
-    add_to_feed(term("lead_days", 15))
+    add_to_feed(product(30, day: 0, terms: "lead_days=15"))
     expect shows_line(page, "Buy 150 units by 7 Jan, due 22 Jan. 50 units short before then.")
   })
 }
 
 test "it's the earlier order day that has to be within the horizon" with scenarios {
-  with_feed(amoxicillin_with_terms() + term("safety_days", 3), () => {
+  with_feed(usual_feed() + product(30, day: 0, terms: "safety_days=3"), () => {
     expect shows_line(open_page(days: 3), early_advice)
     expect not screen(open_page(days: 2)).lower_ascii().contains("buy")
     page = open_page()
-    add_to_feed(term("lead_days", 137))
+    add_to_feed(product(30, day: 0, terms: "lead_days=137"))
     expect shows_line(page, "Too late to buy.")
-    add_to_feed(term("lead_days", 138))
+    add_to_feed(product(30, day: 0, terms: "lead_days=138"))
     expect shows_line(page, "Buy 300 units by 6 Apr, due 22 Aug. 200 units short before then.")
   })
 }
 
 test "the buying list goes by the earlier order day" with scenarios {
-  with_feed(amoxicillin_with_terms() + zopiclone(), () => {
+  with_feed(usual_feed() + zopiclone(), () => {
     board = open_board()
     board.type_text("b")
     expect shows_line(board, "Buy 6 units by 9 Jan, due 11 Jan.")
-    expect lists(board, ["Zopiclone", "Amoxicillin"])
-    add_to_feed(term("safety_days", 4))
-    expect lists(board, ["Amoxicillin", "Zopiclone"])
-    expect screen(board).lines()[3].words().list().join(" ") == "Amoxicillin 200 8 Jan 13 Jan"
+    expect lists(board, ["Zopiclone", "Aspirin"])
+    add_to_feed(product(30, day: 0, terms: "safety_days=4"))
+    expect lists(board, ["Aspirin", "Zopiclone"])
+    expect screen(board).lines()[3].words().list().join(" ") == "Aspirin 200 8 Jan 13 Jan"
   })
 }
 
 test "n tries the earlier purchase, which can slip by its safety days" with scenarios {
-  with_feed(amoxicillin_with_terms() + term("safety_days", 3), () => {
+  with_feed(usual_feed() + product(30, day: 0, terms: "safety_days=3"), () => {
     page = open_page()
     page.type_text("n")
     expect shows(page, "a new purchase of 200 units on 14 Jan, which expires on 18 Feb 2028")
@@ -713,36 +705,38 @@ test "n tries the earlier purchase, which can slip by its safety days" with scen
 }
 
 test "safety days leave the strip and an acknowledgement as they were" with scenarios {
-  with_feed(amoxicillin_with_terms() + term("safety_days", 0), () => {
+  with_feed(usual_feed() + product(30, day: 0, terms: "safety_days=0"), () => {
     page = open_page()
     page.type_text("a")
     expect shows(page, "✓ {first_gap}")
     before = screen(page)
-    add_to_feed(term("safety_days", 3))
+    add_to_feed(product(30, day: 0, terms: "safety_days=3"))
     expect shows_line(page, early_advice) and shows(page, "✓ {first_gap}")
     expect screen(page) == before.replace(first_advice, early_advice)
 
-    add_to_feed(purchase("P2", 200, 7, expires: 407, code: "AMX", day: 0))
+    add_to_feed(purchase("P2", 200, 7, expires: 407, day: 0))
     expect shows(page, "delivery P2") and problems_shown(page).is_empty()
     expect not screen(page).contains("✓") and not screen(page).lower_ascii().contains("buy")
   })
 }
 
 test "an earlier purchase is still in whole packs, and says what waste it adds" with scenarios {
-  early = amoxicillin_with_terms() + term("pack_units", 48) + term("safety_days", 3)
+  early = usual_feed()
+    + product(30, day: 0, terms: "pack_units=48")
+    + product(30, day: 0, terms: "safety_days=3")
   with_feed(early + bought("P1", 5000, due: 30), () => {
     expect shows_line(open_page(), "Buy 240 units by 9 Jan, due 14 Jan. Adds 40 units of waste.")
   })
 }
 
 test "a skipped line that may be a recall is the warning that's quoted" with scenarios {
-  mistyped = recall(0, "B1", "AMX").replace("2027-01-07", "07/01/2027")
-  with_feed("oops\n" + amoxicillin_with_terms() + mistyped, () => {
+  mistyped = recall(0, "B1").replace("2027-01-07", "07/01/2027")
+  with_feed("oops\n" + usual_feed() + mistyped, () => {
     page = open_page()
     expect shows(page, `2 warnings (press w). Line 7 may be a recall, and was skipped: "date"`)
     expect shows(page, "100 units available")
 
-    add_to_feed(recall(0, "BI", "AMX"))
+    add_to_feed(recall(0, "BI"))
     page.type_text("w")
     expect shows(page, "batch BI")
     listed = screen(page).cut_text("Faults in the feed").1 else panic("w opens the list")
@@ -756,27 +750,30 @@ test "a skipped line that may be a recall is the warning that's quoted" with sce
 }
 
 test "an old recall that matches nothing has a week from the latest order above it" with scenarios {
-  warning = "2 warnings (press w). AMX's recall of batch BI matches no receipt or purchase"
-  with_feed("oops\n" + amoxicillin_with_terms() + recall(-8, "BI", "AMX"), () => {
+  warning = "2 warnings (press w). A's recall of batch BI matches no receipt or purchase"
+  with_feed("oops\n" + usual_feed() + recall(-8, "BI"), () => {
     expect shows(open_board(), warning) and shows(open_board(day: 6), warning)
     expect shows(open_board(day: 7), "1 warning (press w). Line 1 was skipped:")
   })
 }
 
 test "a product that's ordered monthly keeps its shortage until the next order" with scenarios {
-  orders = [-89, -59, -29].map(day => order(day, 300, "AMX")).join("")
-  with_feed(described(day: -90) + receipt(-90, "B1", 1000, 400, code: "AMX") + orders, () => {
-    page = open_page()
-    expect shows(page, "Demand is 10.4 a day")
-    expect problems_shown(page) == ["Short of 831 units from 16 Jan onward"]
-    expect shows_line(page, "Buy 303 units by 11 Jan, due 16 Jan.")
-    for (day, demand) in [(-1, "10.8"), (153, "1.7"), (154, "0.0")] {
-      expect shows(open_page(day), "Demand is {demand} a day")
-    }
+  orders = [-89, -59, -29].map(day => order(day, 300)).join("")
+  with_feed(
+    product(30, day: -90, terms: usual_terms) + receipt(-90, "B1", 1000, 400) + orders,
+    () => {
+      page = open_page()
+      expect shows(page, "Demand is 10.4 a day")
+      expect problems_shown(page) == ["Short of 831 units from 16 Jan onward"]
+      expect shows_line(page, "Buy 303 units by 11 Jan, due 16 Jan.")
+      for (day, demand) in [(-1, "10.8"), (153, "1.7"), (154, "0.0")] {
+        expect shows(open_page(day), "Demand is {demand} a day")
+      }
 
-    add_to_feed(order(1, 300, "AMX"))
-    expect shows(open_page(day: 1), "Demand is 10.4 a day")
-  })
+      add_to_feed(order(1, 300))
+      expect shows(open_page(day: 1), "Demand is 10.4 a day")
+    },
+  )
 }
 
 test "a shortage reopens when the delivery that closed it arrives short-dated" with scenarios {
@@ -785,7 +782,7 @@ test "a shortage reopens when the delivery that closed it arrives short-dated" w
   with_first_gap_acknowledged(board => {
     add_to_feed(bought("P2", 200, due: 0))
     expect shows(board, "No problems")
-    add_to_feed(receipt(0, "B2", 200, expires, "P2", "AMX"))
+    add_to_feed(receipt(0, "B2", 200, expires, "P2"))
     expect shows(board, "! {gap}")
 
     scenarios.wait(reading_time)
@@ -799,49 +796,53 @@ test "a shortage reopens when the delivery that closed it arrives short-dated" w
 test "a receipt that names no purchase, or is as promised, reopens nothing" with scenarios {
   with_first_gap_acknowledged(board => {
     board.type_text("\r")
-    add_to_feed(receipt(0, "B2", 200, 20, code: "AMX"))
+    add_to_feed(receipt(0, "B2", 200, 20))
     expect shows(board, "! 200 units of batch B2") and shows(board, "✓ {first_gap}")
-    add_to_feed(receipt(0, "B3", 50, 500, "P1", "AMX"))
+    add_to_feed(receipt(0, "B3", 50, 500, "P1"))
     expect shows(board, "✓ Short of 150 units from 22 Jan to 5 Feb")
   })
 }
 
 test "an acknowledgement from before receipts were setbacks holds until one is" with scenarios {
-  with_feed(amoxicillin() + bought("P2", 300) + bought("P2", 0), () => {
+  with_feed(usual_feed() + bought("P2", 300) + bought("P2", 0), () => {
     write_file(
       acknowledged,
-      `{"by_product":{"AMX":[{"shortage":{"from":"2027-01-17","until":"2027-02-05","units":200,"rate":10000,"setbacks":[{"line":{"date":"2027-01-07","id":"P2","units":0,"due":"2027-01-15","expires":"2028-05-21"},"occurrence":1}],"withheld":[]}}]}}`,
+      `{"by_product":{"A":[{"shortage":{"from":"2027-01-17","until":"2027-02-05","units":200,"rate":10000,"setbacks":[{"line":{"date":"2027-01-07","id":"P2","units":0,"due":"2027-01-15","expires":"2028-05-21"},"occurrence":1}],"withheld":[]}}]}}`,
     )
     page = open_page()
     expect shows(page, "✓ {first_gap}")
-    add_to_feed(receipt(0, "B2", 200, 20, "P2", "AMX"))
+    add_to_feed(receipt(0, "B2", 200, 20, "P2"))
     expect shows(page, "! {first_gap}")
   })
 }
 
 test "demand stays put through a long shortage, until the orders change" with scenarios {
-  weekly = List.filled_by(22, week => order(7 * week - 147, 70, "AMX")).join("")
-  with_feed(described(day: -150) + receipt(-150, "B1", 281, 400, code: "AMX") + weekly, () => {
-    for (day, demand) in [(-120, "10.0"), (-119, "12.1"), (-60, "12.1"), (0, "12.1")] {
-      expect shows(open_page(day), "Demand is {demand} a day")
-    }
+  weekly = List.filled_by(22, week => order(7 * week - 147, 70)).join("")
+  with_feed(
+    product(30, day: -150, terms: usual_terms) + receipt(-150, "B1", 281, 400) + weekly,
+    () => {
+      for (day, demand) in [(-120, "10.0"), (-119, "12.1"), (-60, "12.1"), (0, "12.1")] {
+        expect shows(open_page(day), "Demand is {demand} a day")
+      }
 
-    page = open_page()
-    expect shows_line(page, "Buy 362 units by 7 Jan, due 12 Jan. 48 units short before then.")
-    add_to_feed(order(0, 1420, "AMX"))
-    expect shows(page, "Demand is 20.0 a day") and shows(open_page(day: 30), "Demand is 20.0 a day")
-  })
+      page = open_page()
+      expect shows_line(page, "Buy 362 units by 7 Jan, due 12 Jan. 48 units short before then.")
+      add_to_feed(order(0, 1420))
+      expect shows(page, "Demand is 20.0 a day")
+        and shows(open_page(day: 30), "Demand is 20.0 a day")
+    },
+  )
 }
 
 test "a product that has never had stock goes by its days from the first order" with scenarios {
-  orders = order(-4, 10, "AMX") + order(-2, 50, "AMX") + order(-1, 4, "AMX")
-  with_feed(described(day: -30) + orders, () => {
+  orders = order(-4, 10) + order(-2, 50) + order(-1, 4)
+  with_feed(product(30, day: -30, terms: usual_terms) + orders, () => {
     expect shows(open_page(), "Demand is 20.0 a day")
   })
 }
 
 fn new_product() -> Text {
-  described(day: -3, min_shelf_days: 0) + receipt(-3, "B1", 1000, 29, code: "AMX")
+  product(day: -3, terms: usual_terms) + receipt(-3, "B1", 1000, 29)
 }
 
 test "waste that was acknowledged before the first order comes back after it" with scenarios {
@@ -849,19 +850,19 @@ test "waste that was acknowledged before the first order comes back after it" wi
     page = open_page()
     page.type_text("a")
     expect shows(page, "✓ 1,000 units of batch B1 can't be sold in time")
-    add_to_feed(order(0, 200, "AMX"))
+    add_to_feed(order(0, 200))
     expect shows(open_page(day: 10), "! 467 units of batch B1 can't be sold in time")
   })
 }
 
 test "waste comes back once demand has more than doubled, and can be acknowledged" with scenarios {
-  with_feed(new_product() + order(-2, 10, "AMX") + order(-1, 10, "AMX"), () => {
+  with_feed(new_product() + order(-2, 10) + order(-1, 10), () => {
     page = open_page()
     page.type_text("\x1b[Ba")
     expect shows(page, "✓ 680 units of batch B1")
-    add_to_feed(order(0, 40, "AMX"))
+    add_to_feed(order(0, 40))
     expect shows(page, "Demand is 20.0 a day") and shows(page, "✓ 360 units of batch B1")
-    add_to_feed(order(0, 3, "AMX"))
+    add_to_feed(order(0, 3))
     expect shows(page, "Demand is 21.0 a day") and shows(page, "! 328 units of batch B1")
 
     scenarios.wait(reading_time)
@@ -871,8 +872,8 @@ test "waste comes back once demand has more than doubled, and can be acknowledge
 }
 
 test "an old acknowledgement of waste holds whatever the demand, until it grows" with scenarios {
-  with_feed(new_product() + order(0, 200, "AMX"), () => {
-    write_file(acknowledged, `{"by_product":{"AMX":[{"waste":{"lot":"batch B1","units":450}}]}}`)
+  with_feed(new_product() + order(0, 200), () => {
+    write_file(acknowledged, `{"by_product":{"A":[{"waste":{"lot":"batch B1","units":450}}]}}`)
     expect shows(open_page(day: 10), "✓ 467 units of batch B1")
     expect shows(open_page(day: 11), "! 508 units of batch B1")
   })

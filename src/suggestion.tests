@@ -1,4 +1,4 @@
-import ./lines { order, position, product, purchase, recall, receipt, selling, today, with_terms }
+import ./lines { order, position, product, purchase, recall, receipt, selling, today }
 import ./outlook { Outlook }
 
 test "a suggestion is due on the first short day that an order can reach" {
@@ -169,6 +169,8 @@ test "safety days move the same purchase to the earliest day that leaves its day
 }
 
 test "safety days change no stock figure, strip or problem" (case: Case, safety: Few) {
-  line = with_terms(product(case.min_shelf_days, day: 0), [("lead_days", 2), ("life_days", 9)])
-  expect look(case.feed() + with_terms(line, [("safety_days", safety)])) == look(case.feed() + line)
+  terms = "lead_days=2 life_days=9"
+  without = product(case.min_shelf_days, day: 0, terms: terms)
+  with_safety = product(case.min_shelf_days, day: 0, terms: "{terms} safety_days={safety}")
+  expect look(case.feed() + with_safety) == look(case.feed() + without)
 }

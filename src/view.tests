@@ -1,6 +1,6 @@
 // A Session runs the view with no terminal.
 import ./board { Board }
-import ./lines { order, product, purchase, recall, receipt, selling, today, with_terms }
+import ./lines { order, product, purchase, recall, receipt, selling, today }
 import ./outlook { assess }
 
 const escape = "\x1b"
@@ -307,16 +307,10 @@ test "each screen has the alarm just while the latest order up to today is over 
   }
 }
 
-fn terms_of(code: Str, name: Str, lead_days: Int, pack_units: Int = 1) -> Text {
-  with_terms(product(day: 0, code: code, name: name), [
-    ("lead_days", lead_days),
-    ("life_days", 100),
-    ("pack_units", pack_units),
-  ])
-}
-
 fn two_to_buy() -> Text {
-  three_products() + terms_of("B", "Baclofen", 2) + terms_of("C", "Codeine", 10)
+  three_products()
+    + product(code: "B", name: "Baclofen", terms: "lead_days=2 life_days=100")
+    + product(code: "C", name: "Codeine", terms: "lead_days=10 life_days=100")
 }
 
 test "Enter opens a page from the buying list, and Esc goes back a step at a time" {
@@ -340,7 +334,7 @@ test "the buying list follows the feed and the date, and its selection stays on 
   expect desk.screen("b\r").contains("Nothing to buy")
   desk.app.catch_up(two_to_buy())
   expect desk.highlighted().starts_with("Codeine")
-  desk.app.catch_up(two_to_buy() + terms_of("B", "Baclofen", 5))
+  desk.app.catch_up(two_to_buy() + product(code: "B", name: "Baclofen", terms: "lead_days=5"))
   expect desk.highlighted().starts_with("Codeine") and desk.app.buying_list?.selected == 1
   desk.app.set_today(today + 9)
   expect desk.highlighted().lines().last() == "Codeine"
@@ -350,7 +344,10 @@ test "the buying list follows the feed and the date, and its selection stays on 
 }
 
 test "a long name doesn't hide a row's units or its order day" {
-  var desk = Desk(terms_of("A", "Aspirin ".repeat(20), 2) + order(-1, 4_000_000_000))
+  var desk = Desk(
+    product(name: "Aspirin ".repeat(20), terms: "lead_days=2 life_days=100")
+      + order(-1, 4_000_000_000)
+  )
   expect desk.screen("b").lines()[3].contains(" 120,000,000,000         7 Jan")
 }
 
@@ -366,8 +363,8 @@ test "n joins a trial, and its purchase is chosen and moved like any delivery" {
 }
 
 test "with no suggestion, n tries one pack at the lead time, and - stops there" {
-  terms = terms_of("A", "Aspirin", 30, pack_units: 12)
-  var desk = Desk(selling(10, 900) + with_terms(terms, [("safety_days", each(0, 3))]))
+  terms = "lead_days=30 life_days=100 pack_units=12 safety_days={each(0, 3)}"
+  var desk = Desk(selling(10, 900) + product(terms: terms))
   expect desk.screen("\rn").contains("new purchase of 12 units on 6 Feb")
   expect desk.screen("++").contains("new purchase of 36 units")
   expect desk.screen("---t<>>").contains("new purchase of 12 units on 6 Feb")
@@ -377,7 +374,7 @@ test "with no suggestion, n tries one pack at the lead time, and - stops there" 
 test "a trial's new purchase follows the product's terms" {
   var desk = Desk(two_to_buy())
   _ = desk.press("\rn")
-  desk.app.catch_up(two_to_buy() + terms_of("B", "Baclofen", 2, pack_units: 25))
+  desk.app.catch_up(two_to_buy() + product(code: "B", name: "Baclofen", terms: "pack_units=25"))
   expect desk.screen().contains("purchase of 50 units") and desk.screen("-").contains("of 25 units")
   desk.app.catch_up(three_products())
   expect desk.screen("+{right}").contains("(new) is no longer expected")
@@ -385,8 +382,9 @@ test "a trial's new purchase follows the product's terms" {
 }
 
 test "a trial's new purchase has the problems that it would have in the feed" {
-  feed =
-    selling(10, 50) + terms_of("A", "Aspirin", 2, 2000) + purchase("P1", 20, each(4, 7, 9), 107)
+  feed = selling(10, 50)
+    + product(terms: "lead_days=2 life_days=100 pack_units=2000")
+    + purchase("P1", 20, each(4, 7, 9), 107)
   var desk = Desk(feed)
   _ = desk.press("\rn<>")
   trial = desk.app.page?.trial else panic("n starts a trial")
@@ -445,7 +443,7 @@ test "a purchase can be suggested and tried on the longest terms, past the end o
   var desk = Desk("")
   desk.app = App.new(Board.new(today + day, 3660))
   desk.app.catch_up(
-    with_terms(product(), [("lead_days", 365), ("life_days", 3660), ("cover_days", 365)])
+    product(terms: "lead_days=365 life_days=3660 cover_days=365")
       + receipt(day - 2, "B1", 9000, expires: day + 4017)
       + order(day - 1, 1)
   )
