@@ -32,7 +32,7 @@ Options is cli.Cli { folder as "FOLDER", today as "--today DATE" }
 const poll_interval = 500ms
 
 // A key that comes sooner than this after the selected problem changed was meant for the old one.
-const reading_time = 700ms
+pub const reading_time = 700ms
 
 // How long the program has to finish after a signal such as SIGTERM.
 const time_to_stop = 5s
@@ -78,7 +78,7 @@ fn run_on_screen(edit app: App, edit folder: Folder, calendar: Calendar) -> ui.E
   ending
 }
 
-fn main() -> u8 {
+pub fn main() -> u8 {
   options = cli.read<Options>("horizon") catch e { return cli.report(e) }
   calendar: Calendar = if options.today is some(date) {
     :fixed(date)

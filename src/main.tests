@@ -1,35 +1,14 @@
 // These tests run the real main on a simulated machine, where waiting takes no time.
 import sim
-import extra/tui
 import server/scenarios {
   HostProcess, becomes_true, move_clock, power_loss, read_file, remove_file, run_command,
   set_disk_fault, start_command, write_file,
 }
 import ./lines { date, order, product, purchase, recall, receipt, selling }
-
-const feed = "stock/feed.jsonl"
-const acknowledged = "stock/acknowledged.json"
-
-fn with_feed(contents: Str, story: fn()) {
-  scenarios.run(main, autostart: false, settings: ["TZ=UTC"], files: [(feed, contents)], story)
-}
-
-fn open_board(day: Int = 0) -> HostProcess {
-  start_command("stock --today {date(day)}", has_terminal: true)
-}
-
-fn open_board_for(days: Int, day: Int = 0) -> HostProcess {
-  start_command("stock --today {date(day)} --days {days}", has_terminal: true)
-}
-
-fn screen(board: HostProcess) -> Text {
-  var pane = tui.Pane.new(80, 24, 0)
-  _ = pane.push(board.terminal_output().bytes)
-  pane.frame(0).text()
-}
-
-fn shows(board: HostProcess, text: Str) -> Bool {
-  becomes_true(2s, () => screen(board).contains(text))
+import ./scenes/scene {
+  acknowledged, add_to_feed, bought, feed, first_advice, first_gap, open_board, open_page,
+  problems_shown, quit, screen, shows, shows_line, take_time_to_read, usual_feed, usual_terms,
+  with_feed,
 }
 
 test "the board follows the feed until q is pressed" with scenarios {
@@ -154,33 +133,6 @@ test "a damaged file of acknowledgements is reported, and left alone" with scena
   })
 }
 
-const usual_terms = "lead_days=5 life_days=400"
-const first_gap = "Short of 200 units from 17 Jan to 5 Feb"
-const first_advice = "Buy 200 units by 12 Jan, due 17 Jan."
-
-// This feed has `first_gap`, and on the usual terms `first_advice`.
-fn usual_feed(terms: Str = usual_terms) -> Text {
-  product(30, day: -3, terms: terms)
-    + receipt(-3, "B1", 120, 400)
-    + order(-2, 10)
-    + order(-1, 10)
-    + bought("P1", 2000, due: 30, day: -1)
-}
-
-fn bought(id: Str, units: Int, due: Int = 8, day: Int = 0, batch: Str? = none) -> Text {
-  purchase(id, units, due, expires: 500, batch: batch, day: day)
-}
-
-fn add_to_feed(more: Str) {
-  so_far = read_file(feed) else panic("there's a feed")
-  write_file(feed, "{so_far}{more}")
-}
-
-fn quit(board: HostProcess) {
-  board.type_text("q")
-  expect board.wait_for_exit(1s) == 0
-}
-
 fn with_first_gap_acknowledged(story: fn(HostProcess)) {
   with_feed(usual_feed(), () => {
     board = open_board()
@@ -258,7 +210,7 @@ test "an acknowledgement in the old format holds only while nothing has gone wro
     expect shows(board, "✓ Aspirin")
     add_to_feed(wrong)
     expect shows(board, "! {first_gap}")
-    scenarios.wait(reading_time)
+    take_time_to_read()
     board.type_text("a")
     expect shows(board, afterward)
   })
@@ -381,7 +333,7 @@ test "a shortage reopens for every buyer when the stock that closed it is recall
     add_to_feed(remedy + recall(0, "B2"))
     expect shows(mine, "! {first_gap}") and shows(theirs, "! {first_gap}")
 
-    scenarios.wait(reading_time)
+    take_time_to_read()
     mine.type_text("\r\x1b[Ba")
     expect shows(mine, "✓ 300 units of {lot} recalled") and shows(mine, "! {first_gap}")
     mine.type_text("\x1b[Aa")
@@ -485,27 +437,16 @@ test "waste past the horizon is a problem, but isn't in the strip or the lots" w
     board.type_text("\x1b[Ba")
     expect shows(board, "✓ {waste}")
 
-    longer = open_board_for(days: 500)
+    longer = open_board(horizon: 500)
     longer.type_text("\r")
     expect shows(longer, "✓ {waste}")
   })
 }
 
-fn shows_line(board: HostProcess, text: Str) -> Bool {
-  becomes_true(2s, () => screen(board).lines().any(line => line.trim() == text))
-}
-
-fn open_page(day: Int = 0, days: Int = 90) -> HostProcess {
-  board = open_board_for(days, day)
-  board.type_text("\r")
-  expect shows(board, "Aspirin (A)")
-  board
-}
-
 test "a purchase is suggested once its order day is within the horizon" with scenarios {
   with_feed(usual_feed(), () => {
-    expect shows_line(open_page(), first_advice) and shows_line(open_page(days: 6), first_advice)
-    expect not screen(open_page(days: 5)).lower_ascii().contains("buy")
+    expect shows_line(open_page(), first_advice) and shows_line(open_page(horizon: 6), first_advice)
+    expect not screen(open_page(horizon: 5)).lower_ascii().contains("buy")
   })
 }
 
@@ -611,12 +552,6 @@ test "the buying list is by order day, and follows the feed" with scenarios {
   })
 }
 
-fn problems_shown(page: HostProcess) -> List<Text> {
-  screen(page)
-    .lines()
-    .filter_map(line => line.cut_text("! ").1.map(rest => copy rest.cut_text("  ").0))
-}
-
 test "trying the suggestion changes neither the advice nor the folder" with scenarios {
   contents = usual_feed() + product(30, day: 0, terms: "pack_units=48")
   advice = "Buy 240 units by 12 Jan, due 17 Jan."
@@ -668,8 +603,8 @@ test "safety days never put an order day before today" with scenarios {
 
 test "it's the earlier order day that has to be within the horizon" with scenarios {
   with_feed(usual_feed() + product(30, day: 0, terms: "safety_days=3"), () => {
-    expect shows_line(open_page(days: 3), early_advice)
-    expect not screen(open_page(days: 2)).lower_ascii().contains("buy")
+    expect shows_line(open_page(horizon: 3), early_advice)
+    expect not screen(open_page(horizon: 2)).lower_ascii().contains("buy")
     page = open_page()
     add_to_feed(product(30, day: 0, terms: "lead_days=137"))
     expect shows_line(page, "Too late to buy.")
@@ -785,7 +720,7 @@ test "a shortage reopens when the delivery that closed it arrives short-dated" w
     add_to_feed(receipt(0, "B2", 200, expires, "P2"))
     expect shows(board, "! {gap}")
 
-    scenarios.wait(reading_time)
+    take_time_to_read()
     board.type_text("\ra")
     expect shows(board, "✓ {gap}")
     quit(board)
@@ -865,7 +800,7 @@ test "waste comes back once demand has more than doubled, and can be acknowledge
     add_to_feed(order(0, 3))
     expect shows(page, "Demand is 21.0 a day") and shows(page, "! 328 units of batch B1")
 
-    scenarios.wait(reading_time)
+    take_time_to_read()
     page.type_text("a")
     expect shows(page, "✓ 328 units of batch B1") and shows(open_page(), "✓ 328 units of batch B1")
   })
