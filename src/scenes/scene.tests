@@ -20,6 +20,11 @@ pub fn usual_feed(terms: Str = usual_terms) -> Text {
     + bought("P1", 2000, due: 30, day: -1)
 }
 
+// It has no orders yet, so all of its stock reads as waste.
+pub fn new_product() -> Text {
+  product(day: -3, terms: usual_terms) + receipt(-3, "B1", 1000, 29)
+}
+
 pub fn bought(id: Str, units: Int, due: Int = 8, day: Int = 0, batch: Str? = none) -> Text {
   purchase(id, units, due, expires: 500, batch: batch, day: day)
 }
