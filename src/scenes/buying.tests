@@ -1,6 +1,6 @@
 // The advice on a product's page.
 import server/scenarios { write_file }
-import ../lines { product, purchase }
+import ../lines { order, product, purchase, receipt }
 import ./scene {
   add_to_feed, bought, feed, first_advice, first_gap, open_page, problems_shown, screen, shows,
   shows_line, usual_feed, with_feed,
@@ -136,5 +136,16 @@ test "safety days leave the strip and an acknowledgement as they were" with scen
     add_to_feed(purchase("P2", 200, 7, expires: 407, day: 0))
     expect shows(page, "delivery P2") and problems_shown(page).is_empty()
     expect not screen(page).contains("✓") and not screen(page).lower_ascii().contains("buy")
+  })
+}
+
+test "a smaller cover gives a short-lived product its safety days" with scenarios {
+  terms = "lead_days=5 life_days=50 safety_days=5"
+  trade = receipt(-3, "B1", 120, expires: 39) + order(-2, 10) + order(-1, 10)
+  with_feed(product(30, day: -3, terms: terms) + trade, () => {
+    page = open_page()
+    expect shows_line(page, "Buy 210 units by 12 Jan, due 17 Jan.")
+    add_to_feed(product(30, day: 0, terms: "{terms} cover_days=14"))
+    expect shows_line(page, "Buy 140 units by 7 Jan, due 12 Jan.")
   })
 }

@@ -1,18 +1,15 @@
 // The list of what to buy.
-import server/scenarios { HostProcess, becomes_true }
+import server/scenarios
 import ../lines { order, product, recall, receipt }
-import ./scene { add_to_feed, bought, open_board, screen, shows, shows_line, usual_feed, with_feed }
+import ./scene {
+  add_to_feed, bought, lists, open_board, screen, shows, shows_line, shows_words, usual_feed,
+  with_feed,
+}
 
 fn zopiclone() -> Text {
   product(30, -3, "ZOP", "Zopiclone", terms: "lead_days=2 life_days=400 cover_days=11")
     + receipt(-3, "Z1", 3, 500, code: "ZOP")
     + order(-2, 1, "ZOP")
-}
-
-fn lists(board: HostProcess, names: [Str]) -> Bool {
-  becomes_true(2s, () => {
-    screen(board).lines()[3..3 + names.size].map(line => line.cut(' ').0) == names
-  })
 }
 
 test "the buying list shows all of a product's advice, whatever is acknowledged" with scenarios {
@@ -22,13 +19,10 @@ test "the buying list shows all of a product's advice, whatever is acknowledged"
     expect shows(board, "0 of 1 product")
     board.type_text("b")
     expect shows(board, "Aspirin")
-    expect screen(board)
-      .words()
-      .list()
-      .join(" ")
-      .contains(
-        "Buy 250 units by 7 Jan, due 12 Jan. 50 units short before then. A delivery is late."
-      )
+    expect shows_words(
+      board,
+      "Buy 250 units by 7 Jan, due 12 Jan. 50 units short before then. A delivery is late.",
+    )
   })
 }
 

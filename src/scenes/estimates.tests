@@ -22,6 +22,12 @@ test "a product that's ordered monthly keeps its shortage until the next order" 
   )
 }
 
+test "one small order takes the place of a monthly product's last large one" with scenarios {
+  stocked = product(30, day: -90, terms: usual_terms) + receipt(-90, "B1", 1000, 400)
+  orders = [-89, -59, -29].map(day => order(day, 300)).join("") + order(-10, 1)
+  with_feed(stocked + orders, () => { expect shows(open_page(), "Demand is 0.1 a day") })
+}
+
 test "demand stays put through a long shortage, until the orders change" with scenarios {
   weekly = List.filled_by(22, week => order(7 * week - 147, 70)).join("")
   with_feed(
@@ -44,5 +50,15 @@ test "a product that has never had stock goes by its days from the first order" 
   orders = order(-4, 10) + order(-2, 50) + order(-1, 4)
   with_feed(product(30, day: -30, terms: usual_terms) + orders, () => {
     expect shows(open_page(), "Demand is 20.0 a day")
+  })
+}
+
+test "one old order holds back a rise in a long shortage" with scenarios {
+  orders = List.filled_by(7, day => order(day - 7, 100)).join("")
+  with_feed(product(30, day: -300, terms: usual_terms) + orders, () => {
+    page = open_page()
+    expect shows(page, "Demand is 100 a day")
+    add_to_feed(order(-300, 1))
+    expect shows(page, "Demand is 2.4 a day")
   })
 }

@@ -19,6 +19,17 @@ test "a feed with no orders for over three days has an alarm until one comes" wi
   })
 }
 
+test "an order of no units ends the alarm, and changes no figure" with scenarios {
+  figures = " 100    4.0    236 "
+  with_feed(usual_feed(), () => {
+    board = open_board(day: 3)
+    expect shows(board, "No orders since 6 Jan.") and shows(board, figures)
+    add_to_feed(order(3, 0))
+    expect shows(board, "last event 10 Jan") and not screen(board).contains("No orders")
+    expect shows(board, figures)
+  })
+}
+
 test "a skipped line that may be a recall is the warning that's quoted" with scenarios {
   mistyped = recall(0, "B1").replace("2027-01-07", "07/01/2027")
   with_feed("oops\n" + usual_feed() + mistyped, () => {

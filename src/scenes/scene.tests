@@ -72,6 +72,18 @@ pub fn shows_line(board: HostProcess, text: Str) -> Bool {
   becomes_true(2s, () => screen(board).lines().any(line => line.trim() == text))
 }
 
+// Ignores the spacing, and where a line is wrapped.
+pub fn shows_words(board: HostProcess, text: Str) -> Bool {
+  becomes_true(2s, () => screen(board).words().list().join(" ").contains(text))
+}
+
+// Goes by the first word of each name.
+pub fn lists(board: HostProcess, names: [Str]) -> Bool {
+  becomes_true(2s, () => {
+    screen(board).lines()[3..3 + names.size].map(line => line.cut(' ').0) == names
+  })
+}
+
 pub fn problems_shown(page: HostProcess) -> List<Text> {
   screen(page)
     .lines()

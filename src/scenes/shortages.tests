@@ -1,10 +1,14 @@
-// When an acknowledged shortage comes back.
+// Acknowledging a shortage, and when it comes back.
 import server/scenarios { HostProcess, write_file }
 import ../lines { order, product, purchase, recall, receipt }
 import ./scene {
   add_to_feed, bought, feed, first_gap, open_board, open_page, quit, shows, take_time_to_read,
   usual_feed, with_feed,
 }
+
+// What's left of `first_gap` if 50 units come on 22 Jan.
+const first_part = "Short of 50 units from 17 Jan to 21 Jan"
+const second_part = "Short of 100 units from 27 Jan to 5 Feb"
 
 fn with_first_gap_acknowledged(story: fn(HostProcess)) {
   with_feed(usual_feed(), () => {
@@ -137,5 +141,28 @@ test "a receipt that names no purchase, or is as promised, reopens nothing" with
     expect shows(board, "! 200 units of batch B2") and shows(board, "✓ {first_gap}")
     add_to_feed(receipt(0, "B3", 50, 500, "P1"))
     expect shows(board, "✓ Short of 150 units from 22 Jan to 5 Feb")
+  })
+}
+
+test "a split shortage's parts reopen together, and are then acknowledged apart" with scenarios {
+  with_first_gap_acknowledged(board => {
+    board.type_text("\r")
+    add_to_feed(bought("P2", 50, due: 15))
+    expect shows(board, "✓ {first_part}") and shows(board, "✓ {second_part}")
+    board.type_text("\x1b[Bu")
+    expect shows(board, "! {first_part}") and shows(board, "! {second_part}")
+    board.type_text("a")
+    expect shows(board, "✓ {second_part}") and shows(board, "! {first_part}")
+  })
+}
+
+test "while the lots have the focus, no key selects or reopens a shortage" with scenarios {
+  with_feed(usual_feed() + bought("P2", 50, due: 15), () => {
+    page = open_page()
+    page.type_text("\t\x1b[B\ta")
+    expect shows(page, "✓ {first_part}") and shows(page, "! {second_part}")
+    page.type_text("\tu")
+    scenarios.wait(1s)
+    expect shows(page, "✓ {first_part}")
   })
 }
