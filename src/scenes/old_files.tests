@@ -1,5 +1,5 @@
 // Acknowledgements that earlier versions of the board saved.
-import server/scenarios { write_file }
+import server/scenarios { read_file, write_file }
 import ../lines { order, recall, receipt }
 import ./scene {
   acknowledged, add_to_feed, bought, first_gap, new_product, open_board, open_page, shows,
@@ -37,6 +37,20 @@ test "an acknowledgement from before receipts were setbacks holds until one is" 
     expect shows(page, "✓ {first_gap}")
     add_to_feed(receipt(0, "B2", 200, 20, "P2"))
     expect shows(page, "! {first_gap}")
+  })
+}
+
+test "setbacks of both kinds are read and written as earlier versions wrote them" with scenarios {
+  saved = `{"by_product":{"A":[{"shortage":{"from":"2027-01-17","until":"2027-02-05","units":200,"rate":10000,"setbacks":[{"line":{"date":"2027-01-07","id":"P2","units":0,"due":"2027-01-15","expires":"2028-05-21","is_receipt":false},"occurrence":1},{"line":{"date":"2027-01-07","id":"P2","units":200,"due":"2027-01-07","expires":"2027-01-27","is_receipt":true},"occurrence":1}],"withheld":[]}}]}}`
+  setbacks = bought("P2", 300) + bought("P2", 0) + receipt(0, "B2", 200, 20, "P2")
+  with_feed(usual_feed() + setbacks, () => {
+    write_file(acknowledged, saved)
+    page = open_page()
+    expect shows(page, "✓ {first_gap}")
+    page.type_text("u")
+    expect shows(page, "! {first_gap}")
+    page.type_text("a")
+    expect shows(page, "✓ {first_gap}") and read_file(acknowledged) == saved
   })
 }
 
