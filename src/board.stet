@@ -1,19 +1,15 @@
 // Every product's outlook, kept up to date with the feed and the calendar.
-import time { Date }
 import ./advice { Advice, advise }
-import ./calendar
 import ./event { Event }
-import ./feed { Feed, Skipped }
+import ./feed { Feed }
 import ./history { Position }
 import ./outlook { Outlook }
 import ./projection { Horizon }
 import ./stock { Day }
+import ./warnings
 
 // After this many days with no order, the feed may have stopped.
 const max_quiet_days = 3
-
-// Many recalls are of batches that were never stocked, so their warnings last only this long.
-const unmatched_recall_days = 7
 
 pub data Row { code: Text, position: Position, outlook: Outlook, advice: Advice? }
 
@@ -57,7 +53,7 @@ pub fn Board.catch_up(edit self, contents: [u8]) {
     :added_to(products) => for code in products { @reassess(code) }
   }
 
-  @warnings = @list_warnings()
+  @update_warnings()
 }
 
 pub fn Board.set_today(edit self, today: Day) {
@@ -65,7 +61,7 @@ pub fn Board.set_today(edit self, today: Day) {
 
   @today = today
   @reassess_all()
-  @warnings = @list_warnings()
+  @update_warnings()
 }
 
 // Returns the day of the latest order, if it's so long ago that the feed may have stopped.
@@ -102,85 +98,12 @@ fn Board.reassess(edit self, code: Str) {
   }
 }
 
+fn Board.update_warnings(edit self) {
+  @warnings = warnings.list(@feed, @today, code => @rows.has(code))
+}
+
 fn row_for(code: Str, events: [Event], today: Day, horizon: Horizon) -> Row? {
   position = try history.replay(events, today)
   ahead = outlook.assess(position, today, horizon)
   Row { code, advice: advise(position, ahead, today, horizon), outlook: ahead, position }
-}
-
-// The screen quotes only the first warning. A recall that failed may have left its batch on sale,
-// so those come before all the others.
-fn Board.list_warnings(self) -> List<Text> {
-  var skipped_recalls = List<Text>(), unmatched = List<Text>(), others = List<Text>()
-  for skipped in @feed.skipped {
-    if skipped.may_be_recall {
-      skipped_recalls.push(skipped_recall_warning(skipped))
-    } else {
-      others.push("Line {skipped.line} was skipped: {skipped.reason}")
-    }
-  }
-
-  if @feed.unfinished is some(last) {
-    if last.may_be_recall {
-      skipped_recalls.push(skipped_recall_warning(last))
-    } else {
-      others.push("Line {last.line} is unfinished or wrong: {last.reason}")
-    }
-  }
-
-  for code, ledger in @feed.ledgers {
-    if not @rows.has(code) {
-      others.push("{code} isn't shown, since it has no product line")
-    }
-
-    recalls = recall_dates(ledger.events)
-    for batch, dates in recalls {
-      if dates.first.day_number() <= @today { continue }
-      date = calendar.near(dates.first, @today)
-      others.push(
-        "{code}'s recall of batch {batch} is dated ahead, on {date}. "
-          + "The batch is held back, but the stock and demand may be wrong. "
-          + "If its sales have stopped, add a recall that's dated the day they did."
-      )
-    }
-
-    for batch in unmatched_batches(recalls, ledger.events, @today) {
-      unmatched.push("{code}'s recall of batch {batch} matches no receipt or purchase")
-    }
-  }
-
-  skipped_recalls.reverse()
-  skipped_recalls + unmatched + others
-}
-
-fn skipped_recall_warning(skipped: Skipped) -> Text {
-  "Line {skipped.line} may be a recall, and was skipped: {skipped.reason}"
-}
-
-// `first` is the earliest date that's written on a recall of one batch. `last` is the latest on one
-// of them or on an order above it, since a recall can be entered long after the date of its notice.
-data RecallDates { first: Date, last: Date }
-
-fn recall_dates(events: [Event]) -> Map<Text, RecallDates> {
-  var recalls = Map<Text, RecallDates>()
-  for event in events {
-    :recall(recall) = event.change.value else continue
-    date = event.written_date()
-    edit dates = recalls.get_or_insert(recall.batch, RecallDates { first: date, last: date })
-    entered = max(date, recall.latest_order else date)
-    dates = RecallDates { first: min(dates.first, date), last: max(dates.last, entered) }
-  }
-
-  recalls
-}
-
-// Returns the recently recalled batches that no receipt or purchase line names.
-fn unmatched_batches(recalls: Map<Text, RecallDates>, events: [Event], today: Day) -> Set<Text> {
-  var batches = Set<Text>()
-  for batch, dates in recalls {
-    if today <= dates.last.day_number() + unmatched_recall_days { batches.add(batch) }
-  }
-
-  if batches.is_empty() { return batches }
-  batches.difference(Set.of(events.filter_map(event => event.supplied_batch())))
 }
