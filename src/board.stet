@@ -19,10 +19,9 @@ pub type Board {
   pub readonly rows: Map<Text, Row> = Map(),
   // What the feed says that the board couldn't take into account.
   pub readonly warnings: List<Text> = [],
-  // The last day that has an event, up to today.
-  pub readonly latest: Day? = none,
-  // The last day that has an order, up to today.
-  latest_order: Day? = none,
+  // These go by the dates on the lines, and leave out those after today.
+  pub readonly last_event_day: Day? = none,
+  last_order_day: Day? = none,
   feed: Feed = Feed.new(),
 }
   // No row is ever left out of date. A new board is up to date, so every board is.
@@ -66,15 +65,15 @@ pub fn Board.set_today(edit self, today: Day) {
 
 // Returns the day of the latest order, if it's so long ago that the feed may have stopped.
 pub fn Board.quiet_since(self) -> Day? {
-  if @latest_order is some(day) and @today - day > max_quiet_days { day } else { none }
+  if @last_order_day is some(day) and @today - day > max_quiet_days { day } else { none }
 }
 
 fn Board.reassess_all(edit self) {
   claim @is_up_to_date()
 
   @rows.clear()
-  @latest = none
-  @latest_order = none
+  @last_event_day = none
+  @last_order_day = none
   for code in @feed.ledgers.keys() { @reassess(code) }
 }
 
@@ -86,10 +85,10 @@ fn Board.reassess(edit self, code: Str) {
 
   ledger = @feed.ledgers.get(code) else panic("the feed named this product")
   for event in ledger.events {
-    day = event.written_date().day_number()
+    day = event.date.day_number()
     if day > @today { continue }
-    @latest = max(day, @latest else day)
-    if event.change.value is :order(_) { @latest_order = max(day, @latest_order else day) }
+    @last_event_day = max(day, @last_event_day else day)
+    if event.change.value is :order(_) { @last_order_day = max(day, @last_order_day else day) }
   }
 
   match take row_for(code, ledger.events, @today, @horizon) {

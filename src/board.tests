@@ -12,7 +12,7 @@ test "a recall takes the batch off the board at once" {
   feed = selling(10, 100) + selling(10, 70, code: "B")
   var board = board_of(feed)
   board.catch_up(feed + recall(0, "b1"))
-  expect board.available("A") == 0 and board.available("B") == 70 and board.latest == today
+  expect board.available("A") == 0 and board.available("B") == 70 and board.last_event_day == today
 }
 
 test "a recall that was pasted with a no-break space stops its batch" {
@@ -21,7 +21,8 @@ test "a recall that was pasted with a no-break space stops its batch" {
 
 test "the last event goes by the date that's written on a recall" {
   feed = selling(10, 100) + recall(5, "B1")
-  expect board_of(feed).latest == today - 1 and board_of(feed, today + 5).latest == today + 5
+  expect board_of(feed).last_event_day == today - 1
+    and board_of(feed, today + 5).last_event_day == today + 5
 }
 
 test "a batch that's short-dated by the next day stops counting then" {

@@ -7,7 +7,7 @@ import unicode
 // Names a product, a batch or a purchase.
 pub type Code = Text where not trimmed(it).is_empty(), "can't be blank"
 
-// `date` is the day that it counts from.
+// `date` is the one on its line. A recall may count from an earlier one.
 pub data Event is Json { date: Date, product: Code, change: format.Flat<Change> }
 
 pub type Change =
@@ -54,16 +54,12 @@ pub data Receipt { batch: Code, units: u32, expires: Date, purchase: Code? = non
 
 pub data Recall {
   batch: Code,
-  // The date on its line, if it counts from an earlier one.
-  written: Date? = none,
-  // The latest date among the orders above it.
-  latest_order: Date? = none,
+  // The latest date among the orders above it in the file, of any product. This is the only sign of
+  // when it was written, since its own date may be that of the notice.
+  latest_order_above: Date? = none,
 }
 
-pub Recall is Json {
-  skip written
-  skip latest_order
-}
+pub Recall is Json { skip latest_order_above }
 
 pub fn parse(line: [u8]) -> Event {
   var event = json.decode<Event>(line)
@@ -96,17 +92,20 @@ pub fn trimmed(text: Str) -> Str {
 
 // The feed can't say when a recalled batch stopped selling. So a recall that's dated more than a
 // day after the latest order above it is taken to have come on that order's day.
-pub fn Event.date_recall(edit self, latest_order: Date) {
-  if edit @change.value is :recall(recall) {
-    recall.latest_order = latest_order
-    if @date.day_number() > latest_order.day_number() + 1 {
-      recall.written = replace(edit @date, latest_order)
-    }
+pub fn Event.counts_from(self) -> Date {
+  claim if @change.value is :recall(recall) and recall.latest_order_above is some(ordered) {
+    result == if @date.day_number() - ordered.day_number() <= 1 { @date } else { ordered }
+  } else {
+    result == @date
   }
-}
 
-pub fn Event.written_date(self) -> Date {
-  if @change.value is :recall(recall) and recall.written is some(date) { date } else { @date }
+  if @change.value is :recall(recall)
+      and recall.latest_order_above is some(ordered)
+      and @date.day_number() > ordered.day_number() + 1 {
+    return ordered
+  }
+
+  @date
 }
 
 pub fn Event.supplied_batch(self) -> Text? {

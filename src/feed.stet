@@ -89,9 +89,10 @@ fn Feed.add(edit self, line: [u8], edit changed: Set<Text>) {
     fail Refusal { reason: "it takes {parsed.product} past a trillion units" }
   }
 
-  if @latest_order is some(date) { parsed.date_recall(date) }
-  if parsed.change.value is :order(_) {
-    @latest_order = max(parsed.date, @latest_order else parsed.date)
+  match edit parsed.change.value {
+    :order(_) => @latest_order = max(parsed.date, @latest_order else parsed.date)
+    :recall(recall) => recall.latest_order_above = @latest_order
+    :product(_) | :purchase(_) | :receipt(_) => {}
   }
 
   changed.add(parsed.product)

@@ -45,13 +45,13 @@ test "an order that was skipped or has been removed doesn't decide a recall's da
   full = order(0, 4_000_000_000).repeat(250)
   var feed = read(order(8, 1))
   _ = feed.catch_up(full + order(8, 1) + recall(9, "B1"))
-  expect feed.ledgers.get("A")?.events.last()?.date == date(0)
+  expect feed.ledgers.get("A")?.events.last()?.counts_from() == date(0)
 }
 
-test "a line can't give itself another written date" {
-  line = recall(9, "B1").replace(`"batch"`, `"written":"2020-01-01","batch"`)
-  expect event.parse(line).written_date() == date(9)
-  expect event.parse(line.replace("written", "latest_order")) == event.parse(recall(9, "B1"))
+test "a line can't give itself another date to count from" {
+  line = recall(9, "B1").replace(`"batch"`, `"latest_order_above":"2020-01-01","batch"`)
+  expect event.parse(line).counts_from() == date(9)
+  expect event.parse(line) == event.parse(recall(9, "B1"))
 }
 
 type Piece = line | unended_line | line_break | carriage_return | space | junk

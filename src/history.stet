@@ -56,12 +56,12 @@ type Warehouse {
   // An empty shelf is never missed.
   claim @has_run_out or sellable(@balances, @policy, @day) > 0
 
-// Events count in the order of their dates, and in the feed's order within a day.
+// Events go by the dates that they count from, and in the feed's order within a day.
 fn in_date_order(events: [Event]) -> List<Event> {
   claim is_in_date_order(result)
-  claim keeps_ties(result, events, (a, b) => a.date < b.date)
+  claim keeps_ties(result, events, (a, b) => a.counts_from() < b.counts_from())
 
-  events.sorted_by(event => event.date)
+  events.sorted_by(event => event.counts_from())
 }
 
 // Returns none if no event describes the product, since there's then no telling how much shelf life
@@ -126,12 +126,12 @@ pub fn replay(events: [Event], today: Day) -> Position? {
 
   in_order = in_date_order(events)
   first = try first_description(in_order)
-  past = in_order.partition_point(event => event.date.day_number() <= today)
+  past = in_order.partition_point(event => event.counts_from().day_number() <= today)
   proof past_is_counted(in_order, past, today)
   warehouse = Warehouse.after(in_order[..past], first, today)
   setbacks = setback.find_all(in_order[..past])
   proof shelf_is_explained(warehouse, unexpired(warehouse.balances, today), in_order[..past])
-  waiting = events.count(event => event.written_date().day_number() > today)
+  waiting = events.count(event => event.date.day_number() > today)
   var position = warehouse.position(terms.in_force(first, in_order[..past]), setbacks, waiting)
   add_recalls(edit position.policy.recalled, events)
   position
@@ -150,7 +150,7 @@ fn add_recalls(edit recalled: Set<Text>, events: [Event]) {
 
 // Takes the events that count by today, in the order that they count.
 fn Warehouse.after(events: [Event], first: Product, today: Day) -> Warehouse {
-  proved require every event in events { event.date.day_number() <= today }
+  proved require every event in events { event.counts_from().day_number() <= today }
   proved require is_in_date_order(events)
 
   claim result.day == today
@@ -160,17 +160,17 @@ fn Warehouse.after(events: [Event], first: Product, today: Day) -> Warehouse {
   var warehouse = Warehouse {
     name: first.name,
     policy: Policy { min_shelf_days: first.min_shelf_days },
-    day: if events.first() is some(event) { event.date.day_number() } else { today },
+    day: if events.first() is some(event) { event.counts_from().day_number() } else { today },
   }
 
   for at, event in events {
     invariant warehouse.day <= today
-    invariant at == events.size or warehouse.day <= events[at].date.day_number()
+    invariant at == events.size or warehouse.day <= events[at].counts_from().day_number()
     invariant accounts_for(warehouse.all_lots(), events[..at])
     invariant warehouse.has_records_of(events[..at], first)
 
     spec before = warehouse.all_lots()
-    warehouse.advance_to(event.date.day_number())
+    warehouse.advance_to(event.counts_from().day_number())
     proof order_is_irrelevant(before, warehouse.all_lots(), events[..at])
     warehouse.apply(event)
   }
@@ -260,7 +260,7 @@ fn Warehouse.start_next_day(edit self) {
 }
 
 fn Warehouse.apply(edit self, event: Event) {
-  proved require event.date.day_number() == @day
+  proved require event.counts_from().day_number() == @day
 
   claim @day == old @day and identical(@gone, old @gone)
 

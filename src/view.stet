@@ -55,7 +55,7 @@ fn heading(app: App) {
     ui.label("Medicine Stock Horizon", style: Style { bold: true })
     ui.label("{app.board.horizon.with_noun("day", "days")} from {Date.from_day_number(today)}")
     ui.spacer()
-    if app.board.latest is some(day) {
+    if app.board.last_event_day is some(day) {
       ui.label("last event {calendar.near_day(day, today)}", style: Style { dim: true })
     }
   })

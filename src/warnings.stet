@@ -1,5 +1,4 @@
 // What the feed says that the board couldn't take into account.
-import time { Date }
 import ./calendar
 import ./event { Event }
 import ./feed { Feed, Skipped }
@@ -45,46 +44,39 @@ fn Warnings.add_unread_line(edit self, skipped: Skipped, fault: Str) {
 }
 
 fn Warnings.check_recalls(edit self, code: Str, events: [Event], today: Day) {
-  recalls = recall_dates(events)
-  for batch, dates in recalls {
-    if dates.first.day_number() <= today { continue }
-    date = calendar.near(dates.first, today)
-    @others.push(
-      "{code}'s recall of batch {batch} is dated ahead, on {date}. "
-        + "The batch is held back, but the stock and demand may be wrong. "
-        + "If its sales have stopped, add a recall that's dated the day they did."
-    )
+  var recent = Set<Text>()
+  for batch, recalls in recalls_by_batch(events) {
+    if recalls.any(recall => is_recent_recall(recall, today)) { recent.add(batch) }
+    if recalls.map(recall => recall.date).min() is some(first) and first.day_number() > today {
+      @others.push(
+        "{code}'s recall of batch {batch} is dated ahead, on {calendar.near(first, today)}. "
+          + "The batch is held back, but the stock and demand may be wrong. "
+          + "If its sales have stopped, add a recall that's dated the day they did."
+      )
+    }
   }
 
-  for batch in unmatched_batches(recalls, events, today) {
+  if recent.is_empty() { return }
+  supplied = Set.of(events.filter_map(event => event.supplied_batch()))
+  for batch in recent.difference(supplied) {
     @unmatched_recalls.push("{code}'s recall of batch {batch} matches no receipt or purchase")
   }
 }
 
-// `first` is the earliest date that's written on a recall of one batch. `last` is the latest on one
-// of them or on an order above it, since a recall can be entered long after the date of its notice.
-data RecallDates { first: Date, last: Date }
-
-fn recall_dates(events: [Event]) -> Map<Text, RecallDates> {
-  var recalls = Map<Text, RecallDates>()
+fn recalls_by_batch(events: [Event]) -> Map<Text, List<Event>> {
+  var recalls = Map<Text, List<Event>>()
   for event in events {
-    :recall(recall) = event.change.value else continue
-    date = event.written_date()
-    edit dates = recalls.get_or_insert(recall.batch, RecallDates { first: date, last: date })
-    entered = max(date, recall.latest_order else date)
-    dates = RecallDates { first: min(dates.first, date), last: max(dates.last, entered) }
+    if event.change.value is :recall(recall) { recalls.get_or_insert(recall.batch, []).push(event) }
   }
 
   recalls
 }
 
-// Returns the recently recalled batches that no receipt or purchase line names.
-fn unmatched_batches(recalls: Map<Text, RecallDates>, events: [Event], today: Day) -> Set<Text> {
-  var batches = Set<Text>()
-  for batch, dates in recalls {
-    if today <= dates.last.day_number() + unmatched_recall_days { batches.add(batch) }
-  }
-
-  if batches.is_empty() { return batches }
-  batches.difference(Set.of(events.filter_map(event => event.supplied_batch())))
+// A recall can be entered long after the date of its notice, which the orders above it then show.
+fn is_recent_recall(event: Event, today: Day) -> Bool {
+  oldest = today - unmatched_recall_days
+  if event.date.day_number() >= oldest { return true }
+  event.change.value is :recall(recall)
+    and recall.latest_order_above is some(ordered)
+    and ordered.day_number() >= oldest
 }

@@ -23,9 +23,12 @@ proof fn every_unit_has_one_fate(balances: [Balance], today: Day) {
 
 proof fn past_is_counted(in_order: [Event], past: Int, today: Day) {
   require 0 <= past <= in_order.size
-  require every at, event in in_order { (at < past) == (event.date.day_number() <= today) }
+  require every at, event in in_order { (at < past) == (event.counts_from().day_number() <= today) }
 
-  claim identical(in_order[..past], in_order.filter(event => event.date.day_number() <= today))
+  claim identical(
+    in_order[..past],
+    in_order.filter(event => event.counts_from().day_number() <= today),
+  )
 }
 
 proof fn order_is_irrelevant(before: [Balance], after: [Balance], events: [Event]) {

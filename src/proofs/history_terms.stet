@@ -1,17 +1,18 @@
-// The terms that the replay's claims are written in. They share nothing with its code.
+// The terms that the replay's claims are written in. They share only `Event.counts_from` with its
+// code, and that has a claim of its own.
 part of history
 
 spec fn is_in_date_order(events: [Event]) -> Bool {
   every later in 0..events.size {
     every earlier in 0..later {
-      events[earlier].date.day_number() <= events[later].date.day_number()
+      events[earlier].counts_from().day_number() <= events[later].counts_from().day_number()
     }
   }
 }
 
 // The events that count by today.
 spec fn up_to(events: [Event], today: Day) -> [Event] {
-  events.filter(event => event.date.day_number() <= today)
+  events.filter(event => event.counts_from().day_number() <= today)
 }
 
 spec fn units_received(event: Event) -> Int {
