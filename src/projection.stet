@@ -21,9 +21,6 @@ pub fn Forecast.is_short(self, rate: Rate) -> Bool {
 // `days` starts with today, and `balances` are as they stand at the end of the last one.
 pub data Projection { days: List<Forecast>, balances: List<Balance> }
 
-// The whole units that this rate adds up to by the end of a day, where today is day 0.
-spec fn due_by(rate: Int, day: Int) -> Int { rate * (day + 1) / 1000 }
-
 // Turns a rate into whole units for each day, and carries the fractions forward. What has been
 // ordered today has already left the stock, so it's not wanted again.
 pub fn daily_demand(rate: Rate, ordered_today: Size, days: Size) -> List<Size> {
@@ -43,37 +40,6 @@ pub fn daily_demand(rate: Rate, ordered_today: Size, days: Size) -> List<Size> {
   }
 
   wanted
-}
-
-spec fn units_available(lots: [Lot], policy: Policy, day: Int) -> Int {
-  lots.sum(lot => if is_available(policy, lot, day) { lot.units } else { 0 })
-}
-
-// The first day from today on at whose end the lot has arrived, and can't be sold any more.
-pub spec fn write_off_day(policy: Policy, lot: Lot, today: Day) -> Int {
-  max(today, max(lot.arrives, lot.expires - policy.min_shelf_days))
-}
-
-proof fn left_is_within_units(balances: [Balance], lots: [Lot], policy: Policy, day: Int) {
-  require is_permutation(balances.map(b => b.lot), lots)
-
-  claim balances.sum(b => if is_available(policy, b.lot, day) { b.left } else { 0 })
-    <= units_available(lots, policy, day)
-
-  permutation_sum(balances.map(b => b.lot), lots, lot => if is_available(policy, lot, day) {
-    lot.units
-  } else {
-    0
-  })
-}
-
-proof fn balances_add_up(balances: [Balance], lots: [Lot]) {
-  require is_permutation(balances.map(b => b.lot), lots)
-
-  claim balances.sum(b => b.sold) + balances.sum(b => b.expired) + balances.sum(b => b.left)
-    == lots.sum(lot => lot.units)
-
-  permutation_sum(balances.map(b => b.lot), lots, lot => lot.units)
 }
 
 pub fn in_expiry_order(lots: [Lot]) -> List<Lot> {

@@ -58,3 +58,11 @@ proof fn some_choice_has_as_much(days: [Observation], rate: Int) {
   best = Choice { joins: best_choice(days, rate, false) }
   prove is_choice(days, best.joins) and excess_of(days, best.joins, rate) == excess(days, rate)
 }
+
+pub proof fn rate_is_at_least(higher: Demand, lower: Demand) {
+  require higher.is_at_least(lower)
+
+  claim if lower.rate() returns low {
+    if higher.rate() returns high { high >= low }
+  }
+}

@@ -1,6 +1,28 @@
 // The lemmas that tie both ways of projecting to the model.
 part of projection
 
+proof fn left_is_within_units(balances: [Balance], lots: [Lot], policy: Policy, day: Int) {
+  require is_permutation(balances.map(b => b.lot), lots)
+
+  claim balances.sum(b => if is_available(policy, b.lot, day) { b.left } else { 0 })
+    <= units_available(lots, policy, day)
+
+  permutation_sum(balances.map(b => b.lot), lots, lot => if is_available(policy, lot, day) {
+    lot.units
+  } else {
+    0
+  })
+}
+
+proof fn balances_add_up(balances: [Balance], lots: [Lot]) {
+  require is_permutation(balances.map(b => b.lot), lots)
+
+  claim balances.sum(b => b.sold) + balances.sum(b => b.expired) + balances.sum(b => b.left)
+    == lots.sum(lot => lot.units)
+
+  permutation_sum(balances.map(b => b.lot), lots, lot => lot.units)
+}
+
 proof fn sale_follows_model(
   before: [Balance],
   after: [Balance],

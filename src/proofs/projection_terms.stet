@@ -2,6 +2,18 @@
 // code.
 part of projection
 
+// The whole units that this rate adds up to by the end of a day, where today is day 0.
+spec fn due_by(rate: Int, day: Int) -> Int { rate * (day + 1) / 1000 }
+
+spec fn units_available(lots: [Lot], policy: Policy, day: Int) -> Int {
+  lots.sum(lot => if is_available(policy, lot, day) { lot.units } else { 0 })
+}
+
+// The first day from today on at whose end the lot has arrived, and can't be sold any more.
+pub spec fn write_off_day(policy: Policy, lot: Lot, today: Day) -> Int {
+  max(today, max(lot.arrives, lot.expires - policy.min_shelf_days))
+}
+
 // What's wanted on each of this many days, starting with today.
 pub spec fn demand_over(rate: Rate, ordered_today: Size, days: Int) -> [Int] {
   claim result.size == max(days, 0)
