@@ -19,18 +19,24 @@ data Observation {
   ordered: Size,
   // Whether there was stock to sell from the start of the day to its end.
   is_whole: Bool,
-  // In a run without stock, the quiet days since its previous order. They join with this day.
-  quiet_before: Size = 0,
-} where quiet_before == 0 or not is_whole
+  // How many days it stands for. In a run without stock, a day joins the average together with all
+  // those since the run's previous order.
+  span: Size = 1,
+} where span == 1 or (span > 1 and not is_whole)
 
-// The quiet days with stock since the latest one that had units ordered, and that day's units.
-data Lull { days: Size = 0, ordered_before: Size = 0 }
+// A quiet day is one with no units ordered.
+data QuietDays {
+  // The whole ones since the last whole day that wasn't quiet.
+  whole: Size = 0,
+  // The partial ones since the last observation. They get none of their own.
+  partial: Size = 0,
+}
 
 pub type Demand {
   days: List<Observation> = [],
-  // The days since the last of those, which had neither stock nor orders.
-  idle_days: Size = 0,
-  lull: Lull = Lull {},
+  quiet: QuietDays = QuietDays {},
+  // The units of the last whole day that wasn't quiet, even if it has left the window.
+  last_ordered: Size = 0,
 }
 
 pub fn Demand.new() -> Demand { Demand {} }
@@ -44,7 +50,7 @@ fn Demand.exceeds(self, rate: Rate) -> Bool {
   for at, day in @days {
     invariant best == excess(@days[..at], rate) and joined == most_excess(@days[..at], rate, true)
 
-    above = i128(day.ordered * per_unit) - i128(rate) * (day.quiet_before + 1)
+    above = i128(day.ordered * per_unit) - i128(rate) * day.span
     if day.is_whole {
       best += above
       joined = best
@@ -64,16 +70,17 @@ pub fn Demand.rate(self) -> Rate {
   claim result * @days.count(day => day.is_whole)
     >= 1000 * @days.sum(day => if day.is_whole { day.ordered } else { 0 })
 
-  rate = max(@average(), @lull.least_rate())
+  rate = max(@average(), @least_rate())
   proof excess_covers_whole_days(@days, rate)
   rate
 }
 
 // A product that's ordered less often than the window is long still has demand between its orders.
-fn Lull.least_rate(self) -> Rate {
-  claim every rate: Rate { @is_too_low(rate) == (rate < result) }
+fn Demand.least_rate(self) -> Rate {
+  claim every rate: Rate { @is_below_least(rate) == (rate < result) }
 
-  if window <= @days < long_window { (@ordered_before * per_unit).ceil_div(@days + 1) } else { 0 }
+  if not window <= @quiet.whole < long_window { return 0 }
+  (@last_ordered * per_unit).ceil_div(@quiet.whole + 1)
 }
 
 // Returns the average of the days' orders, rounded up. How far each run joins depends on that
@@ -120,9 +127,9 @@ pub fn Demand.whole_days(self) -> Size { @days.count(day => day.is_whole) }
 pub fn Demand.add_whole_day(edit self, ordered: Size) {
   claim @adds_whole_day_to(old self, ordered)
 
-  if ordered > 0 { @lull = Lull { ordered_before: ordered } } else { @lull.days += 1 }
+  @quiet = QuietDays { whole: if ordered == 0 { @quiet.whole + 1 } else { 0 } }
+  if ordered > 0 { @last_ordered = ordered }
   @days.push(Observation { ordered, is_whole: true })
-  @idle_days = 0
   var extra = @whole_days() - window, start = 0
   while extra > 0 or (extra == 0 and not @days[start].is_whole) {
     invariant 0 <= start < @days.size and extra == @days[start..].count(day => day.is_whole) - 28
@@ -135,10 +142,6 @@ pub fn Demand.add_whole_day(edit self, ordered: Size) {
   @days.remove_range(0, start)
 }
 
-// Counts quiet days with stock, but leaves them out of the window. So if there are any, a window's
-// worth of days with stock has to be added next.
-pub fn Demand.skip_whole_days(edit self, count: Size) { @lull.days += count }
-
 // Adds a day that had no stock for some or all of it, or that isn't over yet.
 pub fn Demand.add_partial_day(edit self, ordered: Size) {
   claim if (old self).rate() returns before {
@@ -147,12 +150,37 @@ pub fn Demand.add_partial_day(edit self, ordered: Size) {
 
   claim @is_at_least(old self) and @whole_days() == (old self).whole_days()
 
-  if ordered == 0 { return @add_idle_days(1) }
+  if ordered == 0 {
+    @quiet.partial += 1
+    return
+  }
+
   has_run_begun = @days.last() is some(last) and not last.is_whole
-  quiet_before = if has_run_begun { @idle_days } else { 0 }
-  @days.push(Observation { ordered, is_whole: false, quiet_before })
-  @idle_days = 0
+  span = if has_run_begun { @quiet.partial + 1 } else { 1 }
+  @days.push(Observation { ordered, is_whole: false, span })
+  @quiet.partial = 0
 }
 
-// Adds days that had neither stock throughout nor orders.
-pub fn Demand.add_idle_days(edit self, count: Size) { @idle_days += count }
+// Adds so many quiet days with stock, and then so many without, in a time that doesn't grow with
+// their number.
+pub fn Demand.add_quiet_days(edit self, whole: Size, partial: Size) {
+  claim @counts_quiet_days_after(old self, whole, partial)
+  claim Demand.add_whole_day.calls.size == min(whole, 28)
+  claim before Demand.add_whole_day(_, ordered) { ordered == 0 }
+  claim if whole == 0 {
+    @is_at_least(old self) and @whole_days() == (old self).whole_days()
+  }
+
+  // Once the window is full of quiet days, one more would leave it as it is.
+  observed = min(whole, window)
+  for done in 0..observed {
+    invariant @counts_quiet_days_after(old self, done, 0)
+    invariant Demand.add_whole_day.calls.size == done
+    invariant done > 0 or identical(self, old self)
+
+    @add_whole_day(0)
+  }
+
+  @quiet.whole += whole - observed
+  @quiet.partial += partial
+}

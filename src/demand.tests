@@ -63,3 +63,20 @@ test "days without stock don't lower the estimate, after any run or as a run of 
   with_stock = with_whole_days(days.filter(day => day.1).map(day => Size(day.0)))
   expect with_gap.rate() >= without.rate() >= with_stock.rate()
 }
+
+test "adding quiet days at once is the same as adding them one at a time" (
+  days: List<(u8, Bool)>,
+  whole: u8,
+  partial: u8,
+) {
+  var singly = Demand.new()
+  for (units, is_whole) in days {
+    if is_whole { singly.add_whole_day(units) } else { singly.add_partial_day(units) }
+  }
+
+  var at_once = copy singly
+  at_once.add_quiet_days(whole, partial)
+  for _ in 0..whole { singly.add_whole_day(0) }
+  for _ in 0..partial { singly.add_partial_day(0) }
+  expect at_once == singly
+}

@@ -199,10 +199,17 @@ fn Warehouse.advance_to(edit self, day: Day) {
   claim @day == max(day, old @day)
 
   // However long the wait, only about a window's worth of its days are gone through.
-  claim Warehouse.start_next_day.calls.size <= 29
+  claim Demand.add_whole_day.calls.size + Demand.add_partial_day.calls.size <= 29
 
   // Time alone sells nothing, and loses no lot.
   claim is_permutation(@all_lots(), (old self).all_lots())
+
+  // Each of the days between is counted once, and as having stock just if it had.
+  claim before Demand.add_quiet_days(_, whole, partial) {
+    whole + partial == day - old @day - 1 and every between in old @day + 1..day {
+      (between <= old @day + whole) == has_stock(old @balances, old @policy, between)
+    }
+  }
 
   // Once there's nothing to sell, no number of days lowers the estimate.
   claim if (old self).sellable() == 0 {
@@ -210,36 +217,17 @@ fn Warehouse.advance_to(edit self, day: Day) {
   }
 
   if day <= @day { return }
-  @start_next_day()
+  @end_day()
 
-  // The rest have no orders. Of those with stock, only the last 28 would stay in the window.
-  end = stock.lasts_until(@balances, @policy, @day, day)
-  skipped = max(end - demand.window - @day, 0)
-  @demand.skip_whole_days(skipped)
-  @day += skipped
-  while @day < end {
-    invariant @day <= end and @has_run_out == (@sellable() == 0)
-    invariant end == day
-      or every b in @balances { b.left == 0 or not is_available(@policy, b.lot, end) }
-    invariant is_permutation(@all_lots(), (old self).all_lots())
-    invariant Warehouse.start_next_day.calls.size + end - @day <= 29
-    invariant if (old self).sellable() == 0 {
-      @sellable() == 0
-        and @demand.is_at_least(old @demand)
-        and @demand.whole_days() == (old @demand).whole_days()
-    }
-
-    @start_next_day()
-  }
-
-  @demand.add_idle_days(day - @day)
-  @day = day
+  // The days between have no events, so they have stock until the last lot goes off sale.
+  next = @day + 1
+  empty_from = stock.lasts_until(@balances, @policy, next, day)
+  @demand.add_quiet_days(empty_from - next, day - empty_from)
+  @start_day(day)
 }
 
-fn Warehouse.start_next_day(edit self) {
-  claim @day == old @day + 1 and @ordered == 0
-  claim is_permutation(@all_lots(), (old self).all_lots())
-  claim @sellable() <= (old self).sellable()
+fn Warehouse.end_day(edit self) {
+  claim identical(self, Warehouse { ..old self, demand: @demand })
 
   // A day that had a moment with nothing to sell doesn't lower the estimate, or push another day
   // out of the window. Every other day joins the average, with its orders.
@@ -249,10 +237,18 @@ fn Warehouse.start_next_day(edit self) {
     @demand.adds_whole_day_to(old @demand, old @ordered)
   }
 
+  if @has_run_out { @demand.add_partial_day(@ordered) } else { @demand.add_whole_day(@ordered) }
+}
+
+fn Warehouse.start_day(edit self, day: Day) {
+  proved require day > @day
+
+  claim @day == day and @ordered == 0 and identical(@demand, old @demand)
+  claim is_permutation(@all_lots(), (old self).all_lots())
+  claim @sellable() <= (old self).sellable()
   claim @has_run_out == (@sellable() == 0)
 
-  if @has_run_out { @demand.add_partial_day(@ordered) } else { @demand.add_whole_day(@ordered) }
-  @day += 1
+  @day = day
   @gone = proof_only(@gone + @balances.filter(b => b.left == 0 or b.lot.expires < @day))
   @balances.retain(balance => balance.left > 0 and balance.lot.expires >= @day)
   @ordered = 0

@@ -18,9 +18,7 @@ spec fn excess_of(days: [Observation], joins: [Bool], rate: Int) -> Int {
     + if has_joined { day_excess(day, rate) } else { 0 }
 }
 
-spec fn day_excess(day: Observation, rate: Int) -> Int {
-  day.ordered * 1000 - rate * (day.quiet_before + 1)
-}
+spec fn day_excess(day: Observation, rate: Int) -> Int { day.ordered * 1000 - rate * day.span }
 
 spec fn excess(days: [Observation], rate: Int) -> Int { most_excess(days, rate, false) }
 
@@ -33,11 +31,13 @@ spec fn most_excess(days: [Observation], rate: Int, must_join: Bool) -> Int {
 }
 
 spec fn Demand.is_too_low(self, rate: Int) -> Bool {
-  excess(@days, rate) > 0 or @lull.is_too_low(rate)
+  excess(@days, rate) > 0 or @is_below_least(rate)
 }
 
-spec fn Lull.is_too_low(self, rate: Int) -> Bool {
-  @days >= 28 and @days + 1 <= 182 and rate * (@days + 1) < @ordered_before * 1000
+spec fn Demand.is_below_least(self, rate: Int) -> Bool {
+  @quiet.whole >= 28
+    and @quiet.whole + 1 <= 182
+    and rate * (@quiet.whole + 1) < @last_ordered * 1000
 }
 
 // Whether every rate that's too low for `other` is too low for this one. Unlike a comparison of two
@@ -55,10 +55,17 @@ pub spec fn Demand.adds_whole_day_to(self, before: Demand, ordered: Size) -> Boo
     and @days == all[start..]
     and (start == 0 or @days.count(day => day.is_whole) == 28)
     and @days[1..].count(day => day.is_whole) < 28
-    and @idle_days == 0
+    and @quiet.partial == 0
     and if ordered > 0 {
-      @lull.days == 0 and @lull.ordered_before == ordered
+      @quiet.whole == 0 and @last_ordered == ordered
     } else {
-      @lull.days == before.lull.days + 1 and @lull.ordered_before == before.lull.ordered_before
+      @quiet.whole == before.quiet.whole + 1 and @last_ordered == before.last_ordered
     }
+}
+
+// Whether the counts are those of `before` with so many more quiet days of each kind.
+spec fn Demand.counts_quiet_days_after(self, before: Demand, whole: Int, partial: Int) -> Bool {
+  @quiet.whole == before.quiet.whole + whole
+    and @quiet.partial == partial + (if whole == 0 { before.quiet.partial } else { 0 })
+    and @last_ordered == before.last_ordered
 }

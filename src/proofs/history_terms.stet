@@ -134,3 +134,7 @@ spec fn sellable(balances: [Balance], policy: Policy, day: Day) -> Int {
 }
 
 spec fn Warehouse.sellable(self) -> Int { sellable(@balances, @policy, @day) }
+
+spec fn has_stock(balances: [Balance], policy: Policy, day: Int) -> Bool {
+  any b in balances { b.left > 0 and is_available(policy, b.lot, day) }
+}
