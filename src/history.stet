@@ -205,6 +205,7 @@ fn Warehouse.advance_to(edit self, day: Day) {
   claim is_permutation(@all_lots(), (old self).all_lots())
 
   // Each of the days between is counted once, and as having stock just if it had.
+  claim Demand.add_quiet_days.calls.size == if day > old @day { 1 } else { 0 }
   claim before Demand.add_quiet_days(_, whole, partial) {
     whole + partial == day - old @day - 1 and every between in old @day + 1..day {
       (between <= old @day + whole) == has_stock(old @balances, old @policy, between)
