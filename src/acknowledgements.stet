@@ -1,4 +1,10 @@
 // The problems that buyers have dealt with, each as it looked at the time.
+//
+// A problem comes back for one of two reasons: it looks worse, or its product has new
+// circumstances. Reopening one goes by looks alone, so that an older acknowledgement's tick can't
+// return if the circumstances change back.
+part proofs/acknowledgements_terms
+
 import json { Json }
 import ./problem { Problem, Shortage }
 
@@ -16,7 +22,7 @@ pub fn Acknowledgements.new() -> Acknowledgements { Acknowledgements {} }
 // Estimates wobble from day to day, so a figure may grow by a tenth before it counts as worse.
 fn is_about_as_small(now: Size, then: Size) -> Bool { now <= then + then / 10 }
 
-fn covers_shortage(then: Shortage, now: Shortage) -> Bool {
+fn shortage_looks_no_worse(then: Shortage, now: Shortage) -> Bool {
   slip = now.from.day_number() - then.from.day_number()
   if slip < 0 or not is_about_as_small(now.rate, then.rate) { return false }
 
@@ -26,60 +32,15 @@ fn covers_shortage(then: Shortage, now: Shortage) -> Bool {
   now.until is some(last) and last.day_number() <= end.day_number()
 }
 
-// The rule in NOTES.md's words, which the claims use so that they share nothing with the code:
-// `now` is the same problem as `then`, and hasn't become clearly worse.
-spec fn is_no_worse(then: Problem, now: Problem) -> Bool {
-  match now {
-    :shortage(new) => then is :shortage(seen)
-      and new.from.day_number() >= seen.from.day_number()
-      and new.rate * 10 <= seen.rate * 11
-      and match seen.until {
-        some(end) => new.until is some(last)
-          and last.day_number() <= end.day_number()
-          and not (new.units * 10 > seen.units * 11 and new.units - seen.units > 1)
-        none => new.from.day_number() <= seen.from.day_number() + 7
-      }
-    :waste(new) =>
-      then is :waste(seen) and new.lot == seen.lot and new.units * 10 <= seen.units * 11
-    :recalled(new) => then is :recalled(seen)
-      and new.lot == seen.lot
-      and new.delivery_batch == seen.delivery_batch
-      and new.units <= seen.units
-    :late(_) => then == now
-  }
-}
-
-// Whether the product has a recalled lot or a late delivery that it didn't have for `seen`.
-spec fn withholds_more(seen: Shortage, new: Shortage) -> Bool {
-  any lot, count in new.withheld.value { count > (seen.withheld.value.get(lot) else 0) }
-}
-
-// Whether an acknowledgement of `then` deals with `now`.
-spec fn answers_for(then: Problem, now: Problem) -> Bool {
-  if then is :shortage(seen) and now is :shortage(new) {
-    if any setback in new.setbacks.value { not seen.setbacks.value.has(setback) } { return false }
-    if withholds_more(seen, new) { return false }
-  }
-
-  if then is :waste(seen)
-      and now is :waste(new)
-      and seen.rate is some(was)
-      and new.rate is some(rate) {
-    if rate - was > was { return false }
-  }
-
-  is_no_worse(then, now)
-}
-
 // Returns whether `now` is the same problem as `then`, and looks little or no worse.
-fn covers(then: Problem, now: Problem) -> Bool {
+fn looks_no_worse(then: Problem, now: Problem) -> Bool {
   claim if then == now { result }
 
   // It never hides another problem, or this one when it has become clearly worse.
   claim result == is_no_worse(then, now)
 
   match (then, now) {
-    (:shortage(seen), :shortage(new)) => covers_shortage(seen, new)
+    (:shortage(seen), :shortage(new)) => shortage_looks_no_worse(seen, new)
     (:waste(seen), :waste(new)) => new.lot == seen.lot and is_about_as_small(new.units, seen.units)
     (:recalled(seen), :recalled(new)) =>
       new.lot == seen.lot and new.delivery_batch == seen.delivery_batch and new.units <= seen.units
@@ -88,36 +49,24 @@ fn covers(then: Problem, now: Problem) -> Bool {
   }
 }
 
-fn has_new_setback(then: Problem, now: Problem) -> Bool {
-  then is :shortage(seen)
-    and now is :shortage(new)
-    and not seen.setbacks.value.has_all(new.setbacks.value)
-}
-
-fn has_new_withheld(then: Problem, now: Problem) -> Bool {
-  then is :shortage(seen)
-    and now is :shortage(new)
-    and new.withheld.value.any((lot, count) => count > (seen.withheld.value.get(lot) else 0))
-}
-
-// This isn't part of `covers`, so that reopening waste also removes an acknowledgement from when
-// demand was lower. Otherwise its tick would return as demand fell.
-fn has_new_demand(then: Problem, now: Problem) -> Bool {
-  (:waste(seen), :waste(new)) = (then, now) else return false
-  seen.rate is some(before) and new.rate is some(after) and after > 2 * before
+// Returns whether something has happened to the product that the buyer who saw `then` didn't know,
+// whether or not it shows in the problem's own figures.
+fn has_new_circumstances(then: Problem, now: Problem) -> Bool {
+  match (then, now) {
+    (:shortage(seen), :shortage(new)) => not seen.setbacks.value.has_all(new.setbacks.value)
+      or new.withheld.value.any((lot, count) => count > (seen.withheld.value.get(lot) else 0))
+    (:waste(seen), :waste(new)) =>
+      seen.rate is some(before) and new.rate is some(after) and after > 2 * before
+    else => false
+  }
 }
 
 // Returns whether a buyer who has dealt with `then` has dealt with `now`.
 pub fn deals_with(then: Problem, now: Problem) -> Bool {
   claim result == answers_for(then, now)
 
-  covers(then, now)
-    and not has_new_setback(then, now)
-    and not has_new_withheld(then, now)
-    and not has_new_demand(then, now)
+  looks_no_worse(then, now) and not has_new_circumstances(then, now)
 }
-
-spec fn Acknowledgements.of(self, code: Str) -> [Problem] { @by_product.get(code) else [] }
 
 pub fn Acknowledgements.has(self, code: Str, problem: Problem) -> Bool {
   spec saved = @of(code)
@@ -126,12 +75,15 @@ pub fn Acknowledgements.has(self, code: Str, problem: Problem) -> Bool {
   // answers for it.
   claim result == any each in saved { answers_for(each, problem) }
 
+  // The next three follow from that one. They're kept because they say what a buyer relies on
+  // without `answers_for`, so they'd catch a slip that was made both there and in the code.
+
   // A shortage is dealt with only if it was acknowledged after every setback that it has had, and
   // with each of its product's recalled lots and late deliveries on the board.
   claim if result and problem is :shortage(new) {
     any each in saved {
       each is :shortage(seen)
-        and covers(each, problem)
+        and is_no_worse(each, problem)
         and every setback in new.setbacks.value { seen.setbacks.value.has(setback) }
         and not withholds_more(seen, new)
     }
@@ -165,7 +117,7 @@ pub fn Acknowledgements.apply(edit self, request: Request) {
     :reopen(code, problem) => not @has(code, problem)
   }
 
-  // No acknowledgement is lost, except those that cover a problem which is reopened.
+  // No acknowledgement is lost, except those that a reopened problem looks no worse than.
   claim every code: Text {
     every each in (old self).of(code) {
       @of(code).has(each)
@@ -185,7 +137,9 @@ pub fn Acknowledgements.apply(edit self, request: Request) {
       if not @has(code, problem) { @by_product.get_or_insert(code, []).push(problem) }
     }
     :reopen(code, problem) => {
-      if edit @by_product.get(code) is some(seen) { seen.retain(each => not covers(each, problem)) }
+      if edit @by_product.get(code) is some(seen) {
+        seen.retain(each => not looks_no_worse(each, problem))
+      }
     }
   }
 }

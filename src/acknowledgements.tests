@@ -16,40 +16,47 @@ fn recalled(lot: Str, units: Size, delivery_batch: Text? = none) -> Problem {
 fn late(purchase: Str, due: Int) -> Problem { :late(Late { purchase, due: date(due) }) }
 
 test "a shortage stays quiet as it shrinks, and comes back if it spreads or deepens" {
-  expect covers(gap(5, 20), gap(15, 20)) and covers(gap(5, 20), gap(5, 9, rate: 11_000))
-  expect not covers(
+  expect looks_no_worse(gap(5, 20), gap(15, 20))
+    and looks_no_worse(gap(5, 20), gap(5, 9, rate: 11_000))
+  expect not looks_no_worse(
     gap(5, 20),
     each(gap(4, 20), gap(5, 21), gap(5, none), gap(30, 31), gap(5, 20, 11_001)),
   )
 }
 
 test "a shortage with no end in sight doesn't hide one that starts over a week later" {
-  expect covers(gap(5, none), gap(12, none)) and covers(gap(5, none), gap(5, 9))
-  expect not covers(gap(5, none), gap(13, none))
+  expect looks_no_worse(gap(5, none), gap(12, none)) and looks_no_worse(gap(5, none), gap(5, 9))
+  expect not looks_no_worse(gap(5, none), gap(13, none))
 }
 
 test "a shortage that had an end may grow by a tenth or one unit, and one that had none by any" {
   (seen, most) = each((0, 1), (1, 2), (19, 20), (20, 22), (200, 220))
-  expect covers(gap(5, 20, units: seen), gap(5, 20, units: most))
-  expect not covers(gap(5, 20, units: seen), gap(5, 20, units: most + 1))
-  expect covers(gap(5, none, units: seen), gap(5, none, units: 641))
-  expect covers(gap(5, none, units: seen), gap(5, 20, units: 641))
+  expect looks_no_worse(gap(5, 20, units: seen), gap(5, 20, units: most))
+  expect not looks_no_worse(gap(5, 20, units: seen), gap(5, 20, units: most + 1))
+  expect looks_no_worse(gap(5, none, units: seen), gap(5, none, units: 641))
+  expect looks_no_worse(gap(5, none, units: seen), gap(5, 20, units: 641))
 }
 
 test "waste may grow by a tenth, but a recall not at all" {
-  expect covers(waste("B1", 100), waste("B1", 110))
-    and covers(recalled("B1", 100), recalled("B1", 99))
-  expect not covers(waste("B1", 100), each(waste("B1", 111), waste("B2", 1), recalled("B1", 1)))
-  expect not covers(recalled("B1", 100), each(recalled("B1", 101), recalled("B2", 1)))
+  expect looks_no_worse(waste("B1", 100), waste("B1", 110))
+    and looks_no_worse(recalled("B1", 100), recalled("B1", 99))
+  expect not looks_no_worse(
+    waste("B1", 100),
+    each(waste("B1", 111), waste("B2", 1), recalled("B1", 1)),
+  )
+  expect not looks_no_worse(recalled("B1", 100), each(recalled("B1", 101), recalled("B2", 1)))
 }
 
 test "a recalled delivery is covered only by an acknowledgement of its own batch" {
-  expect covers(recalled("P1", 100, "B1"), recalled("P1", 99, "B1"))
-  expect not covers(each(recalled("P1", 100, "B2"), recalled("P1", 100)), recalled("P1", 99, "B1"))
+  expect looks_no_worse(recalled("P1", 100, "B1"), recalled("P1", 99, "B1"))
+  expect not looks_no_worse(
+    each(recalled("P1", 100, "B2"), recalled("P1", 100)),
+    recalled("P1", 99, "B1"),
+  )
 }
 
 test "a delivery that misses its new date is late again" {
-  expect not covers(late("P1", -5), each(late("P1", -1), late("P2", -5)))
+  expect not looks_no_worse(late("P1", -5), each(late("P1", -1), late("P2", -5)))
 }
 
 test "acknowledging and reopening touch one problem of one product" {
@@ -89,7 +96,7 @@ test "a recalled lot or a late delivery is new even if it has the name of an ear
     ),
   )
   (then, now) = (shortage_with(seen), shortage_with(seen + more))
-  expect then is :shortage(_) and covers(then, now) and not deals_with(then, now)
+  expect then is :shortage(_) and looks_no_worse(then, now) and not deals_with(then, now)
 }
 
 test "a recalled lot or a late delivery isn't new because it ages, changes size or goes" {
@@ -237,11 +244,11 @@ fn Model.troubles(self, code: Str) -> List<Trouble> {
   found
 }
 
-// `covers` has the other reasons for a problem to come back, and its own claims.
+// `looks_no_worse` has the other reasons for a problem to come back, and its own claims.
 fn Model.is_open(self, code: Str, problem: Problem) -> Bool {
   not @noted.any(noted => {
     noted.code == code
-      and covers(noted.problem, problem)
+      and looks_no_worse(noted.problem, problem)
       and (problem is not :shortage(_) or @troubles(code).all(each => noted.troubles.has(each)))
   })
 }
@@ -281,7 +288,9 @@ test "an acknowledged shortage reopens just for a new setback, recalled lot or l
       }
       :reopen(which) => if pick_problem(app, which) is some((code, problem)) {
         saved.apply(:reopen(code, problem))
-        model.noted.retain(noted => noted.code != code or not covers(noted.problem, problem))
+        model.noted.retain(
+          noted => noted.code != code or not looks_no_worse(noted.problem, problem)
+        )
       }
       :next_day => model.day += 1
       :remove_old_days => {
