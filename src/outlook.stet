@@ -63,6 +63,17 @@ fn day_state(day: Forecast, rate: Rate) -> DayState {
   }
 }
 
+pub fn market_for(position: Position, today: Day) -> Market {
+  claim identical(result, market_of(position, today))
+
+  Market {
+    policy: position.policy,
+    today,
+    rate: position.rate,
+    ordered_today: position.ordered_today,
+  }
+}
+
 pub fn assess(position: Position, today: Day, horizon: Horizon) -> Outlook {
   // Recalled and short-dated units are neither counted today nor used to cover a day.
   claim result.available == position.on_hand.sum(lot => {
@@ -177,26 +188,18 @@ pub fn assess(position: Position, today: Day, horizon: Horizon) -> Outlook {
 
   policy = position.policy
   (lots, held) = set_aside(position.on_hand + position.expected, policy, today)
-  wanted = projection.daily_demand(position.rate, position.ordered_today, horizon)
-  projected = projection.project(lots, policy, today, wanted)
+  market = market_for(position, today)
+  projected = projection.project(lots, market, horizon)
   spec in_order = projection.in_expiry_order(lots)
-  proof projection.projection_is_predicted(
-    market_of(position, today),
-    lots,
-    in_order,
-    projected.days,
-  )
+  proof projection.projection_is_predicted(market, lots, in_order, projected.days)
   days = List.filled_by(horizon, at => DayState {
     ..day_state(projected.days[at], position.rate),
     has_delivery: lots.any(lot => lot.purchase is not none and lot.arrives == today + at),
   })
 
   withheld = Frozen.of(count_withheld(held))
-  fates = projection.final_balances(lots, policy, today, position.rate, position.ordered_today)
-  proof projection.horizon_agrees_with_end(
-    projected.balances, fates, in_order, policy, today, position.rate, position.ordered_today,
-    horizon,
-  )
+  fates = projection.final_balances(lots, market)
+  proof projection.horizon_agrees_with_end(projected.balances, fates, in_order, market, horizon)
   of_lots = lot_problems(fates, held, position.rate)
   prove every at in 0..horizon {
     of_lots.count(problem => is_short_on(problem, today + at)) == 0

@@ -10,6 +10,9 @@ pub const max_days = 3660
 // How many days to look ahead.
 pub type Horizon = Int where 1 <= it <= max_days
 
+// All that a projection depends on, apart from the lots. Its methods count days from today.
+pub data Market { policy: Policy, today: Day, rate: Rate, ordered_today: Size }
+
 // `available` is the stock at the start of the day, with that day's deliveries.
 pub data Forecast { wanted: Size, available: Size, sold: Size, expired: Size }
 
@@ -23,20 +26,20 @@ pub data Projection { days: List<Forecast>, balances: List<Balance> }
 
 // Turns a rate into whole units for each day, and carries the fractions forward. What has been
 // ordered today has already left the stock, so it's not wanted again.
-pub fn daily_demand(rate: Rate, ordered_today: Size, days: Size) -> List<Size> {
+fn Market.daily_demand(self, days: Size) -> List<Size> {
   proved require days > 0
 
   claim result.size == days
-  claim result.sum() == rate * days / 1000 - min(ordered_today, rate / 1000)
+  claim result.sum() == @rate * days / 1000 - min(@ordered_today, @rate / 1000)
 
   // No unit is wanted early or late, which would move the first shortage.
-  claim result[0] == max(rate / 1000 - ordered_today, 0)
-  claim every day in 1..days { result[day] == due_by(rate, day) - due_by(rate, day - 1) }
-  claim identical(result, demand_over(rate, ordered_today, days))
+  claim result[0] == max(@rate / 1000 - @ordered_today, 0)
+  claim every day in 1..days { result[day] == due_by(@rate, day) - due_by(@rate, day - 1) }
+  claim identical(result, demand_over(@rate, @ordered_today, days))
 
-  var wanted: List<Size> = [max(rate / per_unit - ordered_today, 0)]
+  var wanted: List<Size> = [max(@rate / per_unit - @ordered_today, 0)]
   for day in 1..days {
-    wanted.push(rate * (day + 1) / per_unit - rate * day / per_unit)
+    wanted.push(@rate * (day + 1) / per_unit - @rate * day / per_unit)
   }
 
   wanted
@@ -48,7 +51,14 @@ pub fn in_expiry_order(lots: [Lot]) -> List<Lot> {
   lots.sorted_by(lot => lot.expires)
 }
 
-pub fn project(lots: [Lot], policy: Policy, today: Day, wanted: [Size]) -> Projection {
+pub fn project(lots: [Lot], market: Market, day_count: Size) -> Projection {
+  proved require day_count > 0
+
+  play_forward(lots, market.policy, market.today, market.daily_demand(day_count))
+}
+
+// Takes any demand for each day, steady or not.
+fn play_forward(lots: [Lot], policy: Policy, today: Day, wanted: [Size]) -> Projection {
   // Each lot has one balance, and the first to expire is the first in line.
   claim is_permutation(result.balances.map(b => b.lot), lots)
   claim every at in 1..result.balances.size {
@@ -179,95 +189,74 @@ pub fn project(lots: [Lot], policy: Policy, today: Day, wanted: [Size]) -> Proje
 }
 
 // What `daily_demand` adds up to over this many days.
-fn total_demand(rate: Rate, ordered_today: Size, days: Size) -> Size {
-  if days == 0 { 0 } else { rate * days / per_unit - min(ordered_today, rate / per_unit) }
+fn Market.total_demand(self, days: Size) -> Size {
+  if days == 0 {
+    0
+  } else {
+    @rate * days / per_unit - min(@ordered_today, @rate / per_unit)
+  }
 }
 
 // Returns the balances that `project` would end with over the longest horizon. A day at a time
 // would be too slow for every product, so this sells at once for all the days that can use the same
 // lots.
-pub fn final_balances(
-  lots: [Lot],
-  policy: Policy,
-  today: Day,
-  rate: Rate,
-  ordered_today: Size,
-) -> List<Balance> {
-  claim are_balances_after(
-    result,
-    in_expiry_order(lots),
-    policy,
-    today,
-    demand_over(rate, ordered_today, 3660),
-  )
+pub fn final_balances(lots: [Lot], market: Market) -> List<Balance> {
+  claim market.leaves(result, in_expiry_order(lots), 3660)
 
+  today = market.today
   in_order = in_expiry_order(lots)
   var balances = in_order.map(lot => Balance.new(lot)), start = 0
   while start < max_days {
     invariant 0 <= start <= max_days and balances.size == in_order.size
     invariant every at, b in balances { b.lot == in_order[at] and b.expired == 0 }
-    invariant identical(
-      unsold_parts(balances),
-      unsold(in_order, policy, today, demand_over(rate, ordered_today, start)),
-    )
+    invariant identical(unsold_parts(balances), market.unsold_after(in_order, start))
 
     spec before = balances
-    end = stock.next_change(balances, policy, today + start, today + max_days) - today
-    wanted = total_demand(rate, ordered_today, end) - total_demand(rate, ordered_today, start)
-    _ = stock.sell(edit balances, policy, today + start, wanted)
-    proof sale_follows_model(before, balances, policy, today + start, wanted)
-    proof same_lots_are_unsold(before, policy, today + start, today + end)
-    proof days_join(in_order, policy, today, rate, ordered_today, start, end)
+    end = stock.next_change(balances, market.policy, today + start, today + max_days) - today
+    wanted = market.total_demand(end) - market.total_demand(start)
+    _ = stock.sell(edit balances, market.policy, today + start, wanted)
+    proof sale_follows_model(before, balances, market.policy, today + start, wanted)
+    proof same_lots_are_unsold(before, market.policy, today + start, today + end)
+    proof days_join(in_order, market, start, end)
     start = end
   }
 
   spec sold = balances
-  _ = stock.write_off(edit balances, policy, today + max_days - 1)
+  _ = stock.write_off(edit balances, market.policy, today + max_days - 1)
   prove identical(unsold_parts(balances), unsold_parts(sold))
   balances
 }
 
 // Returns whether `project` would find a short day in `from..until`, where today is day 0. Like
 // `final_balances`, this sells at once for all the days that can use the same lots.
-pub fn has_gap(
-  lots: [Lot],
-  policy: Policy,
-  today: Day,
-  rate: Rate,
-  ordered_today: Size,
-  from: Size,
-  until: Size,
-) -> Bool {
-  spec market = Market { policy, today, rate, ordered_today }
+pub fn has_gap(lots: [Lot], market: Market, from: Size, until: Size) -> Bool {
   claim result == any at in from..until { market.is_short(lots, at) }
 
+  today = market.today
   in_order = in_expiry_order(lots)
   var balances = in_order.map(lot => Balance.new(lot)), start = 0
   while start < until {
-    invariant identical(
-      unsold_parts(balances),
-      unsold(in_order, policy, today, demand_over(rate, ordered_today, start)),
-    )
+    invariant identical(unsold_parts(balances), market.unsold_after(in_order, start))
     invariant every at in from..start { not market.is_short(lots, at) }
 
     spec unsold_before = balances
-    end = stock.next_change(balances, policy, today + start, today + until) - today
-    before = total_demand(rate, ordered_today, start)
-    wanted = total_demand(rate, ordered_today, end) - before
-    proof same_lots_are_unsold(balances, policy, today + start, today + end)
-    proof left_is_unsold(balances, policy, today + start)
+    end = stock.next_change(balances, market.policy, today + start, today + until) - today
+    before = market.total_demand(start)
+    wanted = market.total_demand(end) - before
+    proof same_lots_are_unsold(balances, market.policy, today + start, today + end)
+    proof left_is_unsold(balances, market.policy, today + start)
     proof last_day_decides(market, lots, in_order, start, end)
 
     // Nothing arrives on these days, so if any of them is short, the last one is.
-    if end > from and rate > 0 {
-      available = stock.available(balances, policy, today + start)
-      wanted_sooner = total_demand(rate, ordered_today, end - 1) - before
+    if end > from and market.rate > 0 {
+      available = stock.available(balances, market.policy, today + start)
+      wanted_sooner = market.total_demand(end - 1) - before
       if available < wanted or available <= wanted_sooner { return true }
     }
 
-    _ = stock.sell(edit balances, policy, today + start, wanted)
-    proof sale_follows_model(unsold_before, balances, policy, today + start, wanted)
-    proof days_join(in_order, policy, today, rate, ordered_today, start, end)
+    _ = stock.sell(edit balances, market.policy, today + start, wanted)
+    proof sale_follows_model(unsold_before, balances, market.policy, today + start, wanted)
+    proof days_join(in_order, market, start, end)
     start = end
   }
 

@@ -2,35 +2,41 @@ fn batch(name: Str, units: Size, expires: Day, arrives: Day = 0) -> Lot {
   Lot { batch: name, units, arrives, expires }
 }
 
+fn steady(rate: Rate, ordered_today: Size) -> Market {
+  Market { policy: Policy {}, today: 0, rate, ordered_today }
+}
+
 fn Projection.fates(self) -> List<(Size, Size, Size)> {
   @balances.map(balance => (balance.sold, balance.expired, balance.left))
 }
 
-expect daily_demand(1500, 0, 4) == [1, 2, 1, 2]
-expect daily_demand(250, 0, 5) == [0, 0, 0, 1, 0]
-expect daily_demand(10_000, 4, 2) == [6, 10]
-expect daily_demand(10_000, 25, 2) == [0, 10]
+expect steady(1500, 0).daily_demand(4) == [1, 2, 1, 2]
+expect steady(250, 0).daily_demand(5) == [0, 0, 0, 1, 0]
+expect steady(10_000, 4).daily_demand(2) == [6, 10]
+expect steady(10_000, 25).daily_demand(2) == [0, 10]
 
 test "there can be too much now and none later" {
-  projected = project([batch("A", 100, 32)], Policy { min_shelf_days: 30 }, 0, [10, 10, 10, 10])
+  projected =
+    play_forward([batch("A", 100, 32)], Policy { min_shelf_days: 30 }, 0, [10, 10, 10, 10])
   expect projected.days.map(day => (day.sold, day.expired)) == [(10, 0), (10, 0), (10, 70), (0, 0)]
   expect projected.fates() == [(30, 70, 0)]
 }
 
 test "a delivery that expires sooner goes ahead of older stock" {
   lots = [batch("old", 50, 90), batch("new", 15, 3, arrives: 1)]
-  projected = project(lots, Policy {}, 0, [10, 10, 10])
+  projected = play_forward(lots, Policy {}, 0, [10, 10, 10])
   expect projected.fates() == [(15, 0, 0), (15, 0, 35)]
 }
 
 test "a delivery that's short-dated when it arrives is all waste" {
   lots = [batch("A", 40, 20, arrives: 1)]
-  projected = project(lots, Policy { min_shelf_days: 30 }, 0, [5, 5])
+  projected = play_forward(lots, Policy { min_shelf_days: 30 }, 0, [5, 5])
   expect projected.days.map(day => (day.available, day.expired)) == [(0, 0), (0, 40)]
 }
 
 test "a delivery after the horizon is left over" {
-  expect project([batch("A", 40, 90, arrives: 2)], Policy {}, 0, [5, 5]).fates() == [(0, 0, 40)]
+  expect play_forward([batch("A", 40, 90, arrives: 2)], Policy {}, 0, [5, 5]).fates()
+    == [(0, 0, 40)]
 }
 
 type Small = Int where 0 <= it <= 12
@@ -53,7 +59,7 @@ test "agrees with handing out units one at a time" (
 
   shelf_days = u16(min_shelf_days / 3)
   policy = Policy { min_shelf_days: shelf_days, recalled: Set.of(["bad"]) }
-  projected = project(lots, policy, 0, wanted.map(count => Size(count)))
+  projected = play_forward(lots, policy, 0, wanted.map(count => Size(count)))
   for day, count in wanted {
     var sold = 0
     for _ in 0..count {
@@ -91,8 +97,8 @@ test "the final balances are those of projecting every day" (
   })
 
   policy = Policy { min_shelf_days, recalled: Set.of(["bad"]) }
-  expect final_balances(lots, policy, 0, rate, ordered_today)
-    == project(lots, policy, 0, daily_demand(rate, ordered_today, 3660)).balances
+  market = Market { policy, today: 0, rate, ordered_today }
+  expect final_balances(lots, market) == project(lots, market, 3660).balances
 }
 
 test "a gap is found just when projecting every day finds one" (
@@ -105,11 +111,11 @@ test "a gap is found just when projecting every day finds one" (
   })
 
   (policy, rate) = (Policy { min_shelf_days: 1, recalled: Set.of(["bad"]) }, quarters * 250)
-  days = project(lots, policy, 0, daily_demand(rate, ordered_today, 14)).days
+  market = Market { policy, today: 0, rate, ordered_today }
+  days = project(lots, market, 14).days
   for until in 1..=days.size {
     for from in 0..until {
-      expect has_gap(lots, policy, 0, rate, ordered_today, from, until)
-        == days[from..until].any(day => day.is_short(rate))
+      expect has_gap(lots, market, from, until) == days[from..until].any(day => day.is_short(rate))
     }
   }
 }

@@ -42,9 +42,8 @@ pub fn suggest(position: Position, terms: Terms, today: Day, horizon: Horizon) -
 
   // This reaches the last day that the last such order would cover.
   day_count = reach - 1 + terms.lead_days + covered_days
-  wanted = projection.daily_demand(position.rate, position.ordered_today, day_count)
-  days = projection.project(lots, position.policy, today, wanted).days
-  spec market = market_of(position, today)
+  market = outlook.market_for(position, today)
+  days = projection.project(lots, market, day_count).days
   prove identical(lots, projected_lots(position, today))
   proof projection.projection_is_predicted(market, lots, projection.in_expiry_order(lots), days)
 
@@ -71,7 +70,7 @@ pub fn suggest(position: Position, terms: Terms, today: Day, horizon: Horizon) -
     order_by: today + order_in,
     due: today + due_in,
     short_before: days[..due_in].sum(day => day.wanted - day.sold),
-    added_waste: waste_of(with_purchase, position, today) - waste_of(lots, position, today),
+    added_waste: waste_of(with_purchase, market) - waste_of(lots, market),
   }
 }
 
@@ -97,21 +96,15 @@ fn earliest_order(
 
   claim every day in 0..(result else horizon) { not can_move(unmoved, day, position, terms, today) }
 
+  market = outlook.market_for(position, today)
   start = unmoved.arrives - today
   latest = start - terms.lead_days
   for order_in in max(latest - terms.safety_days, 0)..min(latest, horizon) {
     moved = terms.new_stock(unmoved.units, today + order_in + terms.lead_days)
-    proof one_lot_decides(moved, unmoved.arrives, terms, market_of(position, today), lots)
-    is_short = projection.has_gap(
-      lots + [moved],
-      position.policy,
-      today,
-      position.rate,
-      position.ordered_today,
-      start,
-      start + covered_days,
-    )
-    if not is_short { return order_in }
+    proof one_lot_decides(moved, unmoved.arrives, terms, market, lots)
+    if not projection.has_gap(lots + [moved], market, start, start + covered_days) {
+      return order_in
+    }
   }
 
   if latest < horizon { latest } else { none }
@@ -133,7 +126,6 @@ fn units_to_cover(days: [Forecast]) -> Size {
   needed
 }
 
-fn waste_of(lots: [Lot], position: Position, today: Day) -> Size {
-  projection.final_balances(lots, position.policy, today, position.rate, position.ordered_today)
-    .sum(balance => balance.expired)
+fn waste_of(lots: [Lot], market: Market) -> Size {
+  projection.final_balances(lots, market).sum(balance => balance.expired)
 }

@@ -2,9 +2,6 @@
 // what one more lot does for the days that it can be sold on.
 part of projection
 
-// All that a projection depends on, apart from the lots. Its methods count days from today.
-pub spec data Market { policy: Policy, today: Day, rate: Rate, ordered_today: Size }
-
 pub spec fn Market.wanted(self, at: Int) -> Int {
   claim at < 0 or result >= 0
 
@@ -177,7 +174,7 @@ proof fn last_day_decides(market: Market, lots: [Lot], in_order: [Lot], start: I
   prove every at in start..end {
     market.stock(lots, at) == max(available - market.wanted_over(start, at), 0)
   } by {
-    days_join(in_order, policy, today, market.rate, market.ordered_today, start, at)
+    days_join(in_order, market, start, at)
     sales_join(rest, policy, today + start, today + at, market.wanted_over(start, at), 0)
     models_agree(market, in_order, at, at)
     order_is_irrelevant(market, in_order, lots, at, at)

@@ -32,7 +32,7 @@ pub spec fn projected_lots(position: Position, today: Day) -> [Lot] {
 
 spec fn fates_of(position: Position, today: Day) -> [Balance] {
   lots = projected_lots(position, today)
-  projection.final_balances(lots, position.policy, today, position.rate, position.ordered_today)
+  projection.final_balances(lots, market_of(position, today))
 }
 
 spec fn is_short_on(problem: Problem, day: Int) -> Bool {

@@ -92,57 +92,46 @@ spec fn demand_before(rate: Int, ordered_today: Int, day: Int) -> Int {
 }
 
 // So do any number of such days in a row.
-proof fn days_join(
-  lots: [Lot],
-  policy: Policy,
-  today: Day,
-  rate: Rate,
-  ordered_today: Size,
-  start: Int,
-  end: Int,
-) {
-  spec before = unsold(lots, policy, today, demand_over(rate, ordered_today, start))
-  spec wanted = demand_before(rate, ordered_today, end) - demand_before(rate, ordered_today, start)
+proof fn days_join(lots: [Lot], market: Market, start: Int, end: Int) {
+  spec before = market.unsold_after(lots, start)
+  spec wanted = demand_before(market.rate, market.ordered_today, end)
+    - demand_before(market.rate, market.ordered_today, start)
 
   require 0 <= start <= end
-  require is_steady(before, policy, today + start, today + end)
+  require is_steady(before, market.policy, market.today + start, market.today + end)
   decreases end
 
   claim wanted >= 0
   claim identical(
-    unsold(lots, policy, today, demand_over(rate, ordered_today, end)),
-    after_sale(before, policy, today + start, wanted),
+    market.unsold_after(lots, end),
+    after_sale(before, market.policy, market.today + start, wanted),
   )
 
   if start < end {
-    days_join(lots, policy, today, rate, ordered_today, start, end - 1)
-    spec all = demand_over(rate, ordered_today, end)
-    sales_join(before, policy, today + start, today + end - 1, wanted - all[end - 1], all[end - 1])
+    days_join(lots, market, start, end - 1)
+    spec all = demand_over(market.rate, market.ordered_today, end)
+    sales_join(
+      before,
+      market.policy,
+      market.today + start,
+      market.today + end - 1,
+      wanted - all[end - 1],
+      all[end - 1],
+    )
   }
 }
 
-proof fn ended_lots_stay(
-  lots: [Lot],
-  policy: Policy,
-  today: Day,
-  rate: Rate,
-  ordered_today: Size,
-  days: Int,
-  more_days: Int,
-) {
+proof fn ended_lots_stay(lots: [Lot], market: Market, days: Int, more_days: Int) {
   require 0 <= days <= more_days
   decreases more_days
 
   claim every at, lot in lots {
-    if is_over(policy, lot, today + days - 1) {
-      unsold(lots, policy, today, demand_over(rate, ordered_today, more_days))[at]
-        == unsold(lots, policy, today, demand_over(rate, ordered_today, days))[at]
+    if is_over(market.policy, lot, market.today + days - 1) {
+      market.unsold_after(lots, more_days)[at] == market.unsold_after(lots, days)[at]
     }
   }
 
-  if days < more_days {
-    ended_lots_stay(lots, policy, today, rate, ordered_today, days, more_days - 1)
-  }
+  if days < more_days { ended_lots_stay(lots, market, days, more_days - 1) }
 }
 
 // A lot that's written off within the horizon has its final balance by then.
@@ -150,19 +139,17 @@ pub proof fn horizon_agrees_with_end(
   early: [Balance],
   final: [Balance],
   lots: [Lot],
-  policy: Policy,
-  today: Day,
-  rate: Rate,
-  ordered_today: Size,
+  market: Market,
   horizon: Horizon,
 ) {
-  require are_balances_after(early, lots, policy, today, demand_over(rate, ordered_today, horizon))
-  require are_balances_after(final, lots, policy, today, demand_over(rate, ordered_today, 3660))
+  require market.leaves(early, lots, horizon)
+  require market.leaves(final, lots, 3660)
 
   claim early.size == final.size
   claim every at, b in early {
-    b.lot == final[at].lot and (b == final[at] or not is_over(policy, b.lot, today + horizon - 1))
+    b.lot == final[at].lot
+      and (b == final[at] or not is_over(market.policy, b.lot, market.today + horizon - 1))
   }
 
-  ended_lots_stay(lots, policy, today, rate, ordered_today, horizon, 3660)
+  ended_lots_stay(lots, market, horizon, 3660)
 }

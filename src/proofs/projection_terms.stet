@@ -97,3 +97,12 @@ pub spec fn are_balances_after(
         }
     }
 }
+
+spec fn Market.unsold_after(self, lots: [Lot], days: Int) -> [Lot] {
+  unsold(lots, @policy, @today, demand_over(@rate, @ordered_today, days))
+}
+
+// Whether so many days of this market leave the lots with these balances.
+pub spec fn Market.leaves(self, balances: [Balance], lots: [Lot], days: Int) -> Bool {
+  are_balances_after(balances, lots, @policy, @today, demand_over(@rate, @ordered_today, days))
+}
