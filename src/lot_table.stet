@@ -2,7 +2,9 @@
 import extra/term_ui as ui
 import extra/tui { Style }
 import ./calendar
-import ./outlook { Hold, Outlook, lot_name }
+import ./findings { lot_name }
+import ./holds { Hold }
+import ./outlook { Outlook }
 import ./stock { Balance, Day, Lot, Policy }
 
 const columns = [

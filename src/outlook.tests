@@ -1,4 +1,5 @@
 import ./lines { date, order, position, product, purchase, recall, receipt, selling, today }
+import ./problem { Late, Loss, Recalled, Shortage, Withheld }
 
 fn look(feed: Str) -> Outlook { assess(position(feed), today, 10) }
 

@@ -21,6 +21,8 @@ pub fn Forecast.is_short(self, rate: Rate) -> Bool {
   @sold < @wanted or (rate > 0 and @available == 0)
 }
 
+pub data DayState { has_stock: Bool, is_short: Bool, has_waste: Bool, has_delivery: Bool = false }
+
 // `days` starts with today, and `balances` are as they stand at the end of the last one.
 pub data Projection { days: List<Forecast>, balances: List<Balance> }
 

@@ -2,7 +2,7 @@
 import time { Date }
 import extra/tui { Run, Style }
 import ./calendar
-import ./outlook { DayState }
+import ./projection { DayState }
 import ./stock { Day }
 
 // Each has its own shape, so a strip can be read without color.

@@ -2,6 +2,7 @@
 part proofs/suggestion_terms, proofs/suggestion
 
 import ./history { Position }
+import ./holds
 import ./outlook { market_of, projected_lots }
 import ./projection { Forecast, Horizon, Market }
 import ./stock { Day, Lot, Policy, is_available }
@@ -35,7 +36,7 @@ pub fn suggest(position: Position, terms: Terms, today: Day, horizon: Horizon) -
   }
 
   covered_days = min(terms.cover_days, terms.life_days - position.policy.min_shelf_days + 1)
-  (lots, _) = outlook.set_aside(position.on_hand + position.expected, position.policy, today)
+  (lots, _) = holds.set_aside(position.on_hand + position.expected, position.policy, today)
 
   // An order that would be this far off without safety days may still move into the horizon.
   reach = horizon + terms.safety_days
