@@ -101,8 +101,7 @@ fn as_withheld(held: Held) -> Withheld? {
   }
 }
 
-// A batch that came in several receipts is one problem. Waste stays the same problem when it's no
-// longer a forecast and the batch is short-dated.
+// A batch that came in several receipts is one problem.
 pub fn lot_problems(balances: [Balance], held_lots: [Held], rate: Rate) -> List<Problem> {
   claim every problem in result { problem is not :shortage(_) }
   claim every problem in result {
@@ -122,39 +121,90 @@ pub fn lot_problems(balances: [Balance], held_lots: [Held], rate: Rate) -> List<
   claim result.sum(problem => wasted_units(problem))
     == balances.sum(b => b.expired) + short_dated_units(held_lots)
 
-  var late = List<Problem>(), recalled = Map<(Text, Text?), Size>(), wasted = Map<Text, Size>()
+  late_deliveries(held_lots) + recalls(held_lots) + waste(balances, held_lots, rate)
+}
+
+fn late_deliveries(held_lots: [Held]) -> List<Problem> {
+  claim every problem in result {
+    problem is :late(_) and any held in held_lots { reports_held(problem, held) }
+  }
+
+  claim every held in held_lots {
+    held.reason != :late or any problem in result { reports_held(problem, held) }
+  }
+
+  held_lots.filter(held => held.reason == :late).map(held => Problem.late(Late {
+    purchase: held.lot.purchase else panic("only a delivery can be late"),
+    due: Date.from_day_number(held.lot.arrives),
+  }))
+}
+
+fn recalls(held_lots: [Held]) -> List<Problem> {
+  claim every problem in result {
+    problem is :recalled(loss)
+      and loss.units == recalled_units(held_lots, loss.lot, loss.delivery_batch)
+  }
+
+  claim every held in held_lots {
+    held.reason != :recalled or any problem in result { reports_held(problem, held) }
+  }
+
+  var recalled = Map<(Text, Text?), Size>()
   for at, held in held_lots {
     invariant every key: (Text, Text?) {
       (recalled.get(key) else 0) == recalled_units(held_lots[..at], key.0, key.1)
     }
 
+    invariant every each in held_lots[..at] {
+      each.reason != :recalled or any key, _ in recalled { is_recalled_as(each, key.0, key.1) }
+    }
+
+    if held.reason != :recalled { continue }
+    delivery_batch = if held.lot.purchase is none { none } else { held.lot.batch }
+    recalled.get_or_insert((lot_name(held.lot), delivery_batch), 0) += held.lot.units
+  }
+
+  found = recalled.map(((lot, delivery_batch), units) => {
+    Problem.recalled(Recalled { lot, units, delivery_batch })
+  })
+
+  prove every key, units in recalled {
+    found.has(:recalled(Recalled { lot: key.0, units, delivery_batch: key.1 }))
+  }
+
+  found
+}
+
+// Waste stays the same problem when it's no longer a forecast and the batch is short-dated.
+fn waste(balances: [Balance], held_lots: [Held], rate: Rate) -> List<Problem> {
+  claim every problem in result {
+    problem is :waste(loss) and loss.rate == rate and is_accurate(problem, balances, held_lots)
+  }
+
+  claim every held in held_lots {
+    held.reason != :short_dated or any problem in result { reports_held(problem, held) }
+  }
+
+  claim every b in balances {
+    b.expired == 0 or any problem in result { reports_expiry(problem, b) }
+  }
+
+  claim result.sum(problem => wasted_units(problem))
+    == balances.sum(b => b.expired) + short_dated_units(held_lots)
+
+  var wasted = Map<Text, Size>()
+  for at, held in held_lots {
     invariant every name: Text {
       (wasted.get(name) else 0) == held_units(held_lots[..at], :short_dated, name)
     }
 
     invariant wasted.values().sum() == short_dated_units(held_lots[..at])
-    invariant every problem in late {
-      problem is :late(_) and is_accurate(problem, balances, held_lots)
-    }
-
     invariant every each in held_lots[..at] {
-      match each.reason {
-        :recalled => any key, _ in recalled { is_recalled_as(each, key.0, key.1) }
-        :short_dated => any name, _ in wasted { name == name_of(each.lot) }
-        :late => any problem in late { reports_held(problem, each) }
-      }
+      each.reason != :short_dated or any name, _ in wasted { name == name_of(each.lot) }
     }
 
-    match held.reason {
-      :recalled => {
-        delivery_batch = if held.lot.purchase is none { none } else { held.lot.batch }
-        recalled.get_or_insert((lot_name(held.lot), delivery_batch), 0) += held.lot.units
-      }
-      :short_dated => wasted.get_or_insert(lot_name(held.lot), 0) += held.lot.units
-      :late => late.push(:late(Late {
-        purchase: held.lot.purchase else panic("only a delivery can be late"),
-        due: Date.from_day_number(held.lot.arrives),
-      }))
+    if held.reason == :short_dated {
+      wasted.get_or_insert(lot_name(held.lot), 0) += held.lot.units
     }
   }
 
@@ -179,20 +229,10 @@ pub fn lot_problems(balances: [Balance], held_lots: [Held], rate: Rate) -> List<
     }
   }
 
-  recalls = recalled.map(((lot, delivery_batch), units) => {
-    Problem.recalled(Recalled { lot, units, delivery_batch })
-  })
-
-  waste = wasted.map((lot, units) => Problem.waste(Loss { lot, units, rate }))
-  prove late.sum(problem => wasted_units(problem)) == 0
-  prove recalls.sum(problem => wasted_units(problem)) == 0
-  prove waste.sum(problem => wasted_units(problem)) == wasted.values().sum()
-  prove every key, units in recalled {
-    recalls.has(:recalled(Recalled { lot: key.0, units, delivery_batch: key.1 }))
-  }
-
-  prove every lot, units in wasted { waste.has(:waste(Loss { lot, units, rate })) }
-  late + recalls + waste
+  found = wasted.map((lot, units) => Problem.waste(Loss { lot, units, rate }))
+  prove found.sum(problem => wasted_units(problem)) == wasted.values().sum()
+  prove every lot, units in wasted { found.has(:waste(Loss { lot, units, rate })) }
+  found
 }
 
 pub fn lot_name(lot: Lot) -> Text {
