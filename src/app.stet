@@ -4,32 +4,28 @@ import ./acknowledgements { Acknowledgements, Request }
 import ./board { Board, Row }
 import ./event
 import ./problem { Problem }
+import ./product_list { ProductList }
 import ./stock { Day }
 import ./trial { NewPurchase, Trial }
 
-pub table Order | title: Str {
-  shortage      | "first shortage"
-  waste         | "most waste"
-  alphabetical  | "name"
+pub table Sorting | title: Str {
+  shortage        | "first shortage"
+  waste           | "most waste"
+  alphabetical    | "name"
 }
 
 // `problem` and `lot` are the selected rows of the page's two lists.
 pub data Page { code: Text, problem: Size = 0, lot: Size = 0, trial: Trial? = none }
 
-// The products that have advice, from the top.
-pub data BuyingList { codes: List<Text> = [], selected: Size = 0 }
-
 pub type App {
   pub readonly board: Board,
-  // The codes of the products in the list, from the top.
-  pub readonly listed: List<Text> = [],
-  pub selected: Size = 0,
-  pub readonly order: Order = :shortage,
+  pub products: ProductList = ProductList.new(),
+  pub readonly sorting: Sorting = :shortage,
   pub readonly search: Text = "",
   pub readonly shows_only_open: Bool = false,
   pub is_typing_search: Bool = false,
   // While this is open, it's shown in place of the list of all products.
-  pub buying_list: BuyingList? = none,
+  pub buying_list: ProductList? = none,
   // The product whose own page is showing, in place of either list.
   pub page: Page? = none,
   pub shows_warnings: Bool = false,
@@ -46,21 +42,21 @@ pub fn App.new(take board: Board) -> App { App { board } }
 
 pub fn App.catch_up(edit self, feed: [u8]) {
   @board.catch_up(feed)
-  @relist()
+  @update_products()
   @update_buying_list()
 }
 
 pub fn App.set_today(edit self, today: Day) {
   if today == @board.today { return }
   @board.set_today(today)
-  @relist()
+  @update_products()
   @update_buying_list()
 }
 
 pub fn App.set_acknowledged(edit self, take acknowledged: Acknowledgements) {
   if acknowledged == @acknowledged { return }
   @acknowledged = acknowledged
-  @relist()
+  @update_products()
 }
 
 pub fn App.open_problems(self, row: Row) -> List<Problem> {
@@ -76,14 +72,16 @@ pub fn App.open_problems(self, row: Row) -> List<Problem> {
   row.outlook.problems.filter(problem => not @acknowledged.has(row.code, problem))
 }
 
-pub fn App.row_at(self, place: Size) -> read Row? { @board.rows.get(try @listed.get(place)) }
+pub fn App.row_at(self, place: Size) -> read Row? {
+  @board.rows.get(try @products.codes.get(place))
+}
 
 // Returns the problem that the keys act on, after its product's code. A trial has none, and nor has
 // the buying list.
 pub fn App.selected_problem(self) -> (Text, Problem)? {
   page = @page else {
     if @buying_list is not none { return none }
-    row = try @row_at(@selected)
+    row = try @row_at(@products.selected)
     return (row.code, try @open_problems(row).first())
   }
 
@@ -108,8 +106,8 @@ pub fn App.refuse(edit self, request: Request) {
 
 pub fn App.open_selected(edit self) {
   selected = match @buying_list {
-    some(list) => list.codes.get(list.selected)
-    none => @listed.get(@selected)
+    some(list) => list.selected_code()
+    none => @products.selected_code()
   }
 
   if selected is some(code) { @page = Page { code } }
@@ -119,7 +117,7 @@ pub fn App.open_buying_list(edit self) {
   // It changes neither the board nor the acknowledgements, and asks for nothing to be saved.
   claim identical(self, App { ..old self, buying_list: @buying_list })
 
-  @buying_list = BuyingList {}
+  @buying_list = ProductList.new()
   @update_buying_list()
 }
 
@@ -178,69 +176,51 @@ pub fn App.move_delivery(edit self, days: Int) {
   if edit page.trial is some(trial) { trial.move(days, row.position, @board.today, @board.horizon) }
 }
 
-pub fn App.next_order(edit self) {
-  @order = Order.all[(Int(@order) + 1) % Order.all.size]
-  @relist()
-  @selected = 0
+pub fn App.next_sorting(edit self) {
+  @sorting = Sorting.all[(Int(@sorting) + 1) % Sorting.all.size]
+  @update_products()
+  @products.selected = 0
 }
 
 pub fn App.toggle_only_open(edit self) {
   @shows_only_open = not @shows_only_open
-  @relist()
+  @update_products()
 }
 
 pub fn App.search_for(edit self, text: Str) {
   if text == @search { return }
   @search = text
-  @relist()
-  if not text.is_empty() { @selected = 0 }
+  @update_products()
+  if not text.is_empty() { @products.selected = 0 }
 }
 
-fn App.rank(self, row: Row) -> Int {
-  match @order {
+fn App.update_products(edit self) {
+  wanted = unicode.lower(event.trimmed(@search))
+  @products = @products.refilled(@board, row => @rank(row, wanted))
+}
+
+fn App.rank(self, row: Row, wanted: Str) -> Int? {
+  if @shows_only_open and @open_problems(row).is_empty() { return none }
+  if not wanted.is_empty() and not is_match(row, wanted) { return none }
+  match @sorting {
     :shortage => row.outlook.first_shortage() else @board.horizon
     :waste => -row.outlook.waste()
     :alphabetical => 0
   }
 }
 
-fn App.relist(edit self) {
-  wanted = unicode.lower(event.trimmed(@search))
-  var keyed = List<(Int, Text, Text)>()
-  for code, row in @board.rows {
-    if @shows_only_open and @open_problems(row).is_empty() { continue }
-    name = unicode.lower(row.position.name)
-    if name.contains(wanted) or unicode.lower(code).contains(wanted) {
-      keyed.push((@rank(row), name, code))
-    }
-  }
-
-  keyed.sort()
-  listed = keyed.map(key => key.2)
-  @selected = reselect(@listed, @selected, listed)
-  @listed = listed
+fn is_match(row: Row, wanted: Str) -> Bool {
+  unicode.lower(row.position.name).contains(wanted) or unicode.lower(row.code).contains(wanted)
 }
 
 fn App.update_buying_list(edit self) {
   edit list = @buying_list else return
-  var keyed = List<(Int, Text, Text)>()
-  for code, row in @board.rows {
-    rank = match row.advice {
-      none => continue
-      some(:buy(purchase, _)) => purchase.order_by - @board.today
-      some(:cannot_buy(_)) => @board.horizon
-    }
-
-    keyed.push((rank, unicode.lower(row.position.name), code))
-  }
-
-  keyed.sort()
-  codes = keyed.map(key => key.2)
-  list = BuyingList { selected: reselect(list.codes, list.selected, codes), codes }
+  list = list.refilled(@board, row => buying_rank(row, @board))
 }
 
-// The selection stays with its product, so that a key doesn't land on another that has moved up.
-fn reselect(before: [Text], selected: Size, after: [Text]) -> Size {
-  kept = if before.get(selected) is some(code) { after.find(code) } else { none }
-  kept else min(selected, max(after.size - 1, 0))
+fn buying_rank(row: Row, board: Board) -> Int? {
+  match try row.advice {
+    :buy(purchase, _) => purchase.order_by - board.today
+    :cannot_buy(_) => board.horizon
+  }
 }

@@ -30,15 +30,15 @@ test "the list has just the products that it should, in each order" (
 
   if shows_only_open { app.toggle_only_open() }
   app.set_acknowledged(saved)
-  for _ in Order.all {
-    listed = app.listed.map(code => code.to_int() else panic("the codes are numbers"))
+  for _ in Sorting.all {
+    listed = app.products.codes.map(code => code.to_int() else panic("the codes are numbers"))
     expect listed.sorted() == wanted
-    if app.order == :shortage {
+    if app.sorting == :shortage {
       expect listed.map(at => products[at].covered_days()).is_sorted()
     }
 
-    if app.order == :waste { expect listed.map(at => -products[at].waste()).is_sorted() }
-    app.next_order()
+    if app.sorting == :waste { expect listed.map(at => -products[at].waste()).is_sorted() }
+    app.next_sorting()
   }
 }
 

@@ -22,7 +22,7 @@ pub fn show(edit app: App) {
   }
 
   if ui.is_pressed(:char('b'), help: "buy") { app.open_buying_list() }
-  if ui.is_pressed(:char('s'), help: "sort") { app.next_order() }
+  if ui.is_pressed(:char('s'), help: "sort") { app.next_sorting() }
   if ui.is_pressed(:char('o'), help: "only open") { app.toggle_only_open() }
   if ui.is_pressed(:char('/'), help: "find") { app.is_typing_search = true }
   if (app.is_typing_search or app.search != "") and ui.is_pressed(:escape, help: "clear") {
@@ -35,14 +35,14 @@ pub fn show(edit app: App) {
 fn selection_line(edit app: App) {
   ui.row(() => {
     total = app.board.rows.size.with_noun("product", "products")
-    count = if app.listed.size < app.board.rows.size {
-      "{app.listed.size} of {total}"
+    count = if app.products.codes.size < app.board.rows.size {
+      "{app.products.codes.size} of {total}"
     } else {
       total
     }
 
     filter = if app.shows_only_open { " (only open problems)" } else { "" }
-    ui.label("{count}{filter}, by {app.order.title}")
+    ui.label("{count}{filter}, by {app.sorting.title}")
     if app.is_typing_search {
       ui.label(". Find: ")
       var text = copy app.search
@@ -56,7 +56,7 @@ fn selection_line(edit app: App) {
 
 // A key acknowledges only the problem that's on the screen.
 fn next_problem(edit app: App) {
-  row = app.row_at(app.selected) else return ui.label("")
+  row = app.row_at(app.products.selected) else return ui.label("")
   open = app.open_problems(row)
   (code, first) = app.selected_problem() else return ui.label(
     if row.outlook.problems.is_empty() { "No problems" } else { "✓ Every problem is acknowledged" }
@@ -90,19 +90,25 @@ fn products(edit app: App) {
     })
 
     if app.board.rows.is_empty() { ui.label("The feed has no products yet.") }
-    app.selected = ui.list("products", app.listed.size, app.selected, takes_focus: false, place => {
-      row = app.row_at(place) else panic("a listed product has a row")
-      ui.row(() => {
-        flag(app, row)
-        ui.row(style: Style { reverse: place == app.selected }, () => {
-          ui.label(row.position.name, width: :fixed(name_width))
-          ui.label(figures_of(row))
-        })
+    app.products.selected = ui.list(
+      "products",
+      app.products.codes.size,
+      app.products.selected,
+      takes_focus: false,
+      place => {
+        row = app.row_at(place) else panic("a listed product has a row")
+        ui.row(() => {
+          flag(app, row)
+          ui.row(style: Style { reverse: place == app.products.selected }, () => {
+            ui.label(row.position.name, width: :fixed(name_width))
+            ui.label(figures_of(row))
+          })
 
-        ui.label(" ")
-        ui.styled_text(strip.draw(row.outlook.days, room), wraps: false)
-      })
-    })
+          ui.label(" ")
+          ui.styled_text(strip.draw(row.outlook.days, room), wraps: false)
+        })
+      },
+    )
   })
 }
 

@@ -1,9 +1,10 @@
 // The buying list: every product that has advice, with the most urgent order on top.
 import extra/term_ui as ui
 import extra/tui { Style }
-import ./app { App, BuyingList }
+import ./app { App }
 import ./board { Board, Row }
 import ./calendar
+import ./product_list { ProductList }
 import ./stock { Day }
 
 const columns = [
@@ -25,7 +26,7 @@ pub fn show(edit app: App) {
 }
 
 // Returns the selected row.
-fn products(list: BuyingList, board: Board) -> Size {
+fn products(list: ProductList, board: Board) -> Size {
   ui.table_list("buying", columns, list.codes.size, list.selected, (place, column) => {
     row = board.rows.get(list.codes[place]) else panic("a listed product has a row")
     style = Style { reverse: place == list.selected and column == 0 }
@@ -43,7 +44,7 @@ fn cells(row: Row, today: Day) -> List<Text> {
   ]
 }
 
-fn selected_advice(list: BuyingList, board: Board) -> Text? {
+fn selected_advice(list: ProductList, board: Board) -> Text? {
   row = try board.rows.get(try list.codes.get(list.selected))
   row.advice.map(advice => advice.describe(board.today))
 }

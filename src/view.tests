@@ -56,7 +56,7 @@ test "the selection stays on its product when the list is reordered" {
   var desk = Desk(three_products())
   expect desk.highlighted(down).starts_with("Codeine")
   desk.app.catch_up(three_products() + recall(0, "B1"))
-  expect desk.highlighted().starts_with("Codeine") and desk.app.listed == ["A", "B", "C"]
+  expect desk.highlighted().starts_with("Codeine") and desk.app.products.codes == ["A", "B", "C"]
 }
 
 test "the board's keys fit on one line of 80 columns" {
@@ -72,18 +72,19 @@ test "an empty feed and a bad line are both explained" {
 test "s goes through the orders, and selects the top product" {
   var desk = Desk(three_products())
   expect desk.screen().contains("3 products, by first shortage")
-    and desk.app.listed == ["B", "C", "A"]
-  expect desk.highlighted("s").starts_with("Codeine") and desk.app.listed == ["C", "A", "B"]
-  expect desk.screen("s").contains("by name") and desk.app.listed == ["A", "B", "C"]
+    and desk.app.products.codes == ["B", "C", "A"]
+  expect desk.highlighted("s").starts_with("Codeine") and desk.app.products.codes == ["C", "A", "B"]
+  expect desk.screen("s").contains("by name") and desk.app.products.codes == ["A", "B", "C"]
   expect desk.highlighted("s").starts_with("Baclofen")
 }
 
 test "/ finds products by name or code, and its letters aren't shortcuts" {
   var desk = Desk(three_products() + selling(1, 1, code: "QS7", name: "Éther"))
-  expect desk.screen("/qs").contains("1 of 4 products") and desk.app.listed == ["QS7"]
-  expect not desk.session.has_quit() and desk.app.order == :shortage
-  expect desk.screen("\x7f\x7féTH\r").contains(`matching "éTH"`) and desk.app.listed == ["QS7"]
-  expect desk.highlighted(escape).starts_with("Éther") and desk.app.listed.size == 4
+  expect desk.screen("/qs").contains("1 of 4 products") and desk.app.products.codes == ["QS7"]
+  expect not desk.session.has_quit() and desk.app.sorting == :shortage
+  expect desk.screen("\x7f\x7féTH\r").contains(`matching "éTH"`)
+    and desk.app.products.codes == ["QS7"]
+  expect desk.highlighted(escape).starts_with("Éther") and desk.app.products.codes.size == 4
   expect desk.screen("/qs7\u{a0}\r").contains("1 of 4 products")
   expect desk.screen("/zz\r").contains("0 of 4 products")
 }
@@ -257,9 +258,9 @@ test "nothing can be acknowledged in a trial" {
 test "o lists only the products that have an open problem" {
   var desk = Desk(three_products())
   expect desk.screen("o").contains("2 of 3 products (only open problems)")
-  expect desk.highlighted("a").starts_with("Codeine") and desk.app.listed == ["C"]
+  expect desk.highlighted("a").starts_with("Codeine") and desk.app.products.codes == ["C"]
   desk.app.catch_up(three_products() + recall(0, "B1", code: "B"))
-  expect desk.app.listed == ["B", "C"]
+  expect desk.app.products.codes == ["B", "C"]
   expect desk.screen("o").contains("3 products, by")
 }
 
@@ -412,7 +413,8 @@ test "no keys or clicks change the forecast, or move the selection off the list"
     events = desk.session.active_events()
     desk.session.send_event(events[choice % events.size])
     _ = desk.press("")
-    expect desk.app.listed.is_empty() or desk.app.selected < desk.app.listed.size
+    expect desk.app.products.codes.is_empty()
+      or desk.app.products.selected < desk.app.products.codes.size
   }
 
   expect desk.app.board == before
