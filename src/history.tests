@@ -161,7 +161,7 @@ fn Dated.line(self) -> Text {
 
 fn feed_of(written: [Dated]) -> Text { written.map(line => line.line()).join("") }
 
-// Gives each recall the day that it counts from, by the rule in README.md.
+// Gives each recall the day that it counts from, by the rule in NOTES.md.
 fn as_counted(written: [Dated]) -> List<Dated> {
   List.filled_by(written.size, at => {
     line = written[at]
@@ -178,7 +178,7 @@ fn as_counted(written: [Dated]) -> List<Dated> {
 // `receipt` is the place of the unit's line in the feed.
 data Unit { receipt: Size, batch: Name, expires: Int }
 
-// The model goes through every day and follows each unit, by the rules in NOTES.md.
+// The model goes through every day and follows each unit, as README.md and NOTES.md say.
 type Model {
   min_shelf_days: Int,
   shelf: List<Unit> = [],

@@ -18,7 +18,7 @@ const default_pack_units = 1
 const default_cover_days = 30
 const default_safety_days = 0
 
-// The rule in NOTES.md's words, which the claims use so that they share nothing with the code.
+// The rule in README.md's words, which the claims use so that they share nothing with the code.
 pub spec fn are_terms_of(terms: Terms?, first: Product, events: [Event]) -> Bool {
   found = terms
     else return last_given(:lead, first, events) is none or last_given(:life, first, events) is none

@@ -1,8 +1,7 @@
 // The terms that the acknowledgements' claims are written in. They share nothing with the code.
 part of acknowledgements
 
-// The rule in NOTES.md's words, which the claims use so that they share nothing with the code:
-// `now` is the same problem as `then`, and hasn't become clearly worse.
+// The rule in NOTES.md's words: `now` is the same problem as `then`, and doesn't look worse.
 spec fn is_no_worse(then: Problem, now: Problem) -> Bool {
   match now {
     :shortage(new) => then is :shortage(seen)

@@ -8,7 +8,7 @@ pub spec fn latest_line(events: [Event], id: Text) -> Purchase? {
   latest_line(events[..events.size - 1], id)
 }
 
-// The rule in README.md's words, which the claims use so that they share nothing with the code.
+// The rule in NOTES.md's words.
 pub spec fn is_setback(events: [Event], at: Int) -> Bool {
   0 <= at < events.size and match events[at].change.value {
     :purchase(now) => latest_line(events[..at], now.id) is some(before)

@@ -59,7 +59,7 @@ pub spec fn can_order(position: Position, terms: Terms, today: Day, days: Int) -
   }
 }
 
-// Whether this is the purchase that NOTES.md describes.
+// Whether this is the purchase that README.md and NOTES.md describe.
 pub spec fn is_right(purchase: Suggestion, position: Position, terms: Terms, today: Day) -> Bool {
   (market, lots) = (market_of(position, today), projected_lots(position, today))
   purchase.due == purchase.order_by + terms.lead_days
