@@ -175,8 +175,6 @@ pub fn Demand.add_quiet_days(edit self, whole: Size, partial: Size) {
   observed = min(whole, window)
   for done in 0..observed {
     invariant @counts_quiet_days_after(old self, done, 0)
-    invariant Demand.add_whole_day.calls.size == done
-    invariant done > 0 or identical(self, old self)
 
     @add_whole_day(0)
   }

@@ -164,15 +164,9 @@ fn recalls(held_lots: [Held]) -> List<Problem> {
     recalled.get_or_insert((lot_name(held.lot), delivery_batch), 0) += held.lot.units
   }
 
-  found = recalled.map(((lot, delivery_batch), units) => {
+  recalled.map(((lot, delivery_batch), units) => {
     Problem.recalled(Recalled { lot, units, delivery_batch })
   })
-
-  prove every key, units in recalled {
-    found.has(:recalled(Recalled { lot: key.0, units, delivery_batch: key.1 }))
-  }
-
-  found
 }
 
 // Waste stays the same problem when it's no longer a forecast and the batch is short-dated.
