@@ -90,25 +90,25 @@ fn products(edit app: App) {
     })
 
     if app.board.rows.is_empty() { ui.label("The feed has no products yet.") }
-    app.products.selected = ui.list(
-      "products",
-      app.products.codes.size,
-      app.products.selected,
-      takes_focus: false,
-      place => {
-        row = app.row_at(place) else panic("a listed product has a row")
-        ui.row(() => {
-          flag(app, row)
-          ui.row(style: Style { reverse: place == app.products.selected }, () => {
-            ui.label(row.position.name, width: :fixed(name_width))
-            ui.label(figures_of(row))
-          })
+    app.products.selected = product_rows(app, name_width, room)
+  })
+}
 
-          ui.label(" ")
-          ui.styled_text(strip.draw(row.outlook.days, room), wraps: false)
-        })
-      },
-    )
+// Returns the selected row.
+fn product_rows(app: App, name_width: Size, strip_width: Size) -> Size {
+  list = app.products
+  ui.list("products", list.codes.size, list.selected, takes_focus: false, place => {
+    row = app.row_at(place) else panic("a listed product has a row")
+    ui.row(() => {
+      flag(app, row)
+      ui.row(style: Style { reverse: place == list.selected }, () => {
+        ui.label(row.position.name, width: :fixed(name_width))
+        ui.label(figures_of(row))
+      })
+
+      ui.label(" ")
+      ui.styled_text(strip.draw(row.outlook.days, strip_width), wraps: false)
+    })
   })
 }
 
