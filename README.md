@@ -24,8 +24,9 @@ Build the program, and open the sample of nine products:
   Metformin 850 mg      5,833   54.8      -       -  ▆▆▆▆▆▆▆▆▆▆▆▆▆▆▆▆▆▆▆▆▆▆▆▆▆▆
 ```
 
-Each strip shows the days ahead. Green `▆` is covered, red `░` is a gap, yellow `▼` is waste, and `▽`
-is both of those. `▲` is a delivery, and `·` has neither stock nor demand. `!` marks an open problem.
+Each strip shows the days ahead. Green `▆` is covered, red `░` is a gap, yellow `▼` is waste, and
+`▽` is both of those. `▲` is a delivery, and `·` has neither stock nor demand. `!` marks an open
+problem.
 
 1. Press ↓ to select Valsartan, which is "Short of 330 units from 15 Jan to 27 Jan".
 2. Press `t` to try another date for its delivery, and `<` twice to bring it two weeks forward. The
@@ -63,8 +64,8 @@ The board reads `feed.jsonl` in the folder, and looks for changes twice a second
 ```
 
 An order is a customer's, and a purchase is an order to a supplier. A batch can be sold while its
-expiry date is at least `min_shelf_days` away. A purchase may name its `batch`, and a receipt needn't
-name a `purchase`.
+expiry date is at least `min_shelf_days` away. A purchase may name its `batch`, and a receipt
+needn't name a `purchase`.
 
 To change a product or a purchase, add another line for it. **A purchase's `units` are its total,**
 and not what's still to come. Give it 0 units to cancel it. If a delivery is recalled, its
@@ -97,9 +98,10 @@ NOTES.md has the exact rules.
 
 ## Known limits
 **Demand looks wrong.**
-- It's taken to be steady, so distant waste is a rough guide, and a new product's stock is all waste.
-- It reads high for rare orders and in a shortage. For a product that was never stocked, one old order
-  can set it for ever.
+- It's taken to be steady, so distant waste is a rough guide, and a new product's stock is all
+  waste.
+- It reads high for a product that's seldom ordered, and in a shortage. If a product was never
+  stocked, one old order can set it for ever.
 - A monthly product can lose it if its orders empty the shelf, or a small one comes between them.
   With 300 units ordered 29 days ago and 1 since, it's 0.1.
 - An old order holds back a rise in a long shortage. A week of 100 a day reads as 2.4 if 1 unit was
@@ -110,17 +112,18 @@ NOTES.md has the exact rules.
   from it.
 - A receipt with a mistyped purchase id is both in stock and still expected. One that's already past
   its expiry date vanishes.
-- A correction that's dated before a purchase's latest line doesn't change what's expected.
+- A correction that's dated before a purchase's latest line changes neither its units nor its dates.
 - Lines that vanish or change raise no alarm, so losing a recall's line puts its batch back on sale.
 
 **A recall has an odd effect.**
 - It leaves no sign if the board guesses that the batch has sold out. The rest of a purchase that
   names no batch still counts.
 - The day that its sales stopped is guessed from the orders above it, and a wrong guess skews stock
-  and demand. Give it that day's date, and put it below that day's orders.
+  and demand. Date the recall on the day that they stopped, and put it below that day's orders.
 
 **A `✓` comes or goes unexpectedly.**
-- A shortage and its order day can jump overnight, most of all for a slow seller, which may reopen it.
+- A shortage and its order day can jump overnight, most of all for a slow seller, which may reopen
+  it.
 - A shorter horizon reopens a shortage whose end is then out of sight. One that's acknowledged there
   can also cover a later one that nobody saw.
 - Editing or deleting a purchase's line, in place of adding one, can bring back an old `✓`.
@@ -129,14 +132,15 @@ NOTES.md has the exact rules.
   doesn't know when it saves.
 
 **Advice or a trial misleads.**
-- A short-lived product can get less than its safety days, without a word. **A smaller `cover_days`
-  can give it them.** Safety days can also bring stock that's off sale before the shortage starts.
-- A trial counts a late delivery that you only stepped past, and lets a new purchase come sooner than
-  `lead_days`. If two deliveries expire together, it can put the waste on the wrong one.
+- A short-lived product can get less than its safety days, and the advice doesn't say so. **A
+  smaller `cover_days` can give it its safety days.** Safety days can also bring stock that's off
+  sale before the shortage starts.
+- A trial counts a late delivery that you only stepped past, and lets a new purchase come sooner
+  than `lead_days`. If two deliveries expire together, it can put the waste on the wrong one.
 
 **The screen is cramped or slow.**
-- At 80 by 24, long names can read alike, large figures squeeze out the lots' names, and a busy trial
-  has no room for its lots.
+- At 80 by 24, long names can read alike, large figures squeeze out the lots' names, and a busy
+  trial has no room for its lots.
 - Tens of thousands of receipts on one product's shelf can freeze the board for many seconds.
   Otherwise, 10,000 products and a million orders take about 2 seconds to open, and 300 MB.
 
@@ -151,28 +155,28 @@ that return, since overflow and some indexes are checked as the program runs. Th
   missed is only tested.
 - **Demand.** A day without stock doesn't lower the estimate, which is the one that NOTES.md
   describes for the days that were recorded. That's proved a step at a time. A whole feed's estimate
-  is only tested, as are dividing the days without stock into runs, and finding the latest order
-  above a recall.
-- **Problems.** Every short day is in exactly one shortage, and the shortages add up to all the unmet
-  demand. Every recalled lot, late delivery and wasted unit is in a problem, and waste doesn't depend
-  on the horizon. A cell of a strip shows a gap or waste just when one of its days has one. Each
-  shortage's share of the units, and each cell's share of the days, are only tested.
+  is only tested, as are dividing the days without stock into runs, adding up today's orders, and
+  finding the latest order above a recall.
+- **Problems.** Every short day is in exactly one shortage, and the shortages add up to all the
+  unmet demand. Every recalled lot, late delivery and wasted unit is in a problem, and waste doesn't
+  depend on the horizon. A cell of a strip shows a gap or waste just when one of its days has one.
+  Each shortage's share of the units, and each cell's share of the days, are only tested.
 - **Buying.** Each term has its latest value. A suggestion leaves none of the days that it covers
   short, and one pack fewer would leave one short. It's due on the earliest day that does so within
   its safety days and its lead time. A product with a shortage gets a suggestion, or the reason that
-  it has none. The waste that a suggestion adds, that it does the same once it's in the feed, and that
-  safety days change nothing else, are only tested.
+  it has none. The waste that a suggestion adds, that it does the same once it's in the feed, and
+  that safety days change nothing else, are only tested.
 - **Acknowledgements.** A problem counts as dealt with just when it has an acknowledgement, and
   NOTES.md's rules don't bring it back. Acknowledging removes no acknowledgement, and reopening
   removes only those that the problem looks no worse than. What backdated and removed lines do is
   only tested.
 - **The board.** Each row is the same as if it were worked out afresh. Trials and the buying list
   change neither the board nor the acknowledgements. Each look at the folder raises an alarm just if
-  its check of a file fails. That a row joins up the right figures, and that an unreadable file fails
-  its check, are only tested.
+  its check of a file fails. That a row joins up the right figures, and that an unreadable file
+  fails its check, are only tested.
 
 The rest is only tested: noticing and reading the feed's lines, the warnings, the alarm for a feed
-that has stopped, the lists, the screens and their keys. So is saving, which is tried with two buyers
-at once, a failing disk and power cuts.
+that has stopped, the lists, the screens and their keys. So is saving, which is tried with two
+buyers at once, a failing disk and power cuts.
 
 To check it all, run `stet prove --thorough` and `stet test --thorough --scripts`.
